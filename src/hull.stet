@@ -1,0 +1,134 @@
+// A hull is one cross section, which is the same along its whole length. Its origin is level with
+// the keel, and halfway across the beam.
+import ./geometry { Bounds, Point, edge, point }
+import ./water
+
+// The motion's time step is only short enough for a hull that's at least this big.
+pub type Beam = F64 where 1.0 <= it <= 100.0, "must be from 1 to 100 metres"
+pub type Length = F64 where 1.0 <= it <= 1000.0, "must be from 1 to 1000 metres"
+
+// A drawn deck is seldom quite level, so it takes in what's within this share of the hull's depth.
+const deck_slack = 0.02
+
+// The sides are named as the camera sees them. `sign` is the direction of x on that side.
+pub table Side | sign: F64 {
+  left         | -1.0
+  right        | 1.0
+}
+
+// The level top of the hull.
+pub data Deck { left: F64, right: F64, height: F64 }
+
+pub fn Deck.edge(self, side: Side) -> Point {
+  point(if side is :left { @left } else { @right }, @height)
+}
+
+pub type Hull {
+  pub readonly outline: List<Point>,  // It runs counterclockwise, and doesn't cross itself.
+  pub readonly deck: Deck,
+  pub readonly beam: F64,
+  pub readonly length: F64,
+}
+
+pub table HullProblem | message: Str {
+  no_area             | "the outline encloses nothing"
+  out_of_proportion   | "the hull's depth must be from a hundredth of its beam to ten times its beam"
+  no_deck             | "the top of the outline must be one level line, which is the deck"
+  crosses_itself      | "the outline crosses or touches itself"
+}
+
+// Makes a hull from a drawing, in which y runs down, by scaling it until it's `beam` wide.
+pub fn Hull.new(drawn: [Point], beam: Beam, length: Length) -> Hull {
+  var scaled = without_repeats(to_metres(drawn, beam), beam / 1000.0)
+  if scaled.size < 3 { fail HullProblem.no_area }
+  if crosses_itself(scaled) { fail HullProblem.crosses_itself }
+  if geometry.area(scaled) < 0.0 { scaled.reverse() }
+
+  (outline, deck) = level_the_deck(scaled)
+  if crosses_itself(outline) { fail HullProblem.crosses_itself }
+  if geometry.area(outline) < 1e-4 * beam * deck.height { fail HullProblem.no_area }
+  Hull { outline, deck, beam, length }
+}
+
+// Returns the mass of the water, in kilograms, that this much of the cross section displaces.
+pub fn Hull.displacement(self, section: [Point]) -> F64 {
+  water.density * @length * geometry.area(section)
+}
+
+// Returns the kilograms that the hull displaces when all of it is under water.
+pub fn Hull.capacity(self) -> F64 { @displacement(@outline) }
+
+fn to_metres(drawn: [Point], beam: Beam) -> List<Point> {
+  if drawn.size < 3 { fail HullProblem.no_area }
+  bounds = Bounds.of(drawn)
+  if not (0.01 <= bounds.height() / bounds.width() <= 10.0) { fail HullProblem.out_of_proportion }
+
+  scale = beam / bounds.width()
+  middle = bounds.middle().x
+  scaled = drawn.map(corner => point(corner.x - middle, bounds.top - corner.y).scale(scale))
+  if not scaled.all(corner => corner.is_finite()) { fail HullProblem.out_of_proportion }
+  scaled
+}
+
+// Drops each corner that's within `gap` of the one before it. A drawing program rounds its numbers,
+// so a closed path often ends very near its start, and not on it.
+fn without_repeats(outline: [Point], gap: F64) -> List<Point> {
+  var kept: List<Point> = [outline[0]]
+  for corner in outline {
+    if (corner - kept[kept.size - 1]).length() > gap { kept.push(corner) }
+  }
+
+  while kept.size > 1 and (kept[kept.size - 1] - kept[0]).length() <= gap { _ = kept.pop() }
+  kept
+}
+
+// Replaces the run of corners along the top by one level edge, which closes the new outline.
+fn level_the_deck(outline: [Point]) -> (List<Point>, Deck) {
+  height = Bounds.of(outline).top
+  is_on_top = outline.map(corner => corner.y >= height * (1.0 - deck_slack))
+  var run_ends = List<Size>()
+  for index in 0..outline.size {
+    if is_on_top[index] and not is_on_top[(index + 1) % outline.size] { run_ends.push(index) }
+  }
+
+  [run_end] = run_ends else fail HullProblem.no_deck
+  from_deck = outline[run_end + 1..] + outline[..run_end + 1]
+  lower_count = is_on_top.count(is_on => not is_on)
+  top = Bounds.of(from_deck[lower_count..])
+  if top.width() == 0.0 { fail HullProblem.no_deck }
+
+  deck = Deck { left: top.left, right: top.right, height }
+  var leveled: List<Point> = [deck.edge(:left)]
+  leveled.extend(from_deck[..lower_count])
+  leveled.push(deck.edge(:right))
+  (leveled, deck)
+}
+
+// Touching counts too, since an outline can cross itself exactly at a corner.
+fn crosses_itself(outline: [Point]) -> Bool {
+  for first in 0..outline.size {
+    (a, b) = edge(outline, first)
+    for second in 0..outline.size {
+      if second == first or second == (first + 1) % outline.size { continue }
+      (c, d) = edge(outline, second)
+      if lies_on(c, a, b) or (separates(a, b, c, d) and separates(c, d, a, b)) { return true }
+    }
+  }
+
+  false
+}
+
+// Distances and areas below this are put down to rounding.
+const negligible = 1e-10
+
+fn lies_on(corner: Point, start: Point, end: Point) -> Bool {
+  (end - start).cross(corner - start).abs() <= negligible
+    and (start - corner).dot(end - corner) <= negligible
+}
+
+// Whether `p` and `q` are on opposite sides of the line through `start` and `end`.
+fn separates(start: Point, end: Point, p: Point, q: Point) -> Bool {
+  p_side = (end - start).cross(p - start)
+  q_side = (end - start).cross(q - start)
+  min(p_side, q_side) < -negligible and max(p_side, q_side) > negligible
+}
