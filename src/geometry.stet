@@ -1,5 +1,6 @@
 // Plane shapes. Lengths are in metres, x runs to the right, y runs up, and angles are in radians,
 // counterclockwise.
+import math { tau }
 import vectors { Vec2 }
 
 pub type Point = Vec2<F64>
@@ -11,6 +12,9 @@ pub fn rotate(arm: Point, angle: F64) -> Point {
   cosine = angle.cos()
   point(arm.x * cosine - arm.y * sine, arm.x * sine + arm.y * cosine)
 }
+
+// Returns the same direction, as an angle from -pi to pi.
+pub fn within_half_turn(angle: F64) -> F64 { angle - tau * (angle / tau).round() }
 
 // Where a body is: it's turned about its own origin, which is then moved to `origin`.
 pub data Pose { origin: Point, angle: F64 }

@@ -10,10 +10,17 @@ pub type Length = F64 where 1.0 <= it <= 1000.0, "must be from 1 to 1000 metres"
 // A drawn deck is seldom quite level, so it takes in what's within this share of the hull's depth.
 const deck_slack = 0.02
 
+// Distances and areas below this are put down to rounding.
+const negligible = 1e-10
+
 // The sides are named as the camera sees them. `sign` is the direction of x on that side.
 pub table Side | sign: F64 {
   left         | -1.0
   right        | 1.0
+}
+
+pub fn Side.lowered_by(roll: F64) -> Side {
+  if roll > 0.0 { :left } else { :right }
 }
 
 // The level top of the hull.
@@ -21,6 +28,10 @@ pub data Deck { left: F64, right: F64, height: F64 }
 
 pub fn Deck.edge(self, side: Side) -> Point {
   point(if side is :left { @left } else { @right }, @height)
+}
+
+pub fn Deck.spans(self, left: F64, right: F64) -> Bool {
+  @left - negligible <= left and right <= @right + negligible
 }
 
 pub type Hull {
@@ -57,6 +68,8 @@ pub fn Hull.displacement(self, section: [Point]) -> F64 {
 
 // Returns the kilograms that the hull displaces when all of it is under water.
 pub fn Hull.capacity(self) -> F64 { @displacement(@outline) }
+
+pub fn Hull.center(self) -> Point { geometry.centroid(@outline) else panic("a hull has an area") }
 
 fn to_metres(drawn: [Point], beam: Beam) -> List<Point> {
   if drawn.size < 3 { fail HullProblem.no_area }
@@ -117,9 +130,6 @@ fn crosses_itself(outline: [Point]) -> Bool {
 
   false
 }
-
-// Distances and areas below this are put down to rounding.
-const negligible = 1e-10
 
 fn lies_on(corner: Point, start: Point, end: Point) -> Bool {
   (end - start).cross(corner - start).abs() <= negligible

@@ -1,0 +1,36 @@
+import ./geometry { point }
+import ./mass { Loading }
+
+const sample = `
+  {
+    "name": "Barge",
+    "hull": {"outline": "M 0 0 H 10 V 6 H 0 Z", "beam": 10, "length": 20, "tonnes": 300},
+    "masts": [{"height": 20, "tonnes": 50, "x": 2}],
+    "weights": [{"name": "ballast", "tonnes": 150, "x": -1, "y": 1}]
+  }
+  `
+
+test "the hull, the mast and the weights all count toward the center of gravity" {
+  loading = Loading.of(Scene.read(sample).ship.fixed_parts())
+  expect loading.kilograms == 500_000
+  expect (loading.center - point(-50.0, 900.0 + 800.0 + 150.0).scale(1.0 / 500.0)).length() < 1e-9
+}
+
+test "a mistake in a scene is named" {
+  (good, bad, message) = each(
+    (`"beam": 10`, `"beam": 0`, `"hull.beam": must be from 1 to 100 metres`),
+    (`, "length": 20`, "", `"hull.length": is needed`),
+    (`300`, `-3`, `"hull.tonnes": must be more than 0 and at most 1000000`),
+    (`V 6`, `V`, `"hull.outline": expected a number, at character 14`),
+    (`V 6 H 0`, `L 0 6 H 10`, `"hull.outline": the outline crosses or touches itself`),
+    (`"x": 2`, `"x": 5.5`, `the mast at x = 5.5 isn't on the deck`),
+    (`"masts"`, `"mast"`, `line 4: mast isn't allowed here. Did you mean masts?`),
+    (`Barge`, `Bar\nge`, `"name": must be one line of text`),
+  )
+  _ = Scene.read(sample.replace(good, bad)) catch e {
+    expect e.message == message
+    return
+  }
+
+  panic("the scene was accepted")
+}
