@@ -1,10 +1,9 @@
 import cli
 import io
 import system
-import ./mass { Loading }
 import ./report
-import ./rest
 import ./scene { Scene }
+import ./study { Study }
 
 // Floats the ship that a scene describes, and prints a report.
 data Options {
@@ -30,12 +29,11 @@ fn read_scene(file: cli.File) -> Scene {
 
 fn run(options: Options) {
   scene = read_scene(options.scene)
-  loading = Loading.of(scene.ship.fixed_parts())
-  pose = rest.settle(scene.ship.hull, loading) catch e {
+  study = Study(scene) catch e {
     fail Failure { trouble: :too_heavy, message: report.too_heavy(scene.ship, e) }
   }
 
-  io.write_stdout(report.at_rest(scene.ship, loading, pose)) catch e {
+  io.write_stdout(report.summary(study)) catch e {
     fail Failure { trouble: :lost_output, message: "{e}" }
   }
 }

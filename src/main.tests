@@ -17,10 +17,14 @@ test "a barge is reported at rest" with scenarios {
     Barge
 
     At rest
-      Weight      615.000 t
-      Displaces   615.000 t (within 0.01%)
-      Draft       3.00 m
-      Floats      upright
+      Weight        615.000 t
+      Displaces     615.000 t (within 0.01%)
+      Draft         3.00 m
+      Floats        upright
+
+    Righting
+      To the left   strongest at 43°, with an arm of 1.14 m; capsizes past 90°
+      To the right  strongest at 43°, with an arm of 1.14 m; capsizes past 90°
 
     """
   with_scene(barge, () => {

@@ -1,0 +1,64 @@
+// A hull's tendency to right itself, at each angle of heel in still water.
+import ./geometry { Pose }
+import ./hull { Hull, Side }
+import ./mass { Loading }
+import ./rest
+
+// The ship, held at one angle. `arm` is the righting arm (GZ), in metres: the level distance from
+// the weight to the buoyancy. It's positive where the two turn the ship back toward upright.
+pub data Heeled { pose: Pose, arm: F64, is_deck_under: Bool }
+
+// The index in `heeled` is the heel toward `side`, in degrees.
+pub data Curve { side: Side, heeled: List<Heeled> } where heeled.size == 181
+
+// The heels, in degrees, from which the ship rights herself.
+pub data Recovery {
+  strongest: Size,
+  limit: F64?,  // Beyond this she capsizes. It's none if she comes back from any angle.
+}
+
+// Arms that are shorter than this, in metres, are put down to rounding.
+const negligible = 1e-7
+
+pub fn Curve.new(hull: Hull, loading: Loading, side: Side) -> Curve {
+  var heeled = List<Heeled>()
+  for degrees in 0..=180 {
+    pose = rest.float_at(hull, loading.kilograms, -side.sign * F64(degrees).to_radians())
+    heeled.push(Heeled {
+      pose,
+      arm: side.sign * rest.lever(hull, loading, pose),
+      is_deck_under: pose.place(hull.deck.edge(side)).y < 0.0,
+    })
+  }
+
+  Curve { side, heeled }
+}
+
+// Returns the first whole degree at which the lower edge of the deck is under water.
+pub fn Curve.deck_under(self) -> Size? { @heeled.find_where(heeled => heeled.is_deck_under) }
+
+// Returns none if nothing rights the ship before she's on her side.
+pub fn Curve.recovery(self) -> Recovery? {
+  start = try @heeled[..90].find_where(heeled => heeled.arm > negligible)
+  var strongest = start
+  for degrees in start + 1..=180 {
+    arm = @heeled[degrees].arm
+    if arm < -negligible {
+      before = @heeled[degrees - 1].arm
+      return Recovery { strongest, limit: F64(degrees - 1) + before / (before - arm) }
+    }
+
+    if arm > @heeled[strongest].arm { strongest = degrees }
+  }
+
+  Recovery { strongest, limit: none }
+}
+
+// Returns the metacentric height (GM), in metres, which is how stiffly the ship holds this pose.
+pub fn metacentric_height(hull: Hull, loading: Loading, at_rest: Pose) -> F64 {
+  nudge = 0.5.to_radians()
+  clockwise = rest.float_at(hull, loading.kilograms, at_rest.angle - nudge)
+  counterclockwise = rest.float_at(hull, loading.kilograms, at_rest.angle + nudge)
+  (rest.lever(hull, loading, clockwise) - rest.lever(hull, loading, counterclockwise))
+    / (2.0 * nudge)
+}
