@@ -1,0 +1,114 @@
+// Deep-water waves: one main swell, and seeded chop on top of it. Still water is at y = 0.
+import json { Json }
+import math { tau }
+import random
+import ./geometry { Point, point }
+import ./hull { Side }
+import ./water { Surface, gravity }
+
+pub type Height = F64 where 0.0 <= it <= 40.0, "must be from 0 to 40 metres"
+pub type Period = F64 where 2.0 <= it <= 30.0, "must be from 2 to 30 seconds"
+pub type Share = F64 where 0.0 <= it <= 1.0, "must be from 0 to 1"
+
+pub data Swell is Json {
+  height: Height,  // from trough to crest, for a typical wave
+  period: Period,
+  chop: Share = 0.4,  // the share of the energy that's in the seeded waves
+  from: Side = :left,
+  seed: Int = 1,
+}
+
+// Returns the height beyond which waves would break, which is a seventh of their length.
+pub fn Swell.breaking_height(self) -> F64 { gravity * @period * @period / tau / 7.0 }
+
+// The chop's frequencies run between these multiples of the swell's.
+const slowest_chop = 0.7
+const fastest_chop = 3.0
+const chop_waves = 12
+
+// `number` is radians per metre, and is negative for a wave that runs to the left.
+type Wave { amplitude: F64, frequency: F64, number: F64, phase: F64 }
+
+pub type Sea { pub readonly swell: Swell, waves: List<Wave> }
+
+pub fn Sea.new(swell: Swell) -> Sea {
+  var rng = random.new(swell.seed)
+
+  // Each wave of the chop gets a frequency from a band of its own, so that they never all bunch up.
+  var ratios = List<F64>()
+  for band in 0..chop_waves {
+    position = (F64(band) + rng.float()) / F64(chop_waves)
+    ratios.push(slowest_chop * (fastest_chop / slowest_chop).pow(position))
+  }
+
+  total = ratios.sum(ratio => band_energy(ratio))
+  var waves: List<Wave> = [Wave(swell, 1.0, 1.0 - swell.chop, tau * rng.float())]
+  for ratio in ratios {
+    waves.push(Wave(swell, ratio, swell.chop * band_energy(ratio) / total, tau * rng.float()))
+  }
+
+  Sea { swell, waves }
+}
+
+// The Pierson-Moskowitz spectrum of a wind sea, times the width of the band around `ratio`.
+fn band_energy(ratio: F64) -> F64 { ratio.powi(-4) * (-1.25 * ratio.powi(-4)).exp() }
+
+fn Wave.new(swell: Swell, frequency_ratio: F64, energy_share: F64, phase: F64) -> Wave {
+  frequency = frequency_ratio * tau / swell.period
+  Wave {
+    amplitude: swell.height / 2.0 * energy_share.sqrt(),
+    frequency,
+    number: -swell.from.sign * frequency * frequency / gravity,
+    phase,
+  }
+}
+
+fn Wave.angle(self, x: F64, time: F64) -> F64 { @number * x - @frequency * time + @phase }
+
+// The sea rises from calm over its first period, so that a ship at rest gets no jolt.
+fn Sea.strength(self, time: F64) -> F64 {
+  risen = min(time / @swell.period, 1.0)
+  risen * risen * (3.0 - 2.0 * risen)
+}
+
+pub fn Sea.height(self, x: F64, time: F64) -> F64 {
+  @strength(time) * @waves.sum(wave => wave.amplitude * wave.angle(x, time).cos())
+}
+
+// Returns how far apart a surface's samples may be, and still follow the shortest waves.
+pub fn Sea.sample_spacing(self) -> F64 {
+  period = @swell.period / fastest_chop
+  gravity * period * period / tau / 10.0
+}
+
+// Samples the surface at the ends of `pieces` equal pieces.
+pub fn Sea.surface(self, left: F64, right: F64, pieces: Size, time: F64) -> Surface {
+  require pieces > 0
+
+  spacing = (right - left) / F64(pieces)
+  heights = List.filled_by(pieces + 1, index => @height(left + F64(index) * spacing, time))
+  Surface { left, spacing, heights }
+}
+
+pub data Flow { velocity: Point, acceleration: Point }
+
+// Returns the water's mean motion over a block that's centered on `x`, and reaches down from the
+// surface. Waves that are short beside the block mostly cancel out.
+pub fn Sea.flow(self, x: F64, breadth: F64, depth: F64, time: F64) -> Flow {
+  require breadth > 0.0, depth > 0.0
+
+  strength = @strength(time)
+  var velocity = point(0.0, 0.0), acceleration = point(0.0, 0.0)
+  for wave in @waves {
+    across = wave.number * breadth / 2.0
+    down = wave.number.abs() * depth
+    felt = across.sin() / across * -(-down).expm1() / down
+    speed = strength * felt * wave.amplitude * wave.frequency
+    sine = wave.angle(x, time).sin()
+    cosine = wave.angle(x, time).cos()
+    velocity += point(wave.number.sign() * cosine, sine).scale(speed)
+    acceleration += point(wave.number.sign() * sine, -cosine).scale(speed * wave.frequency)
+  }
+
+  Flow { velocity, acceleration }
+}

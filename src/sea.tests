@@ -1,0 +1,43 @@
+fn heights_over_time(sea: Sea) -> List<F64> {
+  List.filled_by(20_000, tick => sea.height(3.0, 8.0 + F64(tick) * 0.1))
+}
+
+test "a sea starts calm" (seed: Int) {
+  expect Sea(Swell { height: 5.0, period: 8.0, seed }).height(3.0, 0.0) == 0.0
+}
+
+test "a swell with no chop has just the height and period that were asked for" {
+  sea = Sea(Swell { height: 4.0, period: 8.0, chop: 0.0 })
+  bounds = geometry.Bounds.of(heights_over_time(sea).map(height => point(0.0, height)))
+  expect bounds.height().is_near(4.0, 0.01)
+  expect sea.height(3.0, 10.0).is_near(sea.height(3.0, 18.0), 1e-9)
+}
+
+test "chop leaves the sea's energy as it was" {
+  heights = heights_over_time(Sea(Swell { height: 4.0, period: 8.0, chop: each(0.0, 0.5, 1.0) }))
+  expect (heights.sum(height => height * height) / F64(heights.size)).is_near(2.0, 0.2)
+}
+
+test "crests run away from the side that they come from, at the speed of deep water" {
+  from = each(Side.all)
+  sea = Sea(Swell { height: 4.0, period: 8.0, chop: 0.0, from })
+  speed = if from is :left { 12.4905 } else { -12.4905 }
+  expect sea.height(0.0, 10.0).is_near(sea.height(speed, 11.0), 1e-3)
+}
+
+test "the seed chooses the waves" {
+  swell = Swell { height: 4.0, period: 8.0, seed: 7 }
+  expect heights_over_time(Sea(swell)) == heights_over_time(Sea(swell))
+  expect Sea(swell).height(0.0, 9.0) != Sea(Swell { ..swell, seed: 8 }).height(0.0, 9.0)
+}
+
+test "water at the surface rises with it, and is pushed down its slope" (seed: Int, from: Side) {
+  sea = Sea(Swell { height: 4.0, period: 8.0, seed, from })
+  flow = sea.flow(5.0, 1e-6, 1e-6, 20.0)
+  later = sea.flow(5.0, 1e-6, 1e-6, 20.0001)
+  rise = (sea.height(5.0, 20.001) - sea.height(5.0, 19.999)) / 0.002
+  slope = (sea.height(5.001, 20.0) - sea.height(4.999, 20.0)) / 0.002
+  expect flow.velocity.y.is_near(rise, 1e-3)
+  expect flow.acceleration.x.is_near(-gravity * slope, 1e-3)
+  expect ((later.velocity - flow.velocity).scale(1e4) - flow.acceleration).length() < 0.01
+}
