@@ -92,17 +92,19 @@ pub fn Sea.surface(self, left: F64, right: F64, pieces: Size, time: F64) -> Surf
 
 pub data Flow { velocity: Point, acceleration: Point }
 
-// Returns the water's mean motion over a block that's centered on `x`, and reaches down from the
-// surface. Waves that are short beside the block mostly cancel out.
-pub fn Sea.flow(self, x: F64, breadth: F64, depth: F64, time: F64) -> Flow {
+// Returns the water's mean motion over a block that reaches down from `top`, or from the surface if
+// that's lower. Waves die away with depth, and those that are short beside the block mostly cancel.
+pub fn Sea.flow(self, top: Point, breadth: F64, depth: F64, time: F64) -> Flow {
   require breadth > 0.0, depth > 0.0
 
+  x = top.x
+  cover = max(@height(x, time) - top.y, 0.0)
   strength = @strength(time)
   var velocity = point(0.0, 0.0), acceleration = point(0.0, 0.0)
   for wave in @waves {
     across = wave.number * breadth / 2.0
     down = wave.number.abs() * depth
-    felt = across.sin() / across * -(-down).expm1() / down
+    felt = across.sin() / across * -(-down).expm1() / down * (-wave.number.abs() * cover).exp()
     speed = strength * felt * wave.amplitude * wave.frequency
     sine = wave.angle(x, time).sin()
     cosine = wave.angle(x, time).cos()

@@ -33,11 +33,17 @@ test "the seed chooses the waves" {
 
 test "water at the surface rises with it, and is pushed down its slope" (seed: Int, from: Side) {
   sea = Sea(Swell { height: 4.0, period: 8.0, seed, from })
-  flow = sea.flow(5.0, 1e-6, 1e-6, 20.0)
-  later = sea.flow(5.0, 1e-6, 1e-6, 20.0001)
+  flow = sea.flow(point(5.0, 99.0), 1e-6, 1e-6, 20.0)
+  later = sea.flow(point(5.0, 99.0), 1e-6, 1e-6, 20.0001)
   rise = (sea.height(5.0, 20.001) - sea.height(5.0, 19.999)) / 0.002
   slope = (sea.height(5.001, 20.0) - sea.height(4.999, 20.0)) / 0.002
   expect flow.velocity.y.is_near(rise, 1e-3)
   expect flow.acceleration.x.is_near(-gravity * slope, 1e-3)
   expect ((later.velocity - flow.velocity).scale(1e4) - flow.acceleration).length() < 0.01
+}
+
+test "half a wavelength down, the water hardly moves" {
+  sea = Sea(Swell { height: 4.0, period: 8.0, chop: 0.0 })
+  expect sea.flow(point(0.0, 9.0), 1.0, 1.0, 20.0).velocity.length() > 1.5
+  expect sea.flow(point(0.0, -50.0), 1.0, 1.0, 20.0).velocity.length() < 0.1
 }

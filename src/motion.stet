@@ -1,0 +1,143 @@
+// Moves a hull through one small step of time, under its weight and the buoyancy of its wet part.
+import math { pi, tau }
+import ./geometry { Bounds, Point, Pose, point, rotate }
+import ./hull { Hull }
+import ./mass { Loading }
+import ./sea { Flow, Sea }
+import ./stability
+import ./water { Surface, gravity }
+
+pub const steps_per_second = 120
+pub const step_seconds = 1.0 / F64(steps_per_second)
+
+// Dampings are shares of the critical damping, at which a ship would settle without swinging.
+pub type Damping = F64 where 0.01 <= it <= 1.0, "must be from 0.01 to 1"
+const heave_damping = 0.25
+
+// Eddies add damping to a fast roll. This is the added rate of decay for each radian per second.
+const eddy_drag = 0.3
+
+// The anchor's pull toward x = 0, in m/s² for each metre. It's too soft to snub a wave.
+const mooring = 0.02
+
+// A hull that displaces fewer kilograms than this is clear of the water, and falls freely.
+const least_displacement = 0.01
+
+// A body's pose, the velocity of its origin, and its spin in radians per second.
+pub data Movement { pose: Pose, velocity: Point = point(0.0, 0.0), spin: F64 = 0.0 }
+
+// Returns the same movement, as that of a body whose origin is at `local`.
+pub fn Movement.about(self, local: Point) -> Movement {
+  arm = rotate(local, @pose.angle)
+  Movement {
+    pose: Pose { origin: @pose.origin + arm, angle: @pose.angle },
+    velocity: @velocity + point(-arm.y, arm.x).scale(@spin),
+    spin: @spin,
+  }
+}
+
+// Returns where the body is after one step at its present speeds.
+pub fn Movement.advanced(self) -> Movement {
+  origin = @pose.origin + @velocity.scale(step_seconds)
+  Movement { ..self, pose: Pose { origin, angle: @pose.angle + @spin * step_seconds } }
+}
+
+// What stays the same about a hull's response, for a whole voyage.
+pub type Dynamics {
+  hull: Hull,
+  hull_center: Point,
+  size: F64,        // the larger of the beam and the depth
+  added_mass: F64,  // kilograms of water that have to move with the hull
+  draft: F64,
+  metacentric_height: F64,
+  roll_damping: F64,
+}
+
+pub fn Dynamics.new(
+  hull: Hull,
+  loading: Loading,
+  at_rest: Pose,
+  roll_damping: Damping,
+) -> Dynamics {
+  // A cylinder's added mass, at the hull's larger dimension, also keeps the lightest hull slow
+  // enough for the time step, whichever way up it is.
+  size = max(hull.beam, hull.deck.height)
+  Dynamics {
+    hull,
+    hull_center: hull.center(),
+    size,
+    added_mass: water.density * hull.length * size * size * pi / 8.0,
+    draft: -Bounds.of(at_rest.place_all(hull.outline)).bottom,
+    metacentric_height: stability.metacentric_height(hull, loading, at_rest),
+    roll_damping,
+  }
+}
+
+fn Dynamics.inertia(self, loading: Loading) -> F64 {
+  offset = loading.center - @hull_center
+  loading.inertia + @added_mass * (@size * @size / 32.0 + offset.length_squared())
+}
+
+// Returns the radians per second of a small roll, for a ship of this metacentric height.
+fn Dynamics.roll_frequency(self, loading: Loading, metacentric_height: F64) -> F64 {
+  (F64(loading.kilograms) * gravity * metacentric_height / @inertia(loading)).sqrt()
+}
+
+// Returns the seconds that a small roll takes in still water, unless the ship has no stiffness.
+pub fn Dynamics.roll_period(self, loading: Loading) -> F64? {
+  if @metacentric_height <= 0.0 { return none }
+  tau / @roll_frequency(loading, @metacentric_height)
+}
+
+// Returns the waves from one side of the bounds to the other.
+fn surface_across(bounds: Bounds, sea: Sea, time: F64) -> Surface {
+  pieces = (bounds.width() / sea.sample_spacing()).ceil().to_int(1, 1 << 20)
+    else panic("a hull keeps its size")
+  sea.surface(bounds.left, bounds.right, max(pieces, 8), time)
+}
+
+// Returns the ship's movement one step after `time`.
+pub fn Dynamics.step(self, ship: Movement, loading: Loading, sea: Sea, time: F64) -> Movement {
+  // Forces move the center of gravity, and turn the ship about it.
+  var body = ship.about(loading.center)
+  outline = ship.pose.place_all(@hull.outline)
+  bounds = Bounds.of(outline)
+  wet = surface_across(bounds, sea, time).submerged(outline)
+  if geometry.centroid(wet) is some(center) and @hull.displacement(wet) > least_displacement {
+    flow = sea.flow(point(bounds.middle().x, bounds.top), @hull.beam, @draft, time)
+
+    // The pressure that would have held up and moved the displaced water acts on the hull instead.
+    // So on the face of a wave, buoyancy is square to the surface and not straight up.
+    buoyancy = (point(0.0, gravity) + flow.acceleration).scale(@hull.displacement(wet))
+    body.velocity = @next_velocity(body, loading, buoyancy, flow)
+    body.spin = @next_spin(body.spin, loading, (center - body.pose.origin).cross(buoyancy))
+  } else {
+    body.velocity.y -= gravity * step_seconds
+  }
+
+  body.advanced().about(loading.center.scale(-1.0))
+}
+
+fn Dynamics.next_velocity(
+  self,
+  body: Movement,
+  loading: Loading,
+  buoyancy: Point,
+  flow: Flow,
+) -> Point {
+  kilograms = F64(loading.kilograms)
+  moving_mass = kilograms + @added_mass
+  force = buoyancy + point(0.0, -gravity * kilograms) + flow.acceleration.scale(@added_mass)
+  acceleration = force.scale(1.0 / moving_mass) + point(-mooring * body.pose.origin.x, 0.0)
+
+  heave_frequency = (water.density * gravity * @hull.beam * @hull.length / moving_mass).sqrt()
+  drag = 2.0 * heave_damping * heave_frequency * step_seconds
+  (body.velocity + acceleration.scale(step_seconds)).mix(flow.velocity, drag / (1.0 + drag))
+}
+
+fn Dynamics.next_spin(self, spin: F64, loading: Loading, torque: F64) -> F64 {
+  // A tender ship is damped as if it had a little stiffness, or nothing would slow it.
+  frequency = @roll_frequency(loading, max(@metacentric_height, 0.05 * @hull.beam))
+  drag = (2.0 * @roll_damping * frequency + eddy_drag * spin.abs()) * step_seconds
+  (spin + torque / @inertia(loading) * step_seconds) / (1.0 + drag)
+}
