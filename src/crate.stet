@@ -1,0 +1,66 @@
+// One crate, on deck or in the sea.
+import json { Json }
+import ./geometry { point }
+import ./mass { Part, Tonnes }
+import ./motion { Movement, step_seconds }
+import ./sea { Sea }
+import ./ship { Extent, Name, Offset }
+import ./water { gravity }
+
+pub type SlipAngle = F64 where 0.0 <= it <= 80.0, "must be from 0 to 80 degrees"
+
+// A cube that stands on the deck, and starts with its middle at `x`.
+pub data Crate is Json {
+  name: Name,
+  tonnes: Tonnes,
+  x: Offset,
+  size: Extent = 1.2,
+  lashed: Bool = false,
+  slips_at: SlipAngle = 15.0,
+}
+
+// Once a crate is moving, it has this share of the friction that held it still.
+const sliding_friction = 0.8
+
+// How quickly the sea drags a lost crate along with it, as a rate per second.
+const water_drag = 2.5
+
+// The wind pushes a lost crate this many metres per second along with the waves.
+const leeway = 0.5
+
+pub fn Crate.part_at(self, x: F64, deck_height: F64) -> Part {
+  Part.block(@tonnes, point(x, deck_height + @size / 2.0), @size, @size)
+}
+
+// Returns a loose crate's speed along the deck, after one more step at this tilt.
+pub fn Crate.next_speed(self, speed: F64, tilt: F64) -> F64 {
+  slip = @slips_at.to_radians()
+  if speed == 0.0 and tilt.abs() <= slip { return 0.0 }
+
+  pulled = speed - gravity * tilt.sin() * step_seconds
+  friction = sliding_friction * slip.tan() * gravity * tilt.cos() * step_seconds
+  if pulled.abs() <= friction { 0.0 } else { pulled - friction.copysign(pulled) }
+}
+
+// Returns a lost crate's movement one step later. It falls, and then floats or sinks.
+pub fn Crate.drifted(self, adrift: Movement, sea: Sea, time: F64) -> Movement {
+  var next = adrift
+  top = adrift.pose.origin + point(0.0, @size / 2.0)
+  wet_share = min((sea.height(top.x, time) - top.y) / @size + 1.0, 1.0)
+  if wet_share <= 0.0 {
+    next.velocity.y -= gravity * step_seconds
+    return next.advanced()
+  }
+
+  // Half as much water as the crate displaces has to move with it.
+  kilograms = F64(@tonnes.units)
+  displaced = water.density * @size.powi(3) * wet_share
+  next.velocity.y += gravity * (displaced - kilograms) / (kilograms + displaced / 2.0)
+    * step_seconds
+
+  current = sea.flow(top, @size, @size, time).velocity + point(-sea.swell.from.sign * leeway, 0.0)
+  drag = water_drag * step_seconds
+  next.velocity = next.velocity.mix(current, drag)
+  next.spin *= 1.0 - drag
+  next.advanced()
+}
