@@ -1,0 +1,177 @@
+// All of a ship's crates: where each one is, how they meet each other and the rails, and what those
+// that are still aboard weigh.
+import math { pi }
+import ./crate { Crate }
+import ./geometry { point }
+import ./hull { Deck, Side }
+import ./mass { Loading, Part }
+import ./motion { Movement, step_seconds }
+import ./sea { Sea }
+
+// The fastest blow from a crate that a rail can take.
+pub type RailStrength = F64 where 0.0 <= it <= 100.0, "must be from 0 to 100 metres per second"
+
+// Past this tilt, a rail can't hold a crate that leans on it.
+const rail_tilt_limit = pi / 4.0
+
+// Crates that are closer than this, in metres, are already touching.
+const touching = 1e-9
+
+// A crate that goes over the edge tips outward at this many radians per second.
+const tumble = 1.5
+
+pub type Place = on_deck(x: F64, speed: F64) | overboard(Movement)
+
+pub type Item { pub readonly crate: Frozen<Crate>, pub readonly place: Place }
+  // Lashed cargo is always on deck, just where it was put.
+  claim if @crate.lashed { @place is :on_deck(x, _) and identical(x, @crate.x) }
+
+pub fn Item.is_aboard(self) -> Bool { @place is :on_deck(_, _) }
+
+pub type Cargo {
+  pub readonly items: List<Item>,  // from left to right, an order that sliding can't change
+  pub readonly broken_rails: List<Side> = [],
+  deck: Deck,
+  rail_holds: F64,
+}
+  claim every method { follows(old @items, @items) }
+
+// Whether `later` has the same crates as `earlier`, and none that was lost has come back.
+pub spec fn follows(earlier: [Item], later: [Item]) -> Bool {
+  later.size == earlier.size and every i in 0..earlier.size {
+    identical(later[i].crate, earlier[i].crate)
+      and (earlier[i].place is :on_deck(_, _) or later[i].place is :overboard(_))
+  }
+}
+
+pub type StowingProblem = off_deck(Text) | overlap(Text, Text)
+
+pub fn Cargo.new(crates: [Crate], deck: Deck, rail_holds: RailStrength) -> Cargo {
+  claim if succeeds {
+    result.aboard_count() == crates.size and result.overboard_count() == 0
+  }
+
+  in_order = crates.sorted_by(crate => crate.x)
+  for index, crate in in_order {
+    if not deck.spans(crate.x - crate.size / 2.0, crate.x + crate.size / 2.0) {
+      fail StowingProblem.off_deck(crate.name)
+    }
+
+    if index > 0 and gap(in_order[index - 1], in_order[index - 1].x, crate, crate.x) < -touching {
+      fail StowingProblem.overlap(in_order[index - 1].name, crate.name)
+    }
+  }
+
+  items = in_order.map(crate => Item { crate: Frozen.of(crate), place: :on_deck(crate.x, 0.0) })
+  Cargo { items, deck, rail_holds }
+}
+
+fn gap(one: Crate, one_x: F64, other: Crate, other_x: F64) -> F64 {
+  (other_x - one_x).abs() - (one.size + other.size) / 2.0
+}
+
+pub fn Cargo.aboard_count(self) -> Int { @items.count(item => item.place is :on_deck(_, _)) }
+pub fn Cargo.overboard_count(self) -> Int { @items.count(item => item.place is :overboard(_)) }
+
+pub proof fn every_crate_is_counted(cargo: Cargo) {
+  claim cargo.aboard_count() + cargo.overboard_count() == cargo.items.size
+}
+
+// Returns what the hull has to hold up: its fixed parts, and the crates that are still aboard.
+pub fn Cargo.loading(self, fixed: [Part]) -> Loading {
+  require not fixed.is_empty()
+  claim result.kilograms
+    == fixed.sum(part => part.kilograms)
+      + @items.sum(item => if item.place is :overboard(_) { 0 } else { item.crate.tonnes.units })
+
+  Loading.of(fixed + @items.filter_map(item => item.part(@deck.height)))
+}
+
+fn Item.part(self, deck_height: F64) -> Part? {
+  :on_deck(x, _) = @place else return none
+  @crate.part_at(x, deck_height)
+}
+
+// A ship that has lost crates is loaded, in weight, balance and inertia, just like one that never
+// had them.
+pub proof fn lost_crates_leave_no_trace(after_losses: Cargo, without: Cargo, fixed: [Part]) {
+  require not fixed.is_empty(), identical(after_losses.deck, without.deck)
+  require identical(without.items, after_losses.items.filter(item => item.place is :on_deck(_, _)))
+  claim identical(after_losses.loading(fixed), without.loading(fixed))
+}
+
+// Moves every loose or lost crate by one step.
+pub fn Cargo.step(edit self, ship: Movement, sea: Sea, time: F64) {
+  for index in 0..@items.size {
+    crate = @items[index].crate
+    if crate.lashed { continue }
+    place: Place = match @items[index].place {
+      :on_deck(x, speed) => @slide(index, x, speed, ship)
+      :overboard(adrift) => :overboard(crate.drifted(adrift, sea, time))
+    }
+
+    @items[index] = Item { crate, place }
+  }
+}
+
+// Returns where a loose crate is after one step. It may knock a neighbor along, or break a rail.
+fn Cargo.slide(edit self, index: Size, x: F64, old_speed: F64, ship: Movement) -> Place {
+  crate = copy @items[index].crate
+  tilt = geometry.within_half_turn(ship.pose.angle)
+  if tilt.abs() > pi / 2.0 { return :overboard(@launched(crate, x, old_speed, ship)) }
+
+  speed = crate.next_speed(old_speed, tilt)
+  if speed == 0.0 { return :on_deck(x, 0.0) }
+  side = if speed < 0.0 { Side.left } else { Side.right }
+  travel = speed.abs() * step_seconds
+
+  ahead = if side is :left { index - 1 } else { index + 1 }
+  if @items.get(ahead) is some(other) and other.place is :on_deck(other_x, _) {
+    room = gap(crate, x, other.crate, other_x)
+    if travel >= room {
+      return :on_deck(x + side.sign * max(room, 0.0), @collide(crate, speed, ahead, room))
+    }
+  }
+
+  to_edge = side.sign * (@deck.edge(side).x - x)
+  to_rail = to_edge - crate.size / 2.0
+  if travel >= to_rail and not @broken_rails.has(side) {
+    if speed.abs() <= @rail_holds and tilt.abs() <= rail_tilt_limit {
+      return :on_deck(x + side.sign * to_rail, 0.0)
+    }
+
+    @broken_rails.push(side)
+  }
+
+  next_x = x + side.sign * travel
+  if travel <= to_edge { return :on_deck(next_x, speed) }
+  var falling = @launched(crate, next_x, speed, ship)
+  falling.spin -= side.sign * tumble
+  :overboard(falling)
+}
+
+// Returns a crate's speed after it runs into the one at `ahead`, which was `room` metres away.
+fn Cargo.collide(edit self, crate: Crate, speed: F64, ahead: Size, room: F64) -> F64 {
+  other = @items[ahead].crate
+  :on_deck(other_x, other_speed) = @items[ahead].place else panic("only a crate on deck is hit")
+  if other.lashed { return 0.0 }
+  if (speed - other_speed) * speed <= 0.0 { return speed }
+
+  // A crate that only leans on another keeps pace with it. If it pushed, a row that's stopped at
+  // the rail would gather speed without moving.
+  if room <= touching {
+    return if other_speed * speed > 0.0 { other_speed } else { 0.0 }
+  }
+
+  other_share = F64(other.tonnes.units) / F64(crate.tonnes.units + other.tonnes.units)
+  shared = speed + (other_speed - speed) * other_share
+  @items[ahead] = Item { crate: other, place: :on_deck(other_x, shared) }
+  shared
+}
+
+// Returns a crate's own movement, as it leaves the deck.
+fn Cargo.launched(self, crate: Crate, x: F64, speed: F64, ship: Movement) -> Movement {
+  var free = ship.about(crate.part_at(x, @deck.height).center)
+  free.velocity += geometry.rotate(point(speed, 0.0), ship.pose.angle)
+  free
+}

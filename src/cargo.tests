@@ -1,0 +1,105 @@
+import ./geometry { Pose }
+import ./sea { Swell }
+
+const deck = Deck { left: -5.0, right: 5.0, height: 6.0 }
+
+fn loose(x: F64) -> Crate { Crate { name: "at {x}", tonnes: 2, x, size: 1.0 } }
+fn lashed(x: F64) -> Crate { Crate { ..loose(x), lashed: true } }
+
+// Holds the deck at one tilt, in degrees down to the right.
+fn Cargo.tilt(edit self, degrees: F64, steps: Int = 600) {
+  ship = Movement { pose: Pose { origin: point(0.0, -3.0), angle: -degrees.to_radians() } }
+  calm = Sea(Swell { height: 0.0, period: 8.0 })
+  for _ in 0..steps { @step(ship, calm, 0.0) }
+}
+
+// Returns the centimetre at which each crate stands, or none for a lost one.
+fn Cargo.positions(self) -> List<Int?> {
+  @items.map(item => if item.place is :on_deck(x, _) { (x * 100.0).round().to_int() } else { none })
+}
+
+test "crates have to stand on the deck, and apart" {
+  expect Cargo([loose(4.6)], deck, 2.0) fails StowingProblem.off_deck("at 4.6")
+  expect Cargo([loose(0.9), lashed(0.0)], deck, 2.0) fails StowingProblem.overlap("at 0", "at 0.9")
+  expect Cargo([loose(4.5), lashed(3.5)], deck, 2.0).positions() == [350, 450]
+}
+
+test "nothing moves on a deck that's tilted too little" {
+  var cargo = Cargo([loose(-2.0), loose(1.0)], deck, 2.0)
+  cargo.tilt(each(-14.9, 14.9))
+  expect cargo.positions() == [-200, 100]
+}
+
+test "a strong rail stops a row of crates, however long a heavy one leans on it" {
+  sign = each(-1.0, 1.0)
+  var cargo = Cargo([Crate { ..loose(3.0 * sign), tonnes: 900 }, loose(4.2 * sign)], deck, 2.0)
+  cargo.tilt(20.0 * sign, steps: 6000)
+  expect cargo.positions() == if sign > 0.0 { [350, 450] } else { [-450, -350] }
+  expect cargo.broken_rails == []
+}
+
+test "a fast crate breaks the rail and is lost, but lashed cargo holds back the one behind it" {
+  var cargo = Cargo([loose(-4.0), lashed(-1.0), loose(0.0)], deck, 2.0)
+  cargo.tilt(25.0)
+  expect cargo.positions() == [-200, -100, none]
+  expect cargo.broken_rails == [:right]
+  expect (cargo.aboard_count(), cargo.overboard_count()) == (2, 1)
+}
+
+test "a rail gives way on a deck that's too steep" {
+  var cargo = Cargo([loose(4.5)], deck, 100.0)
+  cargo.tilt(44.0)
+  expect cargo.positions() == [450]
+  cargo.tilt(46.0)
+  expect cargo.positions() == [none]
+}
+
+test "a sliding crate knocks along one that wouldn't have slipped" {
+  var cargo = Cargo([loose(-4.0), Crate { ..loose(0.0), slips_at: 60.0 }], deck, 2.0)
+  cargo.tilt(25.0)
+
+  // They meet at 3.67 m/s, go on together at half of that, and lose 2.97 m/s in each second.
+  // That takes 57 cm. The front one moves after its step of friction, 0.068 m/s slower for 0.62 s.
+  expect cargo.positions()[1] == 57 - 4
+}
+
+test "a ship that's upside down keeps only what's lashed, and only that weighs on it" {
+  fixed = [Part.block(98, point(0.0, 1.5), 1.0, 1.0)]
+  var cargo = Cargo([loose(-3.0), lashed(1.0), loose(4.0)], deck, 2.0)
+  expect cargo.loading(fixed).kilograms == 104_000
+
+  cargo.tilt(180.0, steps: 1)
+  expect cargo.positions() == [none, 100, none]
+  expect cargo.loading(fixed) == Cargo([lashed(1.0)], deck, 2.0).loading(fixed)
+  expect (cargo.loading(fixed).center - point(0.02, 1.6)).length() < 1e-12
+}
+
+type Slot = empty | loose(tonnes: mass.Tonnes, slips_at: u8) | lashed
+
+test "crates never pass through each other, or through a whole rail" (
+  slots: [Slot; 6],
+  tilts: [i8; 8],
+  rail_holds: u8,
+) {
+  var crates = List<Crate>()
+  for index, slot in slots {
+    x = F64(index) * 1.5 - 4.0
+    match slot {
+      :empty => {}
+      :lashed => crates.push(lashed(x))
+      :loose(tonnes, slips_at) =>
+        crates.push(Crate { ..loose(x), tonnes, slips_at: F64(slips_at % 30) })
+    }
+  }
+
+  var cargo = Cargo(crates, deck, F64(rail_holds % 10))
+  for tilt in tilts {
+    for _ in 0..30 {
+      cargo.tilt(F64(tilt) / 2.0, steps: 5)
+      aboard = cargo.positions().filter_map(x => x)
+      expect every i in 1..aboard.size { aboard[i] - aboard[i - 1] >= 99 }
+      expect aboard.all(x => x >= if cargo.broken_rails.has(:left) { -500 } else { -450 })
+      expect aboard.all(x => x <= if cargo.broken_rails.has(:right) { 500 } else { 450 })
+    }
+  }
+}
