@@ -4,7 +4,9 @@ import server/scenarios { CommandResult, run_command }
 const barge = `
   {
     "name": "Barge",
-    "hull": {"outline": "M 0 0 H 10 V 6 H 0 Z", "beam": 10, "length": 20, "tonnes": 615}
+    "hull": {"outline": "M 0 0 H 10 V 6 H 0 Z", "beam": 10, "length": 20, "tonnes": 615},
+    "swell": {"height": 0, "period": 8},
+    "seconds": 2
   }
   `
 
@@ -12,7 +14,7 @@ fn with_scene(scene: Str, commands: fn()) {
   scenarios.run(main, autostart: false, files: [("scene.json", scene)], commands)
 }
 
-test "a barge is reported at rest" with scenarios {
+test "a barge in a calm is reported" with scenarios {
   report = """
     Barge
 
@@ -21,10 +23,16 @@ test "a barge is reported at rest" with scenarios {
       Displaces     615.000 t (within 0.01%)
       Draft         3.00 m
       Floats        upright
+      Roll period   7.0 s
 
     Righting
       To the left   strongest at 43°, with an arm of 1.14 m; capsizes past 90°
       To the right  strongest at 43°, with an arm of 1.14 m; capsizes past 90°
+
+    In 2 s at sea, with seed 1
+      Rolls         0.0° to the left and 0.0° to the right
+      Heaves        0.00 m
+      Crates        0 aboard, 0 overboard
 
     """
   with_scene(barge, () => {

@@ -17,7 +17,7 @@ const heave_damping = 0.25
 // Eddies add damping to a fast roll. This is the added rate of decay for each radian per second.
 const eddy_drag = 0.3
 
-// The anchor's pull toward x = 0, in m/s² for each metre. It's too soft to snub a wave.
+// The anchor's pull, in m/s² for each metre of drift. It's too soft to snub a wave.
 const mooring = 0.02
 
 // A hull that displaces fewer kilograms than this is clear of the water, and falls freely.
@@ -49,6 +49,7 @@ pub type Dynamics {
   size: F64,        // the larger of the beam and the depth
   added_mass: F64,  // kilograms of water that have to move with the hull
   draft: F64,
+  anchor: F64,  // the x at which the center of gravity starts
   metacentric_height: F64,
   roll_damping: F64,
 }
@@ -68,6 +69,7 @@ pub fn Dynamics.new(
     size,
     added_mass: water.density * hull.length * size * size * pi / 8.0,
     draft: -Bounds.of(at_rest.place_all(hull.outline)).bottom,
+    anchor: at_rest.place(loading.center).x,
     metacentric_height: stability.metacentric_height(hull, loading, at_rest),
     roll_damping,
   }
@@ -128,7 +130,8 @@ fn Dynamics.next_velocity(
   kilograms = F64(loading.kilograms)
   moving_mass = kilograms + @added_mass
   force = buoyancy + point(0.0, -gravity * kilograms) + flow.acceleration.scale(@added_mass)
-  acceleration = force.scale(1.0 / moving_mass) + point(-mooring * body.pose.origin.x, 0.0)
+  acceleration =
+    force.scale(1.0 / moving_mass) + point(mooring * (@anchor - body.pose.origin.x), 0.0)
 
   heave_frequency = (water.density * gravity * @hull.beam * @hull.length / moving_mass).sqrt()
   drag = 2.0 * heave_damping * heave_frequency * step_seconds

@@ -1,11 +1,10 @@
 // The words that the command prints.
 import ./geometry { Bounds, Pose }
 import ./hull { Side }
-import ./mass { Loading }
 import ./rest { TooHeavy }
 import ./ship { Ship }
 import ./stability { Curve }
-import ./study { Study }
+import ./study { Study, is_capsized }
 
 pub fn too_heavy(ship: Ship, problem: TooHeavy) -> Text {
   weight = tonnes(F64(problem.kilograms))
@@ -13,18 +12,22 @@ pub fn too_heavy(ship: Ship, problem: TooHeavy) -> Text {
     + "and her whole hull displaces only {tonnes(problem.capacity)}"
 }
 
-pub fn summary(study: Study) -> Text {
-  at_rest(study.scene.ship, study.loading, study.at_rest) + righting(study.curves)
-}
+pub fn summary(study: Study) -> Text { at_rest(study) + righting(study.curves) + at_sea(study) }
 
-fn at_rest(ship: Ship, loading: Loading, pose: Pose) -> Text {
+fn at_rest(study: Study) -> Text {
+  ship = study.scene.ship
+  pose = study.at_rest
   draft = -Bounds.of(pose.place_all(ship.hull.outline)).bottom
   displaced = tonnes(rest.displaced(ship.hull, pose))
   "{ship.name}\n\nAt rest\n"
-    + row("Weight", tonnes(F64(loading.kilograms)))
+    + row("Weight", tonnes(F64(study.loading.kilograms)))
     + row("Displaces", "{displaced} (within {rest.tolerance * 100.0}%)")
     + row("Draft", "{draft.to_fixed(2)} m")
-    + row("Floats", attitude(pose.angle))
+    + row("Floats", attitude(pose))
+    + row(
+      "Roll period",
+      if study.roll_period is some(period) { "{period.to_fixed(1)} s" } else { "none" },
+    )
 }
 
 fn righting(curves: [Curve]) -> Text {
@@ -41,14 +44,23 @@ fn recovery(curve: Curve) -> Text {
   "{strongest}; capsizes past {limit.to_fixed(0)}°"
 }
 
+fn at_sea(study: Study) -> Text {
+  rolls = Side.all.map(side => "{study.largest_heel(side).to_fixed(1)}° to the {side.name}")
+  cargo = study.last_frame().cargo
+  "\nIn {study.scene.seconds} s at sea, with seed {study.scene.swell.seed}\n"
+    + row("Rolls", rolls.join(" and "))
+    + row("Heaves", "{study.heave().to_fixed(2)} m")
+    + row("Crates", "{cargo.aboard_count()} aboard, {cargo.overboard_count()} overboard")
+}
+
 fn row(label: Str, value: Str) -> Text { "  {label.pad_end(13)} {value}\n" }
 
 fn tonnes(kilograms: F64) -> Text { "{(kilograms / 1000.0).to_fixed(3)} t" }
 
-fn attitude(roll: F64) -> Text {
-  tilt = geometry.within_half_turn(roll)
+fn attitude(pose: Pose) -> Text {
+  tilt = geometry.within_half_turn(pose.angle)
   degrees = tilt.abs().to_degrees()
   if degrees < 0.05 { return "upright" }
   heel = "{degrees.to_fixed(1)}° to the {Side.lowered_by(tilt).name}"
-  if degrees > 90.0 { "capsized, {heel}" } else { "listing {heel}" }
+  if is_capsized(pose) { "capsized, {heel}" } else { "listing {heel}" }
 }

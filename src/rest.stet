@@ -21,16 +21,12 @@ pub fn wet_section(hull: Hull, pose: Pose) -> List<Point> {
 // Returns the kilograms of still water that the hull displaces.
 pub fn displaced(hull: Hull, pose: Pose) -> F64 { hull.displacement(wet_section(hull, pose)) }
 
-// Returns how the hull floats if it's held at an angle, but is free to rise and sink.
+// Returns how the hull floats if it's held at an angle, but is free to rise and sink. It has to be
+// light enough to float.
 pub fn float_at(hull: Hull, kilograms: Int, roll: F64) -> Pose {
-  claim fails == (F64(kilograms) >= hull.capacity())
-  claim if succeeds {
-    (displaced(hull, result) - F64(kilograms)).abs() <= 0.0001 * F64(kilograms)
-  }
+  claim (displaced(hull, result) - F64(kilograms)).abs() <= 0.0001 * F64(kilograms)
 
   weight = F64(kilograms)
-  if weight >= hull.capacity() { fail TooHeavy { kilograms, capacity: hull.capacity() } }
-
   bounds = Bounds.of(Pose { origin: point(0.0, 0.0), angle: roll }.place_all(hull.outline))
   var low = -bounds.top, high = -bounds.bottom
   for _ in 0..halvings {
@@ -62,6 +58,10 @@ pub fn settle(hull: Hull, loading: Loading) -> Pose {
   claim fails == (F64(loading.kilograms) >= hull.capacity())
   claim if succeeds {
     (displaced(hull, result) - F64(loading.kilograms)).abs() <= 0.0001 * F64(loading.kilograms)
+  }
+
+  if F64(loading.kilograms) >= hull.capacity() {
+    fail TooHeavy { kilograms: loading.kilograms, capacity: hull.capacity() }
   }
 
   // A ship that's balanced, but can't stay upright, falls to the right.

@@ -1,11 +1,16 @@
 // Reads the file in which the animator describes her scene, and checks that it makes sense.
 import json { Json }
+import ./cargo { Cargo, RailStrength }
+import ./crate { Crate }
 import ./drawing
 import ./hull { Beam, Hull, Length }
 import ./mass { Tonnes }
+import ./motion { Damping }
+import ./sea { Swell }
 import ./ship { Mast, Name, Ship, Weight }
+import ./voyage { Seconds }
 
-pub data Scene { ship: Ship }
+pub data Scene { ship: Ship, cargo: Cargo, roll_damping: Damping, swell: Swell, seconds: Seconds }
 
 pub data BadScene { message: Text }
 
@@ -14,9 +19,19 @@ data SceneFile is Json {
   hull: HullEntry,
   masts: List<Mast> = [],
   weights: List<Weight> = [],
+  crates: List<Crate> = [],
+  swell: Swell,
+  seconds: Seconds = 40,
 }
 
-data HullEntry is Json { outline: Text, beam: Beam, length: Length, tonnes: Tonnes }
+data HullEntry is Json {
+  outline: Text,
+  beam: Beam,
+  length: Length,
+  tonnes: Tonnes,
+  roll_damping: Damping = 0.08,
+  rail_holds: RailStrength = 3.0,
+}
 
 pub fn Scene.read(source: [u8]) -> Scene {
   file = json.decode_strict<SceneFile>(source, accepts_non_finite: false) catch e {
@@ -30,6 +45,13 @@ pub fn Scene.read(source: [u8]) -> Scene {
     }
   }
 
+  if file.swell.height > file.swell.breaking_height() {
+    limit = ((file.swell.breaking_height() * 100.0).floor() / 100.0).to_fixed(2)
+    fail BadScene {
+      message: "\"swell.height\": at this period, waves over {limit} metres would break",
+    }
+  }
+
   Scene {
     ship: Ship {
       name: file.name,
@@ -38,6 +60,22 @@ pub fn Scene.read(source: [u8]) -> Scene {
       weights: file.weights,
       masts: file.masts,
     },
+    cargo: stow(file.crates, hull, file.hull.rail_holds),
+    roll_damping: file.hull.roll_damping,
+    swell: file.swell,
+    seconds: file.seconds,
+  }
+}
+
+fn stow(crates: [Crate], hull: Hull, rail_holds: RailStrength) -> Cargo {
+  Cargo(crates, hull.deck, rail_holds) catch problem {
+    span = "x = {hull.deck.left.round_to(3)} to {hull.deck.right.round_to(3)}"
+    message = match problem {
+      :off_deck(name) => "the crate \"{name}\" isn't all on the deck, which runs from {span}"
+      :overlap(first, second) => "the crates \"{first}\" and \"{second}\" overlap"
+    }
+
+    fail BadScene { message }
   }
 }
 

@@ -6,7 +6,9 @@ const sample = `
     "name": "Barge",
     "hull": {"outline": "M 0 0 H 10 V 6 H 0 Z", "beam": 10, "length": 20, "tonnes": 300},
     "masts": [{"height": 20, "tonnes": 50, "x": 2}],
-    "weights": [{"name": "ballast", "tonnes": 150, "x": -1, "y": 1}]
+    "weights": [{"name": "ballast", "tonnes": 150, "x": -1, "y": 1}],
+    "crates": [{"name": "a", "tonnes": 1, "x": -3}, {"name": "b", "tonnes": 2, "x": 4, "lashed": true}],
+    "swell": {"height": 3, "period": 8, "from": "right"}
   }
   `
 
@@ -25,6 +27,13 @@ test "a mistake in a scene is named" {
     (`V 6 H 0`, `L 0 6 H 10`, `"hull.outline": the outline crosses or touches itself`),
     (`"x": 2`, `"x": 5.5`, `the mast at x = 5.5 isn't on the deck`),
     (`"masts"`, `"mast"`, `line 4: mast isn't allowed here. Did you mean masts?`),
+    (`"x": 4`, `"x": 4.5`, `the crate "b" isn't all on the deck, which runs from x = -5 to 5`),
+    (`"x": 4`, `"x": -2`, `the crates "a" and "b" overlap`),
+    (
+      `"period": 8`,
+      `"period": 3`,
+      `"swell.height": at this period, waves over 2.00 metres would break`,
+    ),
     (`Barge`, `Bar\nge`, `"name": must be one line of text`),
   )
   _ = Scene.read(sample.replace(good, bad)) catch e {

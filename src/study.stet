@@ -1,17 +1,82 @@
 // All that's worked out about a scene. The report and the pictures only present it.
-import ./geometry { Pose }
+import math { pi }
+import ./geometry { Bounds, Pose }
 import ./hull { Side }
 import ./mass { Loading }
+import ./motion { Dynamics }
 import ./rest
 import ./scene { Scene }
+import ./sea { Sea }
 import ./stability { Curve }
+import ./voyage { Frame, Setting }
 
-pub data Study { scene: Scene, loading: Loading, at_rest: Pose, curves: List<Curve> }
+pub data Study {
+  scene: Scene,
+  loading: Loading,  // as stowed, like the next three
+  at_rest: Pose,
+  roll_period: F64?,
+  curves: List<Curve>,
+  sea: Sea,
+  frames: List<Frame>,
+} where frames.size > 0
 
-pub fn Study.new(take scene: Scene) -> Study {
+// The kilograms of the hull, the weights, the masts and the crates that are aboard.
+spec fn total_weight(scene: Scene) -> Int {
+  scene.ship.tonnes.units
+    + scene.ship.weights.sum(weight => weight.tonnes.units)
+    + scene.ship.masts.sum(mast => mast.tonnes.units)
+    + scene.cargo.items.sum(item => if item.place is :overboard(_) {
+      0
+    } else {
+      item.crate.tonnes.units
+    })
+}
+
+pub fn Study.new(scene: Scene) -> Study {
+  claim fails == (F64(total_weight(scene)) >= scene.ship.hull.capacity())
+  claim if succeeds {
+    (rest.displaced(scene.ship.hull, result.at_rest) - F64(total_weight(scene))).abs()
+      <= 0.0001 * F64(total_weight(scene))
+  }
+
   hull = scene.ship.hull
-  loading = Loading.of(scene.ship.fixed_parts())
+  fixed = scene.ship.fixed_parts()
+  loading = scene.cargo.loading(fixed)
   at_rest = rest.settle(hull, loading)
-  curves = Side.all.map(side => Curve(hull, loading, side))
-  Study { scene, loading, at_rest, curves }
+
+  // A ship that can only rest capsized starts upright, so that the film shows her going over.
+  start = if is_capsized(at_rest) { rest.float_at(hull, loading.kilograms, 0.0) } else { at_rest }
+  dynamics = Dynamics(hull, loading, start, scene.roll_damping)
+  sea = Sea(scene.swell)
+  setting = Setting { dynamics, deck: hull.deck, fixed, sea }
+  Study {
+    scene,
+    loading,
+    at_rest,
+    roll_period: if is_capsized(at_rest) { none } else { dynamics.roll_period(loading) },
+    curves: Side.all.map(side => Curve(hull, loading, side)),
+    sea,
+    frames: voyage.sail(setting, start, scene.cargo, scene.seconds),
+  }
+}
+
+pub fn is_capsized(pose: Pose) -> Bool { geometry.within_half_turn(pose.angle).abs() > pi / 2.0 }
+
+pub fn Study.last_frame(self) -> read Frame { @frames[@frames.size - 1] }
+
+// Returns the most degrees that the ship heels toward this side.
+pub fn Study.largest_heel(self, side: Side) -> F64 {
+  var largest = 0.0
+  for frame in @frames {
+    heel = -side.sign * frame.pose.angle.to_degrees()
+    if heel > largest { largest = heel }
+  }
+
+  largest
+}
+
+// Returns the metres between the highest and the lowest that the middle of the hull gets.
+pub fn Study.heave(self) -> F64 {
+  center = @scene.ship.hull.center()
+  Bounds.of(@frames.map(frame => frame.pose.place(center))).height()
 }

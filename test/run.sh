@@ -3,7 +3,8 @@
 set -eu
 
 cat > barge.json <<'SCENE'
-{"hull": {"outline": "M 0 0 H 10 V 6 H 0 Z", "beam": 10, "length": 20, "tonnes": 615}}
+{"hull": {"outline": "M 0 0 H 10 V 6 H 0 Z", "beam": 10, "length": 20, "tonnes": 615},
+ "swell": {"height": 3, "period": 8}}
 SCENE
 "$PROGRAM" barge.json > report
 grep -q 'Draft  *3.00 m' report

@@ -1,0 +1,63 @@
+import ./geometry { point }
+import ./sea { Swell }
+
+const radio_ship: [u8] = embed "../scenes/radio-ship.json"
+
+fn study_with(height: F64, seed: Int = 1964, seconds: voyage.Seconds = 30) -> Study {
+  scene = Scene.read(radio_ship)
+  Study(Scene { ..scene, seconds, swell: Swell { ..scene.swell, height, seed } })
+}
+
+test "in a calm, the ship stays at rest, and her deck stays dry" {
+  study = study_with(0.0)
+  for frame in study.frames {
+    expect (frame.pose.origin - study.at_rest.origin).length() < 1e-6
+    expect frame.awash.is_empty() and frame.cargo == study.scene.cargo
+  }
+}
+
+test "the seed alone decides the voyage" {
+  expect study_with(5.0, seed: 3).frames == study_with(5.0, seed: 3).frames
+  expect study_with(5.0, seed: 3).last_frame().pose != study_with(5.0, seed: 4).last_frame().pose
+}
+
+test "in a storm, water comes over where the deck's edge is under it, and crates are lost" {
+  study = study_with(10.0, seed: each(1..6))
+  deck = study.scene.ship.hull.deck
+  for index, frame in study.frames {
+    for (side, x) in [(Side.left, deck.left), (Side.right, deck.right)] {
+      edge = frame.pose.place(point(x, deck.height))
+      expect frame.awash.has(side) == (study.sea.height(edge.x, F64(index) / 24.0) > edge.y)
+    }
+
+    aboard = frame.cargo.items.filter(item => item.is_aboard())
+    expect frame.loading.kilograms == 1_600_000 + aboard.sum(item => item.crate.tonnes.units)
+  }
+
+  expect study.frames.any(frame => not frame.awash.is_empty())
+  expect study.last_frame().cargo.overboard_count() > 0
+}
+
+// The crate is a tenth of the whole weight, and lists the barge enough to slide off.
+const overloaded = `
+  {
+    "hull": {"outline": "M 0 0 H 10 V 6 H 0 Z", "beam": 10, "length": 20, "tonnes": 410, "rail_holds": 0},
+    "crates": [{"name": "lead", "tonnes": 41, "x": 4, "size": 2, "slips_at": 5}],
+    "swell": {"height": 0, "period": 8},
+    "seconds": 120
+  }
+  `
+
+test "a ship that loses a crate rises, and comes upright" {
+  study = Study(Scene.read(overloaded))
+  expect study.at_rest.angle.to_degrees() < -5.0
+  expect study.last_frame().pose.origin.y.is_near(-2.0, 0.001)
+  expect study.last_frame().pose.angle.abs() < 0.001
+}
+
+test "a ship that's too top-heavy starts upright, and goes over" {
+  mast = `"masts": [{"height": 40, "tonnes": 150}], "crates"`
+  study = Study(Scene.read(overloaded.replace(`"crates"`, mast)))
+  expect is_capsized(study.at_rest) and study.roll_period is none
+  expect study.frames[0].pose.angle == 0.0 and is_capsized(study.last_frame().pose)
+}

@@ -1,0 +1,62 @@
+// Runs the ship and her cargo through the sea, and keeps what each frame of the film needs.
+import ./cargo { Cargo, follows }
+import ./geometry { Pose }
+import ./hull { Deck, Side }
+import ./mass { Loading, Part }
+import ./motion { Dynamics, Movement, step_seconds, steps_per_second }
+import ./sea { Sea }
+
+pub const frames_per_second = 24
+const steps_per_frame = steps_per_second / frames_per_second
+
+pub type Seconds = Int where 1 <= it <= 3600
+
+// `awash` lists the sides over which water is coming.
+pub data Frame { time: F64, pose: Pose, cargo: Cargo, loading: Loading, awash: List<Side> }
+
+// What doesn't change during a voyage.
+pub data Setting { dynamics: Dynamics, deck: Deck, fixed: List<Part>, sea: Sea }
+  where fixed.size > 0
+
+// Returns the frames from time 0 to the end, both included.
+pub fn sail(setting: Setting, start: Pose, stowed: Cargo, seconds: Seconds) -> List<Frame> {
+  claim result.size == seconds * frames_per_second + 1
+
+  // Each frame has just the crates that were stowed, and one that's lost stays lost.
+  claim every frame in result { follows(stowed.items, frame.cargo.items) }
+  claim every i in 1..result.size { follows(result[i - 1].cargo.items, result[i].cargo.items) }
+
+  // The hull is only ever moved under the loading of the cargo as it is then.
+  claim before Dynamics.step(_, _, loading, _, _) {
+    last Cargo.loading returned latest and identical(loading, latest)
+  }
+
+  var ship = Movement { pose: start }, cargo = copy stowed
+  var frames: List<Frame> = [setting.frame(0, start, cargo)]
+  for index in 0..seconds * frames_per_second {
+    invariant follows(stowed.items, cargo.items)
+    invariant every frame in frames { follows(stowed.items, frame.cargo.items) }
+
+    for step in index * steps_per_frame..(index + 1) * steps_per_frame {
+      invariant follows(stowed.items, cargo.items)
+
+      time = F64(step) * step_seconds
+      cargo.step(ship, setting.sea, time)
+      ship = setting.dynamics.step(ship, cargo.loading(setting.fixed), setting.sea, time)
+    }
+
+    frames.push(setting.frame(index + 1, ship.pose, cargo))
+  }
+
+  frames
+}
+
+fn Setting.frame(self, index: Int, pose: Pose, cargo: Cargo) -> Frame {
+  time = F64(index) / F64(frames_per_second)
+  awash = Side.all.filter(side => {
+    edge = pose.place(@deck.edge(side))
+    edge.y < @sea.height(edge.x, time)
+  })
+
+  Frame { time, pose, cargo, loading: cargo.loading(@fixed), awash }
+}
