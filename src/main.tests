@@ -40,6 +40,24 @@ test "a barge in a calm is reported" with scenarios {
   })
 }
 
+test "a crate that's lost is in the count, the list and the log" with scenarios {
+  crates = `
+    "crates": [
+      {"name": "lead", "tonnes": 41, "x": 4, "size": 2, "slips_at": 2},
+      {"name": "tea", "tonnes": 0.1, "x": 0, "lashed": true}
+    ],
+    "seconds": 10
+    `
+  scene = barge.replace(`"seconds": 2`, crates).replace("615", `410, "rail_holds": 0`)
+  with_scene(scene, () => {
+    report = run_command("scene.json").stdout
+    expect report.contains("1 aboard, 1 overboard\n")
+    expect report.contains(" tea: aboard, lashed\n") and report.contains(" lead: overboard\n")
+    events = (report.cut_text("Log\n").1 else "").lines().map(line => "{line[16..]}")
+    expect events == ["The right rail gives way", "Starts to slide: lead", "Overboard: lead"]
+  })
+}
+
 test "a ship that's too heavy to float is reported" with scenarios {
   stderr = "heavy-seas: Barge is too heavy to float: she weighs 1230.500 t, "
     + "and her whole hull displaces only 1230.000 t\n"

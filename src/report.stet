@@ -1,6 +1,8 @@
 // The words that the command prints.
+import ./cargo { Item }
 import ./geometry { Bounds, Pose }
 import ./hull { Side }
+import ./logbook
 import ./rest { TooHeavy }
 import ./ship { Ship }
 import ./stability { Curve }
@@ -12,7 +14,9 @@ pub fn too_heavy(ship: Ship, problem: TooHeavy) -> Text {
     + "and her whole hull displaces only {tonnes(problem.capacity)}"
 }
 
-pub fn summary(study: Study) -> Text { at_rest(study) + righting(study.curves) + at_sea(study) }
+pub fn summary(study: Study) -> Text {
+  at_rest(study) + righting(study.curves) + at_sea(study) + log(study)
+}
 
 fn at_rest(study: Study) -> Text {
   ship = study.scene.ship
@@ -51,6 +55,23 @@ fn at_sea(study: Study) -> Text {
     + row("Rolls", rolls.join(" and "))
     + row("Heaves", "{study.heave().to_fixed(2)} m")
     + row("Crates", "{cargo.aboard_count()} aboard, {cargo.overboard_count()} overboard")
+    + cargo.items.map(item => row("", "{item.crate.name}: {fate(item)}")).join("")
+}
+
+fn fate(item: Item) -> Str {
+  if not item.is_aboard() {
+    "overboard"
+  } else if item.crate.lashed {
+    "aboard, lashed"
+  } else {
+    "aboard"
+  }
+}
+
+fn log(study: Study) -> Text {
+  lines = logbook.entries(study.frames)
+    .map(entry => row("{entry.time().to_fixed(2)} s".pad_start(9), entry.event.words()))
+  if lines.is_empty() { "" } else { "\nLog\n" + lines.join("") }
 }
 
 fn row(label: Str, value: Str) -> Text { "  {label.pad_end(13)} {value}\n" }

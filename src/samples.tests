@@ -3,6 +3,17 @@ import ./drawing
 import ./geometry { Point }
 import ./hull { Hull }
 import ./mass { Loading }
+import ./scene { Scene }
+import ./sea { Swell }
+import ./study { Study }
+
+pub const radio_ship: [u8] = embed "../scenes/radio-ship.json"
+
+// Sails the sample scene for 30 s, in waves of this height.
+pub fn radio_ship_in(height: F64, seed: Int = 1964) -> Study {
+  scene = Scene.read(radio_ship)
+  Study(Scene { ..scene, seconds: 30, swell: Swell { ..scene.swell, height, seed } })
+}
 
 // This is 10 m wide, 6 m deep and 20 m long, so each metre of draft displaces 205 t.
 pub fn barge() -> Hull { Hull(drawing.read_outline("M 0 0 H 10 V 6 H 0"), 10.0, 20.0) }

@@ -1,15 +1,8 @@
 import ./geometry { point }
-import ./sea { Swell }
-
-const radio_ship: [u8] = embed "../scenes/radio-ship.json"
-
-fn study_with(height: F64, seed: Int = 1964, seconds: voyage.Seconds = 30) -> Study {
-  scene = Scene.read(radio_ship)
-  Study(Scene { ..scene, seconds, swell: Swell { ..scene.swell, height, seed } })
-}
+import ./samples { radio_ship_in }
 
 test "in a calm, the ship stays at rest, and her deck stays dry" {
-  study = study_with(0.0)
+  study = radio_ship_in(0.0)
   for frame in study.frames {
     expect (frame.pose.origin - study.at_rest.origin).length() < 1e-6
     expect frame.awash.is_empty() and frame.cargo == study.scene.cargo
@@ -17,12 +10,13 @@ test "in a calm, the ship stays at rest, and her deck stays dry" {
 }
 
 test "the seed alone decides the voyage" {
-  expect study_with(5.0, seed: 3).frames == study_with(5.0, seed: 3).frames
-  expect study_with(5.0, seed: 3).last_frame().pose != study_with(5.0, seed: 4).last_frame().pose
+  expect radio_ship_in(5.0, seed: 3).frames == radio_ship_in(5.0, seed: 3).frames
+  expect radio_ship_in(5.0, seed: 3).last_frame().pose
+    != radio_ship_in(5.0, seed: 4).last_frame().pose
 }
 
 test "in a storm, water comes over where the deck's edge is under it, and crates are lost" {
-  study = study_with(10.0, seed: each(1..6))
+  study = radio_ship_in(10.0, seed: each(1..6))
   deck = study.scene.ship.hull.deck
   for index, frame in study.frames {
     for (side, x) in [(Side.left, deck.left), (Side.right, deck.right)] {
