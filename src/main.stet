@@ -1,16 +1,19 @@
 import cli
 import io
 import system
+import ./chart
 import ./report
 import ./scene { Scene }
 import ./study { Study }
 
-// Floats the ship that a scene describes, and prints a report.
+// Floats the ship that a scene describes, prints a report, and saves chart.svg in FOLDER.
 data Options {
-  scene: cli.File,  // a JSON file, as README.md describes
+  scene: cli.File,   // a JSON file, as README.md describes
+  folder: cli.File,  // where to save the pictures
+  seed: Int?,        // use this seed for the waves, in place of the scene's
 }
 
-Options is cli.Cli { scene as "SCENE" }
+Options is cli.Cli { scene as "SCENE", folder as "FOLDER" }
 
 table Trouble | exit_code: u8 {
   too_heavy   | 1
@@ -27,13 +30,27 @@ fn read_scene(file: cli.File) -> Scene {
   }
 }
 
+fn save_picture(options: Options, name: Str, picture: Str) {
+  path: Path = "{options.folder.path()}/{name}"
+  if io.is_same_file(path, options.scene.path()) {
+    fail Failure { trouble: :lost_output, message: "saving {name} would overwrite the scene" }
+  }
+
+  io.make_folders(options.folder.path())
+  io.save(path, picture)
+}
+
 fn run(options: Options) {
-  scene = read_scene(options.scene)
+  var scene = read_scene(options.scene)
+  if options.seed is some(seed) { scene.swell.seed = seed }
   study = Study(scene) catch e {
     fail Failure { trouble: :too_heavy, message: report.too_heavy(scene.ship, e) }
   }
 
-  io.write_stdout(report.summary(study)) catch e {
+  {
+    save_picture(options, "chart.svg", chart.draw(study))
+    io.write_stdout(report.summary(study))
+  } catch io.Error(e) {
     fail Failure { trouble: :lost_output, message: "{e}" }
   }
 }

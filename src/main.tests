@@ -1,5 +1,5 @@
 // These tests run the real main on a simulated machine.
-import server/scenarios { CommandResult, run_command }
+import server/scenarios { CommandResult, read_file, run_command, write_file }
 
 const barge = `
   {
@@ -36,7 +36,8 @@ test "a barge in a calm is reported" with scenarios {
 
     """
   with_scene(barge, () => {
-    expect run_command("scene.json") == CommandResult { stdout: report }
+    expect run_command("scene.json out") == CommandResult { stdout: report }
+    expect (read_file("out/chart.svg") else "").contains("1.14 m at 43°")
   })
 }
 
@@ -50,7 +51,7 @@ test "a crate that's lost is in the count, the list and the log" with scenarios 
     `
   scene = barge.replace(`"seconds": 2`, crates).replace("615", `410, "rail_holds": 0`)
   with_scene(scene, () => {
-    report = run_command("scene.json").stdout
+    report = run_command("scene.json out").stdout
     expect report.contains("1 aboard, 1 overboard\n")
     expect report.contains(" tea: aboard, lashed\n") and report.contains(" lead: overboard\n")
     events = (report.cut_text("Log\n").1 else "").lines().map(line => "{line[16..]}")
@@ -62,15 +63,36 @@ test "a ship that's too heavy to float is reported" with scenarios {
   stderr = "heavy-seas: Barge is too heavy to float: she weighs 1230.500 t, "
     + "and her whole hull displaces only 1230.000 t\n"
   with_scene(barge.replace("615", "1230.5"), () => {
-    expect run_command("scene.json") == CommandResult { exit_code: 1, stderr }
+    expect run_command("scene.json out") == CommandResult { exit_code: 1, stderr }
+    expect read_file("out/chart.svg") is none
   })
 }
 
 test "a scene that's missing or wrong is refused" with scenarios {
   with_scene("\{}", () => {
-    expect run_command("x")
+    expect run_command("x out")
       == CommandResult { exit_code: 2, stderr: "heavy-seas: \"x\": no such file or folder\n" }
-    expect run_command("scene.json")
+    expect run_command("scene.json out")
       == CommandResult { exit_code: 2, stderr: "heavy-seas: scene.json: \"hull\": is needed\n" }
+  })
+}
+
+test "--seed takes the place of the scene's seed" with scenarios {
+  stormy = barge.replace(`"height": 0`, `"height": 5, "seed": 7`).replace(`ds": 2`, `ds": 9`)
+  with_scene(stormy, () => {
+    expect run_command("scene.json out --seed 7") == run_command("scene.json out")
+    expect run_command("scene.json out --seed 8").stdout.replace("seed 8", "seed 7")
+      != run_command("scene.json out").stdout
+  })
+}
+
+test "a picture that can't be saved is reported, and never replaces the scene" with scenarios {
+  with_scene(barge, () => {
+    expect run_command("scene.json scene.json").exit_code == 3
+
+    write_file("chart.svg", barge)
+    stderr = "heavy-seas: saving chart.svg would overwrite the scene\n"
+    expect run_command("chart.svg .") == CommandResult { exit_code: 3, stderr }
+    expect read_file("chart.svg") == barge
   })
 }

@@ -1,7 +1,7 @@
 // All that's worked out about a scene. The report and the pictures only present it.
 import math { pi }
 import ./geometry { Bounds, Pose }
-import ./hull { Side }
+import ./hull { Hull, Side }
 import ./mass { Loading }
 import ./motion { Dynamics }
 import ./rest
@@ -18,6 +18,7 @@ pub data Study {
   curves: List<Curve>,
   sea: Sea,
   frames: List<Frame>,
+  ending_curves: List<Curve>,  // for the cargo as it ends up, or empty if it's as it began
 } where frames.size > 0
 
 // The kilograms of the hull, the weights, the masts and the crates that are aboard.
@@ -49,15 +50,22 @@ pub fn Study.new(scene: Scene) -> Study {
   dynamics = Dynamics(hull, loading, start, scene.roll_damping)
   sea = Sea(scene.swell)
   setting = Setting { dynamics, deck: hull.deck, fixed, sea }
+  frames = voyage.sail(setting, start, scene.cargo, scene.seconds)
+  ending = frames[frames.size - 1].loading
   Study {
     scene,
     loading,
     at_rest,
     roll_period: if is_capsized(at_rest) { none } else { dynamics.roll_period(loading) },
-    curves: Side.all.map(side => Curve(hull, loading, side)),
+    curves: both_curves(hull, loading),
     sea,
-    frames: voyage.sail(setting, start, scene.cargo, scene.seconds),
+    frames,
+    ending_curves: if ending == loading { [] } else { both_curves(hull, ending) },
   }
+}
+
+fn both_curves(hull: Hull, loading: Loading) -> List<Curve> {
+  Side.all.map(side => Curve(hull, loading, side))
 }
 
 pub fn is_capsized(pose: Pose) -> Bool { geometry.within_half_turn(pose.angle).abs() > pi / 2.0 }
