@@ -42,6 +42,15 @@ pub fn Bounds.of(points: [Point]) -> Bounds {
   Bounds { left: low.x, right: high.x, bottom: low.y, top: high.y }
 }
 
+pub fn Bounds.around(middle: Point, width: F64, height: F64) -> Bounds {
+  half = point(width, height).scale(0.5)
+  Bounds.of([middle - half, middle + half])
+}
+
+pub fn Bounds.corners(self) -> List<Point> {
+  [point(@left, @bottom), point(@right, @bottom), point(@right, @top), point(@left, @top)]
+}
+
 pub fn Bounds.width(self) -> F64 { @right - @left }
 pub fn Bounds.height(self) -> F64 { @top - @bottom }
 pub fn Bounds.middle(self) -> Point { point((@left + @right) / 2.0, (@bottom + @top) / 2.0) }

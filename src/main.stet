@@ -2,11 +2,13 @@ import cli
 import io
 import system
 import ./chart
+import ./film
 import ./report
 import ./scene { Scene }
 import ./study { Study }
 
-// Floats the ship that a scene describes, prints a report, and saves chart.svg in FOLDER.
+// Floats the ship that a scene describes, prints a report, and saves film.svg and chart.svg in
+// FOLDER.
 data Options {
   scene: cli.File,   // a JSON file, as README.md describes
   folder: cli.File,  // where to save the pictures
@@ -48,6 +50,7 @@ fn run(options: Options) {
   }
 
   {
+    save_picture(options, "film.svg", film.draw(study))
     save_picture(options, "chart.svg", chart.draw(study))
     io.write_stdout(report.summary(study))
   } catch io.Error(e) {

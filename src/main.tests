@@ -64,7 +64,7 @@ test "a ship that's too heavy to float is reported" with scenarios {
     + "and her whole hull displaces only 1230.000 t\n"
   with_scene(barge.replace("615", "1230.5"), () => {
     expect run_command("scene.json out") == CommandResult { exit_code: 1, stderr }
-    expect read_file("out/chart.svg") is none
+    expect read_file("out/film.svg") is none and read_file("out/chart.svg") is none
   })
 }
 
