@@ -1,5 +1,6 @@
 // Draws the ship's parts where they stand on the hull, which is always 1,000 units wide.
 import markup
+import ./crate { Crate }
 import ./geometry { Bounds, Point, point }
 import ./hull { Deck, Hull, Side }
 import ./ship { Mast, Ship, Weight }
@@ -98,4 +99,29 @@ fn weight(load: Weight, deck: Deck, camera: Camera) -> Html {
 fn label(name: Str, center: Point, width: F64, height: F64, color: Str) -> Html {
   size = min(1.6 * width / F64(max(name.char_count(), 1)), 0.6 * height).to_int_clamped(1, 52)
   svg.text(center + point(0.0, 0.33 * F64(size)), name, size, color, "middle")
+}
+
+// Draws a crate that's centered on the origin. A lashed one has two straps over it.
+pub fn packing_case(box: Crate, camera: Camera) -> Html {
+  size = box.size * camera.scale
+  half = short(size / 2.0)
+  color = if box.lashed { "#7f9a6b" } else { "#e0a85c" }
+  slats = "M{-half} {short(-size / 4.0)}H{half}M{-half} {short(size / 4.0)}H{half}"
+  var drawing: Html = """
+    <path d="M{-half} {-half}H{half}V{half}H{-half}Z{slats}" fill="{color}" stroke="#3b2711" stroke-width="1.2"/>
+
+    """
+  if box.lashed {
+    reach = short(0.7 * size)
+    straps = "M{-reach} {half}L{-half} {-half}H{half}L{reach} {half}"
+    drawing.add("<path d='{straps}' fill='none' stroke='#ffd84d' stroke-width='2.5'/>\n")
+  }
+
+  drawing.add(label(box.name, point(0.0, 0.0), size, size / 2.0, "#24170a"))
+  drawing
+}
+
+// Draws a rail that stands on the origin.
+pub fn rail() -> Html {
+  "<path d='M0 0V-85M-9 -85H9M-7 -45H7' stroke='#f4f1e8' stroke-width='3'/>\n"
 }

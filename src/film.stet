@@ -4,7 +4,7 @@ import markup
 import ./animation { Reel }
 import ./artwork
 import ./geometry { Bounds, Point, Pose, point }
-import ./hull { Hull }
+import ./hull { Hull, Side }
 import ./study { Study }
 import ./svg { Camera, short }
 
@@ -23,14 +23,17 @@ const distant_keys_per_second = 4
 // What the parts of the drawing share. `view` is what the wide shot takes in, in metres.
 type Stage { study: read Study, reel: Reel, camera: Camera, view: Bounds }
 
-pub fn draw(study: Study) -> Text {
-  stage = Stage {
+fn Stage.new(study: Study) -> Stage {
+  Stage {
     study,
     reel: Reel { seconds: study.scene.seconds },
     camera: artwork.units(study.scene.ship.hull),
     view: wide_view(study),
   }
+}
 
+pub fn draw(study: Study) -> Text {
+  stage = Stage(study)
   body: Html = """
     {scenery}<defs>{stage.waves()}{stage.world()}</defs>
     <rect width="{svg.width}" height="{shot_height}" fill="url(#sky)"/><use href="#clouds"/>
@@ -94,16 +97,73 @@ fn Stage.world(self) -> Html {
     <g id="world">
     <g fill="#6d8794">{@distant_waves(5.0)}</g><g fill="#476f7e">{@distant_waves(2.2)}</g>
     <use href="#waves" fill="url(#deep)"/>
-    {@on_ship(artwork.ship(@study.scene.ship))}
+    {@lost_crates()}{@on_ship(@ship())}
     <use href="#waves" fill="url(#deep)" fill-opacity="0.55" stroke="#e3f4f1" stroke-width="2.5"/>
     </g>
     """
 }
 
+fn Stage.ship(self) -> Html {
+  var drawing = artwork.ship(@study.scene.ship)
+  for side in Side.all { drawing.add(@rail(side)) }
+  for index in 0..@study.scene.cargo.items.size { drawing.add(@crate_on_deck(index)) }
+  drawing
+}
+
+// A broken rail hangs over the side.
+fn Stage.rail(self, side: Side) -> Html {
+  angles = @study.frames.map(frame => if frame.cargo.broken_rails.has(side) {
+    -side.sign * 2.2
+  } else {
+    0.0
+  })
+
+  svg.placed(
+    @camera.show(@study.scene.ship.hull.deck.edge(side)),
+    @reel.turning(angles, artwork.rail()),
+  )
+}
+
+fn Stage.crate_on_deck(self, index: Size) -> Html {
+  crate = @study.scene.cargo.items[index].crate
+  var x = crate.x, path = List<Point>()
+  for frame in @study.frames {
+    if frame.cargo.items[index].place is :on_deck(now, _) { x = now }
+    path.push(@camera.show(crate.part_at(x, @study.scene.ship.hull.deck.height).center))
+  }
+
+  is_aboard = @study.frames.map(frame => frame.cargo.items[index].is_aboard())
+  @reel.showing(is_aboard, @reel.moving(path, artwork.packing_case(crate, @camera)))
+}
+
+// Lost crates are drawn behind the ship, since they may drift back past her.
+fn Stage.lost_crates(self) -> Html {
+  var drawing: Html = ""
+  for index, item in @study.scene.cargo.items {
+    adrift = @study.frames.filter_map(frame => {
+      :overboard(movement) = frame.cargo.items[index].place else return none
+      movement.pose
+    })
+
+    first = adrift.first() else continue
+
+    // Until it's lost, it waits unseen where it will first appear.
+    poses = List.filled(@study.frames.size - adrift.size, first) + adrift
+    is_lost = @study.frames.map(frame => not frame.cargo.items[index].is_aboard())
+    drawing.add(@reel.showing(is_lost, @posed(poses, artwork.packing_case(item.crate, @camera))))
+  }
+
+  drawing
+}
+
+fn Stage.posed(self, poses: [Pose], drawing: Html) -> Html {
+  turned = @reel.turning(poses.map(pose => pose.angle), drawing)
+  @reel.moving(poses.map(pose => @camera.show(pose.origin)), turned)
+}
+
 // Makes a drawing in the hull's own coordinates ride with the ship.
 fn Stage.on_ship(self, drawing: Html) -> Html {
-  turned = @reel.turning(@study.frames.map(frame => frame.pose.angle), drawing)
-  @reel.moving(@study.frames.map(frame => @camera.show(frame.pose.origin)), turned)
+  @posed(@study.frames.map(frame => frame.pose), drawing)
 }
 
 fn Stage.waves(self) -> Html {

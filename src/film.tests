@@ -22,3 +22,15 @@ test "a name can't add markup to the film" {
   study.scene.ship.weights[0].name = "<script>"
   expect not draw(study).contains("<script")
 }
+
+test "a lashed crate is drawn at one place on the ship, and a lost one changes places with its double" {
+  study = radio_ship_in(10.0)
+  stage = Stage(study)
+  expect study.last_frame().cargo.overboard_count() > 0
+  for index, item in study.last_frame().cargo.items {
+    drawing = stage.crate_on_deck(index).text()
+    expect drawing.contains("<animate") == not item.crate.lashed
+    expect drawing.contains("inline;none") == not item.is_aboard()
+    expect stage.lost_crates().text().contains(">{item.crate.name}<") == not item.is_aboard()
+  }
+}

@@ -38,6 +38,10 @@ pub fn dot(at: Point, radius: F64, color: Str) -> Html {
     """
 }
 
+pub fn placed(at: Point, content: Html) -> Html {
+  "<g transform='translate({short(at.x)} {short(at.y)})'>{content}</g>\n"
+}
+
 // Shows the world's `target` at `on_page`, with `scale` units to a metre.
 pub data Camera { target: Point, on_page: Point, scale: F64 }
 
