@@ -196,14 +196,14 @@ fn sketch(study: Study, heeled: Heeled, x: F64) -> Html {
   // A center of gravity that's far outside the hull would land on the rest of the chart.
   weight = camera.show(heeled.pose.place(study.loading.center))
   is_near = (weight - camera.on_page).length() <= 1.5 * sketch_radius
-  weight_dot: Html = if is_near { svg.dot(weight, 3.5, "#e8772e") } else { "" }
+  weight_dot: Html = if is_near { svg.dot(weight, 3.5, svg.weight_color) } else { "" }
   """
     <path d="{camera.line(outline)}Z" fill="#fff"/>
     <path d="{camera.line(rest.wet_section(hull, heeled.pose))}Z" fill="#b5d7ee"/>
     <path d="M{svg.short(x - sketch_radius)} {level}h{2.0 * sketch_radius}" stroke="{water_color}"/>
     <path d="{camera.line(outline)}Z" fill="none" stroke="{ink}" stroke-width="1.2"/>
     <path d="{camera.line(deck)}" stroke="{ink}" stroke-width="3.5"/>
-    {weight_dot}{svg.dot(camera.show(rest.center_of_buoyancy(hull, heeled.pose)), 3.5, water_color)}
+    {weight_dot}{svg.dot(camera.show(rest.center_of_buoyancy(hull, heeled.pose)), 3.5, svg.buoyancy_color)}
     """
 }
 

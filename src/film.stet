@@ -3,9 +3,10 @@
 import markup
 import ./animation { Reel }
 import ./artwork
+import ./captions
 import ./geometry { Bounds, Point, Pose, point }
 import ./hull { Hull, Side }
-import ./study { Study }
+import ./study { Study, is_capsized }
 import ./svg { Camera, short }
 
 const scenery: Html = embed "scenery.svg"
@@ -39,6 +40,8 @@ pub fn draw(study: Study) -> Text {
     <rect width="{svg.width}" height="{shot_height}" fill="url(#sky)"/><use href="#clouds"/>
     {stage.wide_shot()}{stage.close_up()}
     <path d="M{wide_width} 0V{shot_height}" stroke="#0b131d" stroke-width="4"/>
+    {captions.flags(study, stage.reel, wide_width + close_width / 2.0)}
+    {captions.strip(study, stage.reel, shot_height)}
     """
   svg.document(study.scene.ship.name, body)
 }
@@ -64,27 +67,25 @@ fn wide_view(study: Study) -> Bounds {
   Bounds.around(bounds.middle(), height * wide_width / shot_height, height)
 }
 
-fn Stage.view_box(self, view: Bounds) -> Text {
+// Shows a view of the content in one panel. A nested <svg> would be simpler, but has a clock of its
+// own, which falls out of step when the film is paused or wound on.
+fn Stage.panel(self, left: F64, width: F64, view: Bounds, content: Html) -> Html {
   corner = @camera.show(point(view.left, view.top))
-  size = point(view.width(), view.height()).scale(@camera.scale)
-  "{short(corner.x)} {short(corner.y)} {short(size.x)} {short(size.y)}"
-}
-
-fn Stage.wide_shot(self) -> Html {
+  zoom = width / (view.width() * @camera.scale)
   """
-    <svg width="{wide_width}" height="{shot_height}" viewBox="{@view_box(@view)}"><use href="#world"/></svg>
+    <clipPath id="panel-{left}"><rect x="{left}" width="{width}" height="{shot_height}"/></clipPath>
+    <g clip-path="url(#panel-{left})"><g transform="translate({left}) scale({zoom}) translate({short(-corner.x)} {short(-corner.y)})">{content}</g></g>
 
     """
 }
+
+fn Stage.wide_shot(self) -> Html { @panel(0.0, wide_width, @view, "<use href='#world'/>") }
 
 fn Stage.close_up(self) -> Html {
   views = @study.frames.map(frame => close_view(@study.scene.ship.hull, frame.pose))
   pan = views.map(view => @camera.show(views[0].middle() - view.middle()))
-  shot = @reel.moving(pan, "<use href='#world'/>")
-  """
-    <svg x="{wide_width}" width="{close_width}" height="{shot_height}" viewBox="{@view_box(views[0])}">{shot}</svg>
-
-    """
+  shot = @reel.moving(pan, "<use href='#world'/>{@centers()}")
+  @panel(wide_width, close_width, views[0], shot)
 }
 
 // The sea is drawn behind the ship, and again thinly in front, so that her wet part shows through.
@@ -99,8 +100,32 @@ fn Stage.world(self) -> Html {
     <use href="#waves" fill="url(#deep)"/>
     {@lost_crates()}{@on_ship(@ship())}
     <use href="#waves" fill="url(#deep)" fill-opacity="0.55" stroke="#e3f4f1" stroke-width="2.5"/>
-    </g>
+    {Side.all.map(side => @spray(side))}</g>
     """
+}
+
+// Marks where the weight and the buoyancy act.
+fn Stage.centers(self) -> Html {
+  weight = @study.frames.map(frame => @camera.show(frame.pose.place(frame.loading.center)))
+  buoyancy = @study.frames.map(frame => @camera.show(frame.buoyancy else frame.pose.origin))
+  is_afloat = @study.frames.map(frame => frame.buoyancy is not none)
+  """
+    <g stroke="#fff" stroke-width="1.5">
+    {@reel.showing(is_afloat, @reel.moving(buoyancy, svg.dot(point(0.0, 0.0), 18.0, svg.buoyancy_color)))}
+    {@reel.moving(weight, svg.dot(point(0.0, 0.0), 18.0, svg.weight_color))}</g>
+    """
+}
+
+// Spray flies inboard from the surface above an edge of the deck, while that edge is under.
+fn Stage.spray(self, side: Side) -> Html {
+  path = @study.frames.map(frame => {
+    edge = frame.pose.place(@study.scene.ship.hull.deck.edge(side))
+    @camera.show(point(edge.x, @study.sea.height(edge.x, frame.time)))
+  })
+
+  drops: Html = "<use href='#spray' transform='scale({-side.sign} 1)'/>"
+  is_breaking = @study.frames.map(frame => frame.awash.has(side) and not is_capsized(frame.pose))
+  @reel.showing(is_breaking, @reel.moving(path, drops))
 }
 
 fn Stage.ship(self) -> Html {

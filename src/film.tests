@@ -34,3 +34,5 @@ test "a lashed crate is drawn at one place on the ship, and a lost one changes p
     expect stage.lost_crates().text().contains(">{item.crate.name}<") == not item.is_aboard()
   }
 }
+
+test "the whole film runs on one clock" { expect draw(radio_ship_in(4.0)).count("<svg") == 1 }

@@ -98,6 +98,16 @@ fn surface_across(bounds: Bounds, sea: Sea, time: F64) -> Surface {
   sea.surface(bounds.left, bounds.right, max(pieces, 8), time)
 }
 
+// Returns the center of the hull's submerged shape, unless it's clear of the water.
+pub fn Dynamics.center_of_buoyancy(self, pose: Pose, sea: Sea, time: F64) -> Point? {
+  outline = pose.place_all(@hull.outline)
+  @lifting_center(surface_across(Bounds.of(outline), sea, time).submerged(outline))
+}
+
+fn Dynamics.lifting_center(self, wet: [Point]) -> Point? {
+  if @hull.displacement(wet) > least_displacement { geometry.centroid(wet) } else { none }
+}
+
 // Returns the ship's movement one step after `time`.
 pub fn Dynamics.step(self, ship: Movement, loading: Loading, sea: Sea, time: F64) -> Movement {
   // Forces move the center of gravity, and turn the ship about it.
@@ -105,7 +115,7 @@ pub fn Dynamics.step(self, ship: Movement, loading: Loading, sea: Sea, time: F64
   outline = ship.pose.place_all(@hull.outline)
   bounds = Bounds.of(outline)
   wet = surface_across(bounds, sea, time).submerged(outline)
-  if geometry.centroid(wet) is some(center) and @hull.displacement(wet) > least_displacement {
+  if @lifting_center(wet) is some(center) {
     flow = sea.flow(point(bounds.middle().x, bounds.top), @hull.beam, @draft, time)
 
     // The pressure that would have held up and moved the displaced water acts on the hull instead.

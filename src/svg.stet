@@ -5,6 +5,9 @@ import ./geometry { Point, point }
 pub const width = 1280.0
 pub const height = 720.0
 
+pub const weight_color = "#e8772e"
+pub const buoyancy_color = "#2b8fdb"
+
 pub fn document(title: Str, body: Html) -> Text {
   page: Html = """
     <svg xmlns="http://www.w3.org/2000/svg" viewBox="0 0 {width} {height}" font-family="Helvetica, Arial, sans-serif" stroke-linejoin="round">

@@ -1,6 +1,6 @@
 // Runs the ship and her cargo through the sea, and keeps what each frame of the film needs.
 import ./cargo { Cargo, follows }
-import ./geometry { Pose }
+import ./geometry { Point, Pose }
 import ./hull { Deck, Side }
 import ./mass { Loading, Part }
 import ./motion { Dynamics, Movement, step_seconds, steps_per_second }
@@ -11,8 +11,14 @@ const steps_per_frame = steps_per_second / frames_per_second
 
 pub type Seconds = Int where 1 <= it <= 3600
 
-// `awash` lists the sides over which water is coming.
-pub data Frame { time: F64, pose: Pose, cargo: Cargo, loading: Loading, awash: List<Side> }
+pub data Frame {
+  time: F64,
+  pose: Pose,
+  cargo: Cargo,
+  loading: Loading,
+  buoyancy: Point?,   // the center of the submerged shape
+  awash: List<Side>,  // the sides over which water is coming
+}
 
 // What doesn't change during a voyage.
 pub data Setting { dynamics: Dynamics, deck: Deck, fixed: List<Part>, sea: Sea }
@@ -58,5 +64,6 @@ fn Setting.frame(self, index: Int, pose: Pose, cargo: Cargo) -> Frame {
     edge.y < @sea.height(edge.x, time)
   })
 
-  Frame { time, pose, cargo, loading: cargo.loading(@fixed), awash }
+  buoyancy = @dynamics.center_of_buoyancy(pose, @sea, time)
+  Frame { time, pose, cargo, loading: cargo.loading(@fixed), buoyancy, awash }
 }
