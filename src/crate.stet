@@ -1,6 +1,6 @@
 // One crate, on deck or in the sea.
 import json { Json }
-import ./geometry { point }
+import ./geometry { Bounds, point }
 import ./mass { Part, Tonnes }
 import ./motion { Movement, step_seconds }
 import ./sea { Sea }
@@ -45,8 +45,8 @@ pub fn Crate.next_speed(self, speed: F64, tilt: F64) -> F64 {
 // Returns a lost crate's movement one step later. It falls, and then floats or sinks.
 pub fn Crate.drifted(self, adrift: Movement, sea: Sea, time: F64) -> Movement {
   var next = adrift
-  top = adrift.pose.origin + point(0.0, @size / 2.0)
-  wet_share = min((sea.height(top.x, time) - top.y) / @size + 1.0, 1.0)
+  block = Bounds.around(adrift.pose.origin, @size, @size)
+  wet_share = min((sea.height(adrift.pose.origin.x, time) - block.bottom) / @size, 1.0)
   if wet_share <= 0.0 {
     next.velocity.y -= gravity * step_seconds
     return next.advanced()
@@ -58,7 +58,7 @@ pub fn Crate.drifted(self, adrift: Movement, sea: Sea, time: F64) -> Movement {
   next.velocity.y += gravity * (displaced - kilograms) / (kilograms + displaced / 2.0)
     * step_seconds
 
-  current = sea.flow(top, @size, @size, time).velocity + point(-sea.swell.from.sign * leeway, 0.0)
+  current = sea.flow(block, time).velocity + point(-sea.swell.from.sign * leeway, 0.0)
   drag = water_drag * step_seconds
   next.velocity = next.velocity.mix(current, drag)
   next.spin *= 1.0 - drag

@@ -48,8 +48,7 @@ pub type Dynamics {
   hull_center: Point,
   size: F64,        // the larger of the beam and the depth
   added_mass: F64,  // kilograms of water that have to move with the hull
-  draft: F64,
-  anchor: F64,  // the x at which the center of gravity starts
+  anchor: F64,      // the x at which the center of gravity starts
   metacentric_height: F64,
   roll_damping: F64,
 }
@@ -68,7 +67,6 @@ pub fn Dynamics.new(
     hull_center: hull.center(),
     size,
     added_mass: water.density * hull.length * size * size * pi / 8.0,
-    draft: -Bounds.of(at_rest.place_all(hull.outline)).bottom,
     anchor: at_rest.place(loading.center).x,
     metacentric_height: stability.metacentric_height(hull, loading, at_rest),
     roll_damping,
@@ -110,24 +108,44 @@ fn Dynamics.lifting_center(self, wet: [Point]) -> Point? {
 
 // Returns the ship's movement one step after `time`.
 pub fn Dynamics.step(self, ship: Movement, loading: Loading, sea: Sea, time: F64) -> Movement {
-  // Forces move the center of gravity, and turn the ship about it.
-  var body = ship.about(loading.center)
   outline = ship.pose.place_all(@hull.outline)
   bounds = Bounds.of(outline)
   wet = surface_across(bounds, sea, time).submerged(outline)
-  if @lifting_center(wet) is some(center) {
-    flow = sea.flow(point(bounds.middle().x, bounds.top), @hull.beam, @draft, time)
+  flow = sea.flow(bounds, time)
+  center = @lifting_center(wet) else return @fall(ship, loading, flow, sea, time)
 
-    // The pressure that would have held up and moved the displaced water acts on the hull instead.
-    // So on the face of a wave, buoyancy is square to the surface and not straight up.
-    buoyancy = (point(0.0, gravity) + flow.acceleration).scale(@hull.displacement(wet))
-    body.velocity = @next_velocity(body, loading, buoyancy, flow)
-    body.spin = @next_spin(body.spin, loading, (center - body.pose.origin).cross(buoyancy))
-  } else {
-    body.velocity.y -= gravity * step_seconds
+  // The pressure that would have held up and moved the displaced water acts on the hull instead. So
+  // on the face of a wave, buoyancy is square to the surface and not straight up.
+  buoyancy = (point(0.0, gravity) + flow.acceleration).scale(@hull.displacement(wet))
+
+  // Forces move the center of gravity, and turn the ship about it.
+  var body = ship.about(loading.center)
+  body.velocity = @next_velocity(body, loading, buoyancy, flow)
+  body.spin = @next_spin(body.spin, loading, (center - body.pose.origin).cross(buoyancy))
+  body.advanced().about(loading.center.scale(-1.0))
+}
+
+// Takes one step for a hull that's clear of the water.
+fn Dynamics.fall(
+  self,
+  ship: Movement,
+  loading: Loading,
+  flow: Flow,
+  sea: Sea,
+  time: F64,
+) -> Movement {
+  var body = ship.about(loading.center)
+  body.velocity.y -= gravity * step_seconds
+  var next = body.advanced().about(loading.center.scale(-1.0))
+
+  // As it lands, it shares its momentum with the added mass. Without that loss, a light hull would
+  // bounce higher on every wave.
+  if @center_of_buoyancy(next.pose, sea, time + step_seconds) is not none {
+    water_share = @added_mass / (F64(loading.kilograms) + @added_mass)
+    next.velocity += (flow.velocity - body.velocity).scale(water_share)
   }
 
-  body.advanced().about(loading.center.scale(-1.0))
+  next
 }
 
 fn Dynamics.next_velocity(

@@ -90,3 +90,11 @@ test "no hull is thrown far from the steepest sea, however light or top-heavy it
     expect pose.place(hull.center()).y.abs() < 2.0 * height + max(hull.beam, hull.deck.height)
   }
 }
+
+test "a light hull that's thrown clear doesn't bounce higher and higher" {
+  hull = Hull(drawing.read_outline(Shape.slab.path), 1.0, 3.434)
+  swell = Swell { height: 2.35, period: 3.25, chop: 1.0, seed: each(370..380) }
+  for pose in poses(hull, loaded(200, hull.center()), swell, 60) {
+    expect pose.place(hull.center()).y.abs() < 10.0
+  }
+}

@@ -2,7 +2,7 @@
 import json { Json }
 import math { tau }
 import random
-import ./geometry { Point, point }
+import ./geometry { Bounds, Point, point }
 import ./hull { Side }
 import ./water { Surface, gravity }
 
@@ -92,17 +92,19 @@ pub fn Sea.surface(self, left: F64, right: F64, pieces: Size, time: F64) -> Surf
 
 pub data Flow { velocity: Point, acceleration: Point }
 
-// Returns the water's mean motion over a block that reaches down from `top`, or from the surface if
-// that's lower. Waves die away with depth, and those that are short beside the block mostly cancel.
-pub fn Sea.flow(self, top: Point, breadth: F64, depth: F64, time: F64) -> Flow {
-  require breadth > 0.0, depth > 0.0
+// Returns the water's mean motion over the wet part of a block, or at the surface if it's all dry.
+// Waves die away with depth, and those that are short beside the block mostly cancel out.
+pub fn Sea.flow(self, block: Bounds, time: F64) -> Flow {
+  require block.width() > 0.0
 
-  x = top.x
-  cover = max(@height(x, time) - top.y, 0.0)
+  x = block.middle().x
+  level = @height(x, time)
+  cover = max(level - block.top, 0.0)
+  depth = max(min(level, block.top) - block.bottom, 1e-6)
   strength = @strength(time)
   var velocity = point(0.0, 0.0), acceleration = point(0.0, 0.0)
   for wave in @waves {
-    across = wave.number * breadth / 2.0
+    across = wave.number * block.width() / 2.0
     down = wave.number.abs() * depth
     felt = across.sin() / across * -(-down).expm1() / down * (-wave.number.abs() * cover).exp()
     speed = strength * felt * wave.amplitude * wave.frequency

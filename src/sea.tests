@@ -2,13 +2,15 @@ fn heights_over_time(sea: Sea) -> List<F64> {
   List.filled_by(20_000, tick => sea.height(3.0, 8.0 + F64(tick) * 0.1))
 }
 
+fn speck(x: F64, y: F64) -> Bounds { Bounds.around(point(x, y), 1e-6, 1e-6) }
+
 test "a sea starts calm" (seed: Int) {
   expect Sea(Swell { height: 5.0, period: 8.0, seed }).height(3.0, 0.0) == 0.0
 }
 
 test "a swell with no chop has just the height and period that were asked for" {
   sea = Sea(Swell { height: 4.0, period: 8.0, chop: 0.0 })
-  bounds = geometry.Bounds.of(heights_over_time(sea).map(height => point(0.0, height)))
+  bounds = Bounds.of(heights_over_time(sea).map(height => point(0.0, height)))
   expect bounds.height().is_near(4.0, 0.01)
   expect sea.height(3.0, 10.0).is_near(sea.height(3.0, 18.0), 1e-9)
 }
@@ -33,8 +35,8 @@ test "the seed chooses the waves" {
 
 test "water at the surface rises with it, and is pushed down its slope" (seed: Int, from: Side) {
   sea = Sea(Swell { height: 4.0, period: 8.0, seed, from })
-  flow = sea.flow(point(5.0, 99.0), 1e-6, 1e-6, 20.0)
-  later = sea.flow(point(5.0, 99.0), 1e-6, 1e-6, 20.0001)
+  flow = sea.flow(speck(5.0, 99.0), 20.0)
+  later = sea.flow(speck(5.0, 99.0), 20.0001)
   rise = (sea.height(5.0, 20.001) - sea.height(5.0, 19.999)) / 0.002
   slope = (sea.height(5.001, 20.0) - sea.height(4.999, 20.0)) / 0.002
   expect flow.velocity.y.is_near(rise, 1e-3)
@@ -44,6 +46,6 @@ test "water at the surface rises with it, and is pushed down its slope" (seed: I
 
 test "half a wavelength down, the water hardly moves" {
   sea = Sea(Swell { height: 4.0, period: 8.0, chop: 0.0 })
-  expect sea.flow(point(0.0, 9.0), 1.0, 1.0, 20.0).velocity.length() > 1.5
-  expect sea.flow(point(0.0, -50.0), 1.0, 1.0, 20.0).velocity.length() < 0.1
+  expect sea.flow(speck(0.0, 9.0), 20.0).velocity.length() > 1.5
+  expect sea.flow(speck(0.0, -50.0), 20.0).velocity.length() < 0.1
 }
