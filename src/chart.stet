@@ -12,6 +12,7 @@ const plot_middle = 660.0
 const sketch_level = 165.0
 const sketch_radius = 42.0
 
+const paper = "#fbf8f1"
 const ink = "#22303c"
 const faint_ink = "#66737f"
 const righting_color = "#2e8b6b"
@@ -52,7 +53,7 @@ fn Scale.at(self, side: Side, degrees: F64, arm: F64) -> Point {
 pub fn draw(study: Study) -> Text {
   title = "{study.scene.ship.name}: her tendency to right herself"
   scale = Scale.fitting(study.curves + study.ending_curves)
-  var body: Html = "<rect width='{svg.width}' height='{svg.height}' fill='#fbf8f1'/>\n"
+  var body: Html = "<rect width='{svg.width}' height='{svg.height}' fill='{paper}'/>\n"
   body.add(svg.text(point(plot.left, 52.0), title, 28, ink))
   body.add(
     svg.text(
@@ -79,7 +80,9 @@ pub fn draw(study: Study) -> Text {
       """)
   }
 
-  for curve in study.curves { body.add(landmarks(curve, scale)) }
+  // An outline in the paper's color keeps a label legible where a curve runs through it.
+  marks = study.curves.map(curve => landmarks(curve, scale))
+  body.add("<g stroke='{paper}' stroke-width='3' paint-order='stroke'>{marks}</g>\n")
   body.add(legend(has_ending: not study.ending_curves.is_empty()))
   svg.document(title, body)
 }

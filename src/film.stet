@@ -37,7 +37,9 @@ pub fn draw(study: Study) -> Text {
   stage = Stage(study)
   body: Html = """
     {scenery}<defs>{stage.waves()}{stage.world()}</defs>
-    <rect width="{svg.width}" height="{shot_height}" fill="url(#sky)"/><use href="#clouds"/>
+    <clipPath id="shots"><rect width="{svg.width}" height="{shot_height}"/></clipPath>
+    <rect width="{svg.width}" height="{shot_height}" fill="url(#sky)"/>
+    <use href="#clouds" clip-path="url(#shots)"/>
     {stage.wide_shot()}{stage.close_up()}
     <path d="M{wide_width} 0V{shot_height}" stroke="#0b131d" stroke-width="4"/>
     {captions.flags(study, stage.reel, wide_width + close_width / 2.0)}
