@@ -51,6 +51,12 @@ pub fn Cargo.new(crates: [Crate], deck: Deck, rail_holds: RailStrength) -> Cargo
     result.aboard_count() == crates.size and result.overboard_count() == 0
   }
 
+  claim if succeeds {
+    every crate in crates {
+      any item in result.items { identical(item.crate, Frozen.of(crate)) }
+    }
+  }
+
   in_order = crates.sorted_by(crate => crate.x)
   for index, crate in in_order {
     if not deck.spans(crate.x - crate.size / 2.0, crate.x + crate.size / 2.0) {

@@ -1,5 +1,6 @@
 // All that's worked out about a scene. The report and the pictures only present it.
 import math { pi }
+import ./cargo { follows }
 import ./geometry { Bounds, Pose }
 import ./hull { Hull, Side }
 import ./mass { Loading }
@@ -38,6 +39,10 @@ pub fn Study.new(scene: Scene) -> Study {
   claim if succeeds {
     (rest.displaced(scene.ship.hull, result.at_rest) - F64(total_weight(scene))).abs()
       <= 0.0001 * F64(total_weight(scene))
+  }
+
+  claim if succeeds {
+    every frame in result.frames { follows(scene.cargo.items, frame.cargo.items) }
   }
 
   hull = scene.ship.hull
