@@ -13,3 +13,21 @@
 5. A lost crate no longer weighs on the ship.
 6. Water over the side is flagged in just those frames where an edge of the deck is under the sea.
 7. The same scene and seed always give the same film.
+
+## Other rules that a user would notice
+- Left and right are the camera's, and stay with the same edge of the deck when the ship turns over.
+- The sea is salt water, at 1,025 kg/m³. Only the hull floats: masts, deckhouses and crates aboard add no buoyancy, and meet no water or wind.
+- Whatever is drawn within 2% of the hull's depth from its top is leveled into the deck. An outline is refused if it has no such top or several, crosses or touches itself, or has a depth outside a hundredth to ten times its beam.
+- Masts and crates have to stand on the deck, and crates can't overlap. Crates pass in front of masts and weights.
+- A swell is refused if its height is over a seventh of its wavelength, or over 40 m.
+- The ranges on a scene's numbers are wider than any ship needs, and keep the fixed time step sound. One that's out of range is refused with its range.
+- The film starts from rest, and the sea rises from calm over one period. So there's a cut where the film loops.
+- The rest position holds every crate where it was put. A ship that could only rest capsized starts the film upright, and one that's balanced but unstable is reported as falling to the right.
+- "Capsized" means heeled past 90°. It's reported, and the film goes on.
+- The ship is anchored, so she sways with the waves but doesn't drift away.
+- A sliding crate can knock a loose one along, whatever that one's slip angle. A lashed one stops it dead.
+- A rail also gives way if a crate presses on it past 45° of tilt, and it stays broken.
+- A crate is overboard once its middle passes the deck's edge. Past 90°, all loose crates are. A lost crate floats or sinks by its density, and never hits the ship.
+- The report lists crates from left to right.
+- The chart holds the crates where they were put. If they end up elsewhere, a dashed curve shows the ship as the film ends.
+- A run replaces film.svg and chart.svg. One that's refused leaves any earlier pictures as they were.
