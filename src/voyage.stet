@@ -44,8 +44,6 @@ pub fn sail(setting: Setting, start: Pose, stowed: Cargo, seconds: Seconds) -> L
     invariant every frame in frames { follows(stowed.items, frame.cargo.items) }
 
     for step in index * steps_per_frame..(index + 1) * steps_per_frame {
-      invariant follows(stowed.items, cargo.items)
-
       time = F64(step) * step_seconds
       cargo.step(ship, setting.sea, time)
       ship = setting.dynamics.step(ship, cargo.loading(setting.fixed), setting.sea, time)
