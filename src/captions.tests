@@ -4,7 +4,9 @@ const reel = Reel { seconds: 30 }
 
 test "a flag goes up at the first frame in which water comes over its side" {
   study = radio_ship_in(8.0)
-  for group in flags(study, reel, 0.0).text().split_text("</g>") {
+  drawing = flags(study, reel, 0.0)
+  expect drawing.text().count("Water over the") == 2
+  for group in drawing.text().split_text("</g>") {
     side = Side.all.first_where(side => group.contains("over the {side.name} side")) else continue
     first = study.frames.find_where(frame => frame.awash.has(side)) else panic("it has a flag")
     times = [first - 1, first].map(frame => "{(F64(frame) / 720.0).round_to(8)}")
