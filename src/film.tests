@@ -1,4 +1,7 @@
-import ./samples { radio_ship_in }
+import ./cinema { watch }
+import ./player { Picture }
+import ./samples { Rough, Shape, radio_ship_in }
+import ./scene { Scene }
 
 test "the wide shot has the top of the mast, and the keel, in every frame" {
   study = radio_ship_in(each(0.0, 4.0, 15.0))
@@ -36,3 +39,71 @@ test "a lashed crate is drawn at one place on the ship, and a lost one changes p
 }
 
 test "the whole film runs on one clock" { expect draw(radio_ship_in(4.0)).count("<svg") == 1 }
+
+test "in a calm, the hull on screen displaces the ship's weight" {
+  shape = each(Shape.all)
+  scene = Scene.read("""
+    \{
+      "hull": \{"outline": "{shape.path}", "beam": 20, "length": 100, "tonnes": 150},
+      "weights": [\{"name": "keel", "tonnes": 130, "x": 1, "y": -3}],
+      "crates": [\{"name": "lead", "tonnes": 20, "x": -1, "lashed": true}],
+      "swell": \{"height": 0, "period": 8},
+      "seconds": 1
+    }
+    """)
+
+  // The film has a ten-thousandth of the beam as its finest step, which here is 2 mm of draft.
+  for screen in watch(Study(scene)) {
+    for shot in screen.shots {
+      expect (shot.wet_part().0 * 100.0 * 1025.0).is_near(300_000.0, 0.002 * 20.0 * 100.0 * 1025.0)
+    }
+  }
+}
+
+test "both shots have the hull and the sea as they are in each frame" {
+  set_time_limit(120s)
+  study = each(Rough.all).study()
+  hull = study.scene.ship.hull
+  for index, screen in watch(study) {
+    outline = study.frames[index].pose.place_all(hull.outline)
+    for shot in screen.shots {
+      expect shot.hull.size == outline.size
+      for at, corner in shot.hull {
+        expect (corner - outline[at]).length() < 0.0005 * hull.beam
+        expect shot.view.left < corner.x < shot.view.right
+        expect shot.view.bottom < corner.y < shot.view.top
+      }
+
+      // The sea is drawn as straight lines, between points that are rounded to a thousandth of the
+      // beam. Those cut the corners of the shortest waves.
+      time = F64(index) / 24.0
+      for at in shot.sea[..shot.sea.size - 3] {
+        expect at.y.is_near(study.sea.height(at.x, time), 0.002 * hull.beam)
+      }
+
+      for tenth in 1..10 {
+        x = shot.view.left + shot.view.width() * F64(tenth) / 10.0
+        expect shot.sea_level(x).is_near(study.sea.height(x, time), 0.01 * study.sea.swell.height)
+      }
+    }
+  }
+}
+
+test "the close-up marks the weight, and the center of the wet part that's on screen" {
+  set_time_limit(120s)
+  study = each(Rough.all).study()
+  beam = study.scene.ship.hull.beam
+  screens = watch(study)
+  for index in 0..screens.size by 6 {
+    frame = study.frames[index]
+    shot = screens[index].shots[1]
+    (some(weight), some(buoyancy)) = (shot.weight, shot.buoyancy) else panic("both are marked")
+    expect (weight - frame.pose.place(frame.loading.center)).length() < 0.0005 * beam
+    expect (buoyancy - shot.wet_part().1).length() < 0.005 * beam
+  }
+}
+
+test "a viewer that can't animate sees the first frame" {
+  picture = Picture(draw(each(Rough.all).study()))
+  expect picture.marks() == picture.marks(0.0)
+}

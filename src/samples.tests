@@ -15,6 +15,35 @@ pub fn radio_ship_in(height: F64, seed: Int = 1964) -> Study {
   Study(Scene { ..scene, seconds: 30, swell: Swell { ..scene.swell, height, seed } })
 }
 
+const top_heavy: [u8] = embed "../scenes/top-heavy.json"
+
+// A boat that's a fifth as wide as the others, in a short sea. She loses a crate over each side.
+const dinghy = `
+  {
+    "hull": {"outline": "M 0 0 H 10 L 8 5 H 2 Z", "beam": 2, "length": 5, "tonnes": 3, "rail_holds": 0.5},
+    "masts": [{"height": 5, "tonnes": 0.02, "x": 0.2}],
+    "weights": [{"name": "keel", "tonnes": 2, "y": 0.15, "height": 0.2}],
+    "crates": [
+      {"name": "bait", "tonnes": 0.05, "x": -0.6, "size": 0.3, "slips_at": 8},
+      {"name": "radio", "tonnes": 0.03, "x": 0.1, "size": 0.2, "lashed": true},
+      {"name": "anvil", "tonnes": 0.1, "x": 0.6, "size": 0.25, "slips_at": 12}
+    ],
+    "swell": {"height": 1.4, "period": 3, "from": "right"},
+    "seconds": 13
+  }
+  `
+
+// Voyages in which water comes aboard and crates are lost.
+pub type Rough = storm | capsize | small_boat
+
+pub fn Rough.study(self) -> Study {
+  match self {
+    :storm => radio_ship_in(10.0)
+    :capsize => Study(Scene { ..Scene.read(top_heavy), seconds: 40 })
+    :small_boat => Study(Scene.read(dinghy))
+  }
+}
+
 // This is 10 m wide, 6 m deep and 20 m long, so each metre of draft displaces 205 t.
 pub fn barge() -> Hull { Hull(drawing.read_outline("M 0 0 H 10 V 6 H 0"), 10.0, 20.0) }
 
