@@ -22,6 +22,7 @@
 - A swell is refused if its height is over a seventh of its wavelength, or over 40 m.
 - The ranges on a scene's numbers are wider than any ship needs, and keep the fixed time step sound. One that's out of range is refused with its range.
 - The film starts from rest, and the sea rises from calm over one period. So there's a cut where the film loops.
+- Flags, counts and lost crates switch halfway between two frames, so a film that's paused at a frame's time shows that frame's.
 - The rest position holds every crate where it was put. A ship that could only rest capsized starts the film upright, and one that's balanced but unstable is reported as falling to the right.
 - "Capsized" means heeled past 90°. It's reported, and the film goes on.
 - The ship is anchored, so she sways with the waves but doesn't drift away.

@@ -19,10 +19,12 @@ pub fn Reel.turning(self, angles: [F64], content: Html) -> Html {
   "<g transform='rotate({values[0]})'>{motion}{content}</g>\n"
 }
 
+// It switches halfway between two values. At a value's own time, rounding would decide which of
+// them is seen, and the last would never be, since the film starts again just then.
 pub fn Reel.showing(self, is_shown: [Bool], content: Html) -> Html {
   if not is_shown.has(true) { return "" }
   values = is_shown.map(shown => Text(if shown { "inline" } else { "none" }))
-  switch = @animate(`animate attributeName="display" calcMode="discrete"`, values)
+  switch = @animate(`animate attributeName="display" calcMode="discrete"`, values, lead: 0.5)
   if is_shown[0] {
     "<g>{switch}{content}</g>\n"
   } else {
@@ -38,8 +40,9 @@ pub fn Reel.morphing(self, count: Size, shape: fn(Size) -> List<Point>) -> Html 
 }
 
 // Html refuses to put data in an animation, which could change a link. Here the tag is a literal,
-// and the values are only ever the numbers and keywords from above.
-fn Reel.animate(self, tag: Literal, values: [Text]) -> Html {
+// and the values are only ever the numbers and keywords from above. Each value after the first
+// comes early by `lead`, which is a share of the time between two of them.
+fn Reel.animate(self, tag: Literal, values: [Text], lead: F64 = 0.0) -> Html {
   require values.size >= 2
 
   if values.all(value => value == values[0]) { return "" }
@@ -50,7 +53,7 @@ fn Reel.animate(self, tag: Literal, values: [Text]) -> Html {
   for index, value in values {
     if 0 < index < last and values[index - 1] == value and values[index + 1] == value { continue }
     kept.push(value)
-    times.push("{(F64(index) / F64(last)).round_to(8)}")
+    times.push("{(max(F64(index) - lead, 0.0) / F64(last)).round_to(8)}")
   }
 
   timing = "dur='{@seconds}s' repeatCount='indefinite' keyTimes='{times.join(";")}'"

@@ -9,7 +9,7 @@ test "a flag goes up at the first frame in which water comes over its side" {
   for group in drawing.text().split_text("</g>") {
     side = Side.all.first_where(side => group.contains("over the {side.name} side")) else continue
     first = study.frames.find_where(frame => frame.awash.has(side)) else panic("it has a flag")
-    times = [first - 1, first].map(frame => "{(F64(frame) / 720.0).round_to(8)}")
+    times = [first - 1, first].map(frame => "{((F64(frame) - 0.5) / 720.0).round_to(8)}")
     expect group.contains("keyTimes='0;{times.join(";")};")
     expect group.contains("values='none;none;inline;")
   }

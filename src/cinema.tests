@@ -2,6 +2,7 @@
 // by their colors, as a viewer would tell them.
 import ./film
 import ./geometry { Bounds, Point, point }
+import ./hull { Side }
 import ./player { Mark, Picture }
 import ./study { Study }
 
@@ -13,10 +14,13 @@ pub data Shot {
   sea: List<Point>,  // its surface from left to right, and then its corners
   weight: Point?,
   buoyancy: Point?,
+  spray: List<Point>,
 }
 
 // The wide shot comes first, and then the close-up.
-pub data Screen { shots: List<Shot> }
+pub data Screen { shots: List<Shot>, captions: List<Text> }
+
+pub fn Screen.says(self, words: Str) -> Bool { @captions.any(caption => caption == words) }
 
 // Returns what's on screen at each frame's time. The last frame's is also the time at which the
 // film starts again, so that one is taken just before.
@@ -26,7 +30,11 @@ pub fn watch(study: Study) -> List<Screen> {
     marks = picture.marks(min(F64(index) / 24.0, F64(study.scene.seconds) - 1e-6))
     decks = marks.filter(mark => mark.paint.stroke == "#f0dcb0")
     expect decks.size == 2
-    Screen { shots: decks.map(deck => Shot(marks, deck, study, index)) }
+    texts = marks.filter(mark => mark.tag == "text" and mark.paint.clip is none)
+    Screen {
+      shots: decks.map(deck => Shot(marks, deck, study, index)),
+      captions: texts.map(text => Text(text.words)),
+    }
   })
 }
 
@@ -54,6 +62,7 @@ fn Shot.new(page: [Mark], deck: Mark, study: Study, index: Size) -> Shot {
     sea: in_front.points,
     weight: marks.first_where(mark => mark.paint.fill == "#e8772e").map(dot => dot.points[0]),
     buoyancy: marks.first_where(mark => mark.paint.fill == "#2b8fdb").map(dot => dot.points[0]),
+    spray: marks.filter(mark => mark.words == "#spray").map(spray => spray.points[0]),
   }
 }
 
@@ -61,6 +70,10 @@ type Ruler { on_page: Point, in_world: Point, metres: F64 }
 
 fn Ruler.measure(self, points: [Point]) -> List<Point> {
   points.map(at => @in_world + point(at.x - @on_page.x, @on_page.y - at.y).scale(@metres))
+}
+
+pub fn Shot.edge(self, side: Side) -> Point {
+  if side is :left { @deck.0 } else { @deck.1 }
 }
 
 pub fn Shot.sea_level(self, x: F64) -> F64 {

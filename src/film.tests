@@ -103,6 +103,26 @@ test "the close-up marks the weight, and the center of the wet part that's on sc
   }
 }
 
+test "each frame has its own flags, with spray over an edge that's under" {
+  set_time_limit(120s)
+  study = each(Rough.all).study()
+  for index, screen in watch(study) {
+    frame = study.frames[index]
+    expect screen.says("Water over the left side") == frame.awash.has(:left)
+    expect screen.says("Water over the right side") == frame.awash.has(:right)
+
+    for shot in screen.shots {
+      is_over = shot.deck.1.x < shot.deck.0.x
+      expect screen.says("Capsized") == is_over
+      expect shot.spray.size == if is_over { 0 } else { frame.awash.size }
+      for at, spray in shot.spray {
+        x = shot.edge(frame.awash[at]).x
+        expect (spray - point(x, shot.sea_level(x))).length() < 0.01 * study.sea.swell.height
+      }
+    }
+  }
+}
+
 test "a viewer that can't animate sees the first frame" {
   picture = Picture(draw(each(Rough.all).study()))
   expect picture.marks() == picture.marks(0.0)
