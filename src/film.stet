@@ -18,6 +18,9 @@ const close_width = svg.width - wide_width
 // The close-up is this many times as wide as the hull is from corner to corner.
 const close_span = 1.55
 
+// Across one shot, more pieces of the sea than this would each be only a pixel or two wide.
+const most_wave_pieces = 320
+
 // The distant waves are only scenery, so they get few keyframes.
 const distant_keys_per_second = 4
 
@@ -194,14 +197,29 @@ fn Stage.on_ship(self, drawing: Html) -> Html {
 }
 
 fn Stage.waves(self) -> Html {
-  // Beyond the upper limit, the pieces would be only a pixel or two wide.
-  pieces = (@view.width() / @study.sea.sample_spacing()).to_int_clamped(48, 320)
+  stations = @wave_stations()
   path = @reel.morphing(@study.frames.size, index => {
-    surface = @study.sea.surface(@view.left, @view.right, pieces, @study.frames[index].time)
-    @filled_below(List.filled_by(surface.heights.size, at => surface.sample(at)))
+    @filled_below(stations.map(x => point(x, @study.sea.height(x, @study.frames[index].time))))
   })
 
   "<g id='waves'>{path}</g>\n"
+}
+
+// Returns each x at which the sea is drawn, from left to right. If the wide shot is too wide to
+// follow the shortest waves, the stretch that the close-up sees gets stations of its own.
+fn Stage.wave_stations(self) -> List<F64> {
+  wide = @stations_across(@view)
+  if wide.size <= most_wave_pieces { return wide }
+
+  hull = @study.scene.ship.hull
+  close = Bounds.of(@study.frames.flat_map(frame => close_view(hull, frame.pose).corners()))
+  wide.filter(x => x < close.left) + @stations_across(close) + wide.filter(x => x > close.right)
+}
+
+fn Stage.stations_across(self, view: Bounds) -> List<F64> {
+  pieces = (view.width() / @study.sea.sample_spacing()).to_int_clamped(48, most_wave_pieces)
+  spacing = view.width() / F64(pieces)
+  List.filled_by(pieces + 1, at => view.left + F64(at) * spacing)
 }
 
 // Another stretch of the same sea, `distance` times as far from the camera as the ship is.

@@ -123,6 +123,46 @@ test "each frame has its own flags, with spray over an edge that's under" {
   }
 }
 
+// An edge that's within a pixel of the surface may be seen either way.
+fn expect_flags_to_match_the_water(study: Study) {
+  var flagged = 0
+  for screen in watch(study) {
+    pixel = screen.shots[1].view.width() / 600.0
+    for shot in screen.shots {
+      for side in Side.all {
+        depth = shot.sea_level(shot.edge(side).x) - shot.edge(side).y
+        if screen.says("Water over the {side.name} side") {
+          expect depth > -pixel
+          flagged += 1
+        } else {
+          expect depth < pixel
+        }
+      }
+    }
+  }
+
+  expect flagged > 0
+}
+
+test "a flag is up just when its edge of the deck is under the sea on screen" {
+  set_time_limit(120s)
+  expect_flags_to_match_the_water(each(Rough.all).study())
+}
+
+test "the flags match short waves on screen, however far a mast pulls the wide shot back" {
+  set_time_limit(120s)
+  scene = Scene.read("""
+    \{
+      "hull": \{"outline": "M 0 0 H 10 V 6 H 0", "beam": 4, "length": 50, "tonnes": 100},
+      "masts": [\{"height": {each(10, 150, 1000)}, "tonnes": 0.01}],
+      "weights": [\{"name": "ballast", "tonnes": 340, "y": 0.3}],
+      "swell": \{"height": 0.8, "period": 2, "chop": 0.8},
+      "seconds": 10
+    }
+    """)
+  expect_flags_to_match_the_water(Study(scene))
+}
+
 test "a viewer that can't animate sees the first frame" {
   picture = Picture(draw(each(Rough.all).study()))
   expect picture.marks() == picture.marks(0.0)
