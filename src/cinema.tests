@@ -6,6 +6,8 @@ import ./hull { Side }
 import ./player { Mark, Picture }
 import ./study { Study }
 
+const hull_color = "#c2432f"
+
 // The points are in metres, with y running up.
 pub data Shot {
   view: Bounds,
@@ -15,7 +17,14 @@ pub data Shot {
   weight: Point?,
   buoyancy: Point?,
   spray: List<Point>,
+  rail_tops: List<Point>,
+  crates: List<ShownCrate>,
 }
+
+// Its corners start at the top left, as it was stowed, and run clockwise.
+pub data ShownCrate { name: Text, corners: List<Point>, is_behind_ship: Bool }
+
+pub fn ShownCrate.middle(self) -> Point { @corners[0].mix(@corners[2], 0.5) }
 
 // The wide shot comes first, and then the close-up.
 pub data Screen { shots: List<Shot>, captions: List<Text> }
@@ -49,7 +58,7 @@ fn Shot.new(page: [Mark], deck: Mark, study: Study, index: Size) -> Shot {
     .filter(mark => mark.paint.clip == panel)
     .map(mark => Mark { ..mark, points: ruler.measure(mark.points) })
 
-  [hull] = marks.filter(mark => mark.paint.fill == "#c2432f") else panic("a shot has one hull")
+  [hull] = marks.filter(mark => mark.paint.fill == hull_color) else panic("a shot has one hull")
   [behind, in_front] = marks.filter(mark => mark.tag == "path" and mark.paint.fill == "url(#deep)")
     else panic("the sea is drawn on both sides of the ship")
   expect behind.points == in_front.points
@@ -63,7 +72,24 @@ fn Shot.new(page: [Mark], deck: Mark, study: Study, index: Size) -> Shot {
     weight: marks.first_where(mark => mark.paint.fill == "#e8772e").map(dot => dot.points[0]),
     buoyancy: marks.first_where(mark => mark.paint.fill == "#2b8fdb").map(dot => dot.points[0]),
     spray: marks.filter(mark => mark.words == "#spray").map(spray => spray.points[0]),
+    rail_tops: marks.filter(is_rail).map(rail => rail.points[1]),
+    crates: crates_in(marks),
   }
+}
+
+// A mast has the same color, but isn't filled.
+fn is_rail(mark: Mark) -> Bool { mark.paint.stroke == "#f4f1e8" and mark.paint.fill != "none" }
+
+fn crates_in(marks: [Mark]) -> List<ShownCrate> {
+  var crates = List<ShownCrate>(), is_behind_ship = true
+  for index, mark in marks {
+    if mark.paint.fill == hull_color { is_behind_ship = false }
+    if mark.paint.stroke != "#3b2711" { continue }
+    label = marks[index..].first_where(later => later.tag == "text") else panic("it has a name")
+    crates.push(ShownCrate { name: label.words, corners: mark.points[..4], is_behind_ship })
+  }
+
+  crates
 }
 
 type Ruler { on_page: Point, in_world: Point, metres: F64 }
@@ -74,6 +100,17 @@ fn Ruler.measure(self, points: [Point]) -> List<Point> {
 
 pub fn Shot.edge(self, side: Side) -> Point {
   if side is :left { @deck.0 } else { @deck.1 }
+}
+
+// Returns how far a point is along the deck from its left end, and how far above it.
+pub fn Shot.on_deck(self, at: Point) -> Point {
+  along = (@deck.1 - @deck.0).normalize() else panic("a deck has a length")
+  point(along.dot(at - @deck.0), along.cross(at - @deck.0))
+}
+
+pub fn Shot.crate(self, name: Str) -> ShownCrate {
+  [only] = @crates.filter(crate => crate.name == name) else panic("each crate is drawn just once")
+  only
 }
 
 pub fn Shot.sea_level(self, x: F64) -> F64 {

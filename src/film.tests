@@ -163,6 +163,89 @@ test "the flags match short waves on screen, however far a mast pulls the wide s
   expect_flags_to_match_the_water(Study(scene))
 }
 
+test "every crate is on screen once, under one count that agrees with the picture" {
+  set_time_limit(120s)
+  study = each(Rough.all).study()
+  names = study.scene.cargo.items.map(item => Text(item.crate.name))
+  var lost = List<Text>()
+  for screen in watch(study) {
+    for shot in screen.shots {
+      expect shot.crates.map(crate => crate.name).sorted() == names.sorted()
+      expect lost.all(name => shot.crate(name).is_behind_ship)
+      lost = names.filter(name => shot.crate(name).is_behind_ship)
+      expect screen.captions.filter(caption => caption.starts_with("Crates"))
+        == ["Crates: {names.size - lost.size} aboard, {lost.size} overboard"]
+    }
+  }
+
+  expect lost.size == study.last_frame().cargo.overboard_count() and lost.size > 0
+}
+
+test "each crate is drawn where its frame has it, on the deck or in the sea" {
+  set_time_limit(120s)
+  study = each(Rough.all).study()
+  hull = study.scene.ship.hull
+  for index, screen in watch(study) {
+    frame = study.frames[index]
+    for item in frame.cargo.items {
+      half = item.crate.size / 2.0
+      (pose, middle) = match item.place {
+        :on_deck(x, _) => (frame.pose, point(x, hull.deck.height + half))
+        :overboard(adrift) => (adrift.pose, point(0.0, 0.0))
+      }
+
+      square = [point(-half, half), point(half, half), point(half, -half), point(-half, -half)]
+      for shot in screen.shots {
+        shown = shot.crate(item.crate.name)
+        expect shown.is_behind_ship == (item.place is :overboard(_))
+        for at, corner in square {
+          expect (shown.corners[at] - pose.place(middle + corner)).length() < 0.002 * hull.beam
+        }
+      }
+    }
+  }
+}
+
+test "on screen, lashed cargo never moves, and the first loose crate to go slides downhill" {
+  set_time_limit(120s)
+  study = each(Rough.all).study()
+  shots = watch(study).map(screen => screen.shots[1])
+  var has_slid = false
+  for shot in shots {
+    for item in study.scene.cargo.items {
+      name = item.crate.name
+      moved =
+        shot.on_deck(shot.crate(name).middle()) - shots[0].on_deck(shots[0].crate(name).middle())
+      if item.crate.lashed {
+        expect moved.length() < 1e-9
+      } else if not has_slid and moved.length() > 1e-9 {
+        has_slid = true
+        slope = shot.edge(:right) - shot.edge(:left)
+        expect moved.x * slope.y < 0.0
+        expect slope.y.abs() / slope.x > item.crate.slips_at.to_radians().tan()
+      }
+    }
+  }
+
+  expect has_slid
+}
+
+test "a rail stands until it's broken, and then hangs over its own side" {
+  study = Rough.small_boat.study()
+  expect study.last_frame().cargo.broken_rails.size == 2
+  for index, screen in watch(study) {
+    shot = screen.shots[1]
+    for side in Side.all {
+      top = shot.on_deck(shot.rail_tops[Int(side)]) - shot.on_deck(shot.edge(side))
+      if study.frames[index].cargo.broken_rails.has(side) {
+        expect top.x * side.sign > 0.0 and top.y < 0.0
+      } else {
+        expect top.x.abs() < 1e-9 and top.y > 0.0
+      }
+    }
+  }
+}
+
 test "a viewer that can't animate sees the first frame" {
   picture = Picture(draw(each(Rough.all).study()))
   expect picture.marks() == picture.marks(0.0)
