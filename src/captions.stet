@@ -4,7 +4,8 @@ import ./animation { Reel }
 import ./geometry { point }
 import ./hull { Side }
 import ./logbook
-import ./study { Study, is_capsized }
+import ./rest { is_capsized }
+import ./study { Study }
 import ./svg { short }
 import ./voyage { frames_per_second }
 

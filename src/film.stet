@@ -6,7 +6,8 @@ import ./artwork
 import ./captions
 import ./geometry { Bounds, Point, Pose, point }
 import ./hull { Hull, Side }
-import ./study { Study, is_capsized }
+import ./rest { is_capsized }
+import ./study { Study }
 import ./svg { Camera, short }
 
 const scenery: Html = embed "scenery.svg"

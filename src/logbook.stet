@@ -1,6 +1,6 @@
 // Picks out the moments of a voyage that an animator would want to know of.
 import ./hull { Side }
-import ./study { is_capsized }
+import ./rest { is_capsized }
 import ./voyage { Frame, frames_per_second }
 
 pub type Event =

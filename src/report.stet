@@ -3,10 +3,10 @@ import ./cargo { Item }
 import ./geometry { Bounds, Pose }
 import ./hull { Side }
 import ./logbook
-import ./rest { TooHeavy }
+import ./rest { TooHeavy, is_capsized }
 import ./ship { Ship }
 import ./stability { Curve }
-import ./study { Study, is_capsized }
+import ./study { Study }
 
 pub fn too_heavy(ship: Ship, problem: TooHeavy) -> Text {
   weight = tonnes(F64(problem.kilograms))

@@ -1,4 +1,5 @@
 // How a hull floats in still water, whose surface is at y = 0.
+import math { pi }
 import ./geometry { Bounds, Point, Pose, point }
 import ./hull { Hull }
 import ./mass { Loading }
@@ -85,3 +86,5 @@ pub fn settle(hull: Hull, loading: Loading) -> Pose {
 fn is_turning(hull: Hull, loading: Loading, roll: F64, toward: F64) -> Bool {
   lever(hull, loading, float_at(hull, loading.kilograms, roll)) * toward.sign() > 1e-9 * hull.beam
 }
+
+pub fn is_capsized(pose: Pose) -> Bool { geometry.within_half_turn(pose.angle).abs() > pi / 2.0 }

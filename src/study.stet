@@ -1,11 +1,10 @@
 // All that's worked out about a scene. The report and the pictures only present it.
-import math { pi }
 import ./cargo { follows }
 import ./geometry { Bounds, Pose }
 import ./hull { Hull, Side }
 import ./mass { Loading }
 import ./motion { Dynamics }
-import ./rest
+import ./rest { is_capsized }
 import ./scene { Scene }
 import ./sea { Sea }
 import ./stability { Curve }
@@ -72,8 +71,6 @@ pub fn Study.new(scene: Scene) -> Study {
 fn both_curves(hull: Hull, loading: Loading) -> List<Curve> {
   Side.all.map(side => Curve(hull, loading, side))
 }
-
-pub fn is_capsized(pose: Pose) -> Bool { geometry.within_half_turn(pose.angle).abs() > pi / 2.0 }
 
 pub fn Study.last_frame(self) -> read Frame { @frames[@frames.size - 1] }
 
