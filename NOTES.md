@@ -10,7 +10,7 @@
 2. A ship that's too heavy to float is reported, and no film is made of it.
 3. Lashed cargo never moves on deck, and is never lost.
 4. Every crate is counted as aboard or overboard, in every frame, and a lost crate never comes back.
-5. A lost crate no longer weighs on the ship.
+5. A lost crate no longer weighs on the ship: she goes on to move like one that never had it.
 6. Water over the side is flagged in just those frames where an edge of the deck is under the sea.
 7. The same scene and seed always give the same film.
 
@@ -25,7 +25,7 @@
 - Flags, counts and lost crates switch halfway between two frames, so a film that's paused at a frame's time shows that frame's.
 - The rest position holds every crate where it was put. A ship that could only rest capsized starts the film upright, and one that's balanced but unstable is reported as falling to the right.
 - "Capsized" means heeled past 90°. It's reported, and the film goes on.
-- The ship is anchored, so she sways with the waves but doesn't drift away.
+- The ship is anchored, so she sways with the waves but doesn't drift away. After losing a crate, she eases over to where she'd have lain without it.
 - A sliding crate can knock a loose one along, whatever that one's slip angle. A lashed one stops it dead.
 - A rail also gives way if a crate presses on it past 45° of tilt, and it stays broken.
 - A crate is overboard once its middle passes the deck's edge. Past 90°, all loose crates are. A lost crate floats or sinks by its density, and never hits the ship.

@@ -98,6 +98,17 @@ fn Item.part(self, deck_height: F64) -> Part? {
   @crate.part_at(x, deck_height)
 }
 
+// Returns what the hull would hold up if the crates that are still aboard were where they were put.
+pub fn Cargo.loading_as_stowed(self, fixed: [Part]) -> Loading {
+  require not fixed.is_empty()
+
+  Loading.of(fixed + @items.filter_map(item => item.part_as_stowed(@deck.height)))
+}
+
+fn Item.part_as_stowed(self, deck_height: F64) -> Part? {
+  if @is_aboard() { @crate.part_at(@crate.x, deck_height) } else { none }
+}
+
 // A ship that has lost crates is loaded, in weight, balance and inertia, just like one that never
 // had them.
 pub proof fn lost_crates_leave_no_trace(after_losses: Cargo, without: Cargo, fixed: [Part]) {

@@ -42,7 +42,7 @@ pub fn Movement.advanced(self) -> Movement {
   Movement { ..self, pose: Pose { origin, angle: @pose.angle + @spin * step_seconds } }
 }
 
-// What stays the same about a hull's response, for a whole voyage.
+// What stays the same about a hull's response, for as long as she keeps the same crates.
 pub type Dynamics {
   hull: Hull,
   hull_center: Point,

@@ -65,6 +65,17 @@ pub fn settle(hull: Hull, loading: Loading) -> Pose {
     fail TooHeavy { kilograms: loading.kilograms, capacity: hull.capacity() }
   }
 
+  balance(hull, loading)
+}
+
+// Returns how a ship that can float begins a film. One that can only rest capsized starts upright,
+// so that the film shows her going over.
+pub fn starting_pose(hull: Hull, loading: Loading) -> Pose {
+  at_rest = balance(hull, loading)
+  if is_capsized(at_rest) { float_at(hull, loading.kilograms, 0.0) } else { at_rest }
+}
+
+fn balance(hull: Hull, loading: Loading) -> Pose {
   // A ship that's balanced, but can't stay upright, falls to the right.
   step = if is_turning(hull, loading, 0.0, 1.0) { search_step } else { -search_step }
   var before = 0.0

@@ -3,7 +3,6 @@ import ./cargo { follows }
 import ./geometry { Bounds, Pose }
 import ./hull { Hull, Side }
 import ./mass { Loading }
-import ./motion { Dynamics }
 import ./rest { is_capsized }
 import ./scene { Scene }
 import ./sea { Sea }
@@ -48,13 +47,10 @@ pub fn Study.new(scene: Scene) -> Study {
   fixed = scene.ship.fixed_parts()
   loading = scene.cargo.loading(fixed)
   at_rest = rest.settle(hull, loading)
-
-  // A ship that can only rest capsized starts upright, so that the film shows her going over.
-  start = if is_capsized(at_rest) { rest.float_at(hull, loading.kilograms, 0.0) } else { at_rest }
-  dynamics = Dynamics(hull, loading, start, scene.roll_damping)
   sea = Sea(scene.swell)
-  setting = Setting { dynamics, deck: hull.deck, fixed, sea }
-  frames = voyage.sail(setting, start, scene.cargo, scene.seconds)
+  setting = Setting { hull, fixed, roll_damping: scene.roll_damping, sea }
+  dynamics = setting.dynamics(scene.cargo)
+  frames = voyage.sail(setting, rest.starting_pose(hull, loading), scene.cargo, scene.seconds)
   ending = frames[frames.size - 1].loading
   Study {
     scene,

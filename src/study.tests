@@ -49,9 +49,37 @@ test "a ship that loses a crate rises, and comes upright" {
   expect study.last_frame().pose.angle.abs() < 0.001
 }
 
+// Sails a barge in a regular swell, which in the end leaves no trace of how she started.
+fn barge_with(crates: [Str]) -> Study {
+  Study(Scene.read("""
+    \{
+      "hull": \{"outline": "M 0 0 H 10 V 6 H 0 Z", "beam": 10, "length": 20, "tonnes": 410, "rail_holds": 0},
+      "crates": [{crates.join(", ")}],
+      "swell": \{"height": 1, "period": 6, "chop": 0},
+      "seconds": 400
+    }
+    """))
+}
+
+const lead = `{"name": "lead", "tonnes": 60, "x": 3, "size": 2, "slips_at": 2}`
+const engine = `{"name": "engine", "tonnes": 9, "x": -2, "lashed": true}`
+
+test "a ship that has lost a heavy crate goes on to roll like one that never had it" {
+  set_time_limit(120s)
+  lightened = barge_with([engine, lead])
+  without = barge_with([engine])
+  expect lightened.frames[10 * 24].cargo.overboard_count() == 1
+  expect without.largest_heel(:right) > 5.0
+  for index in 380 * 24..=400 * 24 {
+    (one, other) = (lightened.frames[index].pose, without.frames[index].pose)
+    expect one.angle.is_near(other.angle, 1e-5)
+    expect (one.origin - other.origin).length() < 1e-4
+  }
+}
+
 test "a ship that's too top-heavy starts upright, and goes over" {
   mast = `"masts": [{"height": 40, "tonnes": 150}], "crates"`
   study = Study(Scene.read(overloaded.replace(`"crates"`, mast)))
-  expect is_capsized(study.at_rest) and study.roll_period is none
-  expect study.frames[0].pose.angle == 0.0 and is_capsized(study.last_frame().pose)
+  expect rest.is_capsized(study.at_rest) and study.roll_period is none
+  expect study.frames[0].pose.angle == 0.0 and rest.is_capsized(study.last_frame().pose)
 }

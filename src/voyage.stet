@@ -1,9 +1,10 @@
 // Runs the ship and her cargo through the sea, and keeps what each frame of the film needs.
 import ./cargo { Cargo, follows }
 import ./geometry { Point, Pose }
-import ./hull { Deck, Side }
+import ./hull { Hull, Side }
 import ./mass { Loading, Part }
-import ./motion { Dynamics, Movement, step_seconds, steps_per_second }
+import ./motion { Damping, Dynamics, Movement, step_seconds, steps_per_second }
+import ./rest
 import ./sea { Sea }
 
 pub const frames_per_second = 24
@@ -21,8 +22,14 @@ pub data Frame {
 }
 
 // What doesn't change during a voyage.
-pub data Setting { dynamics: Dynamics, deck: Deck, fixed: List<Part>, sea: Sea }
+pub data Setting { hull: Hull, fixed: List<Part>, roll_damping: Damping, sea: Sea }
   where fixed.size > 0
+
+// Returns the response of a ship that set out with just the crates that are still aboard.
+pub fn Setting.dynamics(self, cargo: Cargo) -> Dynamics {
+  loading = cargo.loading_as_stowed(@fixed)
+  Dynamics(@hull, loading, rest.starting_pose(@hull, loading), @roll_damping)
+}
 
 // Returns the frames from time 0 to the end, both included.
 pub fn sail(setting: Setting, start: Pose, stowed: Cargo, seconds: Seconds) -> List<Frame> {
@@ -38,30 +45,33 @@ pub fn sail(setting: Setting, start: Pose, stowed: Cargo, seconds: Seconds) -> L
   }
 
   var ship = Movement { pose: start }, cargo = copy stowed
-  var frames: List<Frame> = [setting.frame(0, start, cargo)]
+  var dynamics = setting.dynamics(cargo)
+  var frames: List<Frame> = [setting.frame(0, start, cargo, dynamics)]
   for index in 0..seconds * frames_per_second {
     invariant follows(stowed.items, cargo.items)
     invariant every frame in frames { follows(stowed.items, frame.cargo.items) }
 
     for step in index * steps_per_frame..(index + 1) * steps_per_frame {
       time = F64(step) * step_seconds
+      aboard = cargo.aboard_count()
       cargo.step(ship, setting.sea, time)
-      ship = setting.dynamics.step(ship, cargo.loading(setting.fixed), setting.sea, time)
+      if cargo.aboard_count() != aboard { dynamics = setting.dynamics(cargo) }
+      ship = dynamics.step(ship, cargo.loading(setting.fixed), setting.sea, time)
     }
 
-    frames.push(setting.frame(index + 1, ship.pose, cargo))
+    frames.push(setting.frame(index + 1, ship.pose, cargo, dynamics))
   }
 
   frames
 }
 
-fn Setting.frame(self, index: Int, pose: Pose, cargo: Cargo) -> Frame {
+fn Setting.frame(self, index: Int, pose: Pose, cargo: Cargo, dynamics: Dynamics) -> Frame {
   time = F64(index) / F64(frames_per_second)
   awash = Side.all.filter(side => {
-    edge = pose.place(@deck.edge(side))
+    edge = pose.place(@hull.deck.edge(side))
     edge.y < @sea.height(edge.x, time)
   })
 
-  buoyancy = @dynamics.center_of_buoyancy(pose, @sea, time)
+  buoyancy = dynamics.center_of_buoyancy(pose, @sea, time)
   Frame { time, pose, cargo, loading: cargo.loading(@fixed), buoyancy, awash }
 }
