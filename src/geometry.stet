@@ -71,6 +71,24 @@ pub fn area(polygon: [Point]) -> F64 {
   doubled / 2.0
 }
 
+// Returns the area of a counterclockwise polygon's part that's below a level, without building it.
+pub fn area_below(polygon: [Point], level: F64) -> F64 {
+  var doubled = 0.0
+  for index in 0..polygon.size {
+    (start, end) = edge(polygon, index)
+    start_depth = level - start.y
+    end_depth = level - end.y
+    if start_depth > 0.0 and end_depth > 0.0 {
+      doubled += (end.x - start.x) * (start_depth + end_depth)
+    } else if start_depth > 0.0 or end_depth > 0.0 {
+      depth = max(start_depth, end_depth)
+      doubled += (end.x - start.x) * depth * depth / (start_depth - end_depth).abs()
+    }
+  }
+
+  doubled / 2.0
+}
+
 // Returns the center of a counterclockwise polygon's area, or none if it has no area.
 pub fn centroid(polygon: [Point]) -> Point? {
   size = area(polygon)

@@ -28,14 +28,17 @@ pub fn float_at(hull: Hull, kilograms: Int, roll: F64) -> Pose {
   claim (displaced(hull, result) - F64(kilograms)).abs() <= 0.0001 * F64(kilograms)
 
   weight = F64(kilograms)
-  bounds = Bounds.of(Pose { origin: point(0.0, 0.0), angle: roll }.place_all(hull.outline))
+  wet_area = weight / (water.density * hull.length)
+  outline = Pose { origin: point(0.0, 0.0), angle: roll }.place_all(hull.outline)
+  bounds = Bounds.of(outline)
   var low = -bounds.top, high = -bounds.bottom
   for _ in 0..halvings {
     middle = (low + high) / 2.0
-    is_too_deep = displaced(hull, Pose { origin: point(0.0, middle), angle: roll }) > weight
+    is_too_deep = geometry.area_below(outline, -middle) > wet_area
     if is_too_deep { low = middle } else { high = middle }
   }
 
+  // The search took a shortcut, so its answer is checked by the clipping that moves the ship.
   pose = Pose { origin: point(0.0, low), angle: roll }
   if not ((displaced(hull, pose) - weight).abs() <= tolerance * weight) {
     panic("a hull that can float has a waterline")

@@ -70,3 +70,10 @@ test "clipping agrees with adding up columns" (heights: [i8; 7], turn: u8, is_ca
     expect (center.scale(area(wet)) - moment).length() < 0.01
   }
 }
+
+test "the area below a level is that of the clipped shape" (level: i8, turn: u8) {
+  pose = Pose { origin: point(0.1, 0.2), angle: F64(turn) / 40.0 }
+  shape = pose.place_all(catamaran)
+  height = F64(level) / 50.0
+  expect geometry.area_below(shape, height).is_near(area(level_at(height).submerged(shape)), 1e-12)
+}
