@@ -44,6 +44,11 @@ pub spec fn follows(earlier: [Item], later: [Item]) -> Bool {
   }
 }
 
+// Whether both have the same crates, and the same ones of those are aboard.
+pub spec fn same_aboard(one: [Item], other: [Item]) -> Bool {
+  follows(one, other) and follows(other, one)
+}
+
 pub type StowingProblem = off_deck(Text) | overlap(Text, Text)
 
 pub fn Cargo.new(crates: [Crate], deck: Deck, rail_holds: RailStrength) -> Cargo {
@@ -83,6 +88,19 @@ pub proof fn every_crate_is_counted(cargo: Cargo) {
   claim cargo.aboard_count() + cargo.overboard_count() == cargo.items.size
 }
 
+// No crate comes back, so a loss always shows in the count.
+pub proof fn a_loss_lowers_the_count(earlier: [Item], later: [Item]) {
+  require follows(earlier, later)
+  claim count_aboard(later) <= count_aboard(earlier)
+  claim if count_aboard(later) == count_aboard(earlier) { same_aboard(earlier, later) }
+
+  if earlier.size > 0 {
+    a_loss_lowers_the_count(earlier[..earlier.size - 1], later[..later.size - 1])
+  }
+}
+
+pub spec fn count_aboard(items: [Item]) -> Int { items.count(item => item.place is :on_deck(_, _)) }
+
 // Returns what the hull has to hold up: its fixed parts, and the crates that are still aboard.
 pub fn Cargo.loading(self, fixed: [Part]) -> Loading {
   require not fixed.is_empty()
@@ -115,6 +133,7 @@ pub proof fn lost_crates_leave_no_trace(after_losses: Cargo, without: Cargo, fix
   require not fixed.is_empty(), identical(after_losses.deck, without.deck)
   require identical(without.items, after_losses.items.filter(item => item.place is :on_deck(_, _)))
   claim identical(after_losses.loading(fixed), without.loading(fixed))
+  claim identical(after_losses.loading_as_stowed(fixed), without.loading_as_stowed(fixed))
 }
 
 // Moves every loose or lost crate by one step.

@@ -1,5 +1,5 @@
 // Runs the ship and her cargo through the sea, and keeps what each frame of the film needs.
-import ./cargo { Cargo, follows }
+import ./cargo { Cargo, a_loss_lowers_the_count, follows, same_aboard }
 import ./geometry { Point, Pose }
 import ./hull { Hull, Side }
 import ./mass { Loading, Part }
@@ -44,17 +44,39 @@ pub fn sail(setting: Setting, start: Pose, stowed: Cargo, seconds: Seconds) -> L
     last Cargo.loading returned latest and identical(loading, latest)
   }
 
+  // Nor is it moved with a response that was worked out for a crate that's since been lost.
+  claim before Dynamics.step(response, _, _, _, _) {
+    last Setting.dynamics(_, then) returned latest
+      and identical(response, latest)
+      and last Cargo.loading(now, _) returned _
+      and same_aboard(then.items, now.items)
+  }
+
   var ship = Movement { pose: start }, cargo = copy stowed
   var dynamics = setting.dynamics(cargo)
   var frames: List<Frame> = [setting.frame(0, start, cargo, dynamics)]
   for index in 0..seconds * frames_per_second {
     invariant follows(stowed.items, cargo.items)
+    invariant last Setting.dynamics(_, then) returned latest
+      and identical(dynamics, latest)
+      and same_aboard(then.items, cargo.items)
     invariant every frame in frames { follows(stowed.items, frame.cargo.items) }
+    invariant frames.size > 0 and identical(frames[frames.size - 1].cargo, cargo)
+    invariant every i in 1..frames.size {
+      follows(frames[i - 1].cargo.items, frames[i].cargo.items)
+    }
 
     for step in index * steps_per_frame..(index + 1) * steps_per_frame {
+      invariant follows(frames[frames.size - 1].cargo.items, cargo.items)
+      invariant last Setting.dynamics(_, then) returned latest
+        and identical(dynamics, latest)
+        and same_aboard(then.items, cargo.items)
+
       time = F64(step) * step_seconds
+      spec earlier = cargo.items
       aboard = cargo.aboard_count()
       cargo.step(ship, setting.sea, time)
+      proof a_loss_lowers_the_count(earlier, cargo.items)
       if cargo.aboard_count() != aboard { dynamics = setting.dynamics(cargo) }
       ship = dynamics.step(ship, cargo.loading(setting.fixed), setting.sea, time)
     }
@@ -66,6 +88,8 @@ pub fn sail(setting: Setting, start: Pose, stowed: Cargo, seconds: Seconds) -> L
 }
 
 fn Setting.frame(self, index: Int, pose: Pose, cargo: Cargo, dynamics: Dynamics) -> Frame {
+  claim identical(result.cargo, cargo)
+
   time = F64(index) / F64(frames_per_second)
   awash = Side.all.filter(side => {
     edge = pose.place(@hull.deck.edge(side))
