@@ -7,7 +7,7 @@ import ./rest { is_capsized }
 import ./scene { Scene }
 import ./sea { Sea }
 import ./stability { Curve }
-import ./voyage { Frame, Setting }
+import ./voyage { Frame, Setting, is_under }
 
 pub data Study {
   scene: Scene,
@@ -41,6 +41,20 @@ pub fn Study.new(scene: Scene) -> Study {
 
   claim if succeeds {
     every frame in result.frames { follows(scene.cargo.items, frame.cargo.items) }
+  }
+
+  claim if succeeds {
+    every i in 1..result.frames.size {
+      follows(result.frames[i - 1].cargo.items, result.frames[i].cargo.items)
+    }
+  }
+
+  claim if succeeds {
+    every i, frame in result.frames {
+      every side: Side {
+        frame.awash.has(side) == is_under(scene.ship.hull.deck, side, frame.pose, result.sea, i)
+      }
+    }
   }
 
   hull = scene.ship.hull

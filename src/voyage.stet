@@ -1,7 +1,7 @@
 // Runs the ship and her cargo through the sea, and keeps what each frame of the film needs.
 import ./cargo { Cargo, a_loss_lowers_the_count, follows, same_aboard }
 import ./geometry { Point, Pose }
-import ./hull { Hull, Side }
+import ./hull { Deck, Hull, Side }
 import ./mass { Loading, Part }
 import ./motion { Damping, Dynamics, Movement, step_seconds, steps_per_second }
 import ./rest
@@ -31,6 +31,12 @@ pub fn Setting.dynamics(self, cargo: Cargo) -> Dynamics {
   Dynamics(@hull, loading, rest.starting_pose(@hull, loading), @roll_damping)
 }
 
+// Whether this side's edge of the deck is under the sea, at the time of the frame with this index.
+pub spec fn is_under(deck: Deck, side: Side, pose: Pose, sea: Sea, index: Int) -> Bool {
+  edge = pose.place(Point { x: if side is :left { deck.left } else { deck.right }, y: deck.height })
+  sea.height(edge.x, F64(index) / 24.0) > edge.y
+}
+
 // Returns the frames from time 0 to the end, both included.
 pub fn sail(setting: Setting, start: Pose, stowed: Cargo, seconds: Seconds) -> List<Frame> {
   claim result.size == seconds * frames_per_second + 1
@@ -38,6 +44,13 @@ pub fn sail(setting: Setting, start: Pose, stowed: Cargo, seconds: Seconds) -> L
   // Each frame has just the crates that were stowed, and one that's lost stays lost.
   claim every frame in result { follows(stowed.items, frame.cargo.items) }
   claim every i in 1..result.size { follows(result[i - 1].cargo.items, result[i].cargo.items) }
+
+  // Water is flagged in just those frames where that side's edge of the deck is under the sea.
+  claim every i, frame in result {
+    every side: Side {
+      frame.awash.has(side) == is_under(setting.hull.deck, side, frame.pose, setting.sea, i)
+    }
+  }
 
   // The hull is only ever moved under the loading of the cargo as it is then.
   claim before Dynamics.step(_, _, loading, _, _) {
@@ -89,6 +102,9 @@ pub fn sail(setting: Setting, start: Pose, stowed: Cargo, seconds: Seconds) -> L
 
 fn Setting.frame(self, index: Int, pose: Pose, cargo: Cargo, dynamics: Dynamics) -> Frame {
   claim identical(result.cargo, cargo)
+  claim every side: Side {
+    result.awash.has(side) == is_under(@hull.deck, side, result.pose, @sea, index)
+  }
 
   time = F64(index) / F64(frames_per_second)
   awash = Side.all.filter(side => {
