@@ -1,4 +1,6 @@
+import ./player { Mark, Picture }
 import ./samples { radio_ship_in }
+import ./scene { Scene }
 
 test "the chart names the limits of each side's curve" {
   study = radio_ship_in(0.0)
@@ -26,4 +28,85 @@ test "a righting arm is drawn upward, on its own side, and inside the plot" {
 test "there's a second curve only if the cargo has moved" {
   expect not draw(radio_ship_in(0.0)).contains("as the film ends")
   expect draw(radio_ship_in(8.0)).contains("as the film ends")
+}
+
+// Charts a barge whose 410 t, at 3 m above the keel, give her a draft of 2 m.
+fn barge_chart(crates: Str, rail_holds: F64 = 0.0) -> Picture {
+  Picture(draw(Study(Scene.read("""
+    \{
+      "hull": \{"outline": "M 0 0 H 10 V 6 H 0", "beam": 10, "length": 20, "tonnes": 410, "rail_holds": {rail_holds}},
+      "crates": [{crates}],
+      "swell": \{"height": 0, "period": 8},
+      "seconds": 10
+    }
+    """))))
+}
+
+// This lists the barge enough to slide to the right.
+fn lead_at(x: F64, is_lashed: Bool = false) -> Text {
+  `{"name": "lead", "tonnes": 41, "size": 2, "slips_at": 2, "x": ` + "{x}, \"lashed\": {is_lashed}}"
+}
+
+// Reads a point of the chart off its labeled axes, as degrees to the right and metres of arm.
+fn read_off(marks: [Mark], at: Point) -> Point {
+  heels = marks.filter(mark => mark.words == "180°").map(label => label.points[0].x)
+  arms = marks.filter_map(mark => {
+    point(try (try mark.words.strip_suffix(" m")).to_float(), mark.points[0].y - 5.0)
+  })
+
+  (low, high) = (arms[0], arms[arms.size - 1])
+  point(
+    360.0 * (at.x - heels[0]) / (heels[1] - heels[0]) - 180.0,
+    low.x + (high.x - low.x) * (at.y - low.y) / (high.y - low.y),
+  )
+}
+
+// Returns the arm at each whole degree, to the left and then to the right, of this color's curves.
+fn arms_in(picture: Picture, color: Str) -> List<F64> {
+  marks = picture.marks()
+  var arms = List<F64>()
+  for index, curve in marks.filter(mark => mark.paint.stroke == color and mark.points.size == 181) {
+    for degrees, at in curve.points {
+      reading = read_off(marks, at)
+      expect reading.x.is_near(F64(if index == 0 { -degrees } else { degrees }), 0.05)
+      arms.push(reading.y)
+    }
+  }
+
+  arms
+}
+
+// A tenth of a pixel is at most 2 mm in these charts.
+fn expect_same_arms(one: [F64], other: [F64]) {
+  expect one.size == 2 * 181 and other.size == 2 * 181
+  for index, arm in one { expect arm.is_near(other[index], 0.004) }
+}
+
+test "read off its axes, a barge's curve follows the textbook's formula" {
+  arms = arms_in(barge_chart(lead_at(3.0, is_lashed: true)), ink)
+
+  // With the crate she weighs 451 t, and draws 2.2 m. Her bilge leaves the water at 23.7°.
+  center = point(41.0 * 3.0, 410.0 * 3.0 + 41.0 * 7.0).scale(1.0 / 451.0)
+  radius = 100.0 / (12.0 * 2.2)
+  for degrees in 0..=23 {
+    heel = F64(degrees).to_radians()
+    balanced = heel.sin() * (1.1 + radius - center.y + radius * heel.tan().powi(2) / 2.0)
+    expect arms[degrees].is_near(balanced + center.x * heel.cos(), 0.002)
+    expect arms[181 + degrees].is_near(balanced - center.x * heel.cos(), 0.002)
+  }
+}
+
+test "after a loss, the dashed curve is that of a ship that never had the crate" {
+  lightened = barge_chart(lead_at(3.0))
+  expect_same_arms(arms_in(lightened, ending_color), arms_in(barge_chart(""), ink))
+
+  as_stowed = barge_chart(lead_at(3.0, is_lashed: true))
+  expect_same_arms(arms_in(lightened, ink), arms_in(as_stowed, ink))
+  expect arms_in(as_stowed, ending_color) == []
+}
+
+test "after a slide, the dashed curve has the crate where it stopped" {
+  shifted = barge_chart(lead_at(3.0), rail_holds: 100.0)
+  at_the_rail = barge_chart(lead_at(4.0, is_lashed: true))
+  expect_same_arms(arms_in(shifted, ending_color), arms_in(at_the_rail, ink))
 }

@@ -45,6 +45,8 @@ pub fn sail(setting: Setting, start: Pose, stowed: Cargo, seconds: Seconds) -> L
   claim every frame in result { follows(stowed.items, frame.cargo.items) }
   claim every i in 1..result.size { follows(result[i - 1].cargo.items, result[i].cargo.items) }
 
+  claim every frame in result { identical(frame.loading, frame.cargo.loading(setting.fixed)) }
+
   // Water is flagged in just those frames where that side's edge of the deck is under the sea.
   claim every i, frame in result {
     every side: Side {
@@ -101,7 +103,7 @@ pub fn sail(setting: Setting, start: Pose, stowed: Cargo, seconds: Seconds) -> L
 }
 
 fn Setting.frame(self, index: Int, pose: Pose, cargo: Cargo, dynamics: Dynamics) -> Frame {
-  claim identical(result.cargo, cargo)
+  claim identical(result.cargo, cargo) and identical(result.loading, cargo.loading(@fixed))
   claim every side: Side {
     result.awash.has(side) == is_under(@hull.deck, side, result.pose, @sea, index)
   }
