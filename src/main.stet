@@ -32,14 +32,22 @@ fn read_scene(file: cli.File) -> Scene {
   }
 }
 
-fn save_picture(options: Options, name: Str, picture: Str) {
+fn picture_path(options: Options, name: Str) -> Path {
   path: Path = "{options.folder.path()}/{name}"
   if io.is_same_file(path, options.scene.path()) {
     fail Failure { trouble: :lost_output, message: "saving {name} would overwrite the scene" }
   }
 
+  path
+}
+
+fn save_pictures(options: Options, study: Study) {
+  // Both names are checked first, so that a refusal replaces neither picture.
+  film_path = picture_path(options, "film.svg")
+  chart_path = picture_path(options, "chart.svg")
   io.make_folders(options.folder.path())
-  io.save(path, picture)
+  io.save(film_path, film.draw(study))
+  io.save(chart_path, chart.draw(study))
 }
 
 fn run(options: Options) {
@@ -50,8 +58,7 @@ fn run(options: Options) {
   }
 
   {
-    save_picture(options, "film.svg", film.draw(study))
-    save_picture(options, "chart.svg", chart.draw(study))
+    save_pictures(options, study)
     io.write_stdout(report.summary(study))
   } catch io.Error(e) {
     fail Failure { trouble: :lost_output, message: "{e}" }

@@ -96,3 +96,30 @@ test "a picture that can't be saved is reported, and never replaces the scene" w
     expect read_file("chart.svg") == barge
   })
 }
+
+test "a run that's refused leaves earlier pictures as they were" with scenarios {
+  (scene_path, scene, exit_code) = each(
+    ("scene.json", barge.replace("615", "1230"), 1),
+    ("scene.json", barge.replace("615", "0"), 2),
+    ("film.svg", Text(barge), 3),
+    ("chart.svg", Text(barge), 3),
+  )
+  with_scene("", () => {
+    for name in ["film.svg", "chart.svg"] { write_file(name, "earlier") }
+    write_file(scene_path, scene)
+    before = (read_file("film.svg"), read_file("chart.svg"))
+    expect run_command("{scene_path} .").exit_code == exit_code
+    expect (read_file("film.svg"), read_file("chart.svg")) == before
+  })
+}
+
+test "a run replaces earlier pictures with those of its scene and seed" with scenarios {
+  stormy = barge.replace(`"height": 0`, `"height": 5`)
+  study = Study(Scene.read(stormy.replace(`"period"`, `"seed": 7, "period"`)))
+  with_scene(stormy, () => {
+    expect run_command("scene.json out").exit_code == 0
+    expect run_command("scene.json out --seed 7").stdout == report.summary(study)
+    expect read_file("out/film.svg") == film.draw(study)
+    expect read_file("out/chart.svg") == chart.draw(study)
+  })
+}
