@@ -25,6 +25,14 @@ table Trouble | exit_code: u8 {
 
 type Failure { trouble: Trouble, message: Text }
 
+// Nothing is saved unless the ship has been found to float.
+claim before io.save(_, _, _) { last Study.new returned _ }
+claim never uses files except [io.read, io.is_same_file, io.make_folders, io.save]
+
+// A film depends on its scene and seed, and not on when or how often the command is run.
+claim never uses Clock
+claim never uses Random
+
 fn read_scene(file: cli.File) -> Scene {
   source = io.read(file.path()) catch e { fail Failure { trouble: :bad_scene, message: "{e}" } }
   Scene.read(source) catch e {
