@@ -1,0 +1,65 @@
+import ./cargo { Cargo }
+import ./crate { Crate }
+import ./geometry { point }
+import ./samples { Rough }
+import ./scene { Scene }
+
+// The crate lists the barge, slides off on that side, and leaves her to come upright.
+fn listing_barge(side: Side) -> Study {
+  Study(Scene.read("""
+    \{
+      "hull": \{"outline": "M 0 0 H 10 V 6 H 0", "beam": 10, "length": 20, "tonnes": 410, "rail_holds": 0},
+      "crates": [\{"name": "lead", "tonnes": 41, "x": {3.0 * side.sign}, "size": 2, "slips_at": 2}],
+      "swell": \{"height": 0, "period": 8},
+      "seconds": 10
+    }
+    """))
+}
+
+// By the formula for upright sides, tan(list) × (1.524 + 1.894 tan²(list)) = 0.2727, so the list is
+// 9.79°. The low bilge is then 2.2 cos(list) + 5 sin(list) = 3.02 m down.
+test "a list is reported to its own side, with the draft of the low bilge" {
+  side = each(Side.all)
+  text = summary(listing_barge(side))
+  expect text.contains("  Floats        listing 9.8° to the {side.name}\n")
+  expect text.contains("  Draft         3.02 m\n")
+  expect text.contains("Starts to slide: lead\n")
+  expect text.contains("The {side.name} rail gives way\n")
+}
+
+test "the rest position is reported with every crate aboard, whatever is lost later" {
+  study = listing_barge(:left)
+  expect study.last_frame().cargo.overboard_count() == 1
+  expect at_rest(study) == at_rest(Study(Scene { ..study.scene, seconds: 1, cargo: lashed(study) }))
+}
+
+fn lashed(study: Study) -> Cargo {
+  crates = study.scene.cargo.items.map(item => Crate { ..item.crate, lashed: true })
+  Cargo(crates, study.scene.ship.hull.deck, 0.0)
+}
+
+test "the rolls and the heave are the extremes of the frames" {
+  study = each(Rough.all).study()
+
+  // A positive angle is counterclockwise, which lowers the left side.
+  middle = study.scene.ship.hull.center()
+  range = Bounds.of(study.frames.map(frame => {
+    point(frame.pose.angle.to_degrees(), frame.pose.place(middle).y)
+  }))
+
+  rolls = "{range.right.to_fixed(1)}° to the left and {(-range.left).to_fixed(1)}° to the right"
+  expect at_sea(study).contains("  Rolls         {rolls}\n")
+  expect at_sea(study).contains("  Heaves        {range.height().to_fixed(2)} m\n")
+}
+
+test "the log gives the times at which the film has a wave aboard and a capsize" {
+  study = Rough.capsize.study()
+  frames = study.frames
+  wet = frames.find_where(frame => frame.awash.has(:right)) else panic("a wave comes aboard")
+  spell = frames[wet..].find_where(frame => not frame.awash.has(:right)) else panic("it runs off")
+  over = frames.find_where(frame => frame.pose.angle.cos() < 0.0) else panic("she capsizes")
+  seconds = [wet, spell, over].map(count => (F64(count) / 24.0).to_fixed(2))
+  expect log(study)
+    .contains(" {seconds[0]} s     Water comes over the right side, for {seconds[1]} s\n")
+  expect log(study).contains(" {seconds[2]} s     She capsizes\n")
+}
