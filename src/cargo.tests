@@ -103,3 +103,24 @@ test "crates never pass through each other, or through a whole rail" (
     }
   }
 }
+
+test "after a whole turn, a level deck is level again" {
+  var cargo = Cargo([loose(1.0)], deck, 2.0)
+  cargo.tilt(each(-360.0, 360.0))
+  expect cargo.positions() == [100]
+}
+
+test "a crate leaves from the deck's edge, at the speed it had, and tips outward" {
+  side = each(Side.all)
+  var cargo = Cargo([loose(4.0 * side.sign)], deck, 0.0), speed = 0.0
+  while cargo.items[0].place is :on_deck(_, now) {
+    speed = now
+    cargo.tilt(25.0 * side.sign, steps: 1)
+  }
+
+  :overboard(falling) = cargo.items[0].place else panic("it has left the deck")
+  ship = Pose { origin: point(0.0, -3.0), angle: -side.sign * 25.0.to_radians() }
+  expect (falling.pose.origin - ship.place(point(5.0 * side.sign, 6.5))).length() < 0.02
+  expect (falling.velocity - geometry.rotate(point(speed, 0.0), ship.angle)).length() < 0.02
+  expect falling.pose.angle == ship.angle and falling.spin * side.sign < 0.0
+}

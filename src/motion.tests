@@ -98,3 +98,9 @@ test "a light hull that's thrown clear doesn't bounce higher and higher" {
     expect pose.place(hull.center()).y.abs() < 10.0
   }
 }
+
+test "a ship with no stiffness has no roll period" {
+  top_heavy = loaded(615_000, point(0.0, 4.4))
+  upright = rest.float_at(barge(), 615_000, 0.0)
+  expect Dynamics(barge(), top_heavy, upright, 0.05).roll_period(top_heavy) is none
+}

@@ -47,3 +47,15 @@ test "any hull that can float comes to rest, balanced, from one kilogram to near
   expect (displaced(hull, pose) / F64(loading.kilograms)).is_near(1.0, 0.0001)
   expect lever(hull, loading, pose).abs() < 0.001 * beam
 }
+
+test "a ship is capsized past a right angle, however many times she has turned over" {
+  turns = each(-2..=2)
+  capsized = [-91.0, -89.0, 0.0, 89.0, 91.0, 180.0].map(degrees => {
+    is_capsized(Pose {
+      origin: point(0.0, 0.0),
+      angle: (degrees + 360.0 * F64(turns)).to_radians(),
+    })
+  })
+
+  expect capsized == [true, false, false, false, true, true]
+}

@@ -18,6 +18,13 @@ test "the hull, the mast and the weights all count toward the center of gravity"
   expect (loading.center - point(-50.0, 900.0 + 800.0 + 150.0).scale(1.0 / 500.0)).length() < 1e-9
 }
 
+test "a box, a rod and a block each have the textbook's inertia" {
+  parts = Scene.read(sample).ship.fixed_parts()
+  for index, squares in [10.0 * 10.0 + 6.0 * 6.0, 1.0 + 1.0, 20.0 * 20.0] {
+    expect parts[index].spread.is_near(squares / 12.0, 1e-9)
+  }
+}
+
 test "a mistake in a scene is named" {
   (good, bad, message) = each(
     (`"beam": 10`, `"beam": 0`, `"hull.beam": must be from 1 to 100 metres`),

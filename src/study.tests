@@ -1,3 +1,4 @@
+import math
 import ./geometry { point }
 import ./samples { radio_ship_in }
 
@@ -47,6 +48,37 @@ test "a ship that loses a crate rises, and comes upright" {
   expect study.at_rest.angle.to_degrees() < -5.0
   expect study.last_frame().pose.origin.y.is_near(-2.0, 0.001)
   expect study.last_frame().pose.angle.abs() < 0.001
+}
+
+test "after a loss, the roll dies away by the scene's damping" {
+  damping = each(0.05, 0.1)
+  study = Study(
+    Scene.read(overloaded.replace(`"rail_holds"`, `"roll_damping": ` + "{damping}, \"rail_holds\""))
+  )
+  angles = study.frames[60 * 24..].map(frame => frame.pose.angle)
+  var peaks = List<F64>()
+  for at in 1..angles.size - 1 {
+    if angles[at] > max(angles[at - 1], angles[at + 1]) { peaks.push(angles[at]) }
+  }
+
+  // This is the textbook's logarithmic decrement.
+  expected = 2.0 * math.pi * damping / (1.0 - damping * damping).sqrt()
+  expect ((peaks[0] / peaks[1]).ln() / expected).is_near(1.0, 0.03)
+}
+
+test "a light crate that's lost rides the waves" {
+  study = radio_ship_in(10.0)
+  tea = study.scene.cargo.items.size - 1
+  lost = study.frames.find_where(frame => not frame.cargo.items[tea].is_aboard())
+    else panic("the tea is lost")
+  expect lost < 20 * 24
+  heights = study.frames[lost + 5 * 24..].map(frame => {
+    :overboard(adrift) = frame.cargo.items[tea].place else panic("it stays lost")
+    adrift.pose.origin.y - study.sea.height(adrift.pose.origin.x, frame.time)
+  })
+
+  // In a calm its middle is 0.21 m up. The steepest crest buries it, but only for a second or so.
+  expect heights.count(height => height.is_near(0.21, 0.5)) > heights.size * 3 / 4
 }
 
 // Sails a barge in a regular swell, which in the end leaves no trace of how she started.

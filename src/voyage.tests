@@ -11,17 +11,19 @@ fn barge_with(crates: [Str]) -> Scene {
     """)
 }
 
-// Lets her go on her beam ends, so that all her loose crates fall off in the first step.
-fn poses_after_a_knockdown(scene: Scene) -> List<Pose> {
-  setting = Setting {
+fn setting_of(scene: Scene) -> Setting {
+  Setting {
     hull: scene.ship.hull,
     fixed: scene.ship.fixed_parts(),
     roll_damping: scene.roll_damping,
     sea: Sea(scene.swell),
   }
+}
 
-  sail(setting, Pose { origin: point(0.0, 0.0), angle: 1.6 }, scene.cargo, 10)
-    .map(frame => frame.pose)
+// Lets her go on her beam ends, so that all her loose crates fall off in the first step.
+fn poses_after_a_knockdown(scene: Scene) -> List<Pose> {
+  start = Pose { origin: point(0.0, 0.0), angle: 1.6 }
+  sail(setting_of(scene), start, scene.cargo, 10).map(frame => frame.pose)
 }
 
 test "from the step in which crates are lost, she moves exactly as if she'd never had them" {
@@ -31,4 +33,29 @@ test "from the step in which crates are lost, she moves exactly as if she'd neve
   expect poses_after_a_knockdown(barge_with([engine, lead, tea]))
     == poses_after_a_knockdown(barge_with([engine]))
   expect poses_after_a_knockdown(barge_with([engine])) != poses_after_a_knockdown(barge_with([]))
+}
+
+test "her response doesn't depend on where the crates had slid to when it was worked out" {
+  scene = barge_with([`{"name": "lead", "tonnes": 60, "x": 0, "size": 2}`])
+  heeled = Movement { pose: Pose { origin: point(0.0, 0.0), angle: 0.3 } }
+  var shifted = copy scene.cargo
+  for _ in 0..120 { shifted.step(heeled, Sea(scene.swell), 0.0) }
+  expect shifted != scene.cargo and shifted.aboard_count() == 1
+  expect setting_of(scene).dynamics(shifted) == setting_of(scene).dynamics(scene.cargo)
+}
+
+test "a frame has the ship as she is at its own time" {
+  scene = barge_with([])
+  setting = setting_of(scene)
+  loading = scene.cargo.loading(setting.fixed)
+  dynamics = setting.dynamics(scene.cargo)
+  var ship = Movement { pose: rest.settle(setting.hull, loading) }, steps = 0
+  for frame in sail(setting, ship.pose, scene.cargo, 10) {
+    while F64(steps) * step_seconds < frame.time - 1e-9 {
+      ship = dynamics.step(ship, loading, setting.sea, F64(steps) * step_seconds)
+      steps += 1
+    }
+
+    expect frame.pose == ship.pose
+  }
 }
