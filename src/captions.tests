@@ -1,3 +1,4 @@
+import ./player { Picture }
 import ./samples { radio_ship_in }
 
 const reel = Reel { seconds: 30 }
@@ -20,4 +21,28 @@ test "a calm has no flags, and one count of the crates" {
   expect flags(study, reel, 0.0).text() == ""
   expect strip(study, reel, 0.0).text().count("Crates:") == 1
   expect strip(study, reel, 0.0).text().contains("Crates: 4 aboard, 0 overboard")
+}
+
+test "a flag stands on its own side" {
+  study = radio_ship_in(8.0)
+  side = each(Side.all)
+  wet = study.frames.first_where(frame => frame.awash == [side]) else panic("water comes over it")
+  picture = Picture(svg.document("", flags(study, reel, 500.0)))
+  [banner, _] = picture.marks(wet.time) else panic("one flag is up")
+  expect banner.points.all(corner => (corner.x - 500.0) * side.sign > 0.0)
+}
+
+test "the playhead is on a red bar while water comes over, and passes a dot as a crate is lost" {
+  study = radio_ship_in(8.0)
+  picture = Picture(svg.document("", strip(study, reel, 100.0)))
+  expect study.last_frame().cargo.overboard_count() > 0
+  for frame in study.frames[..720] {
+    marks = picture.marks(frame.time + 0.5 / 24.0)
+    playhead = marks[marks.size - 1].points[0].x
+    bars = marks.filter(mark => mark.tag == "rect" and mark.paint.fill == alarm)
+    expect bars.any(bar => bar.points[0].x < playhead < bar.points[1].x) != frame.awash.is_empty()
+
+    dots_above = marks.filter(mark => mark.tag == "circle" and mark.points[0].y < 116.0)
+    expect dots_above.count(dot => dot.points[0].x < playhead) == frame.cargo.overboard_count()
+  }
 }

@@ -17,12 +17,14 @@ pub data Shot {
   weight: Point?,
   buoyancy: Point?,
   spray: List<Point>,
+  blocks: List<List<Point>>,
+  mast_legs: List<Point>,
   rail_tops: List<Point>,
   crates: List<ShownCrate>,
 }
 
 // Its corners start at the top left, as it was stowed, and run clockwise.
-pub data ShownCrate { name: Text, corners: List<Point>, is_behind_ship: Bool }
+pub data ShownCrate { name: Text, corners: List<Point>, has_straps: Bool, is_behind_ship: Bool }
 
 pub fn ShownCrate.middle(self) -> Point { @corners[0].mix(@corners[2], 0.5) }
 
@@ -40,6 +42,7 @@ pub fn watch(study: Study) -> List<Screen> {
     decks = marks.filter(mark => mark.paint.stroke == "#f0dcb0")
     expect decks.size == 2
     texts = marks.filter(mark => mark.tag == "text" and mark.paint.clip is none)
+    expect texts.all(text => 0.0 < text.points[0].x < 1280.0 and 0.0 < text.points[0].y < 720.0)
     Screen {
       shots: decks.map(deck => Shot(marks, deck, study, index)),
       captions: texts.map(text => Text(text.words)),
@@ -72,13 +75,20 @@ fn Shot.new(page: [Mark], deck: Mark, study: Study, index: Size) -> Shot {
     weight: marks.first_where(mark => mark.paint.fill == "#e8772e").map(dot => dot.points[0]),
     buoyancy: marks.first_where(mark => mark.paint.fill == "#2b8fdb").map(dot => dot.points[0]),
     spray: marks.filter(mark => mark.words == "#spray").map(spray => spray.points[0]),
+    blocks: marks
+      .filter(mark => mark.paint.fill is "#54302e" | "#e4e2d8")
+      .map(block => block.points),
+    mast_legs: marks.filter(is_mast).flat_map(band => band.points),
     rail_tops: marks.filter(is_rail).map(rail => rail.points[1]),
     crates: crates_in(marks),
   }
 }
 
-// A mast has the same color, but isn't filled.
-fn is_rail(mark: Mark) -> Bool { mark.paint.stroke == "#f4f1e8" and mark.paint.fill != "none" }
+fn is_mast(mark: Mark) -> Bool {
+  mark.paint.stroke is "#f4f1e8" | "#ef5a45" and mark.paint.fill == "none"
+}
+
+fn is_rail(mark: Mark) -> Bool { mark.paint.stroke == "#f4f1e8" and not is_mast(mark) }
 
 fn crates_in(marks: [Mark]) -> List<ShownCrate> {
   var crates = List<ShownCrate>(), is_behind_ship = true
@@ -86,7 +96,9 @@ fn crates_in(marks: [Mark]) -> List<ShownCrate> {
     if mark.paint.fill == hull_color { is_behind_ship = false }
     if mark.paint.stroke != "#3b2711" { continue }
     label = marks[index..].first_where(later => later.tag == "text") else panic("it has a name")
-    crates.push(ShownCrate { name: label.words, corners: mark.points[..4], is_behind_ship })
+    has_straps = marks[index + 1].paint.stroke == "#ffd84d"
+    corners = mark.points[..4]
+    crates.push(ShownCrate { name: label.words, corners, has_straps, is_behind_ship })
   }
 
   crates

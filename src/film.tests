@@ -74,6 +74,8 @@ test "both shots have the hull and the sea as they are in each frame" {
         expect shot.view.bottom < corner.y < shot.view.top
       }
 
+      expect shot.sea.last_items(2).all(corner => corner.y < shot.view.bottom)
+
       // The sea is drawn as straight lines, between points that are rounded to a thousandth of the
       // beam. Those cut the corners of the shortest waves.
       time = F64(index) / 24.0
@@ -198,6 +200,7 @@ test "each crate is drawn where its frame has it, on the deck or in the sea" {
       for shot in screen.shots {
         shown = shot.crate(item.crate.name)
         expect shown.is_behind_ship == (item.place is :overboard(_))
+        expect shown.has_straps == item.crate.lashed
         for at, corner in square {
           expect (shown.corners[at] - pose.place(middle + corner)).length() < 0.002 * hull.beam
         }
@@ -244,6 +247,29 @@ test "a rail stands until it's broken, and then hangs over its own side" {
       }
     }
   }
+}
+
+test "the mast and the weights are drawn where they weigh" {
+  study = each(Rough.all).study()
+  ship = study.scene.ship
+  deck = ship.hull.deck
+  shot = watch(study)[200].shots[0]
+  legs = Bounds.of(shot.mast_legs.map(at => shot.on_deck(at)))
+  expect legs.middle().x.is_near(ship.masts[0].x - deck.left, 0.01)
+  expect legs.bottom.is_near(0.0, 0.01) and legs.top.is_near(ship.masts[0].height, 0.01)
+
+  expect shot.blocks.size == ship.weights.size
+  for index, weight in ship.weights {
+    block = Bounds.of(shot.blocks[index].map(at => shot.on_deck(at) + deck.edge(:left)))
+    expect (block.middle() - point(weight.x, weight.y)).length() < 0.01
+    expect block.width().is_near(weight.width, 0.01) and block.height().is_near(weight.height, 0.01)
+  }
+}
+
+test "no buoyancy is marked on a hull that's clear of the water" {
+  var study = Rough.small_boat.study()
+  study.frames[5].buoyancy = none
+  expect watch(study)[4..7].map(screen => screen.shots[1].buoyancy is none) == [false, true, false]
 }
 
 test "a viewer that can't animate sees the first frame" {
