@@ -110,3 +110,53 @@ test "after a slide, the dashed curve has the crate where it stopped" {
   at_the_rail = barge_chart(lead_at(4.0, is_lashed: true))
   expect_same_arms(arms_in(shifted, ending_color), arms_in(at_the_rail, ink))
 }
+
+test "the chart's dots, shading and sketches stand at the heels that they describe" {
+  study = radio_ship_in(8.0)
+  picture = Picture(draw(study))
+  marks = picture.marks()
+  for curve in study.curves {
+    sign = curve.side.sign
+    recovery = curve.recovery() else panic("she's stable")
+    for (color, degrees) in [
+      (water_color, F64(curve.deck_under() else 0)),
+      (righting_color, F64(recovery.strongest)),
+      (upsetting_color, recovery.limit else 0.0),
+    ] {
+      dot = filled(marks, "circle", color)[Int(curve.side)][0]
+      expect dot.x.is_near(sign * degrees, 0.05)
+      expect dot.y.is_near(curve.heeled[degrees.round().to_int_clamped(0, 180)].arm, 0.02)
+    }
+
+    band = Bounds.of(filled(marks, "path", "#f5e3ad")[0])
+    reach = if curve.side is :left { -band.left } else { band.right }
+    expect reach.is_near(study.largest_heel(curve.side), 0.05)
+  }
+
+  expect filled(marks, "path", righting_color).all(shape => Bounds.of(shape).bottom > -0.002)
+  expect filled(marks, "path", upsetting_color).all(shape => Bounds.of(shape).top < 0.002)
+
+  // A heel to the right is clockwise, as the page's own angles are.
+  decks = marks.filter(mark => mark.paint.stroke == ink and mark.points.size == 2)
+  expect decks.size == 13
+  for deck in decks {
+    degrees = (read_off(marks, deck.points[0].mix(deck.points[1], 0.5)).x / 30.0).round() * 30.0
+    along = (deck.points[1] - deck.points[0]).normalize_or_zero()
+    expect (along - geometry.rotate(point(1.0, 0.0), degrees.to_radians())).length() < 0.01
+  }
+}
+
+// Returns the points of each mark of one kind and color, as they read off the axes.
+fn filled(marks: [Mark], tag: Str, color: Str) -> List<List<Point>> {
+  marks
+    .filter(mark => mark.tag == tag and mark.paint.fill == color)
+    .map(mark => mark.points.map(at => read_off(marks, at)))
+}
+
+test "the plot has room for a dashed curve that's higher than the solid one" {
+  // The crate is so tall that she has hardly any stability until it's gone.
+  picture = barge_chart(`{"name": "tower", "tonnes": 100, "size": 8, "slips_at": 2, "x": 0.1}`)
+  dashed = picture.marks().filter(mark => mark.paint.stroke == ending_color)
+  expect dashed.size == 2
+  expect dashed.all(curve => curve.points.all(at => plot.bottom < at.y < plot.top))
+}
