@@ -45,6 +45,7 @@ pub fn sail(setting: Setting, start: Pose, stowed: Cargo, seconds: Seconds) -> L
   claim every frame in result { follows(stowed.items, frame.cargo.items) }
   claim every i in 1..result.size { follows(result[i - 1].cargo.items, result[i].cargo.items) }
 
+  // A frame's weight and balance are those of its own cargo.
   claim every frame in result { identical(frame.loading, frame.cargo.loading(setting.fixed)) }
 
   // Water is flagged in just those frames where that side's edge of the deck is under the sea.
@@ -59,7 +60,14 @@ pub fn sail(setting: Setting, start: Pose, stowed: Cargo, seconds: Seconds) -> L
     last Cargo.loading returned latest and identical(loading, latest)
   }
 
-  // Nor is it moved with a response that was worked out for a crate that's since been lost.
+  // That cargo has none of the crates that were lost in earlier steps.
+  claim before Dynamics.step(_, _, _, _, _) {
+    last Cargo.step(earlier, _, _, _) returned _
+      and last Cargo.loading(now, _) returned _
+      and follows(earlier.items, now.items)
+  }
+
+  // Nor is the hull moved with a response that was worked out for a crate that's since been lost.
   claim before Dynamics.step(response, _, _, _, _) {
     last Setting.dynamics(_, then) returned latest
       and identical(response, latest)
@@ -88,10 +96,10 @@ pub fn sail(setting: Setting, start: Pose, stowed: Cargo, seconds: Seconds) -> L
         and same_aboard(then.items, cargo.items)
 
       time = F64(step) * step_seconds
-      spec earlier = cargo.items
+      spec before_step = cargo.items
       aboard = cargo.aboard_count()
       cargo.step(ship, setting.sea, time)
-      proof a_loss_lowers_the_count(earlier, cargo.items)
+      proof a_loss_lowers_the_count(before_step, cargo.items)
       if cargo.aboard_count() != aboard { dynamics = setting.dynamics(cargo) }
       ship = dynamics.step(ship, cargo.loading(setting.fixed), setting.sea, time)
     }
