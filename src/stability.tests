@@ -1,5 +1,6 @@
+import ./drawing
 import ./geometry { point }
-import ./samples { barge, loaded }
+import ./samples { Shape, barge, loaded }
 
 // At a draft of 3 m, the barge's metacenter is this far above its center of buoyancy, at 1.5 m.
 const radius = 100.0 / (12.0 * 3.0)
@@ -36,4 +37,22 @@ test "a deep keel always rights the ship, and a high weight never does" {
   expect Curve(barge(), loaded(615_000, point(0.0, -2.0)), :left).recovery()
     is some(Recovery { limit: none, .. })
   expect Curve(barge(), loaded(615_000, point(0.1, 9.0)), :right).recovery() is none
+}
+
+test "a kilogram to one side hardly changes the heel at which a lolling ship capsizes" {
+  side = each(Side.all)
+  height = 1.5 + radius + 0.1
+  (some(balanced), some(nudged)) = (
+    Curve(barge(), loaded(615_000, point(0.0, height)), side).recovery(),
+    Curve(barge(), loaded(615_000, point(4.0 / 615_000.0, height)), side).recovery(),
+  ) else panic("she lolls at 15°, and is caught there")
+  expect (nudged.limit else 0.0).is_near(balanced.limit else 180.0, 0.01)
+  expect nudged.strongest == balanced.strongest
+}
+
+test "a ship that rests just short of her side is righted from there" {
+  slab = Hull(drawing.read_outline(Shape.slab.path), 1.0, 20.0)
+  loading = loaded(20_000, point(0.0, 4.0))
+  expect 89.0 < -rest.settle(slab, loading).angle.to_degrees() < 90.0
+  expect Curve(slab, loading, :right).recovery() is not none
 }
