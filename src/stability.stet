@@ -39,6 +39,20 @@ pub fn Curve.deck_under(self) -> Size? { @heeled.find_where(heeled => heeled.is_
 
 // Returns none if nothing rights the ship before she's on her side.
 pub fn Curve.recovery(self) -> Recovery? {
+  claim (result is none) == not any heel in 0..=90 { @heeled[heel].arm > negligible }
+
+  // She's never said to capsize from a heel if something would catch her before she's on her side.
+  claim if result is some(found) and found.limit is some(limit) {
+    every heel in 0..=90 { not (@heeled[heel].arm > negligible and limit < F64(heel)) }
+  }
+
+  // Nor is she said to come back from a heel, on her side or beyond, that rolls her further over.
+  claim if result is some(found) {
+    every heel in 90..=180 {
+      not (@heeled[heel].arm < -negligible and (found.limit else 181.0) > F64(heel))
+    }
+  }
+
   start = try @heeled[..90].find_where(heeled => heeled.arm > negligible)
   var strongest = start
   for degrees in start + 1..=180 {
