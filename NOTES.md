@@ -25,6 +25,7 @@
 - Flags, counts and lost crates switch halfway between two frames, so a film that's paused at a frame's time shows that frame's.
 - The rest position holds every crate where it was put. A ship that could only rest capsized starts the film upright, and one that's balanced but unstable is reported as falling to the right.
 - "Capsized" means heeled past 90°. It's reported, and the film goes on.
+- "Capsizes past" is the heel beyond which nothing stops her short of 90°, so falling into a loll doesn't count. It's given even for a ship that would roll on round and come up again.
 - The ship is anchored, so she sways with the waves but doesn't drift away. After losing a crate, she eases over to where she'd have lain without it.
 - A sliding crate can knock a loose one along, whatever that one's slip angle. A lashed one stops it dead.
 - A rail also gives way if a crate presses on it past 45° of tilt, and it stays broken.

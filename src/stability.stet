@@ -53,19 +53,23 @@ pub fn Curve.recovery(self) -> Recovery? {
     }
   }
 
-  start = try @heeled[..90].find_where(heeled => heeled.arm > negligible)
-  var strongest = start
-  for degrees in start + 1..=180 {
+  // A ship that lolls is pushed over and then caught, so it's her last chance that counts.
+  caught = try @heeled[..=90].find_last_where(heeled => heeled.arm > negligible)
+  for degrees in caught + 1..=180 {
     arm = @heeled[degrees].arm
     if arm < -negligible {
+      // The arm before may be below 0 by rounding, which mustn't move the limit out of this degree.
       before = @heeled[degrees - 1].arm
-      return Recovery { strongest, limit: F64(degrees - 1) + before / (before - arm) }
+      limit = (F64(degrees - 1) + before / (before - arm)).clamp(F64(degrees - 1), F64(degrees))
+      return Recovery { strongest: @strongest_up_to(degrees), limit }
     }
-
-    if arm > @heeled[strongest].arm { strongest = degrees }
   }
 
-  Recovery { strongest, limit: none }
+  Recovery { strongest: @strongest_up_to(180), limit: none }
+}
+
+fn Curve.strongest_up_to(self, degrees: Size) -> Size {
+  @heeled[..=degrees].find_max_by(heeled => heeled.arm) else panic("a curve starts upright")
 }
 
 // Returns the metacentric height (GM), in metres, which is how stiffly the ship holds this pose.
