@@ -63,6 +63,21 @@ test "a sliding crate knocks along one that wouldn't have slipped" {
   expect cargo.positions()[1] == 57 - 4
 }
 
+test "two light crates side by side don't stop a heavy one that runs into them, or leans on them" {
+  lead = Crate { ..loose(each(-4.0, 0.0)), tonnes: 20, slips_at: 2.0 }
+  tea = Crate { ..loose(1.0), tonnes: 0.01, slips_at: 40.0 }
+  var cargo = Cargo([lead, tea, Crate { ..tea, x: 2.0 }], deck, 100.0)
+  cargo.tilt(20.0)
+  expect cargo.positions() == [250, 350, 450]
+}
+
+test "a blow goes through a row of crates to the rail" {
+  lead = Crate { ..loose(-4.0), tonnes: 20, slips_at: 2.0 }
+  var cargo = Cargo([lead, loose(3.5), loose(4.5)], deck, 3.0)
+  cargo.tilt(20.0)
+  expect cargo.broken_rails == [:right]
+}
+
 test "a ship that's upside down keeps only what's lashed, and only that weighs on it" {
   fixed = [Part.block(98, point(0.0, 1.5), 1.0, 1.0)]
   var cargo = Cargo([loose(-3.0), lashed(1.0), loose(4.0)], deck, 2.0)
