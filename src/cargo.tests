@@ -119,6 +119,45 @@ test "crates never pass through each other, or through a whole rail" (
   }
 }
 
+type Stowed { tonnes: mass.Tonnes, slips_at: u8, has_gap: Bool }
+
+test "away from rails and lashings, only friction holds the cargo back" (
+  row: [Stowed; 4],
+  side: Side,
+) {
+  var crates = List<Crate>(), x = 0.0
+  for stowed in row {
+    x += if stowed.has_gap { 1.1 } else { 1.0 }
+    crates.push(Crate { ..loose(x), tonnes: stowed.tonnes, slips_at: F64(stowed.slips_at % 60) })
+  }
+
+  var cargo = Cargo(crates, Deck { ..deck, left: -50.0, right: 50.0 }, 2.0)
+  cargo.tilt(30.0 * side.sign, steps: 240)
+
+  // By Newton's law, their common center goes at least this far, however they bump each other.
+  tilt = 30.0.to_radians()
+  kilograms = crates.sum(crate => F64(crate.tonnes.units))
+  grip = crates.sum(crate => F64(crate.tonnes.units) * crate.slips_at.to_radians().tan())
+  least = 9.81 * (tilt.sin() - grip / kilograms * tilt.cos()) * 2.0 * 2.0 / 2.0
+  moved = cargo.items.sum(item => {
+    :on_deck(now, _) = item.place else panic("the deck is too wide to leave")
+    F64(item.crate.tonnes.units) * side.sign * (now - item.crate.x)
+  })
+
+  // A crate may wait a step for each one ahead of it, which at 10 m/s is 8 cm.
+  expect moved / kilograms >= least - 3.0 * 0.082
+  expect 0.0 <= moved / kilograms <= 9.81 * tilt.sin() * 2.0 * 2.0 / 2.0 + 0.082
+}
+
+test "a light crate that leans on a heavy one doesn't start it before its angle" {
+  sign = each(-1.0, 1.0)
+  tea = Crate { ..loose(0.0), tonnes: 0.01, slips_at: 2.0 }
+  var cargo = Cargo([tea, Crate { ..loose(sign), tonnes: 20, slips_at: 20.0 }], deck, 2.0)
+  stowed = cargo.positions()
+  cargo.tilt(19.9 * sign)
+  expect cargo.positions() == stowed
+}
+
 test "after a whole turn, a level deck is level again" {
   var cargo = Cargo([loose(1.0)], deck, 2.0)
   cargo.tilt(each(-360.0, 360.0))
