@@ -27,7 +27,7 @@
 - "Capsized" means heeled past 90°. It's reported, and the film goes on.
 - "Capsizes past" is the heel beyond which nothing stops her short of 90°, so falling into a loll doesn't count. It's given even for a ship that would roll on round and come up again.
 - The ship is anchored, so she sways with the waves but doesn't drift away. After losing a crate, she eases over to where she'd have lain without it.
-- A sliding crate can knock a loose one along, whatever that one's slip angle. A lashed one stops it dead.
+- A sliding crate can knock a row of loose ones along, whatever their slip angles, and the blow goes through them to the rail. One that only leans on a row moves it once the tilt overcomes their friction together. A lashed one stops them dead.
 - A rail also gives way if a crate presses on it past 45° of tilt, and it stays broken.
 - A crate is overboard once its middle passes the deck's edge. Past 90°, all loose crates are. A lost crate floats or sinks by its density, and never hits the ship.
 - The report lists crates from left to right.

@@ -150,7 +150,7 @@ pub fn Cargo.step(edit self, ship: Movement, sea: Sea, time: F64) {
   }
 }
 
-// Returns where a loose crate is after one step. It may knock a neighbor along, or break a rail.
+// Returns where a loose crate is after one step. It may knock others along, or break a rail.
 fn Cargo.slide(edit self, index: Size, x: F64, old_speed: F64, ship: Movement) -> Place {
   crate = copy @items[index].crate
   tilt = geometry.within_half_turn(ship.pose.angle)
@@ -161,21 +161,14 @@ fn Cargo.slide(edit self, index: Size, x: F64, old_speed: F64, ship: Movement) -
   side = if speed < 0.0 { Side.left } else { Side.right }
   travel = speed.abs() * step_seconds
 
-  ahead = if side is :left { index - 1 } else { index + 1 }
-  if @items.get(ahead) is some(other) and other.place is :on_deck(other_x, _) {
-    room = gap(crate, x, other.crate, other_x)
-    if travel >= room {
-      return :on_deck(x + side.sign * max(room, 0.0), @collide(crate, speed, ahead, room))
-    }
+  if @room_ahead(index, side) is some(room) and travel >= room {
+    return :on_deck(x + side.sign * max(room, 0.0), @shove(index, old_speed, speed, side, tilt))
   }
 
   to_edge = side.sign * (@deck.edge(side).x - x)
-  to_rail = to_edge - crate.size / 2.0
+  to_rail = @room_to_rail(crate, x, side)
   if travel >= to_rail and not @broken_rails.has(side) {
-    if speed.abs() <= @rail_holds and tilt.abs() <= rail_tilt_limit {
-      return :on_deck(x + side.sign * to_rail, 0.0)
-    }
-
+    if @rail_can_take(speed, tilt) { return :on_deck(x + side.sign * to_rail, 0.0) }
     @broken_rails.push(side)
   }
 
@@ -186,23 +179,68 @@ fn Cargo.slide(edit self, index: Size, x: F64, old_speed: F64, ship: Movement) -
   :overboard(falling)
 }
 
-// Returns a crate's speed after it runs into the one at `ahead`, which was `room` metres away.
-fn Cargo.collide(edit self, crate: Crate, speed: F64, ahead: Size, room: F64) -> F64 {
-  other = @items[ahead].crate
-  :on_deck(other_x, other_speed) = @items[ahead].place else panic("only a crate on deck is hit")
-  if other.lashed { return 0.0 }
-  if (speed - other_speed) * speed <= 0.0 { return speed }
+fn next_toward(index: Int, side: Side) -> Int {
+  if side is :left { index - 1 } else { index + 1 }
+}
 
-  // A crate that only leans on another keeps pace with it. If it pushed, a row that's stopped at
-  // the rail would gather speed without moving.
-  if room <= touching {
-    return if other_speed * speed > 0.0 { other_speed } else { 0.0 }
+// Returns the metres between a crate and the next one toward this side, if both are on deck.
+fn Cargo.room_ahead(self, index: Int, side: Side) -> F64? {
+  (one, other) = (@items[index], try @items.get(next_toward(index, side)))
+  (:on_deck(x, _), :on_deck(other_x, _)) = (one.place, other.place) else return none
+  gap(one.crate, x, other.crate, other_x)
+}
+
+fn Cargo.room_to_rail(self, crate: Crate, x: F64, side: Side) -> F64 {
+  side.sign * (@deck.edge(side).x - x) - crate.size / 2.0
+}
+
+fn Cargo.rail_can_take(self, speed: F64, tilt: F64) -> Bool {
+  speed.abs() <= @rail_holds and tilt.abs() <= rail_tilt_limit
+}
+
+// Returns a crate's speed after it meets the next one toward this side. That one, and the row of
+// crates that it would reach in this step, take up the blow together and go on at the same speed.
+fn Cargo.shove(edit self, index: Size, old_speed: F64, speed: F64, side: Side, tilt: F64) -> F64 {
+  var shared = speed, kilograms = @items[index].crate.tonnes.units
+  var grip = @items[index].crate.spare_grip(tilt)
+  var row = List<Int>(), at = next_toward(index, side)
+  loop {
+    crate = @items[at].crate
+    :on_deck(x, own_speed) = @items[at].place else panic("only a crate on deck is hit")
+    if (shared - own_speed) * side.sign <= 0.0 { break }
+
+    // A crate that only leans on a row has to overcome the friction that holds it still.
+    grip += crate.spare_grip(tilt)
+    if old_speed == 0.0 and grip >= 0.0 { return 0.0 }
+
+    row.push(at)
+    kilograms += crate.tonnes.units
+    shared += (own_speed - shared) * F64(crate.tonnes.units) / F64(kilograms)
+    reach = side.sign * shared * step_seconds
+
+    // The whole row has to stop at once, or a heavy crate would gather speed without moving.
+    is_at_rail = @room_to_rail(crate, x, side) <= touching and not @broken_rails.has(side)
+    if crate.lashed or (is_at_rail and reach > 0.0 and @rail_can_take(shared, tilt)) {
+      shared = 0.0
+      break
+    }
+
+    if (@room_ahead(at, side) else break) > reach { break }
+    at = next_toward(at, side)
   }
 
-  other_share = F64(other.tonnes.units) / F64(crate.tonnes.units + other.tonnes.units)
-  shared = speed + (other_speed - speed) * other_share
-  @items[ahead] = Item { crate: other, place: :on_deck(other_x, shared) }
+  for hit in row {
+    invariant follows(old @items, @items)
+
+    @set_speed(hit, shared)
+  }
+
   shared
+}
+
+fn Cargo.set_speed(edit self, index: Int, speed: F64) {
+  :on_deck(x, _) = @items[index].place else panic("only a crate on deck is hit")
+  @items[index] = Item { crate: @items[index].crate, place: :on_deck(x, speed) }
 }
 
 // Returns a crate's own movement, as it leaves the deck.

@@ -144,9 +144,27 @@ test "away from rails and lashings, only friction holds the cargo back" (
     F64(item.crate.tonnes.units) * side.sign * (now - item.crate.x)
   })
 
-  // A crate may wait a step for each one ahead of it, which at 10 m/s is 8 cm.
-  expect moved / kilograms >= least - 3.0 * 0.082
+  // A crate may wait a step for each one ahead of it, which at 10 m/s is 8 cm. One that's pushed
+  // moves after its step of friction, so it's up to 0.095 m/s slower for the 2 s.
+  expect moved / kilograms >= least - 3.0 * 0.082 - 0.095 * 2.0
   expect 0.0 <= moved / kilograms <= 9.81 * tilt.sin() * 2.0 * 2.0 / 2.0 + 0.082
+}
+
+test "a row that has hardly any room to slide never gathers the speed to break a rail" (
+  row: [Stowed; 4],
+  side: Side,
+) {
+  var crates = List<Crate>(), x = 5.5
+  for stowed in row {
+    x -= if stowed.has_gap { 1.02 } else { 1.0 }
+    slips_at = F64(stowed.slips_at % 81)
+    crates.push(Crate { ..loose(side.sign * x), tonnes: stowed.tonnes, slips_at })
+  }
+
+  // With no friction at all, 8 cm at this tilt gives 1 m/s.
+  var cargo = Cargo(crates, deck, 1.2)
+  cargo.tilt(40.0 * side.sign)
+  expect cargo.broken_rails == []
 }
 
 test "a light crate that leans on a heavy one doesn't start it before its angle" {

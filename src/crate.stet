@@ -42,6 +42,12 @@ pub fn Crate.next_speed(self, speed: F64, tilt: F64) -> F64 {
   if pulled.abs() <= friction { 0.0 } else { pulled - friction.copysign(pulled) }
 }
 
+// Returns how much more friction can hold a crate at rest than this tilt needs, as a weight in
+// kilograms. It's negative for a crate that would slide if nothing were in its way.
+pub fn Crate.spare_grip(self, tilt: F64) -> F64 {
+  F64(@tonnes.units) * (@slips_at.to_radians().tan() * tilt.cos() - tilt.abs().sin())
+}
+
 // Returns a lost crate's movement one step later. It falls, and then floats or sinks.
 pub fn Crate.drifted(self, adrift: Movement, sea: Sea, time: F64) -> Movement {
   var next = adrift
