@@ -167,6 +167,26 @@ test "a row that has hardly any room to slide never gathers the speed to break a
   expect cargo.broken_rails == []
 }
 
+test "crates that are stowed hard against a rail or a lashing stay exactly where they were put" (
+  sizes: [u8; 4],
+  has_lashing: Bool,
+  side: Side,
+) {
+  // A scene gives decimals, such as these centimetres, which a float can only come near.
+  var crates = List<Crate>(), reached = 500
+  for index, drawn in sizes {
+    half = 5 + Int(drawn % 100)
+    x = side.sign * F64(reached - half) / 100.0
+    crates.push(Crate { ..loose(x), size: F64(half) / 50.0, lashed: has_lashing and index == 0 })
+    reached -= 2 * half
+  }
+
+  stowed = Cargo(crates, deck, 2.0)
+  var cargo = copy stowed
+  cargo.tilt(20.0 * side.sign, steps: 10)
+  expect cargo == stowed
+}
+
 test "a light crate that leans on a heavy one doesn't start it before its angle" {
   sign = each(-1.0, 1.0)
   tea = Crate { ..loose(0.0), tonnes: 0.01, slips_at: 2.0 }
