@@ -162,13 +162,13 @@ fn Cargo.slide(edit self, index: Size, x: F64, old_speed: F64, ship: Movement) -
   travel = speed.abs() * step_seconds
 
   if @room_ahead(index, side) is some(room) and travel >= room {
-    return :on_deck(x + side.sign * max(room, 0.0), @shove(index, old_speed, speed, side, tilt))
+    return :on_deck(moved_up(x, side, room), @shove(index, old_speed, speed, side, tilt))
   }
 
   to_edge = side.sign * (@deck.edge(side).x - x)
   to_rail = @room_to_rail(crate, x, side)
   if travel >= to_rail and not @broken_rails.has(side) {
-    if @rail_can_take(speed, tilt) { return :on_deck(x + side.sign * to_rail, 0.0) }
+    if @rail_can_take(speed, tilt) { return :on_deck(moved_up(x, side, to_rail), 0.0) }
     @broken_rails.push(side)
   }
 
@@ -177,6 +177,12 @@ fn Cargo.slide(edit self, index: Size, x: F64, old_speed: F64, ship: Movement) -
   var falling = @launched(crate, next_x, speed, ship)
   falling.spin -= side.sign * tumble
   :overboard(falling)
+}
+
+// Returns where a crate stops against what's `room` ahead. Taking up a mere rounding error would
+// count as a slide.
+fn moved_up(x: F64, side: Side, room: F64) -> F64 {
+  if room <= touching { x } else { x + side.sign * room }
 }
 
 fn next_toward(index: Int, side: Side) -> Int {
