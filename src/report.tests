@@ -63,3 +63,16 @@ test "the log gives the times at which the film has a wave aboard and a capsize"
     .contains(" {seconds[0]} s     Water comes over the right side, for {seconds[1]} s\n")
   expect log(study).contains(" {seconds[2]} s     She capsizes\n")
 }
+
+test "water isn't said to come over for longer than the film lasts" {
+  study = Study(Scene.read(`
+    {
+      "hull": {"outline": "M 0 0 H 10 V 6 H 0", "beam": 10, "length": 20, "tonnes": 900},
+      "weights": [{"name": "lead", "tonnes": 200, "x": 2, "y": 1}],
+      "swell": {"height": 0, "period": 8},
+      "seconds": 2
+    }
+    `))
+  expect log(study)
+    == "\nLog\n     0.00 s     Water comes over the right side, until the film ends\n"
+}
