@@ -1,5 +1,5 @@
 import ./player { Picture }
-import ./samples { radio_ship_in }
+import ./samples { Rough, radio_ship_in }
 
 const reel = Reel { seconds: 30 }
 
@@ -44,5 +44,14 @@ test "the playhead is on a red bar while water comes over, and passes a dot as a
 
     dots_above = marks.filter(mark => mark.tag == "circle" and mark.points[0].y < 116.0)
     expect dots_above.count(dot => dot.points[0].x < playhead) == frame.cargo.overboard_count()
+  }
+}
+
+test "no bar runs past the ends of the timeline" {
+  study = each(Rough.all).study()
+  picture = Picture(svg.document("", timeline(study, Reel { seconds: study.scene.seconds }, 0.0)))
+  for bar in picture.marks().filter(mark => mark.tag == "rect") {
+    // A bar's start and its length are each rounded to a tenth.
+    expect timeline_left <= bar.points[0].x and bar.points[1].x < timeline_right + 0.11
   }
 }

@@ -76,3 +76,18 @@ test "water isn't said to come over for longer than the film lasts" {
   expect log(study)
     == "\nLog\n     0.00 s     Water comes over the right side, until the film ends\n"
 }
+
+test "each wave in the log has run off by the time that it gives, within the film" {
+  study = each(Rough.all).study()
+  for line in log(study).lines() {
+    (words, some(length)) = line.cut_text(" side, for ") else continue
+    (some(start), some(seconds)) = (
+      words[..9].trim().to_float(),
+      length.trim_suffix(" s").to_float(),
+    ) else panic("both are numbers")
+    side = if words.ends_with("left") { Side.left } else { Side.right }
+    end = ((start + seconds) * 24.0).round().to_int() else panic("it's a number")
+    expect end < study.frames.size
+    expect study.frames[end - 1].awash.has(side) and not study.frames[end].awash.has(side)
+  }
+}
