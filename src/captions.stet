@@ -65,7 +65,7 @@ fn timeline(study: Study, reel: Reel, top: F64) -> Html {
   for entry in logbook.entries(study.frames) {
     x = short(timeline_left + F64(entry.frame) * frame_width)
     if entry.event is :water(_, frames) {
-      length = short(max(F64(frames) * frame_width, 1.0))
+      length = short(min(max(F64(frames) * frame_width, 1.0), timeline_right - x))
       drawing.add("<rect x='{x}' y='{top}' width='{length}' height='16' fill='{alarm}'/>\n")
     } else if entry.event is :lost(_) {
       drawing.add(svg.dot(point(x, top - 6.0), 4.5, crate_color))

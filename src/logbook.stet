@@ -14,8 +14,10 @@ pub data Entry { frame: Size, event: Event }
 
 pub fn Entry.time(self) -> F64 { F64(@frame) / F64(frames_per_second) }
 
-pub fn Event.words(self) -> Text {
-  match self {
+pub fn Entry.words(self, frame_count: Size) -> Text {
+  match @event {
+    :water(side, frames) if @frame + frames == frame_count =>
+      "Water comes over the {side.name} side, until the film ends"
     :water(side, frames) => {
       seconds = F64(frames) / F64(frames_per_second)
       "Water comes over the {side.name} side, for {seconds.to_fixed(2)} s"

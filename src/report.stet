@@ -70,7 +70,7 @@ fn fate(item: Item) -> Str {
 
 fn log(study: Study) -> Text {
   lines = logbook.entries(study.frames)
-    .map(entry => row("{entry.time().to_fixed(2)} s".pad_start(9), entry.event.words()))
+    .map(entry => row("{entry.time().to_fixed(2)} s".pad_start(9), entry.words(study.frames.size)))
   if lines.is_empty() { "" } else { "\nLog\n" + lines.join("") }
 }
 
