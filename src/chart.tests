@@ -160,3 +160,9 @@ test "the plot has room for a dashed curve that's higher than the solid one" {
   expect dashed.size == 2
   expect dashed.all(curve => curve.points.all(at => plot.bottom < at.y < plot.top))
 }
+
+test "a ship that lists all through the film isn't shaded as having been upright" {
+  picture = barge_chart(lead_at(3.0, is_lashed: true))
+  band = Bounds.of(filled(picture.marks(), "path", "#f5e3ad")[0])
+  expect band.left.is_near(9.79, 0.05) and band.right.is_near(9.79, 0.05)
+}
