@@ -166,3 +166,24 @@ test "a ship that lists all through the film isn't shaded as having been upright
   band = Bounds.of(filled(picture.marks(), "path", "#f5e3ad")[0])
   expect band.left.is_near(9.79, 0.05) and band.right.is_near(9.79, 0.05)
 }
+
+test "a heel is shaded just if the ship passes through it, even if she rolls right over" {
+  var study = radio_ship_in(0.0)
+  (from, to) = (each(-60.0, 0.0, 25.0), each(-400.0, -213.0, -10.0, 40.0, 190.0, 300.0))
+  study.frames.truncate(400)
+  for index in 0..400 {
+    study.frames[index].pose.angle = -(from + (to - from) * F64(index) / 399.0).to_radians()
+  }
+
+  corners = filled(Picture(draw(study)).marks(), "path", "#f5e3ad")[0]
+  bands = corners.chunks(4).map(band => Bounds.of(band))
+  expect bands.all(band => -180.1 < band.left and band.right < 180.1)
+  for degrees in -178..180 by 7 {
+    toward = geometry.rotate(point(1.0, 0.0), -F64(degrees).to_radians())
+    is_reached = study.frames.any(frame => {
+      (geometry.rotate(point(1.0, 0.0), frame.pose.angle) - toward).length() < 0.6.to_radians()
+    })
+
+    expect bands.any(band => band.left - 0.6 < F64(degrees) < band.right + 0.6) == is_reached
+  }
+}
