@@ -87,11 +87,19 @@ pub fn draw(study: Study) -> Text {
   svg.document(title, body)
 }
 
-// Shades the heels that the ship reaches in the film.
+// Shades the heels that the ship reaches in the film. A roll that runs off one end of the plot
+// comes in at the other.
 fn roll_band(study: Study) -> Html {
-  left = svg.short(across(:left, min(study.largest_heel(:left), 180.0)))
-  right = svg.short(across(:right, min(study.largest_heel(:right), 180.0)))
-  "<path d='M{left} {plot.bottom}H{right}V{plot.top}H{left}Z' fill='#f5e3ad' opacity='0.6'/>\n"
+  reached = Bounds.of(study.frames.map(frame => point(-frame.pose.angle.to_degrees(), 0.0)))
+  var bands = ""
+  for turn in [-360.0, 0.0, 360.0] {
+    (from, to) = (max(reached.left + turn, -180.0), min(reached.right + turn, 180.0))
+    if from > to { continue }
+    (left, right) = (svg.short(across(:right, from)), svg.short(across(:right, to)))
+    bands.add("M{left} {plot.bottom}H{right}V{plot.top}H{left}Z")
+  }
+
+  "<path d='{bands}' fill='#f5e3ad' opacity='0.6'/>\n"
 }
 
 fn grid(scale: Scale) -> Html {
