@@ -165,6 +165,25 @@ test "the flags match short waves on screen, however far a mast pulls the wide s
   expect_flags_to_match_the_water(Study(scene))
 }
 
+// A hull that's so deeply laden that water often comes aboard, in a steep sea.
+fn laden_boat(beam: F64, mast: F64, period: F64) -> Study {
+  capacity = beam * beam * 0.6 * 50.0 * 1.025
+  Study(Scene.read("""
+    \{
+      "hull": \{"outline": "M 0 0 H 10 V 6 H 0", "beam": {beam}, "length": 50, "tonnes": {(0.3 * capacity).to_fixed(3)}},
+      "masts": [\{"height": {mast}, "tonnes": 0.001}],
+      "weights": [\{"name": "ballast", "tonnes": {(0.65 * capacity).to_fixed(3)}, "y": {0.1 * beam}, "width": 0.2, "height": 0.2}],
+      "swell": \{"height": {10.0 * period * period / 81.0}, "period": {period}, "chop": 0.6},
+      "seconds": 30
+    }
+    """))
+}
+
+test "the flags match long waves on screen, under a boat that's small beside them" {
+  set_time_limit(120s)
+  expect_flags_to_match_the_water(laden_boat(2.0, 60.0, 9.0))
+}
+
 test "every crate is on screen once, under one count that agrees with the picture" {
   set_time_limit(120s)
   study = each(Rough.all).study()
