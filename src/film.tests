@@ -166,7 +166,7 @@ test "the flags match short waves on screen, however far a mast pulls the wide s
 }
 
 // A hull that's so deeply laden that water often comes aboard, in a steep sea.
-fn laden_boat(beam: F64, mast: F64, period: F64) -> Study {
+fn laden_boat(beam: F64, mast: F64, period: F64, seconds: Int) -> Study {
   capacity = beam * beam * 0.6 * 50.0 * 1.025
   Study(Scene.read("""
     \{
@@ -174,14 +174,27 @@ fn laden_boat(beam: F64, mast: F64, period: F64) -> Study {
       "masts": [\{"height": {mast}, "tonnes": 0.001}],
       "weights": [\{"name": "ballast", "tonnes": {(0.65 * capacity).to_fixed(3)}, "y": {0.1 * beam}, "width": 0.2, "height": 0.2}],
       "swell": \{"height": {10.0 * period * period / 81.0}, "period": {period}, "chop": 0.6},
-      "seconds": 30
+      "seconds": {seconds}
     }
     """))
 }
 
 test "the flags match long waves on screen, under a boat that's small beside them" {
   set_time_limit(120s)
-  expect_flags_to_match_the_water(laden_boat(2.0, 60.0, 9.0))
+  expect_flags_to_match_the_water(laden_boat(2.0, 60.0, 9.0, seconds: 30))
+}
+
+test "all across the close-up, the sea is within a pixel of the one that floats the ship" {
+  set_time_limit(120s)
+  study = laden_boat(each(1.0, 4.0, 20.0), each(3.0, 60.0), each(3.0, 9.0, 14.0), seconds: 16)
+  for index, screen in watch(study) {
+    shot = screen.shots[1]
+    for twentieth in 1..20 {
+      x = shot.view.left + shot.view.width() * F64(twentieth) / 20.0
+      real = study.sea.height(x, F64(index) / 24.0)
+      expect shot.sea_level(x).is_near(real, shot.view.width() / 600.0)
+    }
+  }
 }
 
 test "every crate is on screen once, under one count that agrees with the picture" {
