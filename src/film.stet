@@ -22,6 +22,9 @@ const close_span = 1.55
 // Across one shot, more pieces of the sea than this would each be only a pixel or two wide.
 const most_wave_pieces = 320
 
+// The straight pieces of the sea may cut a wave's corner by this many of the close-up's pixels.
+const close_wave_error = 0.8
+
 // The distant waves are only scenery, so they get few keyframes.
 const distant_keys_per_second = 4
 
@@ -206,21 +209,24 @@ fn Stage.waves(self) -> Html {
   "<g id='waves'>{path}</g>\n"
 }
 
-// Returns each x at which the sea is drawn, from left to right. If the wide shot is too wide to
-// follow the shortest waves, the stretch that the close-up sees gets stations of its own.
+// Returns each x at which the sea is drawn, from left to right. If the wide shot's stations are too
+// far apart for the close-up, the stretch that it sees gets stations of its own.
 fn Stage.wave_stations(self) -> List<F64> {
-  wide = @stations_across(@view)
-  if wide.size <= most_wave_pieces { return wide }
-
   hull = @study.scene.ship.hull
-  close = Bounds.of(@study.frames.flat_map(frame => close_view(hull, frame.pose).corners()))
-  wide.filter(x => x < close.left) + @stations_across(close) + wide.filter(x => x > close.right)
+  pixel = close_view(hull, @study.at_rest).width() / close_width
+  fine_enough = @study.sea.spacing_within(close_wave_error * pixel)
+  wide = stations_across(@view, @study.sea.sample_spacing())
+  if wide.size <= most_wave_pieces and wide[1] - wide[0] <= fine_enough { return wide }
+
+  seen = Bounds.of(@study.frames.flat_map(frame => close_view(hull, frame.pose).corners()))
+  close = stations_across(seen, min(@study.sea.sample_spacing(), fine_enough))
+  wide.filter(x => x < seen.left) + close + wide.filter(x => x > seen.right)
 }
 
-fn Stage.stations_across(self, view: Bounds) -> List<F64> {
-  pieces = (view.width() / @study.sea.sample_spacing()).to_int_clamped(48, most_wave_pieces)
-  spacing = view.width() / F64(pieces)
-  List.filled_by(pieces + 1, at => view.left + F64(at) * spacing)
+fn stations_across(view: Bounds, spacing: F64) -> List<F64> {
+  pieces = (view.width() / spacing).to_int_clamped(48, most_wave_pieces)
+  step = view.width() / F64(pieces)
+  List.filled_by(pieces + 1, at => view.left + F64(at) * step)
 }
 
 // Another stretch of the same sea, `distance` times as far from the camera as the ship is.

@@ -81,6 +81,12 @@ pub fn Sea.sample_spacing(self) -> F64 {
   gravity * period * period / tau / 10.0
 }
 
+// Returns how far apart samples may be, if a line between two has to be this close to the surface.
+pub fn Sea.spacing_within(self, metres: F64) -> F64 {
+  curvature = @waves.sum(wave => wave.amplitude * wave.number * wave.number)
+  (8.0 * metres / curvature).sqrt()
+}
+
 // Samples the surface at the ends of `pieces` equal pieces.
 pub fn Sea.surface(self, left: F64, right: F64, pieces: Size, time: F64) -> Surface {
   require pieces > 0
