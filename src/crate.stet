@@ -51,22 +51,31 @@ pub fn Crate.spare_grip(self, tilt: F64) -> F64 {
 // Returns a lost crate's movement one step later. It falls, and then floats or sinks.
 pub fn Crate.drifted(self, adrift: Movement, sea: Sea, time: F64) -> Movement {
   var next = adrift
+  x = adrift.pose.origin.x
+  level = sea.height(x, time)
   block = Bounds.around(adrift.pose.origin, @size, @size)
-  wet_share = min((sea.height(adrift.pose.origin.x, time) - block.bottom) / @size, 1.0)
+  wet_share = min((level - block.bottom) / @size, 1.0)
   if wet_share <= 0.0 {
     next.velocity.y -= gravity * step_seconds
     return next.advanced()
   }
 
+  drag = water_drag * step_seconds
+  current = sea.flow(block, time).velocity.x - sea.swell.from.sign * leeway
+  next.velocity.x += (current - next.velocity.x) * drag
+  next.spin *= 1.0 - drag
+
+  // The water lifts it as the surface rises along its path, in the last step and in this one. The
+  // flow's own upward speed wouldn't do, since it falls behind the surface of a steep wave.
+  before = sea.height(x - adrift.velocity.x * step_seconds, time - step_seconds)
+  after = sea.height(x + next.velocity.x * step_seconds, time + step_seconds)
+  felt = sea.share_felt_at(max(level - block.top, 0.0)) / step_seconds
+  through_water = adrift.velocity.y - (level - before) * felt
+
   // Half as much water as the crate displaces has to move with it.
   kilograms = F64(@tonnes.units)
   displaced = water.density * @size.powi(3) * wet_share
-  next.velocity.y += gravity * (displaced - kilograms) / (kilograms + displaced / 2.0)
-    * step_seconds
-
-  current = sea.flow(block, time).velocity + point(-sea.swell.from.sign * leeway, 0.0)
-  drag = water_drag * step_seconds
-  next.velocity = next.velocity.mix(current, drag)
-  next.spin *= 1.0 - drag
+  lift = gravity * (displaced - kilograms) / (kilograms + displaced / 2.0)
+  next.velocity.y = (after - level) * felt + (through_water + lift * step_seconds) * (1.0 - drag)
   next.advanced()
 }

@@ -96,6 +96,9 @@ pub fn Sea.surface(self, left: F64, right: F64, pieces: Size, time: F64) -> Surf
   Surface { left, spacing, heights }
 }
 
+// Returns the share of the main swell's motion that's left this many metres below the surface.
+pub fn Sea.share_felt_at(self, depth: F64) -> F64 { (-@waves[0].number.abs() * depth).exp() }
+
 pub data Flow { velocity: Point, acceleration: Point }
 
 // Returns the water's mean motion over the wet part of a block, or at the surface if it's all dry.

@@ -67,7 +67,7 @@ test "after a loss, the roll dies away by the scene's damping" {
 }
 
 test "a light crate that's lost rides the waves" {
-  study = radio_ship_in(10.0)
+  study = radio_ship_in(10.0, seed: each(1, 1964))
   tea = study.scene.cargo.items.size - 1
   lost = study.frames.find_where(frame => not frame.cargo.items[tea].is_aboard())
     else panic("the tea is lost")
@@ -77,20 +77,7 @@ test "a light crate that's lost rides the waves" {
     adrift.pose.origin.y - study.sea.height(adrift.pose.origin.x, frame.time)
   })
 
-  // In a calm its middle is 0.21 m up. The steepest crest buries it, but only for a second or so.
-  expect heights.count(height => height.is_near(0.21, 0.5)) > heights.size * 3 / 4
-}
-
-test "a chest of tea that's lost in a storm stays at the surface" {
-  study = radio_ship_in(10.0, seed: 1)
-  tea = study.scene.cargo.items.size - 1
-  lost = study.frames.find_where(frame => not frame.cargo.items[tea].is_aboard())
-    else panic("the tea is lost")
-  expect lost < 20 * 24
-  for frame in study.frames[lost + 5 * 24..] {
-    :overboard(adrift) = frame.cargo.items[tea].place else panic("it stays lost")
-    expect adrift.pose.origin.y.is_near(study.sea.height(adrift.pose.origin.x, frame.time), 0.5)
-  }
+  expect heights.all(height => height.is_near(0.21, 0.05))  // That's where it floats in a calm.
 }
 
 // Sails a barge in a regular swell, which in the end leaves no trace of how she started.
