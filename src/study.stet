@@ -57,6 +57,20 @@ pub fn Study.new(scene: Scene) -> Study {
     }
   }
 
+  // Each frame is loaded with the scene's own ship, and with that frame's cargo.
+  claim if succeeds {
+    every frame in result.frames {
+      identical(frame.loading, frame.cargo.loading(scene.ship.fixed_parts()))
+    }
+  }
+
+  // If that loading has changed by the last frame, the chart's dashed curves are worked out for it.
+  claim if succeeds and result.frames[result.frames.size - 1].loading != result.loading {
+    last both_curves(_, charted) returned curves
+      and identical(curves, result.ending_curves)
+      and identical(charted, result.frames[result.frames.size - 1].loading)
+  }
+
   hull = scene.ship.hull
   fixed = scene.ship.fixed_parts()
   loading = scene.cargo.loading(fixed)
