@@ -235,11 +235,7 @@ fn Cargo.shove(edit self, index: Size, old_speed: F64, speed: F64, side: Side, t
     at = next_toward(at, side)
   }
 
-  for hit in row {
-    invariant follows(old @items, @items)
-
-    @set_speed(hit, shared)
-  }
+  for hit in row { @set_speed(hit, shared) }
 
   shared
 }
