@@ -46,10 +46,18 @@ pub fn Curve.recovery(self) -> Recovery? {
     every heel in 0..=90 { not (@heeled[heel].arm > negligible and limit < F64(heel)) }
   }
 
-  // Nor is she said to come back from a heel, on her side or beyond, that rolls her further over.
+  // Nor is she said to come back from a heel that rolls her further over, unless she'd be caught.
   claim if result is some(found) {
-    every heel in 90..=180 {
+    every heel in 0..=180 {
       not (@heeled[heel].arm < -negligible and (found.limit else 181.0) > F64(heel))
+        or any later in heel..=90 { @heeled[later].arm > negligible }
+    }
+  }
+
+  // Within a degree past the limit, she does roll further over.
+  claim if result is some(found) and found.limit is some(limit) {
+    any heel in 1..=180 {
+      @heeled[heel].arm < -negligible and not (limit < F64(heel - 1) or limit > F64(heel))
     }
   }
 
