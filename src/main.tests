@@ -123,3 +123,56 @@ test "a run replaces earlier pictures with those of its scene and seed" with sce
     expect read_file("out/chart.svg") == chart.draw(study)
   })
 }
+
+// Returns what the command does for a ballasted barge in a calm, if she's drawn with this outline.
+fn run_outline(outline: Str) -> CommandResult {
+  write_file(
+    "scene.json",
+    """
+      \{
+        "name": "Barge",
+        "hull": \{"outline": "{outline}", "beam": 10, "length": 20, "tonnes": 410},
+        "weights": [\{"name": "ballast", "tonnes": 205, "y": 1}],
+        "swell": \{"height": 0, "period": 8},
+        "seconds": 2
+      }
+      """,
+  )
+  run_command("scene.json out")
+}
+
+const ballasted_report = """
+  Barge
+
+  At rest
+    Weight        615.000 t
+    Displaces     615.000 t (within 0.01%)
+    Draft         3.00 m
+    Floats        upright
+    Roll period   5.2 s
+
+  Righting
+    To the left   strongest at 47°, with an arm of 1.61 m; capsizes past 110°
+    To the right  strongest at 47°, with an arm of 1.61 m; capsizes past 110°
+
+  In 2 s at sea, with seed 1
+    Rolls         0.0° to the left and 0.0° to the right
+    Heaves        0.00 m
+    Crates        0 aboard, 0 overboard
+
+  """
+
+test "a path may end in a move, as some editors write it" with scenarios {
+  outline = each("M 0 0 H 10 V 6 H 0 Z M 0 0", "m 0,0 h 10 v 6 h -10 m 30,-20 ")
+  with_scene("", () => {
+    expect run_outline(outline) == CommandResult { stdout: ballasted_report }
+  })
+}
+
+test "a second shape is refused" with scenarios {
+  stderr = `heavy-seas: scene.json: "hull.outline": a hull has only one outline, at character 22`
+  with_scene("", () => {
+    expect run_outline("M 0 0 H 10 V 6 H 0 Z M 2 2 H 3 V 3 Z")
+      == CommandResult { exit_code: 2, stderr: "{stderr}\n" }
+  })
+}
