@@ -19,6 +19,29 @@ test "a box may be spelled in many ways" {
   expect read_outline(path) == [point(1.0, 1.0), point(5.0, 1.0), point(5.0, 3.0), point(1.0, 3.0)]
 }
 
+table Ending | path: Str {
+  line       | "M 1 1 H 5 V 3 L 1 3"
+  repeated   | "m1 1 4 0 0 2-4 0"
+  curve      | "M 1 1 H 5 q -2 4 -4 0"
+  arc        | "M 1 1 H 5 A 2 2 0 0 1 1 1"
+}
+
+test "a last move changes nothing, unless something is drawn from it" (
+  ending: Ending,
+  x: i8,
+  y: i8,
+) {
+  for close in ["", " Z", "z"] {
+    shape = ending.path + close
+    for move in [" M {x} {y}", "m{x},{y} ", "\nM{x}.5e1 {y}\n"] {
+      expect read_outline(shape + move) == read_outline(shape)
+      for more in [" 1 1", " H 3", " l 1 1 0 1 Z", " M 1 1 V 2"] {
+        expect read_outline(shape + move + more) fails scan.ParseError { .. }
+      }
+    }
+  }
+}
+
 test "curves enclose the textbook's areas" {
   expect area_of("M 0 0 Q 3 6 6 0").is_near(2.0 / 3.0 * 6.0 * 3.0, 0.06)
   expect area_of("M 0 0 C 0 4 5 4 5 0").is_near(0.6 * 5.0 * 4.0, 0.06)
