@@ -28,7 +28,7 @@ pub fn read_outline(path: Str) -> List<Point> {
   loop {
     input.skip_while(separators)
     next = input.peek_byte() else break
-    if next is 'Z' | 'z' { break }
+    if next is 'Z' | 'z' or is_last_move(input.rest) { break }
 
     // A command is repeated for as long as numbers follow it.
     if next.is_letter() {
@@ -40,8 +40,21 @@ pub fn read_outline(path: Str) -> List<Point> {
   }
 
   _ = input.eat("Z") or input.eat("z")
-  if input.skip_to_token() is not none { fail input.error("a hull has only one outline") }
+  if input.skip_to_token() is not none and not is_last_move(input.rest) {
+    fail input.error("a hull has only one outline")
+  }
+
   pen.corners
+}
+
+// Whether all that's left of a path is a move to one point. Some editors add that, and it draws
+// nothing.
+fn is_last_move(rest: Str) -> Bool {
+  var input = scan.new(rest)
+  if not (input.eat("M") or input.eat("m")) { return false }
+  _ = read_point(edit input) catch _ { return false }
+  input.skip_while(separators)
+  input.is_at_end()
 }
 
 fn Pen.draw(edit self, command: u8, edit input: Scanner) {

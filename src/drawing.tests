@@ -71,8 +71,9 @@ test "a mistake is reported with its place" {
     ("M 0 0 L 1e999 0", "expected a number", 9),
     ("M 0 0 X 1", "X isn't a path command", 8),
     ("M 0 0 A 1 1 0 2 0 1 1", "expected 0 or 1", 15),
-    ("M 0 0 H 1 V 1 Z M 2 2", "a hull has only one outline", 17),
-    ("M 0 0 H 1 M 2 2", "a hull has only one outline", 12),
+    ("M 0 0 H 1 V 1 Z M 2 2 H 3", "a hull has only one outline", 17),
+    ("M 0 0 H 1 M 2 2 3 3", "a hull has only one outline", 12),
+    ("M 0 0 H 1 V 1 Z M 2", "a hull has only one outline", 17),
   )
   _ = read_outline(path) catch e {
     expect (e.message[..], e.column) == (message, column)
