@@ -176,3 +176,21 @@ test "a second shape is refused" with scenarios {
       == CommandResult { exit_code: 2, stderr: "{stderr}\n" }
   })
 }
+
+test "a deck that slopes gently away at either end is refused" with scenarios {
+  outline = each("M 0 0 Q 5 -0.4 10 0 V 6 H 0 Z", "M 0 0 H 9 L 10 0.25 V 6 H 0 Z")
+  stderr = `heavy-seas: scene.json: "hull.outline": the top slopes away from the deck at less `
+    + "than 15°, so draw the deck level\n"
+  with_scene("", () => {
+    expect run_outline(outline) == CommandResult { exit_code: 2, stderr }
+  })
+}
+
+test "steeper shoulders are accepted, and so is a camber that's leveled away" with scenarios {
+  with_scene("", () => {
+    expect run_outline("M 0 0.3 L 1 0 H 9 L 10 0.3 V 6 H 0 Z")
+      == CommandResult { stdout: ballasted_report.replace("1.61 m", "1.59 m") }
+    expect run_outline("M 0 0 Q 5 -0.2 10 0 V 5.9 H 0 Z")
+      == CommandResult { stdout: ballasted_report }
+  })
+}
