@@ -20,6 +20,54 @@ test "a deck that was drawn by hand is leveled" {
   expect hull.deck == Deck { left: -4.0, right: 4.0, height: 4.0 }
 }
 
+// Returns the deck that's found in a drawing, or none if the animator is told to draw it level.
+fn deck_in(drawn: [Point]) -> Deck? {
+  hull = Hull(drawn, 10.0, 20.0) catch problem {
+    expect problem.message.contains("draw the deck level")
+    return none
+  }
+
+  hull.deck
+}
+
+type Centimetres = u8 where it <= 200
+
+test "a cambered deck has its edges where they were drawn, or is refused" (
+  camber: Centimetres,
+  is_shallow: Bool,
+) {
+  crown = F64(camber) / 100.0
+  depth = if is_shallow { 2.9 } else { 6.0 }
+  deck = deck_in(drawing.read_outline("M 0 0 Q 5 {-2.0 * crown} 10 0 V {depth} H 0"))
+  expect deck.map(found => (found.left, found.right))
+    == if crown <= 0.02 * (depth + crown) { (-5.0, 5.0) } else { none }
+}
+
+test "a shoulder is refused just if it's drawn outward, at less than 15° below level" {
+  // Past 90°, the side turns inward. Leveling a deck that sags would make the shoulder steeper.
+  degrees = each(4.0, 14.9, 15.1, 45.0, 90.0, 135.0, 176.0)
+  sag = each(0.0, 0.1)
+  end = point(8.0, sag)
+  shoulder = end + geometry.rotate(point(2.0, 0.0), degrees.to_radians())
+  corners = [point(0.0, 0.0), end, shoulder, point(shoulder.x, 6.0), point(0.0, 6.0)]
+
+  // It may be on either side, and the drawing may start anywhere and run either way.
+  for side in Side.all {
+    var drawn = corners[..].map(corner => point(side.sign * corner.x, corner.y))
+    for _ in 0..corners.size {
+      expect (deck_in(drawn) is none) == (degrees < 15.0)
+      expect (deck_in(drawn.reversed()) is none) == (degrees < 15.0)
+      drawn = drawn[1..] + drawn[..1]
+    }
+  }
+}
+
+test "a gentle slope counts after a step that's leveled away, but not under the deck's own lip" {
+  expect deck_in(drawing.read_outline("M 0 0 H 9 V 0.1 L 10 0.2 V 6 H 0")) is none
+  expect deck_in(drawing.read_outline("M 0 0 H 10 L 9 0.1 L 9.5 0.2 V 6 H 0"))
+    == Deck { left: -5.0, right: 5.0, height: 6.0 }
+}
+
 test "an outline that can't be a hull is refused" {
   (path, problem) = each(
     ("M 0 0 H 10", HullProblem.no_area),
