@@ -4,7 +4,6 @@
 - **Is "the deck tilts enough" measured against the horizon?** It's taken that way, so that an animator can set the angle at which a crate goes. On a real ship the deck's acceleration counts too.
 - **Should water that comes aboard weigh on the ship?** The spec only asks to flag it, so the hull is watertight and the water runs off.
 - **Should a very steep wave be able to bury the whole hull?** It can: the sample ship goes 3.6 m under in one of four seeds at a height of 10 m, and in none at her own 4.5 m. The hull follows the waves' flow, which falls behind a steep surface. She could be carried with the surface, as lost crates are, but that would change the motion for every seed.
-- **Should a cambered deck be followed, or refused?** Only its crown becomes the deck, if the camber is over 2% of the depth. The rails then stand inboard, and water isn't flagged until it reaches them.
 - **Is any sound wanted?** The spec names WAV as a format but describes no sound, so there is none.
 
 ## Rules that must always hold
@@ -19,7 +18,8 @@
 ## Other rules that a user would notice
 - Left and right are the camera's, and stay with the same edge of the deck when the ship turns over.
 - The sea is salt water, at 1,025 kg/m³. Only the hull floats: masts, deckhouses and crates aboard add no buoyancy, and meet no water or wind.
-- Whatever is drawn within 2% of the hull's depth from its top is leveled into the deck. An outline is refused if it has no such top or several, crosses or touches itself, or has a depth outside a hundredth to ten times its beam.
+- A shoulder's slope is that of the drawn line which leaves the hull's top 2%, before leveling, and it only counts if that line reaches out past the deck's end.
+- An outline is refused if it has no level top or several, crosses or touches itself, or has a depth outside a hundredth to ten times its beam.
 - A path's last move, `M` or `m` with one point and nothing after it, is ignored, whether or not a `Z` comes before it. It counts for nothing in the hull's size. Any other second move is refused as a second shape.
 - Masts and crates have to stand on the deck, and crates can't overlap. Crates pass in front of masts and weights.
 - A swell is refused if its height is over a seventh of its wavelength, or over 40 m.

@@ -10,6 +10,9 @@ pub type Length = F64 where 1.0 <= it <= 1000.0, "must be from 1 to 1000 metres"
 // A drawn deck is seldom quite level, so it takes in what's within this share of the hull's depth.
 const deck_slack = 0.02
 
+// A gentler slope than this, outward from the deck, would pass for more deck beyond its edge.
+const least_shoulder = 15.0.to_radians()
+
 // Distances and areas below this are put down to rounding.
 const negligible = 1e-10
 
@@ -45,6 +48,7 @@ pub table HullProblem | message: Str {
   no_area             | "the outline encloses nothing"
   out_of_proportion   | "the hull's depth must be from a hundredth of its beam to ten times its beam"
   no_deck             | "the top of the outline must be one level line, which is the deck"
+  sloping_deck        | "the top slopes away from the deck at less than 15°, so draw the deck level"
   crosses_itself      | "the outline crosses or touches itself"
 }
 
@@ -111,10 +115,22 @@ fn level_the_deck(outline: [Point]) -> (List<Point>, Deck) {
   if top.width() == 0.0 { fail HullProblem.no_deck }
 
   deck = Deck { left: top.left, right: top.right, height }
+  if slopes_gently(deck, :left, outline[run_end], from_deck[0])
+      or slopes_gently(deck, :right, from_deck[lower_count], from_deck[lower_count - 1]) {
+    fail HullProblem.sloping_deck
+  }
+
   var leveled: List<Point> = [deck.edge(:left)]
   leveled.extend(from_deck[..lower_count])
   leveled.push(deck.edge(:right))
   (leveled, deck)
+}
+
+// Whether the line that leaves the top on this side runs out past the deck, at too gentle a slope.
+// It's taken as it was drawn, since leveling its upper end makes it steeper.
+fn slopes_gently(deck: Deck, side: Side, upper: Point, lower: Point) -> Bool {
+  side.sign * (lower.x - deck.edge(side).x) > 0.0
+    and upper.y - lower.y < side.sign * (lower.x - upper.x) * least_shoulder.tan()
 }
 
 // Touching counts too, since an outline can cross itself exactly at a corner.
