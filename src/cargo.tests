@@ -150,6 +150,30 @@ test "away from rails and lashings, only friction holds the cargo back" (
   expect 0.0 <= moved / kilograms <= 9.81 * tilt.sin() * 2.0 * 2.0 / 2.0 + 0.082
 }
 
+test "a row goes through a broken rail just as if there had never been one" (
+  row: [Stowed; 4],
+  side: Side,
+) {
+  var crates = List<Crate>(), x = 5.5
+  for stowed in row {
+    x -= if stowed.has_gap { 1.5 } else { 1.0 }
+    slips_at = F64(stowed.slips_at % 20)
+    crates.push(Crate { ..loose(side.sign * x), tonnes: stowed.tonnes, slips_at })
+  }
+
+  // If this rail were whole, it would stop any blow.
+  var cargo = Cargo { ..Cargo(crates, deck, 100.0), broken_rails: [side] }
+  var unfenced = Cargo(crates, Deck { ..deck, left: -50.0, right: 50.0 }, 100.0)
+  while cargo.overboard_count() == 0 {
+    expect cargo.items == unfenced.items
+    cargo.tilt(25.0 * side.sign, steps: 1)
+    unfenced.tilt(25.0 * side.sign, steps: 1)
+  }
+
+  cargo.tilt(25.0 * side.sign)
+  expect cargo.aboard_count() == 0
+}
+
 test "a row that has hardly any room to slide never gathers the speed to break a rail" (
   row: [Stowed; 4],
   side: Side,

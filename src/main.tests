@@ -59,6 +59,58 @@ test "a crate that's lost is in the count, the list and the log" with scenarios 
   })
 }
 
+test "two crates in a row go over where another has broken the rail" with scenarios {
+  scene = `
+    {
+      "name": "Lister",
+      "hull": {"outline": "M 0 0 H 10 V 6 H 0 Z", "beam": 10, "length": 20, "tonnes": 410},
+      "weights": [{"name": "ballast", "tonnes": 205, "x": 1, "y": 1}],
+      "crates": [
+        {"name": "tea", "tonnes": 0.001, "x": 1, "size": 1, "slips_at": 0},
+        {"name": "valves", "tonnes": 0.001, "x": -1, "size": 1, "slips_at": 15},
+        {"name": "records", "tonnes": 0.002, "x": -2, "size": 1, "slips_at": 5}
+      ],
+      "swell": {"height": 0, "period": 8},
+      "seconds": 20
+    }
+    `
+  report = """
+    Lister
+
+    At rest
+      Weight        615.004 t
+      Displaces     615.004 t (within 0.01%)
+      Draft         3.79 m
+      Floats        listing 9.5° to the right
+      Roll period   5.1 s
+
+    Righting
+      To the left   strongest at 45°, with an arm of 1.84 m; capsizes past 107°
+      To the right  strongest at 49°, with an arm of 1.38 m; capsizes past 114°
+
+    In 20 s at sea, with seed 1
+      Rolls         0.0° to the left and 9.5° to the right
+      Heaves        0.00 m
+      Crates        0 aboard, 3 overboard
+                    records: overboard
+                    valves: overboard
+                    tea: overboard
+
+    Log
+         0.04 s     Starts to slide: records
+         0.04 s     Starts to slide: valves
+         0.04 s     Starts to slide: tea
+         2.08 s     The right rail gives way
+         2.25 s     Overboard: tea
+         5.00 s     Overboard: valves
+         5.42 s     Overboard: records
+
+    """
+  with_scene(scene, () => {
+    expect run_command("scene.json out") == CommandResult { stdout: report }
+  })
+}
+
 test "a ship that's too heavy to float is reported" with scenarios {
   stderr = "heavy-seas: Barge is too heavy to float: she weighs 1230.500 t, "
     + "and her whole hull displaces only 1230.000 t\n"
