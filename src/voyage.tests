@@ -1,5 +1,7 @@
 import ./geometry { point }
+import ./samples
 import ./scene { Scene }
+import ./sea { Swell }
 
 fn barge_with(crates: [Str]) -> Scene {
   Scene.read("""
@@ -58,4 +60,33 @@ test "a frame has the ship as she is at its own time" {
 
     expect frame.pose == ship.pose
   }
+}
+
+// Her swell is thirty times as long as she is wide.
+const boat = `
+  {
+    "hull": {"outline": "M 0 0 H 4 V 1.2 L 3 2.2 H 1 L 0 1.2 Z", "beam": 4, "length": 12, "tonnes": 25},
+    "weights": [{"name": "ballast", "tonnes": 25, "y": 0.4}],
+    "swell": {"height": 6, "period": 9, "chop": 0.5},
+    "seconds": 45
+  }
+  `
+
+fn frames_of(scene: Scene) -> List<Frame> {
+  setting = setting_of(scene)
+  start = rest.starting_pose(setting.hull, scene.cargo.loading(setting.fixed))
+  sail(setting, start, scene.cargo, scene.seconds)
+}
+
+fn has_a_dry_corner(hull: Hull, frame: Frame, sea: Sea) -> Bool {
+  frame.pose.place_all(hull.outline).any(corner => corner.y > sea.height(corner.x, frame.time))
+}
+
+test "neither the sample ship nor a boat sinks inside a smooth wave" {
+  set_time_limit(120s)
+  (source, height) = each((samples.radio_ship, 10.0), (boat.bytes, 6.0))
+  var scene = Scene.read(source)
+  scene.swell = Swell { ..scene.swell, height, seed: each(1..=40) }
+  sea = Sea(scene.swell)
+  for frame in frames_of(scene) { expect has_a_dry_corner(scene.ship.hull, frame, sea) }
 }
