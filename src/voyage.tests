@@ -1,5 +1,7 @@
-import ./geometry { point }
-import ./samples
+import math { tau }
+import ./drawing
+import ./geometry { Bounds, point }
+import ./samples { Shape }
 import ./scene { Scene }
 import ./sea { Swell }
 
@@ -82,6 +84,12 @@ fn has_a_dry_corner(hull: Hull, frame: Frame, sea: Sea) -> Bool {
   frame.pose.place_all(hull.outline).any(corner => corner.y > sea.height(corner.x, frame.time))
 }
 
+fn displaced(hull: Hull, frame: Frame, sea: Sea) -> F64 {
+  outline = frame.pose.place_all(hull.outline)
+  bounds = Bounds.of(outline)
+  hull.displacement(sea.surface(bounds.left, bounds.right, 20, frame.time).submerged(outline))
+}
+
 test "neither the sample ship nor a boat sinks inside a smooth wave" {
   set_time_limit(120s)
   (source, height) = each((samples.radio_ship, 10.0), (boat.bytes, 6.0))
@@ -89,4 +97,74 @@ test "neither the sample ship nor a boat sinks inside a smooth wave" {
   scene.swell = Swell { ..scene.swell, height, seed: each(1..=40) }
   sea = Sea(scene.swell)
   for frame in frames_of(scene) { expect has_a_dry_corner(scene.ship.hull, frame, sea) }
+}
+
+type Tenths = u8 where it <= 10
+type Metres = u8 where 4 <= it <= 25
+
+// Returns the number that's this many tenths of the way from one limit to the other.
+fn between(hardest: F64, easiest: F64, tenths: Tenths) -> F64 {
+  hardest + (easiest - hardest) * F64(tenths) / 10.0
+}
+
+// Any ship within README.md's limits. Drawn numbers lean toward 0, so that's her hardest case.
+type Ordinary {
+  shape: Shape,
+  beam: Metres,
+  depth: Tenths,
+  lightness: Tenths,
+  balance: (i8, i8),  // fiftieths of her beam, from the middle of her section
+}
+
+fn Ordinary.setting(self, swell: Swell) -> Setting {
+  drawn = drawing.read_outline(@shape.path)
+  bounds = Bounds.of(drawn)
+  stretch = between(0.35, 0.9, @depth) * bounds.width() / bounds.height()
+  hull = Hull(drawn.map(corner => point(corner.x, corner.y * stretch)), F64(@beam), 30.0)
+  kilograms = (hull.capacity() * between(0.75, 0.001, @lightness)).floor().to_int()
+    else panic("the capacity is a number")
+  center = hull.center() + point(F64(@balance.0), F64(@balance.1)).scale(hull.beam / 50.0)
+  fixed = [Part { kilograms, center, spread: hull.beam * hull.beam / 10.0 }]
+  Setting { hull, fixed, roll_damping: 0.08, sea: Sea(swell) }
+}
+
+test "an ordinary ship is never wholly under the sea, in any swell" (
+  ship: Ordinary,
+  length: Tenths,
+  gentleness: Tenths,
+  smoothness: Tenths,
+  seed: Int,
+  from: Side,
+) {
+  set_time_limit(120s)
+  shortest = (10.0 * F64(ship.beam) * tau / 9.81).sqrt()
+  period = min(between(shortest, 30.0, length), 30.0)
+  flat = Swell { height: 0.0, period, chop: between(1.0, 0.0, smoothness), seed, from }
+  height = between(min(flat.breaking_height(), 40.0), 0.0, gentleness)
+  setting = ship.setting(Swell { ..flat, height })
+
+  cargo = Cargo([], setting.hull.deck, 3.0)
+  loading = cargo.loading(setting.fixed)
+  reserve = setting.hull.capacity() - F64(loading.kilograms)
+  for frame in sail(setting, rest.starting_pose(setting.hull, loading), cargo, 40) {
+    expect has_a_dry_corner(setting.hull, frame, setting.sea)
+
+    // The tip of a corner wouldn't do on film.
+    expect setting.hull.capacity() - displaced(setting.hull, frame, setting.sea) > 0.05 * reserve
+  }
+}
+
+test "the sample ship isn't tamed: over forty seeds she rolls about 32°, and mostly takes water" {
+  set_time_limit(120s)
+  var scene = Scene.read(samples.radio_ship), rolls = List<F64>(), wet_count = 0
+  for seed in 1..=40 {
+    scene.swell.seed = seed
+    frames = frames_of(scene)
+    rolls.push(frames.map(frame => frame.pose.angle.abs()).max() else panic("a film has frames"))
+    if frames.any(frame => not frame.awash.is_empty()) { wet_count += 1 }
+  }
+
+  rolls.sort_by(roll => roll)
+  expect 28.0 <= ((rolls[19] + rolls[20]) / 2.0).to_degrees() <= 37.0
+  expect wet_count >= 30
 }
