@@ -3,7 +3,6 @@
 ## Open questions
 - **Is "the deck tilts enough" measured against the horizon?** It's taken that way, so that an animator can set the angle at which a crate goes. On a real ship the deck's acceleration counts too.
 - **Should water that comes aboard weigh on the ship?** The spec only asks to flag it, so the hull is watertight and the water runs off.
-- **Should a very steep wave be able to bury the whole hull?** It can: the sample ship goes 3.6 m under in one of four seeds at a height of 10 m, and in none at her own 4.5 m. The hull follows the waves' flow, which falls behind a steep surface. She could be carried with the surface, as lost crates are, but that would change the motion for every seed.
 - **Is any sound wanted?** The spec names WAV as a format but describes no sound, so there is none.
 
 ## Rules that must always hold
@@ -29,6 +28,7 @@
 - The rest position holds every crate where it was put. A ship that could only rest capsized starts the film upright, and one that's balanced but unstable is reported as falling to the right.
 - "Capsized" means heeled past 90°. It's reported, and the film goes on.
 - "Capsizes past" is the heel beyond which nothing stops her short of 90°, so falling into a loll doesn't count. It's given even for a ship that would roll on round and come up again. It's read from whole degrees, so a range of stability that's narrower than one can be missed.
+- The ship rises and falls with the mean height of the sea about her, so waves that are short beside her beam or depth hardly lift her.
 - The ship is anchored, so she sways with the waves but doesn't drift away. After losing a crate, she eases over to where she'd have lain without it.
 - A sliding crate can knock a row of loose ones along, whatever their slip angles, and the blow goes through them to the rail. One that only leans on a row moves it once the tilt overcomes their friction together. A lashed one stops them dead.
 - A rail also gives way if a crate presses on it past 45° of tilt, and it stays broken.

@@ -275,7 +275,8 @@ test "a rail stands until it's broken, and then hangs over its own side" {
       if study.frames[index].cargo.broken_rails.has(side) {
         expect top.x * side.sign > 0.0 and top.y < 0.0
       } else {
-        expect top.x.abs() < 1e-9 and top.y > 0.0
+        // A key's time has 8 decimals, so a frame may have 4e-6 radians of the next one's fall.
+        expect top.x.abs() < 4e-6 * top.y
       }
     }
   }

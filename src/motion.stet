@@ -20,7 +20,7 @@ const eddy_drag = 0.3
 // The anchor's pull, in m/s² for each metre of drift. It's too soft to snub a wave.
 const mooring = 0.02
 
-// A hull that displaces fewer kilograms than this is clear of the water, and falls freely.
+// A hull that displaces fewer kilograms than this is clear of the water, and falls.
 const least_displacement = 0.01
 
 // A body's pose, the velocity of its origin, and its spin in radians per second.
@@ -36,10 +36,10 @@ pub fn Movement.about(self, local: Point) -> Movement {
   }
 }
 
-// Returns where the body is after one step at its present speeds.
-pub fn Movement.advanced(self) -> Movement {
-  origin = @pose.origin + @velocity.scale(step_seconds)
-  Movement { ..self, pose: Pose { origin, angle: @pose.angle + @spin * step_seconds } }
+// Returns where the body is after one step, or after `seconds`, at its present speeds.
+pub fn Movement.advanced(self, seconds: F64 = step_seconds) -> Movement {
+  origin = @pose.origin + @velocity.scale(seconds)
+  Movement { ..self, pose: Pose { origin, angle: @pose.angle + @spin * seconds } }
 }
 
 // What stays the same about a hull's response, for as long as she keeps the same crates.
@@ -112,58 +112,91 @@ pub fn Dynamics.step(self, ship: Movement, loading: Loading, sea: Sea, time: F64
   bounds = Bounds.of(outline)
   wet = surface_across(bounds, sea, time).submerged(outline)
   flow = sea.flow(bounds, time)
-  center = @lifting_center(wet) else return @fall(ship, loading, flow, sea, time)
+
+  // She heaves as she would in a calm, on top of the surface's rise along her path. So the last
+  // step's rise is taken out of her speed here, and `carried` puts in this one's. The flow's own
+  // upward speed wouldn't do, since it falls behind the surface of a steep wave.
+  var body = ship.about(loading.center)
+  level = @level(body, loading, sea, time)
+  before = @level(body.advanced(-step_seconds), loading, sea, time - step_seconds)
+  body.velocity.y -= (level - before) / step_seconds
+  center = @lifting_center(wet) else return @fall(body, loading, flow, level, sea, time)
 
   // The pressure that would have held up and moved the displaced water acts on the hull instead. So
   // on the face of a wave, buoyancy is square to the surface and not straight up.
-  buoyancy = (point(0.0, gravity) + flow.acceleration).scale(@hull.displacement(wet))
+  displaced = @hull.displacement(wet)
+  buoyancy = (point(0.0, gravity) + flow.acceleration).scale(displaced)
 
   // Forces move the center of gravity, and turn the ship about it.
-  var body = ship.about(loading.center)
-  body.velocity = @next_velocity(body, loading, buoyancy, flow)
+  body.velocity = @next_velocity(body, loading, displaced, flow)
   body.spin = @next_spin(body.spin, loading, (center - body.pose.origin).cross(buoyancy))
-  body.advanced().about(loading.center.scale(-1.0))
+  @carried(body, loading, level, sea, time)
 }
 
-// Takes one step for a hull that's clear of the water.
-fn Dynamics.fall(
+// Returns the sea's mean height about the hull, in which waves that are short beside it cancel out.
+// Here and below, `body` has its origin at the center of gravity.
+fn Dynamics.level(self, body: Movement, loading: Loading, sea: Sea, time: F64) -> F64 {
+  sea.mean_height(body.pose.place(@hull_center - loading.center).x, @size, time)
+}
+
+// Returns the ship's movement after a step at the body's speeds, as the sea lifts her from `level`.
+fn Dynamics.carried(
   self,
-  ship: Movement,
+  body: Movement,
   loading: Loading,
-  flow: Flow,
+  level: F64,
   sea: Sea,
   time: F64,
 ) -> Movement {
-  var body = ship.about(loading.center)
-  body.velocity.y -= gravity * step_seconds
-  var next = body.advanced().about(loading.center.scale(-1.0))
+  after = @level(body.advanced(), loading, sea, time + step_seconds)
+  velocity = body.velocity + point(0.0, (after - level) / step_seconds)
+  Movement { ..body, velocity }.advanced().about(loading.center.scale(-1.0))
+}
+
+// Takes one step for a hull that's clear of the water. It's still carried, or the rise of a steep
+// face would throw it far above the crest.
+fn Dynamics.fall(
+  self,
+  body: Movement,
+  loading: Loading,
+  flow: Flow,
+  level: F64,
+  sea: Sea,
+  time: F64,
+) -> Movement {
+  var falling = body
+  falling.velocity.y -= gravity * step_seconds
+  var next = @carried(falling, loading, level, sea, time)
 
   // As it lands, it shares its momentum with the added mass. Without that loss, a light hull would
   // bounce higher on every wave.
   if @center_of_buoyancy(next.pose, sea, time + step_seconds) is not none {
     water_share = @added_mass / (F64(loading.kilograms) + @added_mass)
-    next.velocity += (flow.velocity - body.velocity).scale(water_share)
+    falling.velocity = falling.velocity.mix(point(flow.velocity.x, 0.0), water_share)
+    next.velocity = @carried(falling, loading, level, sea, time).velocity
   }
 
   next
 }
 
+// Upward speeds here are measured against the surface.
 fn Dynamics.next_velocity(
   self,
   body: Movement,
   loading: Loading,
-  buoyancy: Point,
+  displaced: F64,
   flow: Flow,
 ) -> Point {
   kilograms = F64(loading.kilograms)
   moving_mass = kilograms + @added_mass
-  force = buoyancy + point(0.0, -gravity * kilograms) + flow.acceleration.scale(@added_mass)
+  force = point(flow.acceleration.x * (displaced + @added_mass), gravity * (displaced - kilograms))
   acceleration =
     force.scale(1.0 / moving_mass) + point(mooring * (@anchor - body.pose.origin.x), 0.0)
 
   heave_frequency = (water.density * gravity * @hull.beam * @hull.length / moving_mass).sqrt()
   drag = 2.0 * heave_damping * heave_frequency * step_seconds
-  (body.velocity + acceleration.scale(step_seconds)).mix(flow.velocity, drag / (1.0 + drag))
+  current = point(flow.velocity.x, 0.0)
+  (body.velocity + acceleration.scale(step_seconds)).mix(current, drag / (1.0 + drag))
 }
 
 fn Dynamics.next_spin(self, spin: F64, loading: Loading, torque: F64) -> F64 {

@@ -65,6 +65,12 @@ fn Wave.new(swell: Swell, frequency_ratio: F64, energy_share: F64, phase: F64) -
 
 fn Wave.angle(self, x: F64, time: F64) -> F64 { @number * x - @frequency * time + @phase }
 
+// Returns how much of the wave is left in a mean that's taken across this many metres.
+fn Wave.share_across(self, width: F64) -> F64 {
+  across = @number * width / 2.0
+  across.sin() / across
+}
+
 // The sea rises from calm over its first period, so that a ship at rest gets no jolt.
 fn Sea.strength(self, time: F64) -> F64 {
   risen = min(time / @swell.period, 1.0)
@@ -73,6 +79,14 @@ fn Sea.strength(self, time: F64) -> F64 {
 
 pub fn Sea.height(self, x: F64, time: F64) -> F64 {
   @strength(time) * @waves.sum(wave => wave.amplitude * wave.angle(x, time).cos())
+}
+
+// Returns the surface's mean height over a stretch whose middle is at `x`.
+pub fn Sea.mean_height(self, x: F64, width: F64, time: F64) -> F64 {
+  require width > 0.0
+
+  @strength(time)
+    * @waves.sum(wave => wave.share_across(width) * wave.amplitude * wave.angle(x, time).cos())
 }
 
 // Returns how far apart a surface's samples may be, and still follow the shortest waves.
@@ -113,9 +127,9 @@ pub fn Sea.flow(self, block: Bounds, time: F64) -> Flow {
   strength = @strength(time)
   var velocity = point(0.0, 0.0), acceleration = point(0.0, 0.0)
   for wave in @waves {
-    across = wave.number * block.width() / 2.0
+    across = wave.share_across(block.width())
     down = wave.number.abs() * depth
-    felt = across.sin() / across * -(-down).expm1() / down * (-wave.number.abs() * cover).exp()
+    felt = across * -(-down).expm1() / down * (-wave.number.abs() * cover).exp()
     speed = strength * felt * wave.amplitude * wave.frequency
     sine = wave.angle(x, time).sin()
     cosine = wave.angle(x, time).cos()

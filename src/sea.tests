@@ -44,6 +44,14 @@ test "water at the surface rises with it, and is pushed down its slope" (seed: I
   expect ((later.velocity - flow.velocity).scale(1e4) - flow.acceleration).length() < 0.01
 }
 
+test "the mean height is that of many samples across the stretch" (seed: Int, from: Side) {
+  sea = Sea(Swell { height: 4.0, period: 8.0, seed, from })
+  for width in [1.0, 10.0, 100.0] {
+    heights = List.filled_by(1000, index => sea.height(width * (F64(index) + 0.5) / 1000.0, 5.0))
+    expect sea.mean_height(width / 2.0, width, 5.0).is_near(heights.sum() / 1000.0, 1e-4)
+  }
+}
+
 test "half a wavelength down, the water hardly moves" {
   sea = Sea(Swell { height: 4.0, period: 8.0, chop: 0.0 })
   expect sea.flow(speck(0.0, 9.0), 20.0).velocity.length() > 1.5

@@ -95,8 +95,14 @@ test "neither the sample ship nor a boat sinks inside a smooth wave" {
   (source, height) = each((samples.radio_ship, 10.0), (boat.bytes, 6.0))
   var scene = Scene.read(source)
   scene.swell = Swell { ..scene.swell, height, seed: each(1..=40) }
-  sea = Sea(scene.swell)
-  for frame in frames_of(scene) { expect has_a_dry_corner(scene.ship.hull, frame, sea) }
+  (hull, sea) = (scene.ship.hull, Sea(scene.swell))
+  for frame in frames_of(scene) {
+    expect has_a_dry_corner(hull, frame, sea)
+
+    // She keeps near her waterline, neither deep in a wave nor thrown out of it.
+    weight = F64(frame.loading.kilograms)
+    expect displaced(hull, frame, sea).is_near(weight, 0.3 * (hull.capacity() - weight))
+  }
 }
 
 type Tenths = u8 where it <= 10
