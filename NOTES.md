@@ -13,6 +13,7 @@
 5. A lost crate no longer weighs on the ship: she goes on to move like one that never had it.
 6. Water over the side is flagged in just those frames where an edge of the deck is under the sea.
 7. The same scene and seed always give the same film.
+8. An ordinary ship, as README.md defines her, is never wholly under the sea unless she has capsized.
 
 ## Other rules that a user would notice
 - Left and right are the camera's, and stay with the same edge of the deck when the ship turns over.
@@ -29,6 +30,7 @@
 - "Capsized" means heeled past 90°. It's reported, and the film goes on.
 - "Capsizes past" is the heel beyond which nothing stops her short of 90°, so falling into a loll doesn't count. It's given even for a ship that would roll on round and come up again. It's read from whole degrees, so a range of stability that's narrower than one can be missed.
 - The ship rises and falls with the mean height of the sea about her, so waves that are short beside her beam or depth hardly lift her.
+- A ship with less than half of her reserve buoyancy out of the water is raised, and one that's within a sixth of the swell's wavelength always keeps a corner dry. That goes for a capsized ship too. In the steepest seas it can show as a jolt, as it can when a nearly full ship loses a very heavy crate.
 - The ship is anchored, so she sways with the waves but doesn't drift away. After losing a crate, she eases over to where she'd have lain without it.
 - A sliding crate can knock a row of loose ones along, whatever their slip angles, and the blow goes through them to the rail. One that only leans on a row moves it once the tilt overcomes their friction together. A lashed one stops them dead.
 - A rail also gives way if a crate presses on it past 45° of tilt, and it stays broken.

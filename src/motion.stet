@@ -23,6 +23,12 @@ const mooring = 0.02
 // A hull that displaces fewer kilograms than this is clear of the water, and falls.
 const least_displacement = 0.01
 
+// These are shares of the mean freeboard that a ship has when she displaces her weight. Her mean
+// freeboard is eased back up to the first, a step late. Her driest corner never goes below the
+// second, and that's what rules out a hull that's wholly under.
+const least_freeboard = 0.5
+const least_corner = 0.2
+
 // A body's pose, the velocity of its origin, and its spin in radians per second.
 pub data Movement { pose: Pose, velocity: Point = point(0.0, 0.0), spin: F64 = 0.0 }
 
@@ -46,6 +52,7 @@ pub fn Movement.advanced(self, seconds: F64 = step_seconds) -> Movement {
 pub type Dynamics {
   hull: Hull,
   hull_center: Point,
+  capacity: F64,
   size: F64,        // the larger of the beam and the depth
   added_mass: F64,  // kilograms of water that have to move with the hull
   anchor: F64,      // the x at which the center of gravity starts
@@ -65,6 +72,7 @@ pub fn Dynamics.new(
   Dynamics {
     hull,
     hull_center: hull.center(),
+    capacity: hull.capacity(),
     size,
     added_mass: water.density * hull.length * size * size * pi / 8.0,
     anchor: at_rest.place(loading.center).x,
@@ -110,7 +118,8 @@ fn Dynamics.lifting_center(self, wet: [Point]) -> Point? {
 pub fn Dynamics.step(self, ship: Movement, loading: Loading, sea: Sea, time: F64) -> Movement {
   outline = ship.pose.place_all(@hull.outline)
   bounds = Bounds.of(outline)
-  wet = surface_across(bounds, sea, time).submerged(outline)
+  surface = surface_across(bounds, sea, time)
+  wet = surface.submerged(outline)
   flow = sea.flow(bounds, time)
 
   // She heaves as she would in a calm, on top of the surface's rise along her path. So the last
@@ -130,7 +139,31 @@ pub fn Dynamics.step(self, ship: Movement, loading: Loading, sea: Sea, time: F64
   // Forces move the center of gravity, and turn the ship about it.
   body.velocity = @next_velocity(body, loading, displaced, flow)
   body.spin = @next_spin(body.spin, loading, (center - body.pose.origin).cross(buoyancy))
-  @carried(body, loading, level, sea, time)
+  var next = @carried(body, loading, level, sea, time)
+
+  // Heeled on a steep face, she could still be buried faster than buoyancy brings her up, so she's
+  // raised to her least freeboard. That gives her no speed, or it would throw her out of the wave.
+  freeboard = @mean_freeboard(F64(loading.kilograms), bounds)
+  next.pose.origin.y += max(least_freeboard * freeboard - @mean_freeboard(displaced, bounds), 0.0)
+  if @is_small_beside(sea) {
+    corner = driest_corner(next.pose.place_all(@hull.outline), surface)
+    lowest = sea.height(corner.x, time + step_seconds) + least_corner * freeboard
+    next.pose.origin.y += max(lowest - corner.y, 0.0)
+  }
+
+  next
+}
+
+// Returns the mean height of what's dry, across the hull's bounds, when she displaces this much.
+fn Dynamics.mean_freeboard(self, kilograms: F64, bounds: Bounds) -> F64 {
+  (@capacity - kilograms) / (water.density * @hull.length * bounds.width())
+}
+
+// A larger hull can have a crest over every corner, and be dry in between.
+fn Dynamics.is_small_beside(self, sea: Sea) -> Bool { @size <= sea.swell.wavelength() / 6.0 }
+
+fn driest_corner(outline: [Point], surface: Surface) -> Point {
+  outline.max_by(corner => corner.y - surface.height_at(corner.x)) else panic("a hull has corners")
 }
 
 // Returns the sea's mean height about the hull, in which waves that are short beside it cancel out.

@@ -68,6 +68,14 @@ test "on a long swell, the ship rides the surface and leans with it" {
   }
 }
 
+test "waves that are short beside a hull hardly lift it, even as they wash over its deck" {
+  hull = Hull(drawing.read_outline("M 0 0 H 10 V 1 H 0"), 40.0, 100.0)
+  loading = loaded(14_760_000, hull.center())  // She draws 3.6 m, and has 0.4 m to spare.
+  for pose in poses(hull, loading, Swell { height: 1.9, period: 3.0, seed: each(1..4) }, 30) {
+    expect pose.origin.y < -3.6 + 0.1
+  }
+}
+
 test "a swell at the ship's own period rolls her most" {
   own = Dynamics(barge(), laden, rest.settle(barge(), laden), 0.05).roll_period(laden) else 0.0
   rolls = [0.6, 1.0, 1.6].map(ratio => {

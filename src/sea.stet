@@ -18,8 +18,10 @@ pub data Swell is Json {
   seed: Int = 1,
 }
 
-// Returns the height beyond which waves would break, which is a seventh of their length.
-pub fn Swell.breaking_height(self) -> F64 { gravity * @period * @period / tau / 7.0 }
+pub fn Swell.wavelength(self) -> F64 { gravity * @period * @period / tau }
+
+// Returns the height beyond which waves would break.
+pub fn Swell.breaking_height(self) -> F64 { @wavelength() / 7.0 }
 
 // The chop's frequencies run between these multiples of the swell's.
 const slowest_chop = 0.7
