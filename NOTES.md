@@ -29,8 +29,8 @@
 - The rest position holds every crate where it was put. A ship that could only rest capsized starts the film upright, and one that's balanced but unstable is reported as falling to the right.
 - "Capsized" means heeled past 90°. It's reported, and the film goes on.
 - "Capsizes past" is the heel beyond which nothing stops her short of 90°, so falling into a loll doesn't count. It's given even for a ship that would roll on round and come up again. It's read from whole degrees, so a range of stability that's narrower than one can be missed.
-- The ship rises and falls with the mean height of the sea about her, so waves that are short beside her beam or depth hardly lift her.
-- A ship with less than half of her reserve buoyancy out of the water is raised, and one that's within a sixth of the swell's wavelength always keeps a corner dry. That goes for a capsized ship too. In the steepest seas it can show as a jolt, as it can when a nearly full ship loses a very heavy crate.
+- A ship whose beam and depth are within a sixth of the swell's wavelength rises and falls with the mean height of the sea about her. A larger one follows it less, and from a third of the wavelength only the water's flow and her buoyancy move her.
+- A ship within that sixth is raised if less than half of her reserve buoyancy is out of the water, and always keeps a corner dry, even when she has capsized. In the steepest seas that can show as a jolt, as it can when a nearly full ship loses a very heavy crate. A larger ship is held up less, or not at all, so a wave can bury her.
 - The ship is anchored, so she sways with the waves but doesn't drift away. After losing a crate, she eases over to where she'd have lain without it.
 - A sliding crate can knock a row of loose ones along, whatever their slip angles, and the blow goes through them to the rail. One that only leans on a row moves it once the tilt overcomes their friction together. A lashed one stops them dead.
 - A rail also gives way if a crate presses on it past 45° of tilt, and it stays broken.

@@ -122,14 +122,17 @@ pub fn Dynamics.step(self, ship: Movement, loading: Loading, sea: Sea, time: F64
   wet = surface.submerged(outline)
   flow = sea.flow(bounds, time)
 
-  // She heaves as she would in a calm, on top of the surface's rise along her path. So the last
-  // step's rise is taken out of her speed here, and `carried` puts in this one's. The flow's own
-  // upward speed wouldn't do, since it falls behind the surface of a steep wave.
+  // She heaves on top of the surface's rise along her path, which takes the place of the flow's own
+  // upward motion, since that falls behind the surface of a steep wave. So the last step's rise is
+  // taken out of her speed here, and `carried` puts in this one's.
+  share = @share_carried(sea)
+  kept = point(1.0, 1.0 - share)
+  felt = Flow { velocity: flow.velocity.times(kept), acceleration: flow.acceleration.times(kept) }
   var body = ship.about(loading.center)
   level = @level(body, loading, sea, time)
   before = @level(body.advanced(-step_seconds), loading, sea, time - step_seconds)
   body.velocity.y -= (level - before) / step_seconds
-  center = @lifting_center(wet) else return @fall(body, loading, flow, level, sea, time)
+  center = @lifting_center(wet) else return @fall(body, loading, felt, level, sea, time)
 
   // The pressure that would have held up and moved the displaced water acts on the hull instead. So
   // on the face of a wave, buoyancy is square to the surface and not straight up.
@@ -137,15 +140,17 @@ pub fn Dynamics.step(self, ship: Movement, loading: Loading, sea: Sea, time: F64
   buoyancy = (point(0.0, gravity) + flow.acceleration).scale(displaced)
 
   // Forces move the center of gravity, and turn the ship about it.
-  body.velocity = @next_velocity(body, loading, displaced, flow)
+  body.velocity = @next_velocity(body, loading, displaced, felt)
   body.spin = @next_spin(body.spin, loading, (center - body.pose.origin).cross(buoyancy))
   var next = @carried(body, loading, level, sea, time)
 
   // Heeled on a steep face, she could still be buried faster than buoyancy brings her up, so she's
   // raised to her least freeboard. That gives her no speed, or it would throw her out of the wave.
-  freeboard = @mean_freeboard(F64(loading.kilograms), bounds)
+  freeboard = share * @mean_freeboard(F64(loading.kilograms), bounds)
   next.pose.origin.y += max(least_freeboard * freeboard - @mean_freeboard(displaced, bounds), 0.0)
-  if @is_small_beside(sea) {
+
+  // A larger hull can have a crest over every corner, and be dry in between.
+  if share == 1.0 {
     corner = driest_corner(next.pose.place_all(@hull.outline), surface)
     lowest = sea.height(corner.x, time + step_seconds) + least_corner * freeboard
     next.pose.origin.y += max(lowest - corner.y, 0.0)
@@ -159,17 +164,21 @@ fn Dynamics.mean_freeboard(self, kilograms: F64, bounds: Bounds) -> F64 {
   (@capacity - kilograms) / (water.density * @hull.length * bounds.width())
 }
 
-// A larger hull can have a crest over every corner, and be dry in between.
-fn Dynamics.is_small_beside(self, sea: Sea) -> Bool { @size <= sea.swell.wavelength() / 6.0 }
-
 fn driest_corner(outline: [Point], surface: Surface) -> Point {
   outline.max_by(corner => corner.y - surface.height_at(corner.x)) else panic("a hull has corners")
 }
 
-// Returns the sea's mean height about the hull, in which waves that are short beside it cancel out.
+// The surface carries a hull of up to a sixth of the swell's length. From a third, she's too large
+// to bob with it, and only the flow and her buoyancy move her.
+fn Dynamics.share_carried(self, sea: Sea) -> F64 {
+  (sea.swell.wavelength() / @size / 3.0 - 1.0).clamp(0.0, 1.0)
+}
+
+// Returns how far the surface has carried her up, which is her share of its mean height about her.
 // Here and below, `body` has its origin at the center of gravity.
 fn Dynamics.level(self, body: Movement, loading: Loading, sea: Sea, time: F64) -> F64 {
-  sea.mean_height(body.pose.place(@hull_center - loading.center).x, @size, time)
+  x = body.pose.place(@hull_center - loading.center).x
+  @share_carried(sea) * sea.mean_height(x, @size, time)
 }
 
 // Returns the ship's movement after a step at the body's speeds, as the sea lifts her from `level`.
@@ -205,14 +214,14 @@ fn Dynamics.fall(
   // bounce higher on every wave.
   if @center_of_buoyancy(next.pose, sea, time + step_seconds) is not none {
     water_share = @added_mass / (F64(loading.kilograms) + @added_mass)
-    falling.velocity = falling.velocity.mix(point(flow.velocity.x, 0.0), water_share)
+    falling.velocity = falling.velocity.mix(flow.velocity, water_share)
     next.velocity = @carried(falling, loading, level, sea, time).velocity
   }
 
   next
 }
 
-// Upward speeds here are measured against the surface.
+// Upward speeds here leave out what the surface carries her by.
 fn Dynamics.next_velocity(
   self,
   body: Movement,
@@ -222,14 +231,14 @@ fn Dynamics.next_velocity(
 ) -> Point {
   kilograms = F64(loading.kilograms)
   moving_mass = kilograms + @added_mass
-  force = point(flow.acceleration.x * (displaced + @added_mass), gravity * (displaced - kilograms))
+  buoyancy = (point(0.0, gravity) + flow.acceleration).scale(displaced)
+  force = buoyancy + point(0.0, -gravity * kilograms) + flow.acceleration.scale(@added_mass)
   acceleration =
     force.scale(1.0 / moving_mass) + point(mooring * (@anchor - body.pose.origin.x), 0.0)
 
   heave_frequency = (water.density * gravity * @hull.beam * @hull.length / moving_mass).sqrt()
   drag = 2.0 * heave_damping * heave_frequency * step_seconds
-  current = point(flow.velocity.x, 0.0)
-  (body.velocity + acceleration.scale(step_seconds)).mix(current, drag / (1.0 + drag))
+  (body.velocity + acceleration.scale(step_seconds)).mix(flow.velocity, drag / (1.0 + drag))
 }
 
 fn Dynamics.next_spin(self, spin: F64, loading: Loading, torque: F64) -> F64 {

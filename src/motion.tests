@@ -76,6 +76,13 @@ test "waves that are short beside a hull hardly lift it, even as they wash over 
   }
 }
 
+test "a heavy barge doesn't bob like a cork in a short swell" {
+  swell = Swell { height: 2.0, period: each(3.0, 3.5, 4.0), chop: 0.0 }
+  middles =
+    poses(barge(), laden, swell, 60)[30 * steps_per_second..].map(pose => pose.place(laden.center))
+  expect Bounds.of(middles).height() < swell.height / 2.0
+}
+
 test "a swell at the ship's own period rolls her most" {
   own = Dynamics(barge(), laden, rest.settle(barge(), laden), 0.05).roll_period(laden) else 0.0
   rolls = [0.6, 1.0, 1.6].map(ratio => {
