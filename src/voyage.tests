@@ -110,7 +110,7 @@ type Metres = u8 where 4 <= it <= 25
 
 // Returns the number that's this many tenths of the way from one limit to the other.
 fn between(hardest: F64, easiest: F64, tenths: Tenths) -> F64 {
-  hardest + (easiest - hardest) * F64(tenths) / 10.0
+  (hardest * F64(10 - tenths) + easiest * F64(tenths)) / 10.0
 }
 
 // Any ship within README.md's limits. Drawn numbers lean toward 0, so that's her hardest case.
@@ -144,7 +144,7 @@ test "an ordinary ship is never wholly under the sea, in any swell" (
 ) {
   set_time_limit(120s)
   shortest = (10.0 * F64(ship.beam) * tau / 9.81).sqrt()
-  period = min(between(shortest, 30.0, length), 30.0)
+  period = between(shortest, 30.0, length)
   flat = Swell { height: 0.0, period, chop: between(1.0, 0.0, smoothness), seed, from }
   height = between(min(flat.breaking_height(), 40.0), 0.0, gentleness)
   setting = ship.setting(Swell { ..flat, height })
