@@ -132,17 +132,20 @@ pub fn Dynamics.step(self, ship: Movement, loading: Loading, sea: Sea, time: F64
   level = @level(body, loading, sea, time)
   before = @level(body.advanced(-step_seconds), loading, sea, time - step_seconds)
   body.velocity.y -= (level - before) / step_seconds
-  center = @lifting_center(wet) else return @fall(body, loading, felt, level, sea, time)
 
-  // The pressure that would have held up and moved the displaced water acts on the hull instead. So
-  // on the face of a wave, buoyancy is square to the surface and not straight up.
   displaced = @hull.displacement(wet)
-  buoyancy = (point(0.0, gravity) + flow.acceleration).scale(displaced)
+  var next = if @lifting_center(wet) is some(center) {
+    // The pressure that would have held up and moved the displaced water acts on the hull instead.
+    // So on the face of a wave, buoyancy is square to the surface and not straight up.
+    buoyancy = (point(0.0, gravity) + flow.acceleration).scale(displaced)
 
-  // Forces move the center of gravity, and turn the ship about it.
-  body.velocity = @next_velocity(body, loading, displaced, felt)
-  body.spin = @next_spin(body.spin, loading, (center - body.pose.origin).cross(buoyancy))
-  var next = @carried(body, loading, level, sea, time)
+    // Forces move the center of gravity, and turn the ship about it.
+    body.velocity = @next_velocity(body, loading, displaced, felt)
+    body.spin = @next_spin(body.spin, loading, (center - body.pose.origin).cross(buoyancy))
+    @carried(body, loading, level, sea, time)
+  } else {
+    @fall(body, loading, felt, level, sea, time)
+  }
 
   // Heeled on a steep face, she could still be buried faster than buoyancy brings her up, so she's
   // raised to her least freeboard. That gives her no speed, or it would throw her out of the wave.

@@ -114,6 +114,17 @@ test "a light hull that's thrown clear doesn't bounce higher and higher" {
   }
 }
 
+test "however hard a small hull is thrown into the sea, a corner of it stays dry" {
+  at_rest = rest.settle(barge(), laden)
+  dynamics = Dynamics(barge(), laden, at_rest, 0.05)
+  pose = Pose { origin: point(0.0, each(-3.0, 1.0)), angle: each(0.0, 0.1, 3.0) }
+  var ship = Movement { pose, velocity: point(0.0, -each(30.0, 3000.0)) }
+  for _ in 0..steps_per_second {
+    ship = dynamics.step(ship, laden, Sea(calm), 0.0)
+    expect Bounds.of(ship.pose.place_all(barge().outline)).top > 0.2
+  }
+}
+
 test "a ship with no stiffness has no roll period" {
   top_heavy = loaded(615_000, point(0.0, 4.4))
   upright = rest.float_at(barge(), 615_000, 0.0)
