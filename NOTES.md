@@ -1,9 +1,7 @@
 # Notes
 
 ## Open questions
-- **Is "the deck tilts enough" measured against the horizon?** It's taken that way, so that an animator can set the angle at which a crate goes. On a real ship the deck's acceleration counts too.
-- **Should water that comes aboard weigh on the ship?** The spec only asks to flag it, so the hull is watertight and the water runs off.
-- **Is any sound wanted?** The spec names WAV as a format but describes no sound, so there is none.
+None.
 
 ## Rules that must always hold
 1. At rest, the hull displaces its own weight, with all that it carries, to within 0.01%.
@@ -17,6 +15,9 @@
 
 ## Other rules that a user would notice
 - Left and right are the camera's, and stay with the same edge of the deck when the ship turns over.
+- A deck's tilt is measured against the horizon. Its acceleration doesn't move a crate.
+- Water that comes aboard is only flagged, and weighs nothing.
+- There's no sound.
 - The sea is salt water, at 1,025 kg/m³. Only the hull floats: masts, deckhouses and crates aboard add no buoyancy, and meet no water or wind.
 - A shoulder's slope is that of the drawn line which leaves the hull's top 2%, before leveling, and it only counts if that line reaches out past the deck's end.
 - An outline is refused if it has no level top or several, crosses or touches itself, or has a depth outside a hundredth to ten times its beam.
