@@ -6,12 +6,15 @@ None.
 ## Rules that must always hold
 1. At rest, the hull displaces its own weight, with all that it carries, to within 0.01%.
 2. A ship that's too heavy to float is reported, and no film is made of it.
-3. Lashed cargo never moves on deck, and is never lost.
+3. A lashed crate never moves on deck, and is never lost, until its own cue parts its lashing.
 4. Every crate is counted as aboard or overboard, in every frame, and a lost crate never comes back.
 5. A lost crate no longer weighs on the ship: she goes on to move like one that never had it.
 6. Water over the side is flagged in just those frames where an edge of the deck is under the sea.
 7. The same scene and seed always give the same film.
-8. An ordinary ship, as README.md defines her, is never wholly under the sea unless she has capsized.
+8. An ordinary ship, as README.md defines her, is never wholly under the sea unless she has capsized. That goes for cued waves too.
+9. A cue changes nothing before it begins. Until then the sea, the ship and the crates move exactly as they would without it, though the cameras may frame them differently.
+10. Once a mast has fallen, it never comes back, and she moves like a ship that never had it.
+11. Neither the sea nor the ship jumps as a cue begins or ends.
 
 ## Other rules that a user would notice
 - Left and right are the camera's, and stay with the same edge of the deck when the ship turns over.
@@ -26,16 +29,20 @@ None.
 - A swell is refused if its height is over a seventh of its wavelength, or over 40 m.
 - The ranges on a scene's numbers are wider than any ship needs, and keep the fixed time step sound. One that's out of range is refused with its range.
 - The film starts from rest, and the sea rises from calm over one period. So there's a cut where the film loops.
-- Flags, counts and lost crates switch halfway between two frames, so a film that's paused at a frame's time shows that frame's.
+- Flags, counts, straps, fallen masts and lost crates switch halfway between two frames, so a film that's paused at a frame's time shows that frame's.
 - The rest position holds every crate where it was put. A ship that could only rest capsized starts the film upright, and one that's balanced but unstable is reported as falling to the right.
 - "Capsized" means heeled past 90°. It's reported, and the film goes on.
 - "Capsizes past" is the heel beyond which nothing stops her short of 90°, so falling into a loll doesn't count. It's given even for a ship that would roll on round and come up again. It's read from whole degrees, so a range of stability that's narrower than one can be missed.
 - A ship whose beam and depth are within a sixth of the swell's wavelength rises and falls with the mean height of the sea about her. A larger one follows it less, and from a third of the wavelength only the water's flow and her buoyancy move her.
 - A ship within that sixth is raised if less than half of her reserve buoyancy is out of the water, and always keeps a corner dry, even when she has capsized. In the steepest seas that can show as a jolt, as it can when a nearly full ship loses a very heavy crate. A larger ship is held up less, or not at all, so a wave can bury her.
-- The ship is anchored, so she sways with the waves but doesn't drift away. After losing a crate, she eases over to where she'd have lain without it.
+- The ship is anchored, so she sways with the waves but doesn't drift away. After losing a crate or a mast, she eases over to where she'd have lain without it.
 - A sliding crate can knock a row of loose ones along, whatever their slip angles, and the blow goes through them to the rail. One that only leans on a row moves it once the tilt overcomes their friction together. A lashed one stops them dead.
 - A rail also gives way if a crate presses on it past 45° of tilt, and it stays broken.
 - A crate is overboard once its middle passes the deck's edge. Past 90°, all loose crates are. A lost crate floats or sinks by its density, and never hits the ship.
+- A bad cue is named by its place in the scene's list, counting from 1.
+- A crest's "starting place" is where the middle of her keel is in the first frame. The seed's waves give way to the big one, so a crest that's lower than the swell makes a lull.
+- A crate whose lashing has parted keeps its color.
+- A mast falls toward that side's edge of the deck, however she's heeled, and passes behind her. The wide shot takes it in until it's under water.
 - The report lists crates from left to right.
-- The chart holds the crates where they were put. If they end up elsewhere, a dashed curve shows the ship as the film ends.
+- The chart holds the masts and crates where they were put. If a mast falls or the crates end up elsewhere, a dashed curve shows the ship as the film ends.
 - A run replaces film.svg and chart.svg. One that's refused leaves any earlier pictures as they were. The film is saved first, so if only the chart can't be saved, the new film is left beside the old chart.
