@@ -39,7 +39,7 @@ None.
 - A sliding crate can knock a row of loose ones along, whatever their slip angles, and the blow goes through them to the rail. One that only leans on a row moves it once the tilt overcomes their friction together. A lashed one stops them dead.
 - A rail also gives way if a crate presses on it past 45° of tilt, and it stays broken.
 - A crate is overboard once its middle passes the deck's edge. Past 90°, all loose crates are. A lost crate floats or sinks by its density, and never hits the ship.
-- A bad cue is named by its place in the scene's list, counting from 1.
+- A bad cue is named by its place in the scene's list, as other fields are, so the first is `cues[0]`.
 - A crest's "starting place" is where the middle of her keel is in the first frame. The seed's waves give way to the big one, so a crest that's lower than the swell makes a lull.
 - A crate whose lashing has parted keeps its color.
 - A mast falls toward that side's edge of the deck, however she's heeled, and passes behind her. The wide shot takes it in until it's under water.

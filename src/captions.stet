@@ -62,7 +62,7 @@ fn timeline(study: Study, reel: Reel, top: F64) -> Html {
   frame_width = width / F64(reel.seconds * frames_per_second)
   var drawing: Html =
     "<rect x='{timeline_left}' y='{top}' width='{width}' height='16' fill='#223142'/>\n"
-  for entry in logbook.entries(study.frames) {
+  for entry in logbook.entries(study.frames, study.scene.cues) {
     x = short(timeline_left + F64(entry.frame) * frame_width)
     if entry.event is :water(_, frames) {
       length = short(min(max(F64(frames) * frame_width, 1.0), timeline_right - x))

@@ -232,9 +232,9 @@ fn stations_across(view: Bounds, spacing: F64) -> List<F64> {
 // Another stretch of the same sea, `distance` times as far from the camera as the ship is.
 fn Stage.distant_waves(self, distance: F64) -> Html {
   pieces = 80
-  horizon = 0.55 * @study.sea.swell.height + 0.1 * @study.scene.ship.hull.beam
   @reel.morphing(@reel.seconds * distant_keys_per_second + 1, key => {
     time = F64(key) / F64(distant_keys_per_second)
+    horizon = 0.55 * @study.sea.swell_height(time) + 0.1 * @study.scene.ship.hull.beam
     @filled_below(List.filled_by(pieces + 1, at => {
       x = @view.left + @view.width() * F64(at) / F64(pieces)
       height = @study.sea.height((x + 1000.0) * distance, time)

@@ -1,9 +1,11 @@
 // Picks out the moments of a voyage that an animator would want to know of.
+import ./cue { Action, Cue }
 import ./hull { Side }
 import ./rest { is_capsized }
 import ./voyage { Frame, frames_per_second }
 
 pub type Event =
+  | cue(Action)
   | water(side: Side, frames: Size)  // It comes over for this many frames.
   | first_slide(Text)
   | rail_breaks(Side)
@@ -16,6 +18,7 @@ pub fn Entry.time(self) -> F64 { F64(@frame) / F64(frames_per_second) }
 
 pub fn Entry.words(self, frame_count: Size) -> Text {
   match @event {
+    :cue(action) => action.words()
     :water(side, frames) if @frame + frames == frame_count =>
       "Water comes over the {side.name} side, until the film ends"
     :water(side, frames) => {
@@ -29,11 +32,11 @@ pub fn Entry.words(self, frame_count: Size) -> Text {
   }
 }
 
-// Returns the events in the order that they begin.
-pub fn entries(frames: [Frame]) -> List<Entry> {
+// Returns the events in the order that they begin. A frame's cues come before its other events.
+pub fn entries(frames: [Frame], cues: [Cue]) -> List<Entry> {
   require not frames.is_empty()
 
-  var found = List<Entry>()
+  var found = cues.map(cue => Entry { frame: cue.frame, event: :cue(cue.action) })
   for side in Side.all {
     found.append(spells_awash(frames, side))
     add_first(edit found, frames, :rail_breaks(side), frame => frame.cargo.broken_rails.has(side))

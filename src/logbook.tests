@@ -4,7 +4,7 @@ import ./study { Study }
 
 test "the log flags just the frames that are awash, and each crate that's lost" {
   frames = radio_ship_in(each(0.0, 10.0), seed: each(1..4)).frames
-  log = entries(frames)
+  log = entries(frames, [])
   expect log.map(entry => entry.frame).is_sorted()
 
   for side in Side.all {
@@ -37,6 +37,15 @@ test "a crate that a lashed one holds where it was put isn't said to slide" {
     }
     `))
   expect study.at_rest.angle.to_degrees() < -2.0
-  expect entries(study.frames) == []
+  expect entries(study.frames, []) == []
   expect study.ending_curves.is_empty()
+}
+
+test "a cue is logged ahead of the other entries in its frame" {
+  frames = radio_ship_in(10.0).frames
+  first = entries(frames, [])[0]
+  cue = Cue { frame: first.frame, action: :swell(7.0, 20.0) }
+  log = entries(frames, [cue])
+  expect log[0].frame == first.frame and log[1] == first
+  expect log[0].words(frames.size) == "The swell heads for 7.00 m"
 }

@@ -69,7 +69,7 @@ fn fate(item: Item) -> Str {
 }
 
 fn log(study: Study) -> Text {
-  lines = logbook.entries(study.frames)
+  lines = logbook.entries(study.frames, study.scene.cues)
     .map(entry => row("{entry.time().to_fixed(2)} s".pad_start(9), entry.words(study.frames.size)))
   if lines.is_empty() { "" } else { "\nLog\n" + lines.join("") }
 }

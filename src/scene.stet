@@ -2,6 +2,8 @@
 import json { Json }
 import ./cargo { Cargo, RailStrength }
 import ./crate { Crate }
+import ./cue { Cue }
+import ./cue_sheet { CueEntry, read_cues }
 import ./drawing
 import ./hull { Beam, Hull, Length }
 import ./mass { Tonnes }
@@ -10,7 +12,14 @@ import ./sea { Swell }
 import ./ship { Mast, Name, Ship, Weight }
 import ./voyage { Seconds }
 
-pub data Scene { ship: Ship, cargo: Cargo, roll_damping: Damping, swell: Swell, seconds: Seconds }
+pub data Scene {
+  ship: Ship,
+  cargo: Cargo,
+  roll_damping: Damping,
+  swell: Swell,
+  seconds: Seconds,
+  cues: List<Cue> = [],  // in the order that they act
+}
 
 pub data BadScene { message: Text }
 
@@ -22,6 +31,7 @@ data SceneFile is Json {
   crates: List<Crate> = [],
   swell: Swell,
   seconds: Seconds = 40,
+  cues: List<CueEntry> = [],
 }
 
 data HullEntry is Json {
@@ -46,13 +56,11 @@ pub fn Scene.read(source: [u8]) -> Scene {
   }
 
   if file.swell.height > file.swell.breaking_height() {
-    limit = ((file.swell.breaking_height() * 100.0).floor() / 100.0).to_fixed(2)
-    fail BadScene {
-      message: "\"swell.height\": at this period, waves over {limit} metres would break",
-    }
+    reason = sea.would_break("waves", file.swell.breaking_height())
+    fail BadScene { message: "\"swell.height\": {reason}" }
   }
 
-  Scene {
+  var scene = Scene {
     ship: Ship {
       name: file.name,
       hull,
@@ -65,6 +73,9 @@ pub fn Scene.read(source: [u8]) -> Scene {
     swell: file.swell,
     seconds: file.seconds,
   }
+
+  scene.cues = read_cues(file.cues, scene)
+  scene
 }
 
 fn stow(crates: [Crate], hull: Hull, rail_holds: RailStrength) -> Cargo {

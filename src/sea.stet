@@ -2,6 +2,7 @@
 import json { Json }
 import math { tau }
 import random
+import ./cue { Cue }
 import ./geometry { Bounds, Point, point }
 import ./hull { Side }
 import ./water { Surface, gravity }
@@ -23,17 +24,27 @@ pub fn Swell.wavelength(self) -> F64 { gravity * @period * @period / tau }
 // Returns the height beyond which waves would break.
 pub fn Swell.breaking_height(self) -> F64 { @wavelength() / 7.0 }
 
+// Says why a height over this limit is refused.
+pub fn would_break(what: Str, limit: F64) -> Text {
+  "at this period, {what} over {((limit * 100.0).floor() / 100.0).to_fixed(2)} metres would break"
+}
+
 // The chop's frequencies run between these multiples of the swell's.
 const slowest_chop = 0.7
 const fastest_chop = 3.0
 const chop_waves = 12
 
-// `number` is radians per metre, and is negative for a wave that runs to the left.
-type Wave { amplitude: F64, frequency: F64, number: F64, phase: F64 }
+// `size` is its share of the swell's height. `number` is radians per metre, and is negative for a
+// wave that runs to the left.
+type Wave { size: F64, frequency: F64, number: F64, phase: F64 }
 
-pub type Sea { pub readonly swell: Swell, waves: List<Wave> }
+// A change in the swell's height, which begins at `start`.
+type Easing { start: F64, seconds: F64, from: F64, to: F64 }
 
-pub fn Sea.new(swell: Swell) -> Sea {
+pub type Sea { pub readonly swell: Swell, waves: List<Wave>, easings: List<Easing> = [] }
+
+// The cues have to be in the order that they act.
+pub fn Sea.new(swell: Swell, cues: [Cue] = []) -> Sea {
   var rng = random.new(swell.seed)
 
   // Each wave of the chop gets a frequency from a band of its own, so that they never all bunch up.
@@ -49,7 +60,16 @@ pub fn Sea.new(swell: Swell) -> Sea {
     waves.push(Wave(swell, ratio, swell.chop * band_energy(ratio) / total, tau * rng.float()))
   }
 
-  Sea { swell, waves }
+  var sea = Sea { swell, waves }
+  for cue in cues {
+    start = cue.time()
+    match cue.action {
+      :swell(to, seconds) =>
+        sea.easings.push(Easing { start, seconds, from: sea.swell_height(start), to })
+    }
+  }
+
+  sea
 }
 
 // The Pierson-Moskowitz spectrum of a wind sea, times the width of the band around `ratio`.
@@ -58,12 +78,14 @@ fn band_energy(ratio: F64) -> F64 { ratio.powi(-4) * (-1.25 * ratio.powi(-4)).ex
 fn Wave.new(swell: Swell, frequency_ratio: F64, energy_share: F64, phase: F64) -> Wave {
   frequency = frequency_ratio * tau / swell.period
   Wave {
-    amplitude: swell.height / 2.0 * energy_share.sqrt(),
+    size: energy_share.sqrt(),
     frequency,
     number: -swell.from.sign * frequency * frequency / gravity,
     phase,
   }
 }
+
+fn Wave.amplitude(self, swell_height: F64) -> F64 { swell_height / 2.0 * @size }
 
 fn Wave.angle(self, x: F64, time: F64) -> F64 { @number * x - @frequency * time + @phase }
 
@@ -73,22 +95,35 @@ fn Wave.share_across(self, width: F64) -> F64 {
   across.sin() / across
 }
 
+// Goes smoothly from 0 to 1 as `progress` does, and then stays there.
+fn eased(progress: F64) -> F64 {
+  done = min(progress, 1.0)
+  done * done * (3.0 - 2.0 * done)
+}
+
 // The sea rises from calm over its first period, so that a ship at rest gets no jolt.
-fn Sea.strength(self, time: F64) -> F64 {
-  risen = min(time / @swell.period, 1.0)
-  risen * risen * (3.0 - 2.0 * risen)
+fn Sea.strength(self, time: F64) -> F64 { eased(time / @swell.period) }
+
+// Returns the height that the cues have brought the swell to.
+pub fn Sea.swell_height(self, time: F64) -> F64 {
+  begun = @easings.partition_point(easing => easing.start < time)
+  latest = @easings[..begun].last() else return @swell.height
+  latest.from + (latest.to - latest.from) * eased((time - latest.start) / latest.seconds)
 }
 
 pub fn Sea.height(self, x: F64, time: F64) -> F64 {
-  @strength(time) * @waves.sum(wave => wave.amplitude * wave.angle(x, time).cos())
+  height = @swell_height(time)
+  @strength(time) * @waves.sum(wave => wave.amplitude(height) * wave.angle(x, time).cos())
 }
 
 // Returns the surface's mean height over a stretch whose middle is at `x`.
 pub fn Sea.mean_height(self, x: F64, width: F64, time: F64) -> F64 {
   require width > 0.0
 
-  @strength(time)
-    * @waves.sum(wave => wave.share_across(width) * wave.amplitude * wave.angle(x, time).cos())
+  height = @swell_height(time)
+  @strength(time) * @waves.sum(wave => {
+    wave.share_across(width) * wave.amplitude(height) * wave.angle(x, time).cos()
+  })
 }
 
 // Returns how far apart a surface's samples may be, and still follow the shortest waves.
@@ -99,7 +134,8 @@ pub fn Sea.sample_spacing(self) -> F64 {
 
 // Returns how far apart samples may be, if a line between two has to be this close to the surface.
 pub fn Sea.spacing_within(self, metres: F64) -> F64 {
-  curvature = @waves.sum(wave => wave.amplitude * wave.number * wave.number)
+  highest = max(@swell.height, @easings.map(easing => easing.to).max() else 0.0)
+  curvature = @waves.sum(wave => wave.amplitude(highest) * wave.number * wave.number)
   (8.0 * metres / curvature).sqrt()
 }
 
@@ -127,12 +163,13 @@ pub fn Sea.flow(self, block: Bounds, time: F64) -> Flow {
   cover = max(level - block.top, 0.0)
   depth = max(min(level, block.top) - block.bottom, 1e-6)
   strength = @strength(time)
+  height = @swell_height(time)
   var velocity = point(0.0, 0.0), acceleration = point(0.0, 0.0)
   for wave in @waves {
     across = wave.share_across(block.width())
     down = wave.number.abs() * depth
     felt = across * -(-down).expm1() / down * (-wave.number.abs() * cover).exp()
-    speed = strength * felt * wave.amplitude * wave.frequency
+    speed = strength * felt * wave.amplitude(height) * wave.frequency
     sine = wave.angle(x, time).sin()
     cosine = wave.angle(x, time).cos()
     velocity += point(wave.number.sign() * cosine, sine).scale(speed)

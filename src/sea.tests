@@ -57,3 +57,37 @@ test "half a wavelength down, the water hardly moves" {
   expect sea.flow(speck(0.0, 9.0), 20.0).velocity.length() > 1.5
   expect sea.flow(speck(0.0, -50.0), 20.0).velocity.length() < 0.1
 }
+
+fn swell_cue(seconds: Size, height: F64, over: F64) -> Cue {
+  Cue { frame: 24 * seconds, action: :swell(height, over) }
+}
+
+test "a swell cue only grows or shrinks the seed's waves, even from a flat calm" (seed: Int) {
+  (before, after) = each((0.0, 7.0), (1e-320, 7.0), (9.0, 2.0), (3.0, 0.0))
+  swell = Swell { height: before, period: 8.0, seed }
+  sea = Sea(swell, [swell_cue(10, after, over: 20.0)])
+  for (time, height) in [
+    (10.0, before),
+    (20.0, (before + after) / 2.0),
+    (30.0, after),
+    (99.0, after),
+  ] {
+    steady = Sea(Swell { ..swell, height })
+    expect sea.height(3.0, time).is_near(steady.height(3.0, time), 1e-12)
+    expect sea.mean_height(3.0, 10.0, time).is_near(steady.mean_height(3.0, 10.0, time), 1e-12)
+    (flow, expected) = (sea.flow(speck(3.0, -9.0), time), steady.flow(speck(3.0, -9.0), time))
+    expect (flow.velocity - expected.velocity).length() < 1e-12
+  }
+}
+
+test "a later swell cue takes over from the height reached, and so does one in the same frame" {
+  cues = [
+    swell_cue(10, 9.0, over: 20.0),
+    swell_cue(20, 14.0, over: 8.0),
+    swell_cue(20, 3.0, over: 40.0),
+  ]
+  sea = Sea(Swell { height: 1.0, period: 8.0 }, cues)
+  expect [10.0, 20.0, 40.0, 60.0, 99.0].map(time => sea.swell_height(time))
+    == [1.0, 5.0, 4.0, 3.0, 3.0]
+  expect sea.swell_height(20.01).is_near(5.0, 1e-6)
+}

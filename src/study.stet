@@ -75,7 +75,7 @@ pub fn Study.new(scene: Scene) -> Study {
   fixed = scene.ship.fixed_parts()
   loading = scene.cargo.loading(fixed)
   at_rest = rest.settle(hull, loading)
-  sea = Sea(scene.swell)
+  sea = Sea(scene.swell, scene.cues)
   setting = Setting { hull, fixed, roll_damping: scene.roll_damping, sea }
   dynamics = setting.dynamics(scene.cargo)
   frames = voyage.sail(setting, rest.starting_pose(hull, loading), scene.cargo, scene.seconds)

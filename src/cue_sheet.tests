@@ -1,0 +1,46 @@
+import ./samples { barge_directed }
+
+fn refusal(cues: Str) -> Text {
+  _ = barge_directed(cues) catch e { return e.message }
+  panic("the scene was accepted")
+}
+
+test "a cue is rounded to the nearest frame, and to the later on a tie" {
+  (at, frame) = each((0.0, 0), (0.02, 0), (0.021, 1), (1.0624, 25), (1.0625, 26), (59.979, 1439))
+  expect barge_directed("\{\"at\": {at}, \"swell\": 1}").cues[0].frame == frame
+}
+
+test "cues act by frame, and within a frame in the scene's order" {
+  cues = `{"at": 2.01, "swell": 1}, {"at": 2, "swell": 2, "over": 3600}, {"at": 1, "swell": 3}`
+  expect barge_directed(cues).cues == [
+    Cue { frame: 24, action: :swell(3.0, 8.0) },
+    Cue { frame: 48, action: :swell(1.0, 8.0) },
+    Cue { frame: 48, action: :swell(2.0, 3600.0) },
+  ]
+}
+
+test "a cue at a bad time is refused, with its place in the list" {
+  (cue, message) = each(
+    (`{"swell": 1}`, `"cues[1].at": is needed`),
+    (`{"at": -0.001, "swell": 1}`, `"cues[1].at": can't be before 0 seconds`),
+    (
+      `{"at": 59.98, "swell": 1}`,
+      `"cues[1]", at 59.98 s: it must come before the last frame, at 60 s`,
+    ),
+  )
+  expect refusal(`{"at": 9, "swell": 1}, ` + cue) == message
+  expect refusal(`{"at": 1e308, "swell": 1}`).contains("before the last frame")
+}
+
+test "a swell cue keeps to the limits on height, and takes from a period to an hour" {
+  too_quick_or_slow = `"cues[0]", at 1 s: "over" must be from one period, 8, to 3600 seconds`
+  (fields, message) = each(
+    (`"swell": -1`, `"cues[0].swell": must be from 0 to 40 metres`),
+    (`"swell": 41`, `"cues[0].swell": must be from 0 to 40 metres`),
+    (`"swell": 14.28`, `"cues[0]", at 1 s: at this period, waves over 14.27 metres would break`),
+    (`"swell": 1, "over": 7.99`, too_quick_or_slow),
+    (`"swell": 1, "over": 3600.01`, too_quick_or_slow),
+  )
+  expect refusal("\{\"at\": 1, {fields}}") == message
+  expect barge_directed(`{"at": 1, "swell": 14.27, "over": 8}`).cues.size == 1
+}
