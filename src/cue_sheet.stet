@@ -9,8 +9,11 @@ type Time = F64 where it >= 0.0, "can't be before 0 seconds"
 
 const longest_easing = 3600.0
 
+// Times are written as decimals, so their difference can fall this many seconds short by rounding.
+const negligible = 1e-9
+
 // A cue as it's written, which may have the fields of any kind.
-pub data CueEntry { at: Time, swell: Height?, over: F64? }
+pub data CueEntry { at: Time, swell: Height?, over: F64?, crest: F64? }
 
 pub CueEntry is Json { null_is_none = false }
 
@@ -18,12 +21,18 @@ data BadCue { reason: Text }
 
 pub fn read_cues(entries: [CueEntry], scene: Scene) -> List<Cue> {
   var cues = List<Cue>()
+
+  // Any number of swell cues go together, so only the others are kept to look for a clash.
+  var rivals = List<Size>()
   for index, entry in entries {
-    cue = entry.cue(scene) catch e {
+    {
+      cues.push(entry.cue(scene))
+      for rival in rivals { entry.check_against(entries[rival], rival, scene.swell) }
+    } catch e {
       fail BadScene { message: "\"cues[{index}]\", at {entry.at} s: {e.reason}" }
     }
 
-    cues.push(cue)
+    if entry.swell is none { rivals.push(index) }
   }
 
   // The sort is stable, so cues in one frame keep the scene's order.
@@ -39,8 +48,25 @@ fn CueEntry.cue(self, scene: Scene) -> Cue {
 }
 
 fn CueEntry.action(self, scene: Scene) -> Action {
-  height = @swell else fail BadCue { reason: "it needs a swell" }
-  swell_action(height, @over else scene.swell.period, scene.swell)
+  if @over is not none and @swell is none {
+    fail BadCue { reason: "only a swell cue can have \"over\"" }
+  }
+
+  match (@swell, @crest) {
+    (some(height), none) => swell_action(height, @over else scene.swell.period, scene.swell)
+    (none, some(height)) => crest_action(height, @at, scene.swell)
+    else => fail BadCue { reason: "it must have just one of swell and crest" }
+  }
+}
+
+fn CueEntry.check_against(self, earlier: CueEntry, index: Size, swell: Swell) {
+  if @crest is not none
+      and earlier.crest is not none
+      and (@at - earlier.at).abs() < swell.crest_seconds() - negligible {
+    fail BadCue {
+      reason: "a crest must be two periods, {swell.crest_seconds()} s, from the one in cues[{index}]",
+    }
+  }
 }
 
 fn swell_action(height: Height, over: F64, swell: Swell) -> Action {
@@ -55,4 +81,19 @@ fn swell_action(height: Height, over: F64, swell: Swell) -> Action {
   }
 
   :swell(height, over)
+}
+
+fn crest_action(height: F64, at: Time, swell: Swell) -> Action {
+  if height <= 0.0 { fail BadCue { reason: "a crest must be above 0 metres" } }
+  if height > swell.highest_crest() {
+    fail BadCue { reason: sea.would_break("a crest", swell.highest_crest()) }
+  }
+
+  if at < swell.crest_seconds() {
+    fail BadCue {
+      reason: "a crest must be two periods, {swell.crest_seconds()} s, after the start",
+    }
+  }
+
+  :crest(height)
 }

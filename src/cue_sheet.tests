@@ -44,3 +44,43 @@ test "a swell cue keeps to the limits on height, and takes from a period to an h
   expect refusal("\{\"at\": 1, {fields}}") == message
   expect barge_directed(`{"at": 1, "swell": 14.27, "over": 8}`).cues.size == 1
 }
+
+test "a crest is above 0, no higher than would break, and two periods from the start and another" {
+  (cue, reason) = each(
+    (`"at": 20, "crest": 0`, "at 20 s: a crest must be above 0 metres"),
+    (`"at": 20, "crest": 7.14`, "at 20 s: at this period, a crest over 7.13 metres would break"),
+    (`"at": 15.999, "crest": 3`, "at 15.999 s: a crest must be two periods, 16 s, after the start"),
+    (
+      `"at": 24.001, "crest": 3`,
+      "at 24.001 s: a crest must be two periods, 16 s, from the one in cues[0]",
+    ),
+    (
+      `"at": 55.999, "crest": 3`,
+      "at 55.999 s: a crest must be two periods, 16 s, from the one in cues[0]",
+    ),
+  )
+  others = `{"at": 40, "crest": 7.13}, {"at": 20, "swell": 1}`
+  expect refusal("{others}, \{{cue}}") == "\"cues[2]\", {reason}"
+}
+
+test "crests may be just two periods apart as written, though their floats are nearer" {
+  expect 32.3 - 16.3 < 16.0
+  expect barge_directed(`{"at": 16.3, "crest": 1}, {"at": 32.3, "crest": 1}`).cues.size == 2
+  expect barge_directed(`{"at": 16, "crest": 1}`).cues.size == 1
+}
+
+test "in the longest swells, a crest is at most half of 40 m" {
+  swell = Swell { height: 0.0, period: 30.0 }
+  expect crest_action(20.0, 60.0, swell) == :crest(20.0)
+  expect crest_action(20.01, 60.0, swell) fails BadCue { .. }
+}
+
+test "a cue is of just one kind" {
+  one_kind = "it must have just one of swell and crest"
+  (fields, reason) = each(
+    ("", one_kind),
+    (`, "swell": 1, "crest": 1`, one_kind),
+    (`, "crest": 1, "over": 8`, `only a swell cue can have "over"`),
+  )
+  expect refusal("\{\"at\": 20{fields}}") == "\"cues[0]\", at 20 s: {reason}"
+}

@@ -1,4 +1,5 @@
-// Deep-water waves: one main swell, and seeded chop on top of it. Still water is at y = 0.
+// Deep-water waves: one main swell, seeded chop on top of it, and any big waves that are cued.
+// Still water is at y = 0.
 import json { Json }
 import math { tau }
 import random
@@ -7,7 +8,9 @@ import ./geometry { Bounds, Point, point }
 import ./hull { Side }
 import ./water { Surface, gravity }
 
-pub type Height = F64 where 0.0 <= it <= 40.0, "must be from 0 to 40 metres"
+const most_height = 40.0
+
+pub type Height = F64 where 0.0 <= it <= most_height, "must be from 0 to 40 metres"
 pub type Period = F64 where 2.0 <= it <= 30.0, "must be from 2 to 30 seconds"
 pub type Share = F64 where 0.0 <= it <= 1.0, "must be from 0 to 1"
 
@@ -23,6 +26,14 @@ pub fn Swell.wavelength(self) -> F64 { gravity * @period * @period / tau }
 
 // Returns the height beyond which waves would break.
 pub fn Swell.breaking_height(self) -> F64 { @wavelength() / 7.0 }
+
+pub fn Swell.highest_crest(self) -> F64 { min(@breaking_height(), most_height) / 2.0 }
+
+// A big wave reaches this many periods before and after its time, and as many lengths to each side.
+const crest_reach = 2.0
+
+// Returns how long a big wave takes to rise, and to die away.
+pub fn Swell.crest_seconds(self) -> F64 { crest_reach * @period }
 
 // Says why a height over this limit is refused.
 pub fn would_break(what: Str, limit: F64) -> Text {
@@ -41,7 +52,15 @@ type Wave { size: F64, frequency: F64, number: F64, phase: F64 }
 // A change in the swell's height, which begins at `start`.
 type Easing { start: F64, seconds: F64, from: F64, to: F64 }
 
-pub type Sea { pub readonly swell: Swell, waves: List<Wave>, easings: List<Easing> = [] }
+// A big wave, whose top passes x = 0 at `time`. It's a short stretch of a regular swell.
+type Crest { time: F64, height: F64, wave: Wave }
+
+pub type Sea {
+  pub readonly swell: Swell,
+  waves: List<Wave>,
+  easings: List<Easing> = [],
+  crests: List<Crest> = [],
+}
 
 // The cues have to be in the order that they act.
 pub fn Sea.new(swell: Swell, cues: [Cue] = []) -> Sea {
@@ -62,10 +81,15 @@ pub fn Sea.new(swell: Swell, cues: [Cue] = []) -> Sea {
 
   var sea = Sea { swell, waves }
   for cue in cues {
-    start = cue.time()
+    time = cue.time()
     match cue.action {
       :swell(to, seconds) =>
-        sea.easings.push(Easing { start, seconds, from: sea.swell_height(start), to })
+        sea.easings.push(Easing { start: time, seconds, from: sea.swell_height(time), to })
+      :crest(height) => sea.crests.push(Crest {
+        time,
+        height,
+        wave: Wave(swell, 1.0, 1.0, tau * time / swell.period),
+      })
     }
   }
 
@@ -95,14 +119,43 @@ fn Wave.share_across(self, width: F64) -> F64 {
   across.sin() / across
 }
 
+fn Wave.mean_height(self, amplitude: F64, x: F64, width: F64, time: F64) -> F64 {
+  @share_across(width) * amplitude * @angle(x, time).cos()
+}
+
 // Goes smoothly from 0 to 1 as `progress` does, and then stays there.
 fn eased(progress: F64) -> F64 {
   done = min(progress, 1.0)
   done * done * (3.0 - 2.0 * done)
 }
 
-// The sea rises from calm over its first period, so that a ship at rest gets no jolt.
-fn Sea.strength(self, time: F64) -> F64 { eased(time / @swell.period) }
+// Falls smoothly from 1 at 0, to nothing at -1 and 1 and beyond.
+fn hump(at: F64) -> F64 {
+  if at.abs() < 1.0 { (1.0 + (at * tau / 2.0).cos()) / 2.0 } else { 0.0 }
+}
+
+// Returns how much of the big wave there is, from 0 to 1. Its stretch travels along with its top.
+fn Crest.presence(self, x: F64, time: F64) -> F64 {
+  reach = crest_reach * tau
+  hump(@wave.frequency * (time - @time) / reach) * hump(@wave.angle(x, time) / reach)
+}
+
+fn Crest.amplitude(self, x: F64, time: F64) -> F64 { @height * @presence(x, time) }
+
+// Returns the big waves that have begun, and aren't yet gone.
+fn Sea.crests_at(self, time: F64) -> [Crest] {
+  begun = @crests.partition_point(crest => crest.time - @swell.crest_seconds() < time)
+  gone = @crests[..begun].partition_point(crest => crest.time + @swell.crest_seconds() <= time)
+  @crests[gone..begun]
+}
+
+// Returns how much of the seed's waves there is. They rise from calm over the first period, so that
+// a ship at rest gets no jolt. They also give way to a big wave, so that the two never pile up, and
+// its top is just as cued. Squaring that leaves too little of them to raise a higher top beside it.
+fn Sea.strength(self, x: F64, time: F64) -> F64 {
+  room = 1.0 - @crests_at(time).sum(crest => crest.presence(x, time))
+  eased(time / @swell.period) * room * room
+}
 
 // Returns the height that the cues have brought the swell to.
 pub fn Sea.swell_height(self, time: F64) -> F64 {
@@ -113,7 +166,9 @@ pub fn Sea.swell_height(self, time: F64) -> F64 {
 
 pub fn Sea.height(self, x: F64, time: F64) -> F64 {
   height = @swell_height(time)
-  @strength(time) * @waves.sum(wave => wave.amplitude(height) * wave.angle(x, time).cos())
+  seeded = @waves.sum(wave => wave.amplitude(height) * wave.angle(x, time).cos())
+  big = @crests_at(time).sum(crest => crest.amplitude(x, time) * crest.wave.angle(x, time).cos())
+  @strength(x, time) * seeded + big
 }
 
 // Returns the surface's mean height over a stretch whose middle is at `x`.
@@ -121,9 +176,10 @@ pub fn Sea.mean_height(self, x: F64, width: F64, time: F64) -> F64 {
   require width > 0.0
 
   height = @swell_height(time)
-  @strength(time) * @waves.sum(wave => {
-    wave.share_across(width) * wave.amplitude(height) * wave.angle(x, time).cos()
-  })
+  seeded = @waves.sum(wave => wave.mean_height(wave.amplitude(height), x, width, time))
+  big = @crests_at(time)
+    .sum(crest => crest.wave.mean_height(crest.amplitude(x, time), x, width, time))
+  @strength(x, time) * seeded + big
 }
 
 // Returns how far apart a surface's samples may be, and still follow the shortest waves.
@@ -135,7 +191,9 @@ pub fn Sea.sample_spacing(self) -> F64 {
 // Returns how far apart samples may be, if a line between two has to be this close to the surface.
 pub fn Sea.spacing_within(self, metres: F64) -> F64 {
   highest = max(@swell.height, @easings.map(easing => easing.to).max() else 0.0)
+  biggest = @crests.map(crest => crest.height).max() else 0.0
   curvature = @waves.sum(wave => wave.amplitude(highest) * wave.number * wave.number)
+    + biggest * @waves[0].number * @waves[0].number
   (8.0 * metres / curvature).sqrt()
 }
 
@@ -162,19 +220,31 @@ pub fn Sea.flow(self, block: Bounds, time: F64) -> Flow {
   level = @height(x, time)
   cover = max(level - block.top, 0.0)
   depth = max(min(level, block.top) - block.bottom, 1e-6)
-  strength = @strength(time)
+  strength = @strength(x, time)
   height = @swell_height(time)
-  var velocity = point(0.0, 0.0), acceleration = point(0.0, 0.0)
+  column = Column { x, width: block.width(), cover, depth }
+  var flow = Flow { velocity: point(0.0, 0.0), acceleration: point(0.0, 0.0) }
   for wave in @waves {
-    across = wave.share_across(block.width())
-    down = wave.number.abs() * depth
-    felt = across * -(-down).expm1() / down * (-wave.number.abs() * cover).exp()
-    speed = strength * felt * wave.amplitude(height) * wave.frequency
-    sine = wave.angle(x, time).sin()
-    cosine = wave.angle(x, time).cos()
-    velocity += point(wave.number.sign() * cosine, sine).scale(speed)
-    acceleration += point(wave.number.sign() * sine, -cosine).scale(speed * wave.frequency)
+    flow.add(wave, strength, wave.amplitude(height), column, time)
   }
 
-  Flow { velocity, acceleration }
+  for crest in @crests_at(time) {
+    flow.add(crest.wave, crest.presence(x, time), crest.height, column, time)
+  }
+
+  flow
+}
+
+// A block of water whose middle is at `x`, with `cover` metres of sea above it.
+type Column { x: F64, width: F64, cover: F64, depth: F64 }
+
+fn Flow.add(edit self, wave: Wave, strength: F64, amplitude: F64, column: Column, time: F64) {
+  across = wave.share_across(column.width)
+  down = wave.number.abs() * column.depth
+  felt = across * -(-down).expm1() / down * (-wave.number.abs() * column.cover).exp()
+  speed = strength * felt * amplitude * wave.frequency
+  sine = wave.angle(column.x, time).sin()
+  cosine = wave.angle(column.x, time).cos()
+  @velocity += point(wave.number.sign() * cosine, sine).scale(speed)
+  @acceleration += point(wave.number.sign() * sine, -cosine).scale(speed * wave.frequency)
 }

@@ -91,3 +91,86 @@ test "a later swell cue takes over from the height reached, and so does one in t
     == [1.0, 5.0, 4.0, 3.0, 3.0]
   expect sea.swell_height(20.01).is_near(5.0, 1e-6)
 }
+
+fn crest_cue(seconds: Size, height: F64) -> Cue {
+  Cue { frame: 24 * seconds, action: :crest(height) }
+}
+
+test "a big wave's top passes at its cue, at its height, whatever the seed and the other cues" (
+  seed: Int,
+  from: Side,
+) {
+  height = each(0.05, 7.0)
+
+  // The other crests are a frame under two periods away, as rounding can leave them.
+  sea = Sea(Swell { height: 14.0, period: 8.0, chop: each(0.0, 1.0), seed, from }, [
+    Cue { frame: 24 * 24 + 1, action: :crest(7.0) },
+    swell_cue(36, 9.0, over: 8.0),
+    crest_cue(40, height),
+    Cue { frame: 56 * 24 - 1, action: :crest(7.0) },
+  ])
+
+  top = sea.height(0.0, 40.0)
+  expect top.is_near(height, 0.001)
+  for metres in 1..=10 {
+    expect sea.height(F64(metres), 40.0) < top and sea.height(-F64(metres), 40.0) < top
+  }
+}
+
+test "a big wave leaves the sea as it was, until two periods before and from two periods after" {
+  swell = Swell { height: each(0.0, 5.0), period: 8.0 }
+  (plain, cued) = (Sea(swell), Sea(swell, [crest_cue(40, 6.0)]))
+  for time in [0.0, 23.9, 24.0, 56.0, 56.1, 99.0] {
+    for x in -400..=400 by 10 {
+      expect cued.height(F64(x), time) == plain.height(F64(x), time)
+      expect cued.flow(speck(F64(x), -1.0), time) == plain.flow(speck(F64(x), -1.0), time)
+    }
+  }
+
+  // It comes and goes by degrees, with its top 200 m away.
+  for (x, time) in [(-200.0, 24.1), (200.0, 55.9)] {
+    expect 0.0 < (cued.height(x, time) - plain.height(x, time)).abs() < 0.01
+  }
+}
+
+// Returns the position and the height of each top, from the highest down.
+fn tops(heights: [F64]) -> List<(Int, F64)> {
+  var found = List<(Int, F64)>()
+  for at in 1..heights.size - 1 {
+    if heights[at] > max(heights[at - 1], heights[at + 1]) { found.push((at, heights[at])) }
+  }
+
+  found.sorted_by(((_, height)) => -height)
+}
+
+test "alone in a calm, a big wave has the swell's length and speed, and low neighbors" {
+  from = each(Side.all)
+  sea = Sea(Swell { height: 0.0, period: 8.0, from }, [crest_cue(40, 6.0)])
+  for seconds in [-8, -1, 0, 4] {
+    along = tops(List.filled_by(801, at => sea.height(F64(at - 400), F64(40 + seconds))))
+    expect F64(along[0].0 - 400).is_near(-from.sign * 12.4905 * F64(seconds), 0.5)
+    expect along[1].1 <= along[0].1 * 2.0 / 3.0
+  }
+
+  // The wavelength is 99.92 m, so the water is at its still level a quarter of that from the top.
+  for quarters in [-3.0, -1.0, 1.0, 3.0] { expect sea.height(quarters * 24.98, 40.0).abs() < 0.01 }
+
+  passing = tops(List.filled_by(800, tick => sea.height(0.0, F64(tick) / 10.0)))
+  expect passing[0].0 == 400 and passing[1].1 <= 4.0
+}
+
+test "the water moves with a big wave, and its mean height is that of many samples" (from: Side) {
+  sea = Sea(Swell { height: 0.0, period: 8.0, from }, [crest_cue(40, 6.0)])
+  for tick in 200..600 {
+    time = F64(tick) / 10.0
+
+    // The flow leaves out the wave's growth. Its speed reaches 4.7 m/s, and its pull 3.7 m/s².
+    flow = sea.flow(speck(5.0, 99.0), time)
+    rise = (sea.height(5.0, time + 0.001) - sea.height(5.0, time - 0.001)) / 0.002
+    slope = (sea.height(5.001, time) - sea.height(4.999, time)) / 0.002
+    expect flow.velocity.y.is_near(rise, 0.8) and flow.acceleration.x.is_near(-gravity * slope, 0.4)
+
+    heights = List.filled_by(100, index => sea.height((F64(index) + 0.5) / 10.0, time))
+    expect sea.mean_height(5.0, 10.0, time).is_near(heights.sum() / 100.0, 0.03)
+  }
+}
