@@ -101,8 +101,8 @@ fn label(name: Str, center: Point, width: F64, height: F64, color: Str) -> Html 
   svg.text(center + point(0.0, 0.33 * F64(size)), name, size, color, "middle")
 }
 
-// Draws a crate that's centered on the origin. A lashed one has two straps over it.
-pub fn packing_case(box: Crate, camera: Camera) -> Html {
+// Draws a crate that's centered on the origin, with any straps under its name.
+pub fn packing_case(box: Crate, camera: Camera, tied_with: Html = "") -> Html {
   size = box.size * camera.scale
   half = short(size / 2.0)
   color = if box.lashed { "#7f9a6b" } else { "#e0a85c" }
@@ -111,14 +111,17 @@ pub fn packing_case(box: Crate, camera: Camera) -> Html {
     <path d="M{-half} {-half}H{half}V{half}H{-half}Z{slats}" fill="{color}" stroke="#3b2711" stroke-width="1.2"/>
 
     """
-  if box.lashed {
-    reach = short(0.7 * size)
-    straps = "M{-reach} {half}L{-half} {-half}H{half}L{reach} {half}"
-    drawing.add("<path d='{straps}' fill='none' stroke='#ffd84d' stroke-width='2.5'/>\n")
-  }
-
+  drawing.add(tied_with)
   drawing.add(label(box.name, point(0.0, 0.0), size, size / 2.0, "#24170a"))
   drawing
+}
+
+pub fn straps(box: Crate, camera: Camera) -> Html {
+  size = box.size * camera.scale
+  half = short(size / 2.0)
+  reach = short(0.7 * size)
+  line = "M{-reach} {half}L{-half} {-half}H{half}L{reach} {half}"
+  "<path d='{line}' fill='none' stroke='#ffd84d' stroke-width='2.5'/>\n"
 }
 
 // Draws a rail that stands on the origin.

@@ -22,10 +22,15 @@ const tumble = 1.5
 
 pub type Place = on_deck(x: F64, speed: F64) | overboard(Movement)
 
-pub type Item { pub readonly crate: Frozen<Crate>, pub readonly place: Place }
-  // Lashed cargo is always on deck, just where it was put.
-  claim if @crate.lashed { @place is :on_deck(x, _) and identical(x, @crate.x) }
+pub type Item {
+  pub readonly crate: Frozen<Crate>,
+  pub readonly place: Place,
+  pub readonly has_parted: Bool = false,  // whether its lashing has
+}
+  // Until its lashing parts, lashed cargo is on deck, just where it was put.
+  claim if @crate.lashed and not @has_parted { @place is :on_deck(x, _) and identical(x, @crate.x) }
 
+pub fn Item.is_lashed(self) -> Bool { @crate.lashed and not @has_parted }
 pub fn Item.is_aboard(self) -> Bool { @place is :on_deck(_, _) }
 
 pub type Cargo {
@@ -136,17 +141,30 @@ pub proof fn lost_crates_leave_no_trace(after_losses: Cargo, without: Cargo, fix
   claim identical(after_losses.loading_as_stowed(fixed), without.loading_as_stowed(fixed))
 }
 
+// Sets the crate with this name loose.
+pub fn Cargo.part_lashing(edit self, name: Str) {
+  claim same_aboard(old @items, @items)
+  claim every i, item in @items {
+    item.has_parted == ((old @items)[i].has_parted or item.crate.name == name)
+  }
+
+  @items =
+    @items.map(item => Item { ..item, has_parted: item.has_parted or item.crate.name == name })
+}
+
 // Moves every loose or lost crate by one step.
 pub fn Cargo.step(edit self, ship: Movement, sea: Sea, time: F64) {
+  claim every i, item in @items { item.has_parted == (old @items)[i].has_parted }
+
   for index in 0..@items.size {
     crate = @items[index].crate
-    if crate.lashed { continue }
+    if @items[index].is_lashed() { continue }
     place: Place = match @items[index].place {
       :on_deck(x, speed) => @slide(index, x, speed, ship)
       :overboard(adrift) => :overboard(crate.drifted(adrift, sea, time))
     }
 
-    @items[index] = Item { crate, place }
+    @items[index] = Item { ..@items[index], place }
   }
 }
 
@@ -226,7 +244,7 @@ fn Cargo.shove(edit self, index: Size, old_speed: F64, speed: F64, side: Side, t
 
     // The whole row has to stop at once, or a heavy crate would gather speed without moving.
     is_at_rail = @room_to_rail(crate, x, side) <= touching and not @broken_rails.has(side)
-    if crate.lashed or (is_at_rail and reach > 0.0 and @rail_can_take(shared, tilt)) {
+    if @items[at].is_lashed() or (is_at_rail and reach > 0.0 and @rail_can_take(shared, tilt)) {
       shared = 0.0
       break
     }
@@ -242,7 +260,7 @@ fn Cargo.shove(edit self, index: Size, old_speed: F64, speed: F64, side: Side, t
 
 fn Cargo.set_speed(edit self, index: Int, speed: F64) {
   :on_deck(x, _) = @items[index].place else panic("only a crate on deck is hit")
-  @items[index] = Item { crate: @items[index].crate, place: :on_deck(x, speed) }
+  @items[index] = Item { ..@items[index], place: :on_deck(x, speed) }
 }
 
 // Returns a crate's own movement, as it leaves the deck.

@@ -46,6 +46,17 @@ test "a fast crate breaks the rail and is lost, but lashed cargo holds back the 
   expect (cargo.aboard_count(), cargo.overboard_count()) == (2, 1)
 }
 
+test "once its lashing has parted, a crate slides and is knocked along like any other" {
+  stubborn = Crate { ..loose(0.0), slips_at: each(15.0, 60.0) }
+  var parted = Cargo([loose(-4.0), Crate { ..stubborn, lashed: true }, lashed(4.0)], deck, 2.0)
+  var never_lashed = Cargo([loose(-4.0), stubborn, lashed(4.0)], deck, 2.0)
+  parted.part_lashing("at 0")
+  parted.tilt(25.0)
+  never_lashed.tilt(25.0)
+  expect parted.items.map(item => item.place) == never_lashed.items.map(item => item.place)
+  expect parted.positions()[1] != 0 and parted.positions()[2] == 400
+}
+
 test "a rail gives way on a deck that's too steep" {
   var cargo = Cargo([loose(4.5)], deck, 100.0)
   cargo.tilt(44.0)

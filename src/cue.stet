@@ -1,15 +1,25 @@
 // Something that the animator has asked for at a set time.
 import ./voyage { frames_per_second }
 
-pub type Action = swell(height: F64, over: F64) | crest(height: F64)
+pub type Action = swell(height: F64, over: F64) | crest(height: F64) | lashing(crate: Text)
 
 pub data Cue { frame: Size, action: Action }
 
 pub fn Cue.time(self) -> F64 { F64(@frame) / F64(frames_per_second) }
 
+pub fn Cue.acts_on_ship(self) -> Bool { @action is :lashing(_) }
+
+// Whether a cue before the frame with this index parts the lashing of the crate with this name.
+pub spec fn parts_before(cues: [Cue], name: Text, index: Int) -> Bool {
+  any cue in cues {
+    cue.frame < index and cue.action is :lashing(named) and named == name
+  }
+}
+
 pub fn Action.words(self) -> Text {
   match self {
     :swell(height, _) => "The swell heads for {height.to_fixed(2)} m"
     :crest(height) => "A big wave, with its crest at {height.to_fixed(2)} m"
+    :lashing(crate) => "The lashing parts: {crate}"
   }
 }

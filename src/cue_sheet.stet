@@ -1,8 +1,10 @@
 // Checks a scene's cues against the rest of the scene, and puts them in the order that they act.
 import json { Json }
+import ./cargo { Cargo }
 import ./cue { Action, Cue }
 import ./scene { BadScene, Scene }
 import ./sea { Height, Swell }
+import ./ship { Name }
 import ./voyage { frames_per_second }
 
 type Time = F64 where it >= 0.0, "can't be before 0 seconds"
@@ -13,7 +15,7 @@ const longest_easing = 3600.0
 const negligible = 1e-9
 
 // A cue as it's written, which may have the fields of any kind.
-pub data CueEntry { at: Time, swell: Height?, over: F64?, crest: F64? }
+pub data CueEntry { at: Time, swell: Height?, over: F64?, crest: F64?, lashing: Name? }
 
 pub CueEntry is Json { null_is_none = false }
 
@@ -52,14 +54,19 @@ fn CueEntry.action(self, scene: Scene) -> Action {
     fail BadCue { reason: "only a swell cue can have \"over\"" }
   }
 
-  match (@swell, @crest) {
-    (some(height), none) => swell_action(height, @over else scene.swell.period, scene.swell)
-    (none, some(height)) => crest_action(height, @at, scene.swell)
-    else => fail BadCue { reason: "it must have just one of swell and crest" }
+  match (@swell, @crest, @lashing) {
+    (some(height), none, none) => swell_action(height, @over else scene.swell.period, scene.swell)
+    (none, some(height), none) => crest_action(height, @at, scene.swell)
+    (none, none, some(name)) => lashing_action(name, scene.cargo)
+    else => fail BadCue { reason: "it must have just one of swell, crest and lashing" }
   }
 }
 
 fn CueEntry.check_against(self, earlier: CueEntry, index: Size, swell: Swell) {
+  if @lashing is not none and @lashing == earlier.lashing {
+    fail BadCue { reason: "cues[{index}] parts the same lashing" }
+  }
+
   if @crest is not none
       and earlier.crest is not none
       and (@at - earlier.at).abs() < swell.crest_seconds() - negligible {
@@ -96,4 +103,13 @@ fn crest_action(height: F64, at: Time, swell: Swell) -> Action {
   }
 
   :crest(height)
+}
+
+fn lashing_action(name: Name, cargo: Cargo) -> Action {
+  match cargo.items.filter(item => item.crate.name == name) {
+    [only] if only.crate.lashed => :lashing(name)
+    [_] => fail BadCue { reason: "the crate \"{name}\" isn't lashed" }
+    [] => fail BadCue { reason: "no crate is named \"{name}\"" }
+    else => fail BadCue { reason: "more than one crate is named \"{name}\"" }
+  }
 }

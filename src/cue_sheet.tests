@@ -1,3 +1,4 @@
+import ./crate { Crate }
 import ./samples { barge_directed }
 
 fn refusal(cues: Str) -> Text {
@@ -75,11 +76,30 @@ test "in the longest swells, a crest is at most half of 40 m" {
   expect crest_action(20.01, 60.0, swell) fails BadCue { .. }
 }
 
+test "a lashing cue names a lashed crate, which no other cue does" {
+  (name, reason) = each(
+    ("tea", `the crate "tea" isn't lashed`),
+    ("Records", `no crate is named "Records"`),
+    ("generator", "cues[0] parts the same lashing"),
+  )
+  cues = `{"at": 9, "lashing": "generator"}, {"at": 1, "lashing": "` + name + `"}`
+  expect refusal(cues) == "\"cues[1]\", at 1 s: {reason}"
+}
+
+test "a lashing cue can't name two crates, even if only one of them is lashed" {
+  tea = Crate { name: "tea", tonnes: 1, x: 0.0, lashed: true }
+  other = Crate { ..tea, x: 2.0, lashed: each(false, true) }
+  expect lashing_action("tea", Cargo([tea, other], samples.barge().deck, 3.0)) fails BadCue {
+    reason: `more than one crate is named "tea"`,
+  }
+}
+
 test "a cue is of just one kind" {
-  one_kind = "it must have just one of swell and crest"
+  one_kind = "it must have just one of swell, crest and lashing"
   (fields, reason) = each(
     ("", one_kind),
     (`, "swell": 1, "crest": 1`, one_kind),
+    (`, "crest": 1, "lashing": "records"`, one_kind),
     (`, "crest": 1, "over": 8`, `only a swell cue can have "over"`),
   )
   expect refusal("\{\"at\": 20{fields}}") == "\"cues[0]\", at 20 s: {reason}"

@@ -167,7 +167,14 @@ fn Stage.crate_on_deck(self, index: Size) -> Html {
   }
 
   is_aboard = @study.frames.map(frame => frame.cargo.items[index].is_aboard())
-  @reel.showing(is_aboard, @reel.moving(path, artwork.packing_case(crate, @camera)))
+  is_lashed = @study.frames.map(frame => frame.cargo.items[index].is_lashed())
+  straps = @until_gone(is_lashed, artwork.straps(crate, @camera))
+  @reel.showing(is_aboard, @reel.moving(path, artwork.packing_case(crate, @camera, straps)))
+}
+
+// Shows something that a cue may take away. If none does, it needs no switch.
+fn Stage.until_gone(self, is_there: [Bool], drawing: Html) -> Html {
+  if is_there.has(false) { @reel.showing(is_there, drawing) } else { drawing }
 }
 
 // Lost crates are drawn behind the ship, since they may drift back past her.

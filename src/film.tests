@@ -1,6 +1,6 @@
 import ./cinema { watch }
 import ./player { Picture }
-import ./samples { Rough, Shape, radio_ship_in }
+import ./samples { Rough, Shape, barge_directed, radio_ship_in }
 import ./scene { Scene }
 
 test "the wide shot has the top of the mast, and the keel, in every frame" {
@@ -263,6 +263,19 @@ test "on screen, lashed cargo never moves, and the first loose crate to go slide
   }
 
   expect has_slid
+}
+
+test "straps vanish just after their own cue's frame, and the crate is lost without them" {
+  study = Study(Scene { ..barge_directed(`{"at": 2, "lashing": "generator"}`, 9.0), seconds: 20 })
+  screens = watch(study)
+  for index, screen in screens {
+    for shot in screen.shots {
+      expect shot.crate("generator").has_straps == (index <= 48)
+      expect shot.crate("records").has_straps
+    }
+  }
+
+  expect screens[480].shots[0].crate("generator").is_behind_ship
 }
 
 test "a rail stands until it's broken, and then hangs over its own side" {

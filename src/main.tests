@@ -246,3 +246,84 @@ test "steeper shoulders are accepted, and so is a camber that's leveled away" wi
       == CommandResult { stdout: ballasted_report }
   })
 }
+
+// A barge that lists to the right, with these crates and cues.
+fn lister(crates: Str, cues: Str) -> Text {
+  """
+    \{
+      "name": "Lister",
+      "hull": \{"outline": "M 0 0 H 10 V 6 H 0 Z", "beam": 10, "length": 20, "tonnes": 410},
+      "weights": [\{"name": "ballast", "tonnes": 205, "x": 1, "y": 1}],
+      "crates": [{crates}],
+      "swell": \{"height": 0, "period": 8},
+      "seconds": 10,
+      "cues": [{cues}]
+    }
+    """
+}
+
+const lister_report = """
+  Lister
+
+  At rest
+    Weight        615.002 t
+    Displaces     615.002 t (within 0.01%)
+    Draft         3.79 m
+    Floats        listing 9.5° to the right
+    Roll period   5.1 s
+
+  Righting
+    To the left   strongest at 45°, with an arm of 1.84 m; capsizes past 107°
+    To the right  strongest at 49°, with an arm of 1.38 m; capsizes past 114°
+
+  In 10 s at sea, with seed 1
+    Rolls         0.0° to the left and 9.5° to the right
+    Heaves        0.00 m
+
+  """
+
+test "a crate goes over once its lashing parts, and another stays lashed" with scenarios {
+  crates = `
+    {"name": "tea", "tonnes": 0.001, "x": 0, "size": 1, "slips_at": 0, "lashed": true},
+    {"name": "records", "tonnes": 0.001, "x": -2, "size": 1, "slips_at": 0, "lashed": true}
+    `
+  ending = """
+      Crates        1 aboard, 1 overboard
+                    records: aboard, lashed
+                    tea: overboard
+
+    Log
+         3.00 s     The lashing parts: tea
+         3.04 s     Starts to slide: tea
+         5.38 s     The right rail gives way
+         5.50 s     Overboard: tea
+
+    """
+  with_scene(lister(crates, `{"at": 3, "lashing": "tea"}`), () => {
+    expect run_command("scene.json out") == CommandResult { stdout: lister_report + ending }
+  })
+}
+
+test "a lashed crate holds back a loose one until its lashing parts" with scenarios {
+  crates = `
+    {"name": "tea", "tonnes": 0.001, "x": 1, "size": 1, "slips_at": 0, "lashed": true},
+    {"name": "valves", "tonnes": 0.001, "x": -2, "size": 1, "slips_at": 0}
+    `
+  ending = """
+      Crates        0 aboard, 2 overboard
+                    valves: overboard
+                    tea: overboard
+
+    Log
+         0.04 s     Starts to slide: valves
+         5.00 s     The lashing parts: tea
+         5.04 s     Starts to slide: tea
+         7.08 s     The right rail gives way
+         7.25 s     Overboard: tea
+         7.50 s     Overboard: valves
+
+    """
+  with_scene(lister(crates, `{"at": 5, "lashing": "tea"}`), () => {
+    expect run_command("scene.json out") == CommandResult { stdout: lister_report + ending }
+  })
+}

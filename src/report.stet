@@ -61,7 +61,7 @@ fn at_sea(study: Study) -> Text {
 fn fate(item: Item) -> Str {
   if not item.is_aboard() {
     "overboard"
-  } else if item.crate.lashed {
+  } else if item.is_lashed() {
     "aboard, lashed"
   } else {
     "aboard"

@@ -76,7 +76,8 @@ pub fn Study.new(scene: Scene) -> Study {
   loading = scene.cargo.loading(fixed)
   at_rest = rest.settle(hull, loading)
   sea = Sea(scene.swell, scene.cues)
-  setting = Setting { hull, fixed, roll_damping: scene.roll_damping, sea }
+  cues = scene.cues.filter(cue => cue.acts_on_ship())
+  setting = Setting { hull, fixed, roll_damping: scene.roll_damping, sea, cues }
   dynamics = setting.dynamics(scene.cargo)
   frames = voyage.sail(setting, rest.starting_pose(hull, loading), scene.cargo, scene.seconds)
   ending = frames[frames.size - 1].loading

@@ -1,5 +1,6 @@
 // Runs the ship and her cargo through the sea, and keeps what each frame of the film needs.
 import ./cargo { Cargo, a_loss_lowers_the_count, follows, same_aboard }
+import ./cue { Cue, parts_before }
 import ./geometry { Point, Pose }
 import ./hull { Deck, Hull, Side }
 import ./mass { Loading, Part }
@@ -22,8 +23,13 @@ pub data Frame {
 }
 
 // What doesn't change during a voyage.
-pub data Setting { hull: Hull, fixed: List<Part>, roll_damping: Damping, sea: Sea }
-  where fixed.size > 0
+pub data Setting {
+  hull: Hull,
+  fixed: List<Part>,
+  roll_damping: Damping,
+  sea: Sea,
+  cues: List<Cue> = [],  // those that act on the ship
+} where fixed.size > 0
 
 // Returns the response of a ship that set out with just the crates that are still aboard.
 pub fn Setting.dynamics(self, cargo: Cargo) -> Dynamics {
@@ -44,6 +50,14 @@ pub fn sail(setting: Setting, start: Pose, stowed: Cargo, seconds: Seconds) -> L
   // Each frame has just the crates that were stowed, and one that's lost stays lost.
   claim every frame in result { follows(stowed.items, frame.cargo.items) }
   claim every i in 1..result.size { follows(result[i - 1].cargo.items, result[i].cargo.items) }
+
+  // A lashing parts just after the frame of its own cue, and at no other time.
+  claim every i, frame in result {
+    every j, item in frame.cargo.items {
+      item.has_parted
+        == (stowed.items[j].has_parted or parts_before(setting.cues, item.crate.name, i))
+    }
+  }
 
   // A frame's weight and balance are those of its own cargo.
   claim every frame in result { identical(frame.loading, frame.cargo.loading(setting.fixed)) }
@@ -87,6 +101,10 @@ pub fn sail(setting: Setting, start: Pose, stowed: Cargo, seconds: Seconds) -> L
     invariant frames.size > 0 and identical(frames[frames.size - 1].cargo, cargo)
     invariant every i in 1..frames.size {
       follows(frames[i - 1].cargo.items, frames[i].cargo.items)
+    }
+
+    for cue in setting.cues {
+      if cue.frame == index and cue.action is :lashing(name) { cargo.part_lashing(name) }
     }
 
     for step in index * steps_per_frame..(index + 1) * steps_per_frame {
