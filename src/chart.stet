@@ -83,7 +83,7 @@ pub fn draw(study: Study) -> Text {
   // An outline in the paper's color keeps a label legible where a curve runs through it.
   marks = study.curves.map(curve => landmarks(curve, scale))
   body.add("<g stroke='{paper}' stroke-width='3' paint-order='stroke'>{marks}</g>\n")
-  body.add(legend(has_ending: not study.ending_curves.is_empty()))
+  body.add(legend(study))
   svg.document(title, body)
 }
 
@@ -218,14 +218,16 @@ fn sketch(study: Study, heeled: Heeled, x: F64) -> Html {
     """
 }
 
-fn legend(has_ending: Bool) -> Html {
+fn legend(study: Study) -> Html {
   var keys: List<(Str, Str)> = [
     ("rolls back upright", righting_color),
     ("rolls further over", upsetting_color),
     ("the deck's edge goes under", water_color),
     ("heels reached in the film", "#e6c766"),
   ]
-  if has_ending {
+  if not study.last_frame().fallen.is_empty() {
+    keys.push(("with the masts and crates as the film ends", ending_color))
+  } else if not study.ending_curves.is_empty() {
     keys.push(("with the crates as the film ends", ending_color))
   }
 

@@ -105,6 +105,19 @@ test "after a loss, the dashed curve is that of a ship that never had the crate"
   expect arms_in(as_stowed, ending_color) == []
 }
 
+test "after a mast has fallen, the dashed curve is that of a ship that never had it" {
+  calm = samples.barge_directed(`{"at": 0.95, "mast": 2, "falls": "left"}`)
+  var scene = Scene { ..calm, seconds: 1 }
+  dismasted = draw(Study(scene))
+  expect dismasted.contains(">with the masts and crates as the film ends<")
+
+  scene.cues = []
+  expect_same_arms(arms_in(Picture(dismasted), ink), arms_in(Picture(draw(Study(scene))), ink))
+  scene.ship.masts.truncate(1)
+  never_had_it = Picture(draw(Study(scene)))
+  expect_same_arms(arms_in(Picture(dismasted), ending_color), arms_in(never_had_it, ink))
+}
+
 test "after a slide, the dashed curve has the crate where it stopped" {
   shifted = barge_chart(lead_at(3.0), rail_holds: 100.0)
   at_the_rail = barge_chart(lead_at(4.0, is_lashed: true))

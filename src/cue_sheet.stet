@@ -2,9 +2,10 @@
 import json { Json }
 import ./cargo { Cargo }
 import ./cue { Action, Cue }
+import ./hull { Side }
 import ./scene { BadScene, Scene }
 import ./sea { Height, Swell }
-import ./ship { Name }
+import ./ship { Mast, Name }
 import ./voyage { frames_per_second }
 
 type Time = F64 where it >= 0.0, "can't be before 0 seconds"
@@ -15,7 +16,15 @@ const longest_easing = 3600.0
 const negligible = 1e-9
 
 // A cue as it's written, which may have the fields of any kind.
-pub data CueEntry { at: Time, swell: Height?, over: F64?, crest: F64?, lashing: Name? }
+pub data CueEntry {
+  at: Time,
+  swell: Height?,
+  over: F64?,
+  crest: F64?,
+  lashing: Name?,
+  mast: Int?,
+  falls: Side?,
+}
 
 pub CueEntry is Json { null_is_none = false }
 
@@ -54,17 +63,27 @@ fn CueEntry.action(self, scene: Scene) -> Action {
     fail BadCue { reason: "only a swell cue can have \"over\"" }
   }
 
-  match (@swell, @crest, @lashing) {
-    (some(height), none, none) => swell_action(height, @over else scene.swell.period, scene.swell)
-    (none, some(height), none) => crest_action(height, @at, scene.swell)
-    (none, none, some(name)) => lashing_action(name, scene.cargo)
-    else => fail BadCue { reason: "it must have just one of swell, crest and lashing" }
+  if @falls is not none and @mast is none {
+    fail BadCue { reason: "only a mast cue can have \"falls\"" }
+  }
+
+  match (@swell, @crest, @lashing, @mast) {
+    (some(height), none, none, none) =>
+      swell_action(height, @over else scene.swell.period, scene.swell)
+    (none, some(height), none, none) => crest_action(height, @at, scene.swell)
+    (none, none, some(name), none) => lashing_action(name, scene.cargo)
+    (none, none, none, some(number)) => mast_action(number, @falls, scene.ship.masts)
+    else => fail BadCue { reason: "it must have just one of swell, crest, lashing and mast" }
   }
 }
 
 fn CueEntry.check_against(self, earlier: CueEntry, index: Size, swell: Swell) {
   if @lashing is not none and @lashing == earlier.lashing {
     fail BadCue { reason: "cues[{index}] parts the same lashing" }
+  }
+
+  if @mast is not none and @mast == earlier.mast {
+    fail BadCue { reason: "cues[{index}] brings down the same mast" }
   }
 
   if @crest is not none
@@ -112,4 +131,13 @@ fn lashing_action(name: Name, cargo: Cargo) -> Action {
     [] => fail BadCue { reason: "no crate is named \"{name}\"" }
     else => fail BadCue { reason: "more than one crate is named \"{name}\"" }
   }
+}
+
+fn mast_action(number: Int, falls: Side?, masts: [Mast]) -> Action {
+  if not (1 <= number <= masts.size) {
+    fail BadCue { reason: "there's no mast {number}: they count from 1, and she has {masts.size}" }
+  }
+
+  side = falls else fail BadCue { reason: "a mast cue needs \"falls\", which is left or right" }
+  :mast(number - 1, side)
 }

@@ -94,12 +94,25 @@ test "a lashing cue can't name two crates, even if only one of them is lashed" {
   }
 }
 
+test "a mast cue names one of her masts, which no other cue does, and a side" {
+  (fields, reason) = each(
+    (`0, "falls": "left"`, "there's no mast 0: they count from 1, and she has 2"),
+    (`3, "falls": "left"`, "there's no mast 3: they count from 1, and she has 2"),
+    (`2, "falls": "left"`, "cues[0] brings down the same mast"),
+    ("1", `a mast cue needs "falls", which is left or right`),
+  )
+  cues = `{"at": 9, "mast": 2, "falls": "right"}, {"at": 1, "mast": ` + fields + "}"
+  expect refusal(cues) == "\"cues[1]\", at 1 s: {reason}"
+}
+
 test "a cue is of just one kind" {
-  one_kind = "it must have just one of swell, crest and lashing"
+  one_kind = "it must have just one of swell, crest, lashing and mast"
   (fields, reason) = each(
     ("", one_kind),
     (`, "swell": 1, "crest": 1`, one_kind),
     (`, "crest": 1, "lashing": "records"`, one_kind),
+    (`, "swell": 1, "mast": 1, "falls": "left"`, one_kind),
+    (`, "lashing": "records", "falls": "left"`, `only a mast cue can have "falls"`),
     (`, "crest": 1, "over": 8`, `only a swell cue can have "over"`),
   )
   expect refusal("\{\"at\": 20{fields}}") == "\"cues[0]\", at 20 s: {reason}"

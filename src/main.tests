@@ -327,3 +327,98 @@ test "a lashed crate holds back a loose one until its lashing parts" with scenar
     expect run_command("scene.json out") == CommandResult { stdout: lister_report + ending }
   })
 }
+
+// The ballasted barge, with these fields as well.
+fn ballasted(fields: Str) -> Text {
+  """
+    \{
+      "name": "Barge",
+      "hull": \{"outline": "M 0 0 H 10 V 6 H 0 Z", "beam": 10, "length": 20, "tonnes": 410},
+      "weights": [\{"name": "ballast", "tonnes": 205, "y": 1}],
+      {fields}
+    }
+    """
+}
+
+test "cues are logged by frame, and within a frame in the scene's order" with scenarios {
+  scene = ballasted(`
+    "masts": [{"height": 12, "tonnes": 0.001, "x": -2}, {"height": 20, "tonnes": 0.001, "x": 2}],
+    "crates": [
+      {"name": "tea", "tonnes": 0.001, "x": 0, "size": 1, "slips_at": 15, "lashed": true},
+      {"name": "records", "tonnes": 0.001, "x": -3.5, "size": 1, "slips_at": 15, "lashed": true}
+    ],
+    "swell": {"height": 0, "period": 8},
+    "seconds": 4,
+    "cues": [
+      {"at": 2.01, "mast": 2, "falls": "left"},
+      {"at": 2, "lashing": "tea"},
+      {"at": 1.0625, "swell": 0, "over": 8},
+      {"at": 0, "mast": 1, "falls": "right"}
+    ]
+    `)
+  ending = """
+    2 aboard, 0 overboard
+                    records: aboard, lashed
+                    tea: aboard
+
+    Log
+         0.00 s     Mast 1 falls to the right
+         1.08 s     The swell heads for 0.00 m
+         2.00 s     Mast 2 falls to the left
+         2.00 s     The lashing parts: tea
+    """
+  stdout = ballasted_report
+    .replace("615.000", "615.004")
+    .replace("In 2 s", "In 4 s")
+    .replace("0 aboard, 0 overboard", ending)
+  with_scene(scene, () => {
+    expect run_command("scene.json out") == CommandResult { stdout }
+  })
+}
+
+test "cues in the last frames leave the rest of the report as it was" with scenarios {
+  scene = ballasted(`
+    "masts": [{"height": 20, "tonnes": 10}],
+    "crates": [{"name": "generator", "tonnes": 6, "x": 2, "lashed": true}],
+    "swell": {"height": 4, "period": 8, "seed": 7},
+    "seconds": 24,
+    "cues": [{"at": 23.9, "swell": 9, "over": 20}, {"at": 23.95, "mast": 1, "falls": "right"}]
+    `)
+  stdout = """
+    Barge
+
+    At rest
+      Weight        631.000 t
+      Displaces     631.000 t (within 0.01%)
+      Draft         3.14 m
+      Floats        listing 0.7° to the right
+      Roll period   6.3 s
+
+    Righting
+      To the left   strongest at 45°, with an arm of 1.40 m; capsizes past 102°
+      To the right  strongest at 45°, with an arm of 1.38 m; capsizes past 103°
+
+    In 24 s at sea, with seed 7
+      Rolls         22.4° to the left and 29.7° to the right
+      Heaves        5.04 m
+      Crates        1 aboard, 0 overboard
+                    generator: aboard, lashed
+
+    Log
+        23.92 s     The swell heads for 9.00 m
+        23.96 s     Mast 1 falls to the right
+
+    """
+  with_scene(scene, () => {
+    expect run_command("scene.json out") == CommandResult { stdout }
+  })
+}
+
+test "a mast that's cued to fall still makes her too heavy" with scenarios {
+  scene = ballasted(`
+    "masts": [{"height": 20, "tonnes": 615}],
+    "swell": {"height": 0, "period": 8},
+    "cues": [{"at": 0, "mast": 1, "falls": "left"}]
+    `)
+  with_scene(scene, () => { expect run_command("scene.json out").exit_code == 1 })
+}

@@ -90,7 +90,7 @@ pub fn Sea.new(swell: Swell, cues: [Cue] = []) -> Sea {
         height,
         wave: Wave(swell, 1.0, 1.0, tau * time / swell.period),
       })
-      :lashing(_) => {}
+      :lashing(_) | :mast(_, _) => {}
     }
   }
 

@@ -27,7 +27,28 @@ pub data Mast is Json { tonnes: Tonnes, height: Extent, x: Offset = 0.0 }
 
 pub data Ship { name: Name, hull: Hull, tonnes: Tonnes, weights: List<Weight>, masts: List<Mast> }
 
-// Returns the parts that never move or leave. The hull's own weight is spread over its section.
+// Returns the ship that never had the masts with these indexes.
+pub fn Ship.without(self, fallen: [Size]) -> Ship {
+  claim identical(result, Ship { ..self, masts: result.masts })
+  claim identical(result.masts, masts_without(@masts, fallen))
+
+  var masts = List<Mast>()
+  for index, mast in @masts {
+    invariant identical(masts, masts_without(@masts[..index], fallen))
+
+    if not fallen.has(index) { masts.push(mast) }
+  }
+
+  Ship { ..self, masts }
+}
+
+spec fn masts_without(masts: [Mast], fallen: [Size]) -> [Mast] {
+  last = masts.last() else return []
+  others = masts_without(masts[..masts.size - 1], fallen)
+  if fallen.has(masts.size - 1) { others } else { others + [last] }
+}
+
+// Returns the parts that never move. The hull's own weight is spread over its section.
 pub fn Ship.fixed_parts(self) -> List<Part> {
   claim result.size > 0
   claim result.sum(part => part.kilograms)

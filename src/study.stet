@@ -17,7 +17,7 @@ pub data Study {
   curves: List<Curve>,
   sea: Sea,
   frames: List<Frame>,
-  ending_curves: List<Curve>,  // for the cargo as it ends up, or empty if it's as it began
+  ending_curves: List<Curve>,  // for the ship as she ends up, or empty if she's as she began
 } where frames.size > 0
 
 // The kilograms of the hull, the weights, the masts and the crates that are aboard.
@@ -57,10 +57,11 @@ pub fn Study.new(scene: Scene) -> Study {
     }
   }
 
-  // Each frame is loaded with the scene's own ship, and with that frame's cargo.
+  // Each frame is loaded with the scene's own ship, less its fallen masts, and with that frame's
+  // cargo.
   claim if succeeds {
     every frame in result.frames {
-      identical(frame.loading, frame.cargo.loading(scene.ship.fixed_parts()))
+      identical(frame.loading, frame.cargo.loading(scene.ship.without(frame.fallen).fixed_parts()))
     }
   }
 
@@ -77,8 +78,8 @@ pub fn Study.new(scene: Scene) -> Study {
   at_rest = rest.settle(hull, loading)
   sea = Sea(scene.swell, scene.cues)
   cues = scene.cues.filter(cue => cue.acts_on_ship())
-  setting = Setting { hull, fixed, roll_damping: scene.roll_damping, sea, cues }
-  dynamics = setting.dynamics(scene.cargo)
+  setting = Setting { ship: scene.ship, roll_damping: scene.roll_damping, sea, cues }
+  dynamics = setting.dynamics(scene.cargo, fixed)
   frames = voyage.sail(setting, rest.starting_pose(hull, loading), scene.cargo, scene.seconds)
   ending = frames[frames.size - 1].loading
   Study {

@@ -1,12 +1,13 @@
 // Runs the ship and her cargo through the sea, and keeps what each frame of the film needs.
 import ./cargo { Cargo, a_loss_lowers_the_count, follows, same_aboard }
-import ./cue { Cue, parts_before }
+import ./cue { Cue, falls_before, parts_before }
 import ./geometry { Point, Pose }
-import ./hull { Deck, Hull, Side }
+import ./hull { Deck, Side }
 import ./mass { Loading, Part }
 import ./motion { Damping, Dynamics, Movement, step_seconds, steps_per_second }
 import ./rest
 import ./sea { Sea }
+import ./ship { Ship }
 
 pub const frames_per_second = 24
 const steps_per_frame = steps_per_second / frames_per_second
@@ -17,6 +18,7 @@ pub data Frame {
   time: F64,
   pose: Pose,
   cargo: Cargo,
+  fallen: List<Size>,  // the indexes of the masts that have fallen
   loading: Loading,
   buoyancy: Point?,   // the center of the submerged shape
   awash: List<Side>,  // the sides over which water is coming
@@ -24,17 +26,27 @@ pub data Frame {
 
 // What doesn't change during a voyage.
 pub data Setting {
-  hull: Hull,
-  fixed: List<Part>,
+  ship: Ship,  // as she sets out
   roll_damping: Damping,
   sea: Sea,
   cues: List<Cue> = [],  // those that act on the ship
-} where fixed.size > 0
+}
 
-// Returns the response of a ship that set out with just the crates that are still aboard.
-pub fn Setting.dynamics(self, cargo: Cargo) -> Dynamics {
-  loading = cargo.loading_as_stowed(@fixed)
-  Dynamics(@hull, loading, rest.starting_pose(@hull, loading), @roll_damping)
+// Returns the response of a ship that set out with just these parts, and the crates still aboard.
+pub fn Setting.dynamics(self, cargo: Cargo, fixed: [Part]) -> Dynamics {
+  loading = cargo.loading_as_stowed(fixed)
+  Dynamics(@ship.hull, loading, rest.starting_pose(@ship.hull, loading), @roll_damping)
+}
+
+// Returns the masts that have fallen by the frame with this index.
+fn Setting.fallen_by(self, index: Int) -> List<Size> {
+  claim every mast: Size { result.has(mast) == falls_before(@cues, mast, index) }
+
+  @cues.filter_map(cue => if cue.frame < index and cue.action is :mast(mast, _) {
+    mast
+  } else {
+    none
+  })
 }
 
 // Whether this side's edge of the deck is under the sea, at the time of the frame with this index.
@@ -59,13 +71,22 @@ pub fn sail(setting: Setting, start: Pose, stowed: Cargo, seconds: Seconds) -> L
     }
   }
 
-  // A frame's weight and balance are those of its own cargo.
-  claim every frame in result { identical(frame.loading, frame.cargo.loading(setting.fixed)) }
+  // A mast stands until the frame of its own cue, and is gone from every frame after it.
+  claim every i, frame in result {
+    every mast: Size {
+      frame.fallen.has(mast) == falls_before(setting.cues, mast, i)
+    }
+  }
+
+  // A frame's weight and balance are those of its own cargo, on a ship without its fallen masts.
+  claim every frame in result {
+    identical(frame.loading, frame.cargo.loading(setting.ship.without(frame.fallen).fixed_parts()))
+  }
 
   // Water is flagged in just those frames where that side's edge of the deck is under the sea.
   claim every i, frame in result {
     every side: Side {
-      frame.awash.has(side) == is_under(setting.hull.deck, side, frame.pose, setting.sea, i)
+      frame.awash.has(side) == is_under(setting.ship.hull.deck, side, frame.pose, setting.sea, i)
     }
   }
 
@@ -83,18 +104,20 @@ pub fn sail(setting: Setting, start: Pose, stowed: Cargo, seconds: Seconds) -> L
 
   // Nor is the hull moved with a response that was worked out for a crate that's since been lost.
   claim before Dynamics.step(response, _, _, _, _) {
-    last Setting.dynamics(_, then) returned latest
+    last Setting.dynamics(_, then, _) returned latest
       and identical(response, latest)
       and last Cargo.loading(now, _) returned _
       and same_aboard(then.items, now.items)
   }
 
   var ship = Movement { pose: start }, cargo = copy stowed
-  var dynamics = setting.dynamics(cargo)
-  var frames: List<Frame> = [setting.frame(0, start, cargo, dynamics)]
+  var fallen = setting.fallen_by(0)
+  var fixed = setting.ship.without(fallen).fixed_parts()
+  var dynamics = setting.dynamics(cargo, fixed)
+  var frames: List<Frame> = [setting.frame(0, start, cargo, fallen, fixed, dynamics)]
   for index in 0..seconds * frames_per_second {
     invariant follows(stowed.items, cargo.items)
-    invariant last Setting.dynamics(_, then) returned latest
+    invariant last Setting.dynamics(_, then, _) returned latest
       and identical(dynamics, latest)
       and same_aboard(then.items, cargo.items)
     invariant every frame in frames { follows(stowed.items, frame.cargo.items) }
@@ -107,9 +130,16 @@ pub fn sail(setting: Setting, start: Pose, stowed: Cargo, seconds: Seconds) -> L
       if cue.frame == index and cue.action is :lashing(name) { cargo.part_lashing(name) }
     }
 
+    now_fallen = setting.fallen_by(index + 1)
+    if now_fallen != fallen {
+      fallen = now_fallen
+      fixed = setting.ship.without(fallen).fixed_parts()
+      dynamics = setting.dynamics(cargo, fixed)
+    }
+
     for step in index * steps_per_frame..(index + 1) * steps_per_frame {
       invariant follows(frames[frames.size - 1].cargo.items, cargo.items)
-      invariant last Setting.dynamics(_, then) returned latest
+      invariant last Setting.dynamics(_, then, _) returned latest
         and identical(dynamics, latest)
         and same_aboard(then.items, cargo.items)
 
@@ -118,28 +148,37 @@ pub fn sail(setting: Setting, start: Pose, stowed: Cargo, seconds: Seconds) -> L
       aboard = cargo.aboard_count()
       cargo.step(ship, setting.sea, time)
       proof a_loss_lowers_the_count(before_step, cargo.items)
-      if cargo.aboard_count() != aboard { dynamics = setting.dynamics(cargo) }
-      ship = dynamics.step(ship, cargo.loading(setting.fixed), setting.sea, time)
+      if cargo.aboard_count() != aboard { dynamics = setting.dynamics(cargo, fixed) }
+      ship = dynamics.step(ship, cargo.loading(fixed), setting.sea, time)
     }
 
-    frames.push(setting.frame(index + 1, ship.pose, cargo, dynamics))
+    frames.push(setting.frame(index + 1, ship.pose, cargo, fallen, fixed, dynamics))
   }
 
   frames
 }
 
-fn Setting.frame(self, index: Int, pose: Pose, cargo: Cargo, dynamics: Dynamics) -> Frame {
-  claim identical(result.cargo, cargo) and identical(result.loading, cargo.loading(@fixed))
+fn Setting.frame(
+  self,
+  index: Int,
+  pose: Pose,
+  cargo: Cargo,
+  fallen: [Size],
+  fixed: [Part],
+  dynamics: Dynamics,
+) -> Frame {
+  claim identical(result.cargo, cargo) and identical(result.loading, cargo.loading(fixed))
+  claim result.fallen == fallen
   claim every side: Side {
-    result.awash.has(side) == is_under(@hull.deck, side, result.pose, @sea, index)
+    result.awash.has(side) == is_under(@ship.hull.deck, side, result.pose, @sea, index)
   }
 
   time = F64(index) / F64(frames_per_second)
   awash = Side.all.filter(side => {
-    edge = pose.place(@hull.deck.edge(side))
+    edge = pose.place(@ship.hull.deck.edge(side))
     edge.y < @sea.height(edge.x, time)
   })
 
   buoyancy = dynamics.center_of_buoyancy(pose, @sea, time)
-  Frame { time, pose, cargo, loading: cargo.loading(@fixed), buoyancy, awash }
+  Frame { time, pose, cargo, fallen, loading: cargo.loading(fixed), buoyancy, awash }
 }

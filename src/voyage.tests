@@ -1,9 +1,12 @@
 import math { tau }
 import ./drawing
 import ./geometry { Bounds, point }
+import ./hull { Hull }
+import ./mass { Tonnes }
 import ./samples { Shape }
 import ./scene { Scene }
 import ./sea { Swell }
+import ./ship { Weight }
 
 fn barge_with(crates: [Str]) -> Scene {
   Scene.read("""
@@ -16,12 +19,8 @@ fn barge_with(crates: [Str]) -> Scene {
 }
 
 fn setting_of(scene: Scene) -> Setting {
-  Setting {
-    hull: scene.ship.hull,
-    fixed: scene.ship.fixed_parts(),
-    roll_damping: scene.roll_damping,
-    sea: Sea(scene.swell),
-  }
+  sea = Sea(scene.swell, scene.cues)
+  Setting { ship: scene.ship, roll_damping: scene.roll_damping, sea, cues: scene.cues }
 }
 
 // Lets her go on her beam ends, so that all her loose crates fall off in the first step.
@@ -39,21 +38,32 @@ test "from the step in which crates are lost, she moves exactly as if she'd neve
   expect poses_after_a_knockdown(barge_with([engine])) != poses_after_a_knockdown(barge_with([]))
 }
 
+test "from the step in which a mast falls, she moves exactly as if she'd never had it" {
+  number = each(1, 2)
+  cued = samples.barge_directed("\{\"at\": 0, \"mast\": {number}, \"falls\": \"left\"}", 3.0)
+  rigged = Scene { ..cued, cues: [] }
+  var never_had_it = copy rigged
+  _ = never_had_it.ship.masts.remove(number - 1)
+  expect poses_after_a_knockdown(cued) == poses_after_a_knockdown(never_had_it)
+  expect poses_after_a_knockdown(cued) != poses_after_a_knockdown(rigged)
+}
+
 test "her response doesn't depend on where the crates had slid to when it was worked out" {
   scene = barge_with([`{"name": "lead", "tonnes": 60, "x": 0, "size": 2}`])
   heeled = Movement { pose: Pose { origin: point(0.0, 0.0), angle: 0.3 } }
   var shifted = copy scene.cargo
   for _ in 0..120 { shifted.step(heeled, Sea(scene.swell), 0.0) }
   expect shifted != scene.cargo and shifted.aboard_count() == 1
-  expect setting_of(scene).dynamics(shifted) == setting_of(scene).dynamics(scene.cargo)
+  (setting, fixed) = (setting_of(scene), scene.ship.fixed_parts())
+  expect setting.dynamics(shifted, fixed) == setting.dynamics(scene.cargo, fixed)
 }
 
 test "a frame has the ship as she is at its own time" {
   scene = barge_with([])
   setting = setting_of(scene)
-  loading = scene.cargo.loading(setting.fixed)
-  dynamics = setting.dynamics(scene.cargo)
-  var ship = Movement { pose: rest.settle(setting.hull, loading) }, steps = 0
+  loading = scene.cargo.loading(scene.ship.fixed_parts())
+  dynamics = setting.dynamics(scene.cargo, scene.ship.fixed_parts())
+  var ship = Movement { pose: rest.settle(setting.ship.hull, loading) }, steps = 0
   for frame in sail(setting, ship.pose, scene.cargo, 10) {
     while F64(steps) * step_seconds < frame.time - 1e-9 {
       ship = dynamics.step(ship, loading, setting.sea, F64(steps) * step_seconds)
@@ -76,7 +86,7 @@ const boat = `
 
 fn frames_of(scene: Scene) -> List<Frame> {
   setting = setting_of(scene)
-  start = rest.starting_pose(setting.hull, scene.cargo.loading(setting.fixed))
+  start = rest.starting_pose(setting.ship.hull, scene.cargo.loading(setting.ship.fixed_parts()))
   sail(setting, start, scene.cargo, scene.seconds)
 }
 
@@ -130,8 +140,12 @@ fn Ordinary.setting(self, swell: Swell) -> Setting {
   kilograms = (hull.capacity() * between(0.75, 0.001, @lightness)).floor().to_int()
     else panic("the capacity is a number")
   center = hull.center() + point(F64(@balance.0), F64(@balance.1)).scale(hull.beam / 50.0)
-  fixed = [Part { kilograms, center, spread: hull.beam * hull.beam / 10.0 }]
-  Setting { hull, fixed, roll_damping: 0.08, sea: Sea(swell) }
+
+  // All but a kilogram of her is in one block.
+  (tonnes, side) = (Tonnes(0.001) * (kilograms - 1), 0.6.sqrt() * hull.beam)
+  block = Weight { name: "all", tonnes, x: center.x, y: center.y, width: side, height: side }
+  ship = Ship { name: "Ordinary", hull, tonnes: 0.001, weights: [block], masts: [] }
+  Setting { ship, roll_damping: 0.08, sea: Sea(swell) }
 }
 
 test "an ordinary ship is never wholly under the sea, in any swell" (
@@ -149,14 +163,15 @@ test "an ordinary ship is never wholly under the sea, in any swell" (
   height = between(min(flat.breaking_height(), 40.0), 0.0, gentleness)
   setting = ship.setting(Swell { ..flat, height })
 
-  cargo = Cargo([], setting.hull.deck, 3.0)
-  loading = cargo.loading(setting.fixed)
-  reserve = setting.hull.capacity() - F64(loading.kilograms)
-  for frame in sail(setting, rest.starting_pose(setting.hull, loading), cargo, 40) {
-    expect has_a_dry_corner(setting.hull, frame, setting.sea)
+  cargo = Cargo([], setting.ship.hull.deck, 3.0)
+  loading = cargo.loading(setting.ship.fixed_parts())
+  reserve = setting.ship.hull.capacity() - F64(loading.kilograms)
+  for frame in sail(setting, rest.starting_pose(setting.ship.hull, loading), cargo, 40) {
+    expect has_a_dry_corner(setting.ship.hull, frame, setting.sea)
 
     // The tip of a corner wouldn't do on film.
-    expect setting.hull.capacity() - displaced(setting.hull, frame, setting.sea) > 0.05 * reserve
+    expect setting.ship.hull.capacity() - displaced(setting.ship.hull, frame, setting.sea)
+      > 0.05 * reserve
   }
 }
 
