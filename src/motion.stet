@@ -114,8 +114,16 @@ fn Dynamics.lifting_center(self, wet: [Point]) -> Point? {
   if @hull.displacement(wet) > least_displacement { geometry.centroid(wet) } else { none }
 }
 
-// Returns the ship's movement one step after `time`.
-pub fn Dynamics.step(self, ship: Movement, loading: Loading, sea: Sea, time: F64) -> Movement {
+// Returns the ship's movement one step after `time`. She may lie `slack` kilograms deeper than her
+// weight calls for, before she's raised to her least freeboard.
+pub fn Dynamics.step(
+  self,
+  ship: Movement,
+  loading: Loading,
+  sea: Sea,
+  time: F64,
+  slack: F64 = 0.0,
+) -> Movement {
   outline = ship.pose.place_all(@hull.outline)
   bounds = Bounds.of(outline)
   surface = surface_across(bounds, sea, time)
@@ -149,7 +157,7 @@ pub fn Dynamics.step(self, ship: Movement, loading: Loading, sea: Sea, time: F64
 
   // Heeled on a steep face, she could still be buried faster than buoyancy brings her up, so she's
   // raised to her least freeboard. That gives her no speed, or it would throw her out of the wave.
-  freeboard = share * @mean_freeboard(F64(loading.kilograms), bounds)
+  freeboard = share * @mean_freeboard(F64(loading.kilograms) + slack, bounds)
   next.pose.origin.y += max(least_freeboard * freeboard - @mean_freeboard(displaced, bounds), 0.0)
 
   // A larger hull can have a crest over every corner, and be dry in between.

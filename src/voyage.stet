@@ -12,6 +12,9 @@ import ./ship { Ship }
 pub const frames_per_second = 24
 const steps_per_frame = steps_per_second / frames_per_second
 
+// After a mast falls, her least freeboard takes this many seconds to become the lighter ship's.
+const slack_seconds = 2.0
+
 pub type Seconds = Int where 1 <= it <= 3600
 
 pub data Frame {
@@ -46,6 +49,16 @@ fn Setting.fallen_by(self, index: Int) -> List<Size> {
     mast
   } else {
     none
+  })
+}
+
+// Returns the kilograms of fallen masts that she may still lie deeper by. Without that, a nearly
+// full ship would be raised in one jump, before her buoyancy had time to lift her.
+fn Setting.slack(self, fallen: [Size], time: F64) -> F64 {
+  @cues.sum(cue => if cue.action is :mast(mast, _) and fallen.has(mast) {
+    F64(@ship.masts[mast].tonnes.units) * max(1.0 - (time - cue.time()) / slack_seconds, 0.0)
+  } else {
+    0.0
   })
 }
 
@@ -91,19 +104,19 @@ pub fn sail(setting: Setting, start: Pose, stowed: Cargo, seconds: Seconds) -> L
   }
 
   // The hull is only ever moved under the loading of the cargo as it is then.
-  claim before Dynamics.step(_, _, loading, _, _) {
+  claim before Dynamics.step(_, _, loading, _, _, _) {
     last Cargo.loading returned latest and identical(loading, latest)
   }
 
   // That cargo has none of the crates that were lost in earlier steps.
-  claim before Dynamics.step(_, _, _, _, _) {
+  claim before Dynamics.step(_, _, _, _, _, _) {
     last Cargo.step(earlier, _, _, _) returned _
       and last Cargo.loading(now, _) returned _
       and follows(earlier.items, now.items)
   }
 
   // Nor is the hull moved with a response that was worked out for a crate that's since been lost.
-  claim before Dynamics.step(response, _, _, _, _) {
+  claim before Dynamics.step(response, _, _, _, _, _) {
     last Setting.dynamics(_, then, _) returned latest
       and identical(response, latest)
       and last Cargo.loading(now, _) returned _
@@ -149,7 +162,8 @@ pub fn sail(setting: Setting, start: Pose, stowed: Cargo, seconds: Seconds) -> L
       cargo.step(ship, setting.sea, time)
       proof a_loss_lowers_the_count(before_step, cargo.items)
       if cargo.aboard_count() != aboard { dynamics = setting.dynamics(cargo, fixed) }
-      ship = dynamics.step(ship, cargo.loading(fixed), setting.sea, time)
+      slack = setting.slack(fallen, time)
+      ship = dynamics.step(ship, cargo.loading(fixed), setting.sea, time, slack)
     }
 
     frames.push(setting.frame(index + 1, ship.pose, cargo, fallen, fixed, dynamics))

@@ -189,3 +189,25 @@ test "the sample ship isn't tamed: over forty seeds she rolls about 32°, and mo
   expect 28.0 <= ((rolls[19] + rolls[20]) / 2.0).to_degrees() <= 37.0
   expect wet_count >= 30
 }
+
+// Her mast weighs more than she has buoyancy to spare.
+const nearly_full = `
+  {
+    "hull": {"outline": "M 0 0 H 10 V 6 H 0 Z", "beam": 10, "length": 20, "tonnes": 100},
+    "weights": [{"name": "ballast", "tonnes": 820, "y": 0.5}],
+    "masts": [{"height": 2, "tonnes": 300}],
+    "swell": {"height": 0, "period": 8},
+    "seconds": 40,
+    "cues": [{"at": 1, "mast": 1, "falls": "left"}]
+  }
+  `
+
+test "a nearly full ship rises smoothly when a heavy mast falls, and doesn't jump" {
+  heights = frames_of(Scene.read(nearly_full)).map(frame => frame.pose.origin.y)
+  expect heights[24].is_near(-1220.0 / 205.0, 1e-6) and heights[960].is_near(-920.0 / 205.0, 0.001)
+
+  // She has 1.46 m to rise, and her buoyancy alone brings her up at about a metre a second.
+  for index in 1..heights.size {
+    expect (heights[index] - heights[index - 1]).abs() < 1.5 / 24.0
+  }
+}
