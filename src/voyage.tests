@@ -161,12 +161,42 @@ test "an ordinary ship is never wholly under the sea, in any swell" (
   period = between(shortest, 30.0, length)
   flat = Swell { height: 0.0, period, chop: between(1.0, 0.0, smoothness), seed, from }
   height = between(min(flat.breaking_height(), 40.0), 0.0, gentleness)
-  setting = ship.setting(Swell { ..flat, height })
+  expect_to_stay_on_top(ship.setting(Swell { ..flat, height }), seconds: 40)
+}
 
+test "nor is she under the highest cued waves, whenever the swell turns" (
+  ship: Ordinary,
+  length: Tenths,
+  smoothness: Tenths,
+  starts_calm: Bool,
+  turn: Tenths,
+  seed: Int,
+  from: Side,
+) {
+  set_time_limit(120s)
+  shortest = (10.0 * F64(ship.beam) * tau / 9.81).sqrt()
+  period = (between(shortest, 30.0, length) * 24.0).ceil() / 24.0
+  flat = Swell { height: 0.0, period, chop: between(1.0, 0.0, smoothness), seed, from }
+  highest = min(flat.breaking_height(), 40.0)
+  (first, second) = if starts_calm { (0.0, highest) } else { (highest, 0.0) }
+
+  frames = (period * 24.0).round().to_int() else panic("a period is a number")
+  cues: List<Cue> = [
+    Cue { frame: frames * Int(turn) / 2, action: :swell(second, period) },
+    Cue { frame: 2 * frames, action: :crest(highest / 2.0) },
+    Cue { frame: 4 * frames, action: :crest(highest / 2.0) },
+  ]
+
+  swell = Swell { ..flat, height: first }
+  setting = Setting { ..ship.setting(swell), sea: Sea(swell, cues) }
+  expect_to_stay_on_top(setting, seconds: 6 * frames / 24)
+}
+
+fn expect_to_stay_on_top(setting: Setting, seconds: Int) {
   cargo = Cargo([], setting.ship.hull.deck, 3.0)
   loading = cargo.loading(setting.ship.fixed_parts())
   reserve = setting.ship.hull.capacity() - F64(loading.kilograms)
-  for frame in sail(setting, rest.starting_pose(setting.ship.hull, loading), cargo, 40) {
+  for frame in sail(setting, rest.starting_pose(setting.ship.hull, loading), cargo, seconds) {
     expect has_a_dry_corner(setting.ship.hull, frame, setting.sea)
 
     // The tip of a corner wouldn't do on film.

@@ -1,0 +1,99 @@
+import ./samples { barge_directed }
+import ./scene { Scene }
+import ./sea { Sea }
+import ./study { Study }
+
+// Frames from the start, and metres.
+type When = u16 where it < 36 * 24
+type SwellHeight = u8 where it <= 14
+type CrestHeight = u8 where 1 <= it <= 7
+
+// Cues of every kind for `barge_directed`, which may overlap in any way.
+type Storyboard {
+  height: SwellHeight,
+  seed: Int,
+  swells: [(When, SwellHeight); 2],
+  crest: (When, CrestHeight),
+  lashings: (When, When),
+  masts: [(When, Side); 2],
+}
+
+fn at(frame: Int, fields: Str) -> Text { "\{\"at\": {F64(frame) / 24.0}, {fields}}" }
+
+fn Storyboard.scene(self) -> Scene {
+  var cues = List<Text>()
+  for (frame, height) in @swells { cues.push(at(frame, "\"swell\": {height}")) }
+  cues.push(at(16 * 24 + @crest.0 / 2, "\"crest\": {@crest.1}"))
+  cues.push(at(@lashings.0, `"lashing": "generator"`))
+  cues.push(at(@lashings.1, `"lashing": "records"`))
+  for index, (frame, side) in @masts {
+    cues.push(at(frame, "\"mast\": {index + 1}, \"falls\": \"{side.name}\""))
+  }
+
+  var scene = Scene { ..barge_directed(cues.join(", "), F64(@height)), seconds: 36 }
+  scene.swell.seed = @seed
+  scene
+}
+
+type Choice = u8 where it < 7
+
+test "a cue changes nothing before it begins" (board: Storyboard, choice: Choice) {
+  set_time_limit(120s)
+  var scene = board.scene()
+  cued = Study(scene)
+  cue = scene.cues.remove(choice)
+  plain = Study(scene)
+
+  begins = if cue.action is :crest(_) { cue.frame - 16 * 24 } else { cue.frame }
+  expect cued.frames[..=begins] == plain.frames[..=begins]
+  for frame in cued.frames[..=begins] {
+    for x in [-150.0, 0.0, 40.0] {
+      expect cued.sea.height(x, frame.time) == plain.sea.height(x, frame.time)
+    }
+  }
+}
+
+test "the sea doesn't jump, wherever a cue begins or ends" (board: Storyboard) {
+  scene = board.scene()
+  sea = Sea(scene.swell, scene.cues)
+  for cue in scene.cues {
+    for seconds in [-16.0, 0.0, 8.0, 16.0] {
+      for x in -400..=400 by 50 {
+        (at, time) = (F64(x), cue.time() + seconds)
+        expect sea.height(at, time - 1e-6).is_near(sea.height(at, time + 1e-6), 1e-3)
+      }
+    }
+  }
+}
+
+test "each lashing and each mast holds until its own cue, and no longer" (board: Storyboard) {
+  set_time_limit(120s)
+  for index, frame in Study(board.scene()).frames {
+    [records, generator, _] = frame.cargo.items else panic("she has three crates")
+    for (item, x, parts) in [
+      (generator, 0.0, board.lashings.0),
+      (records, -3.0, board.lashings.1),
+    ] {
+      expect item.is_lashed() == (index <= parts)
+      if index <= parts { expect item.place == :on_deck(x, 0.0) }
+    }
+
+    var kilograms = 615_000
+    if index <= board.masts[0].0 { kilograms += 4000 }
+    if index <= board.masts[1].0 { kilograms += 10_000 }
+    aboard = frame.cargo.items.filter(item => item.is_aboard())
+    expect frame.loading.kilograms == kilograms + aboard.sum(item => item.crate.tonnes.units)
+  }
+}
+
+test "water from a big wave is flagged just where the deck's edge is under it" {
+  study = Study(barge_directed(`{"at": 16, "crest": 7}, {"at": 32, "crest": 7}`))
+  for frame in study.frames {
+    for side in Side.all {
+      edge = frame.pose.place(study.scene.ship.hull.deck.edge(side))
+      expect frame.awash.has(side) == (study.sea.height(edge.x, frame.time) > edge.y)
+    }
+  }
+
+  expect study.frames.any(frame => not frame.awash.is_empty()) and study.heave() > 10.0
+}
