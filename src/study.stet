@@ -8,6 +8,7 @@ import ./scene { Scene }
 import ./sea { Sea }
 import ./stability { Curve }
 import ./voyage { Frame, Setting, is_under }
+import ./wreck { Wreck }
 
 pub data Study {
   scene: Scene,
@@ -17,6 +18,7 @@ pub data Study {
   curves: List<Curve>,
   sea: Sea,
   frames: List<Frame>,
+  wrecks: List<Wreck>,
   ending_curves: List<Curve>,  // for the ship as she ends up, or empty if she's as she began
 } where frames.size > 0
 
@@ -90,8 +92,17 @@ pub fn Study.new(scene: Scene) -> Study {
     curves: both_curves(hull, loading),
     sea,
     frames,
+    wrecks: wrecks(scene, frames, sea),
     ending_curves: if ending == loading { [] } else { both_curves(hull, ending) },
   }
+}
+
+fn wrecks(scene: Scene, frames: [Frame], sea: Sea) -> List<Wreck> {
+  scene.cues.filter_map(cue => {
+    :mast(mast, side) = cue.action else return none
+    poses = wreck.fall(scene.ship.masts[mast], scene.ship.hull.deck, side, frames[cue.frame..], sea)
+    Wreck { mast, first_frame: cue.frame, poses }
+  })
 }
 
 fn both_curves(hull: Hull, loading: Loading) -> List<Curve> {

@@ -1,0 +1,49 @@
+import ./geometry { Point }
+import ./samples { barge_directed }
+import ./study { Study }
+
+// The barge's second mast, which stands at x = 2, falls just after frame 300.
+fn dismasted(side: Side, mast_height: F64, swell: F64) -> Study {
+  var scene = barge_directed("\{\"at\": 12.5, \"mast\": 2, \"falls\": \"{side.name}\"}", swell)
+  scene.ship.masts[1].height = mast_height
+  Study(scene)
+}
+
+test "a mast topples from its foot to its own side, however she's rolling" {
+  side = each(Side.all)
+  study = dismasted(side, 20.0, swell: each(0.0, 7.0))
+  [wreck] = study.wrecks else panic("one mast falls")
+  expect wreck.mast == 1 and wreck.first_frame == 300 and wreck.poses.size == 1441 - 300
+
+  var leans = List<F64>()
+  for index, pose in wreck.poses[..68] {
+    ship = study.frames[300 + index].pose
+    expect pose.origin == ship.place(point(2.0, 6.0))
+    leans.push(side.sign * (ship.angle - pose.angle).to_degrees())
+  }
+
+  expect leans[0] == 0.0 and leans[1] < 0.1 and leans.is_sorted() and leans[67] > 85.0
+}
+
+test "a mast of any height sinks for good, and neither of its ends jumps on the way" {
+  height = each(0.1, 3.0, 20.0, 60.0)
+  study = dismasted(each(Side.all), height, swell: each(0.0, 7.0))
+  for end in [point(0.0, 0.0), point(0.0, height)] {
+    path = study.wrecks[0].poses.map(pose => pose.place(end))
+    expect path[30 * 24..].all(at => at.y < -20.0)
+
+    // It can't go much faster than a fall from its height, on top of the swing that she gives it.
+    swing = top_speed(study.frames.map(frame => frame.pose.place(point(2.0, 6.0) + end)))
+    expect top_speed(path) < swing + 2.0 * (gravity * (height + 3.0)).sqrt()
+  }
+}
+
+fn top_speed(path: [Point]) -> F64 {
+  speeds = List.filled_by(path.size - 1, index => (path[index + 1] - path[index]).length() * 24.0)
+  speeds.max() else panic("a path has two ends")
+}
+
+test "a mast may still be falling as the film ends" {
+  study = Study(barge_directed(`{"at": 59.96, "mast": 1, "falls": "left"}`))
+  expect study.wrecks[0].poses.size == 2
+}
