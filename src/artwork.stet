@@ -11,15 +11,14 @@ pub fn units(hull: Hull) -> Camera {
   Camera { target: point(0.0, 0.0), on_page: point(0.0, 0.0), scale: 1000.0 / hull.beam }
 }
 
-// Draws all that's fixed.
+// Draws the hull and its weights.
 pub fn ship(vessel: Ship) -> Html {
   camera = units(vessel.hull)
   deck = vessel.hull.deck
   outline = camera.line(vessel.hull.outline)
-  masts = vessel.masts.map(part => mast(part, deck, camera))
   weights = vessel.weights.map(part => weight(part, deck, camera))
   """
-    {masts}<path d="{outline}Z" fill="#c2432f" stroke="#2a1414" stroke-width="2"/>
+    <path d="{outline}Z" fill="#c2432f" stroke="#2a1414" stroke-width="2"/>
     {weights}<path d="{camera.line([deck.edge(:left), deck.edge(:right)])}" stroke="#f0dcb0" stroke-width="3"/>
 
     """
@@ -36,9 +35,10 @@ pub fn extremes(vessel: Ship) -> List<Point> {
   points
 }
 
-// A lattice tower in red and white bands, with stays to both edges of the deck.
-fn mast(tower: Mast, deck: Deck, camera: Camera) -> Html {
-  panels = 24
+const panels = 24
+
+// Draws a standing mast, with its light, and stays to both edges of the deck.
+pub fn mast(tower: Mast, deck: Deck, camera: Camera) -> Html {
   var drawing: Html = ""
   for side in Side.all {
     for level in [panels / 2, panels - 2] {
@@ -47,6 +47,20 @@ fn mast(tower: Mast, deck: Deck, camera: Camera) -> Html {
     }
   }
 
+  drawing.add(lattice(tower, deck, camera))
+  top = camera.show(point(tower.x, deck.height + tower.height))
+  drawing.add("<use href='#beacon' x='{short(top.x)}' y='{short(top.y)}'/>\n")
+  drawing
+}
+
+// Draws a mast that has lost its stays and its light, with its foot on the origin.
+pub fn fallen_mast(tower: Mast, deck: Deck, camera: Camera) -> Html {
+  lattice(tower, deck, Camera { ..camera, target: point(tower.x, deck.height) })
+}
+
+// A mast's tower is in red and white bands.
+fn lattice(tower: Mast, deck: Deck, camera: Camera) -> Html {
+  var drawing: Html = ""
   for panel in 0..panels {
     foot = F64(panel) / F64(panels)
     head = F64(panel + 1) / F64(panels)
@@ -60,8 +74,6 @@ fn mast(tower: Mast, deck: Deck, camera: Camera) -> Html {
     )
   }
 
-  top = camera.show(point(tower.x, deck.height + tower.height))
-  drawing.add("<use href='#beacon' x='{short(top.x)}' y='{short(top.y)}'/>\n")
   drawing
 }
 

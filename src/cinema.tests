@@ -19,6 +19,8 @@ pub data Shot {
   spray: List<Point>,
   blocks: List<List<Point>>,
   mast_legs: List<Point>,
+  stays: Size,
+  lights: Size,
   rail_tops: List<Point>,
   crates: List<ShownCrate>,
 }
@@ -79,6 +81,8 @@ fn Shot.new(page: [Mark], deck: Mark, study: Study, index: Size) -> Shot {
       .filter(mark => mark.paint.fill is "#54302e" | "#e4e2d8")
       .map(block => block.points),
     mast_legs: marks.filter(is_mast).flat_map(band => band.points),
+    stays: marks.count(mark => mark.paint.stroke == "#141c28"),
+    lights: marks.count(mark => mark.words == "#beacon"),
     rail_tops: marks.filter(is_rail).map(rail => rail.points[1]),
     crates: crates_in(marks),
   }

@@ -9,6 +9,7 @@ import ./hull { Hull, Side }
 import ./rest { is_capsized }
 import ./study { Study }
 import ./svg { Camera, short }
+import ./wreck { Wreck }
 
 const scenery: Html = embed "scenery.svg"
 
@@ -62,13 +63,26 @@ fn close_view(hull: Hull, pose: Pose) -> Bounds {
   Bounds.around(center, width, width * shot_height / close_width)
 }
 
-// Returns a view that has the whole ship and the whole close-up in it, in every frame.
+// Returns a view that has the whole ship and the whole close-up in it, in every frame. It has a
+// fallen mast too, until that's under water.
 fn wide_view(study: Study) -> Bounds {
-  extremes = artwork.extremes(study.scene.ship)
+  ship = study.scene.ship
   var seen = List<Point>()
-  for frame in study.frames {
-    seen.append(Bounds.of(frame.pose.place_all(extremes)).corners())
-    seen.append(close_view(study.scene.ship.hull, frame.pose).corners())
+  for run in study.frames.chunks_by(frame => frame.fallen.size) {
+    extremes = artwork.extremes(ship.without(run[0].fallen))
+    for frame in run {
+      seen.append(Bounds.of(frame.pose.place_all(extremes)).corners())
+      seen.append(close_view(ship.hull, frame.pose).corners())
+    }
+  }
+
+  for wreck in study.wrecks {
+    for index, pose in wreck.poses {
+      time = study.frames[wreck.first_frame + index].time
+      ends = pose.place_all([point(0.0, 0.0), point(0.0, ship.masts[wreck.mast].height)])
+      if ends.all(end => end.y < study.sea.height(end.x, time)) { break }
+      seen.append(ends)
+    }
   }
 
   bounds = Bounds.of(seen)
@@ -107,7 +121,7 @@ fn Stage.world(self) -> Html {
     <g id="world">
     <g fill="#6d8794">{@distant_waves(5.0)}</g><g fill="#476f7e">{@distant_waves(2.2)}</g>
     <use href="#waves" fill="url(#deep)"/>
-    {@lost_crates()}{@on_ship(@ship())}
+    {@lost_crates()}{@study.wrecks.map(wreck => @wreck(wreck))}{@on_ship(@ship())}
     <use href="#waves" fill="url(#deep)" fill-opacity="0.55" stroke="#e3f4f1" stroke-width="2.5"/>
     {Side.all.map(side => @spray(side))}</g>
     """
@@ -138,10 +152,27 @@ fn Stage.spray(self, side: Side) -> Html {
 }
 
 fn Stage.ship(self) -> Html {
-  var drawing = artwork.ship(@study.scene.ship)
+  var drawing: Html = ""
+  for index in 0..@study.scene.ship.masts.size { drawing.add(@standing_mast(index)) }
+  drawing.add(artwork.ship(@study.scene.ship))
   for side in Side.all { drawing.add(@rail(side)) }
   for index in 0..@study.scene.cargo.items.size { drawing.add(@crate_on_deck(index)) }
   drawing
+}
+
+fn Stage.standing_mast(self, index: Size) -> Html {
+  ship = @study.scene.ship
+  stands = @study.frames.map(frame => not frame.fallen.has(index))
+  @until_gone(stands, artwork.mast(ship.masts[index], ship.hull.deck, @camera))
+}
+
+// Until its mast falls, a wreck waits unseen where it will first appear.
+fn Stage.wreck(self, wreck: Wreck) -> Html {
+  ship = @study.scene.ship
+  poses = List.filled(wreck.first_frame, wreck.poses[0]) + wreck.poses
+  has_fallen = @study.frames.map(frame => frame.fallen.has(wreck.mast))
+  drawing = artwork.fallen_mast(ship.masts[wreck.mast], ship.hull.deck, @camera)
+  @reel.showing(has_fallen, @posed(poses, drawing))
 }
 
 // A broken rail hangs over the side.

@@ -1,7 +1,8 @@
-import ./cinema { watch }
+import ./cinema { Shot, watch }
 import ./player { Picture }
 import ./samples { Rough, Shape, barge_directed, radio_ship_in }
 import ./scene { Scene }
+import ./ship { Mast }
 
 test "the wide shot has the top of the mast, and the keel, in every frame" {
   study = radio_ship_in(each(0.0, 4.0, 15.0))
@@ -310,6 +311,56 @@ test "the mast and the weights are drawn where they weigh" {
     expect (block.middle() - point(weight.x, weight.y)).length() < 0.01
     expect block.width().is_near(weight.width, 0.01) and block.height().is_near(weight.height, 0.01)
   }
+}
+
+// Returns the foot and the tip of the one mast in a shot.
+fn mast_ends(shot: Shot) -> (Point, Point) {
+  expect shot.mast_legs.size == 24 * 6
+  top = shot.mast_legs.last_items(6)
+  (shot.mast_legs[0].mix(shot.mast_legs[2], 0.5), top[1].mix(top[3], 0.5))
+}
+
+test "just after its cue, a mast loses its stays and light, topples in view, and sinks" {
+  set_time_limit(120s)
+  side = each(Side.all)
+  var scene = barge_directed("\{\"at\": 5, \"mast\": 1, \"falls\": \"{side.name}\"}", 4.0)
+  scene.ship.masts = [Mast { tonnes: 5, height: 40.0, x: 2.0 }]
+  study = Study(Scene { ..scene, seconds: 30 })
+  screens = watch(study)
+  for index, screen in screens {
+    for shot in screen.shots {
+      expect (shot.stays, shot.lights) == if index <= 120 { (4, 1) } else { (0, 0) }
+      (foot, tip) = mast_ends(shot)
+      expect (tip - foot).length().is_near(40.0, 0.01)
+      if index <= 210 {
+        expect (shot.on_deck(foot) - point(7.0, 0.0)).length() < 0.01
+      }
+
+      if index <= 121 {
+        expect (shot.on_deck(tip) - point(7.0, 40.0)).length() < 0.02
+      }
+
+      if index == 210 { expect side.sign * (shot.on_deck(tip).x - 7.0) > 35.0 }
+    }
+
+    wide = screen.shots[0]
+    (foot, tip) = mast_ends(wide)
+    for end in [foot, tip] {
+      if end.y > study.sea.height(end.x, F64(index) / 24.0) {
+        expect wide.view.left < end.x < wide.view.right and end.y < wide.view.top
+      }
+    }
+  }
+
+  expect screens[720].shots[0].mast_legs.all(at => at.y < -20.0)
+}
+
+test "when one mast falls, the other keeps its stays and light" {
+  scene = barge_directed(`{"at": 0, "mast": 2, "falls": "left"}`)
+  shots = watch(Study(Scene { ..scene, seconds: 1 })).map(screen => screen.shots[0])
+  expect (shots[0].stays, shots[0].lights, shots[1].stays, shots[1].lights) == (8, 2, 4, 1)
+  expect shots[24].mast_legs.last_items(24 * 6)
+    .all(at => shots[24].on_deck(at).x.is_near(3.0, 0.31))
 }
 
 test "no buoyancy is marked on a hull that's clear of the water" {
