@@ -1,7 +1,7 @@
 // What's written over the film: warnings, the count of crates, and a timeline of the log.
 import markup
 import ./animation { Reel }
-import ./geometry { point }
+import ./geometry { Point, point }
 import ./hull { Side }
 import ./logbook
 import ./rest { is_capsized }
@@ -11,6 +11,7 @@ import ./voyage { frames_per_second }
 
 const alarm = "#ff5140"
 const crate_color = "#f3dc9c"
+const cue_color = "#7fd6a4"
 const pale = "#dfe8ee"
 const dim = "#8fa1af"
 
@@ -69,6 +70,8 @@ fn timeline(study: Study, reel: Reel, top: F64) -> Html {
       drawing.add("<rect x='{x}' y='{top}' width='{length}' height='16' fill='{alarm}'/>\n")
     } else if entry.event is :lost(_) {
       drawing.add(svg.dot(point(x, top - 6.0), 4.5, crate_color))
+    } else if entry.event is :cue(_) {
+      drawing.add(cue_mark(point(x, top + 16.0)))
     }
   }
 
@@ -86,7 +89,18 @@ fn timeline(study: Study, reel: Reel, top: F64) -> Html {
     drawing.add(svg.text(point(x + 10.0, baseline), words, 14, dim))
   }
 
+  if not study.scene.cues.is_empty() {
+    drawing.add(cue_mark(point(timeline_left + 95.0, baseline - 9.0)))
+    drawing.add(svg.text(point(timeline_left + 105.0, baseline), "cue", 14, dim))
+  }
+
   playhead: Html = "<path d='M0 -4V20' stroke='#fff' stroke-width='2'/>"
   drawing.add(reel.moving([point(timeline_left, top), point(timeline_right, top)], playhead))
   drawing
+}
+
+// A small arrowhead that points up. It stands under the timeline, where no water can cover it.
+fn cue_mark(tip: Point) -> Html {
+  corners = [tip, tip + point(5.0, 8.0), tip + point(-5.0, 8.0)]
+  "<path d='{svg.line(corners)}Z' fill='{cue_color}'/>\n"
 }

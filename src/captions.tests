@@ -55,3 +55,20 @@ test "no bar runs past the ends of the timeline" {
     expect timeline_left <= bar.points[0].x and bar.points[1].x < timeline_right + 0.11
   }
 }
+
+test "the playhead passes a mark at each cue, and a film without cues has no key for them" {
+  study = Study(samples.barge_directed(`
+    {"at": 0, "swell": 2}, {"at": 30, "crest": 3},
+    {"at": 41.5, "lashing": "records"}, {"at": 59.9, "mast": 1, "falls": "left"}
+    `))
+  picture = Picture(svg.document("", timeline(study, Reel { seconds: 60 }, 100.0)))
+  tips = picture.marks().filter(mark => mark.paint.fill == cue_color).map(mark => mark.points[0])
+  expect tips.count(tip => tip.y == 116.0) == 4
+  for index, time in [0.0, 30.0, 41.5, 1438.0 / 24.0] {
+    marks = picture.marks(time)
+    expect tips[index].x.is_near(marks[marks.size - 1].points[0].x, 0.06)
+  }
+
+  expect picture.marks().any(mark => mark.words == "cue")
+  expect not timeline(radio_ship_in(0.0), reel, 0.0).text().contains(cue_color)
+}
