@@ -1,7 +1,9 @@
 import ./cinema { Shot, watch }
+import ./cue { Cue }
 import ./player { Picture }
 import ./samples { Rough, Shape, barge_directed, radio_ship_in }
 import ./scene { Scene }
+import ./sea { Swell }
 import ./ship { Mast }
 
 test "the wide shot has the top of the mast, and the keel, in every frame" {
@@ -189,6 +191,29 @@ test "all across the close-up, the sea is within a pixel of the one that floats 
   set_time_limit(120s)
   study = laden_boat(each(1.0, 4.0, 20.0), each(3.0, 60.0), each(3.0, 9.0, 14.0), seconds: 16)
   for index, screen in watch(study) {
+    shot = screen.shots[1]
+    for twentieth in 1..20 {
+      x = shot.view.left + shot.view.width() * F64(twentieth) / 20.0
+      real = study.sea.height(x, F64(index) / 24.0)
+      expect shot.sea_level(x).is_near(real, shot.view.width() / 600.0)
+    }
+  }
+}
+
+test "both shots follow her over cued waves that rise from a calm, and draw them as finely" {
+  set_time_limit(120s)
+  calm = laden_boat(each(1.0, 4.0), 60.0, 9.0, seconds: 30).scene
+  cue = each(
+    Cue { frame: 0, action: :swell(17.0, 9.0) },
+    Cue { frame: 18 * 24, action: :crest(9.0) },
+  )
+  study = Study(Scene { ..calm, swell: Swell { ..calm.swell, height: 0.0 }, cues: [cue] })
+  for index, screen in watch(study) {
+    for shot in screen.shots {
+      expect shot.hull.all(at => shot.view.left < at.x < shot.view.right)
+      expect shot.hull.all(at => shot.view.bottom < at.y < shot.view.top)
+    }
+
     shot = screen.shots[1]
     for twentieth in 1..20 {
       x = shot.view.left + shot.view.width() * F64(twentieth) / 20.0

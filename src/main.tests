@@ -422,3 +422,67 @@ test "a mast that's cued to fall still makes her too heavy" with scenarios {
     `)
   with_scene(scene, () => { expect run_command("scene.json out").exit_code == 1 })
 }
+
+test "big waves that are short beside a platform are logged, and don't move her" with scenarios {
+  scene = `
+    {
+      "name": "Platform",
+      "hull": {"outline": "M 0 0 H 10 V 6 H 0 Z", "beam": 100, "length": 100, "tonnes": 205000},
+      "weights": [{"name": "ballast", "tonnes": 102500, "y": 10}],
+      "swell": {"height": 0, "period": 2},
+      "seconds": 12,
+      "cues": [{"at": 8, "crest": 0.25}, {"at": 4, "crest": 0.44}]
+    }
+    `
+  stdout = """
+    Platform
+
+    At rest
+      Weight        307500.000 t
+      Displaces     307500.000 t (within 0.01%)
+      Draft         30.00 m
+      Floats        upright
+      Roll period   16.5 s
+
+    Righting
+      To the left   strongest at 47°, with an arm of 16.05 m; capsizes past 110°
+      To the right  strongest at 47°, with an arm of 16.05 m; capsizes past 110°
+
+    In 12 s at sea, with seed 1
+      Rolls         0.0° to the left and 0.0° to the right
+      Heaves        0.00 m
+      Crates        0 aboard, 0 overboard
+
+    Log
+         4.00 s     A big wave, with its crest at 0.44 m
+         8.00 s     A big wave, with its crest at 0.25 m
+
+    """
+  with_scene(scene, () => {
+    expect run_command("scene.json out") == CommandResult { stdout }
+  })
+}
+
+test "a bad cue makes a bad scene, and is named with its fault" with scenarios {
+  (cues, message) = each(
+    (
+      `{"at": 15.9, "crest": 3}`,
+      `"cues[0]", at 15.9 s: a crest must be two periods, 16 s, after the start`,
+    ),
+    (`{"at": 1, "lashing": "tea"}`, `"cues[0]", at 1 s: the crate "tea" isn't lashed`),
+    (
+      `{"at": 1, "swell": 14.2}, {"at": 20, "crest": 7.2}`,
+      `"cues[1]", at 20 s: at this period, a crest over 7.13 metres would break`,
+    ),
+  )
+  fields = `
+    "crates": [{"name": "tea", "tonnes": 0.001, "x": 0, "size": 1, "slips_at": 15}],
+    "swell": {"height": 0, "period": 8},
+    "seconds": 30,
+    `
+  with_scene(ballasted("{fields} \"cues\": [{cues}]"), () => {
+    stderr = "heavy-seas: scene.json: {message}\n"
+    expect run_command("scene.json out") == CommandResult { exit_code: 2, stderr }
+    expect read_file("out/film.svg") is none
+  })
+}
