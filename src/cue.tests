@@ -1,3 +1,4 @@
+import ./rest
 import ./samples { barge_directed }
 import ./scene { Scene }
 import ./sea { Sea }
@@ -96,4 +97,18 @@ test "water from a big wave is flagged just where the deck's edge is under it" {
   }
 
   expect study.frames.any(frame => not frame.awash.is_empty()) and study.heave() > 10.0
+}
+
+const directed_storm: [u8] = embed "../scenes/directed-storm.json"
+
+test "the sample starts gently, takes the big wave aboard, and loses her generator and her mast" {
+  study = Study(Scene.read(directed_storm))
+  for frame in study.frames[..10 * 24] {
+    expect frame.awash.is_empty() and frame.pose.angle.abs().to_degrees() < 8.0
+  }
+
+  expect not study.frames[30 * 24].awash.is_empty()
+  ending = study.last_frame()
+  expect ending.cargo.items.any(item => item.crate.name == "generator" and not item.is_aboard())
+  expect ending.fallen == [0] and not study.frames.any(frame => rest.is_capsized(frame.pose))
 }

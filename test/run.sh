@@ -29,6 +29,11 @@ expect_pictures over
 grep -q 'She capsizes' report
 grep -q 'records: aboard, lashed' report
 
+"$PROGRAM" "$scenes/directed-storm.json" directed > report
+expect_pictures directed
+grep -q 'generator: overboard' report
+grep -q '33.00 s     Mast 1 falls to the left' report
+
 sed 's/"tonnes": 900/"tonnes": 2900/' "$scenes/radio-ship.json" > sunk.json
 code=0
 "$PROGRAM" sunk.json sunk 2> error || code=$?
@@ -41,3 +46,14 @@ sed 's/"seconds": 45/"seconds": 3600/' "$scenes/radio-ship.json" > hour.json
 "$PROGRAM" hour.json hour > report
 expect_pictures hour
 grep -q 'generator: aboard, lashed' report
+
+# So is this, with a swell cue in every frame, and as many big waves as will fit.
+awk '{ sub(/"seconds": 55/, "\"seconds\": 3600"); print }
+  /"cues"/ {
+    for (frame = 0; frame < 86400; frame++) printf "{\"at\": %f, \"swell\": %d},\n", frame / 24, frame / 5000
+    for (at = 48; at < 3600; at += 18) printf "{\"at\": %d, \"crest\": 9},\n", at
+  }' "$scenes/directed-storm.json" > cued-hour.json
+"$PROGRAM" cued-hour.json hour > report
+expect_pictures hour
+[ "$(grep -c 'The swell heads for' report)" = 86401 ]
+[ "$(grep -c 'A big wave' report)" = 199 ]
