@@ -1,7 +1,7 @@
 # Notes
 
 ## Open questions
-None.
+- Rules 10 and 11 clash when a heavy mast falls from a nearly full ship. One that never had it, lying that deep, would be raised in a single jump. For now she doesn't jump: the height that she's raised to takes 2 s after any mast's fall to become the lighter ship's. All else changes at once. Is that the right way round?
 
 ## Rules that must always hold
 1. At rest, the hull displaces its own weight, with all that it carries, to within 0.01%.
@@ -35,7 +35,6 @@ None.
 - "Capsizes past" is the heel beyond which nothing stops her short of 90°, so falling into a loll doesn't count. It's given even for a ship that would roll on round and come up again. It's read from whole degrees, so a range of stability that's narrower than one can be missed.
 - A ship whose beam and depth are within a sixth of the swell's wavelength rises and falls with the mean height of the sea about her. A larger one follows it less, and from a third of the wavelength only the water's flow and her buoyancy move her.
 - A ship within that sixth is raised if less than half of her reserve buoyancy is out of the water, and always keeps a corner dry, even when she has capsized. In the steepest seas that can show as a jolt, as it can when a nearly full ship loses a very heavy crate. A larger ship is held up less, or not at all, so a wave can bury her.
-- So that she doesn't jump when a mast falls, the height that she's raised to takes 2 s to become that of the lighter ship.
 - The ship is anchored, so she sways with the waves but doesn't drift away. After losing a crate or a mast, she eases over to where she'd have lain without it.
 - A sliding crate can knock a row of loose ones along, whatever their slip angles, and the blow goes through them to the rail. One that only leans on a row moves it once the tilt overcomes their friction together. A lashed one stops them dead.
 - A rail also gives way if a crate presses on it past 45° of tilt, and it stays broken.

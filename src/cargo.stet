@@ -54,11 +54,20 @@ pub spec fn same_aboard(one: [Item], other: [Item]) -> Bool {
   follows(one, other) and follows(other, one)
 }
 
+// Whether the same lashings have parted in both.
+pub spec fn same_lashings(one: [Item], other: [Item]) -> Bool {
+  one.size == other.size and every i in 0..one.size { one[i].has_parted == other[i].has_parted }
+}
+
 pub type StowingProblem = off_deck(Text) | overlap(Text, Text)
 
 pub fn Cargo.new(crates: [Crate], deck: Deck, rail_holds: RailStrength) -> Cargo {
   claim if succeeds {
     result.aboard_count() == crates.size and result.overboard_count() == 0
+  }
+
+  claim if succeeds {
+    every item in result.items { not item.has_parted }
   }
 
   claim if succeeds {
@@ -154,9 +163,11 @@ pub fn Cargo.part_lashing(edit self, name: Str) {
 
 // Moves every loose or lost crate by one step.
 pub fn Cargo.step(edit self, ship: Movement, sea: Sea, time: F64) {
-  claim every i, item in @items { item.has_parted == (old @items)[i].has_parted }
+  claim same_lashings(old @items, @items)
 
   for index in 0..@items.size {
+    invariant follows(old @items, @items) and same_lashings(old @items, @items)
+
     crate = @items[index].crate
     if @items[index].is_lashed() { continue }
     place: Place = match @items[index].place {
@@ -170,6 +181,8 @@ pub fn Cargo.step(edit self, ship: Movement, sea: Sea, time: F64) {
 
 // Returns where a loose crate is after one step. It may knock others along, or break a rail.
 fn Cargo.slide(edit self, index: Size, x: F64, old_speed: F64, ship: Movement) -> Place {
+  claim same_lashings(old @items, @items)
+
   crate = copy @items[index].crate
   tilt = geometry.within_half_turn(ship.pose.angle)
   if tilt.abs() > pi / 2.0 { return :overboard(@launched(crate, x, old_speed, ship)) }
@@ -225,6 +238,8 @@ fn Cargo.rail_can_take(self, speed: F64, tilt: F64) -> Bool {
 // Returns a crate's speed after it meets the next one toward this side. That one, and the row of
 // crates that it would reach in this step, take up the blow together and go on at the same speed.
 fn Cargo.shove(edit self, index: Size, old_speed: F64, speed: F64, side: Side, tilt: F64) -> F64 {
+  claim same_lashings(old @items, @items)
+
   var shared = speed, kilograms = @items[index].crate.tonnes.units
   var grip = @items[index].crate.spare_grip(tilt)
   var row = List<Int>(), at = next_toward(index, side)

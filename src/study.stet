@@ -1,5 +1,6 @@
 // All that's worked out about a scene. The report and the pictures only present it.
 import ./cargo { follows }
+import ./cue { falls_before }
 import ./geometry { Bounds, Pose }
 import ./hull { Hull, Side }
 import ./mass { Loading }
@@ -7,7 +8,7 @@ import ./rest { is_capsized }
 import ./scene { Scene }
 import ./sea { Sea }
 import ./stability { Curve }
-import ./voyage { Frame, Setting, is_under }
+import ./voyage { Frame, Setting, is_under, lashings_hold }
 import ./wreck { Wreck }
 
 pub data Study {
@@ -59,6 +60,26 @@ pub fn Study.new(scene: Scene) -> Study {
     }
   }
 
+  // A lashed crate is on deck where it was put, until a cue of the scene's names it.
+  claim if succeeds {
+    every i, frame in result.frames { lashings_hold(scene.cargo, frame.cargo, scene.cues, i) }
+  }
+
+  // Just the masts that the scene's cues have brought down are fallen, and none ever comes back.
+  claim if succeeds {
+    every i, frame in result.frames {
+      every mast: Size { frame.fallen.has(mast) == falls_before(scene.cues, mast, i) }
+    }
+  }
+
+  claim if succeeds {
+    every i in 1..result.frames.size {
+      every mast: Size {
+        if result.frames[i - 1].fallen.has(mast) { result.frames[i].fallen.has(mast) }
+      }
+    }
+  }
+
   // Each frame is loaded with the scene's own ship, less its fallen masts, and with that frame's
   // cargo.
   claim if succeeds {
@@ -83,6 +104,10 @@ pub fn Study.new(scene: Scene) -> Study {
   setting = Setting { ship: scene.ship, roll_damping: scene.roll_damping, sea, cues }
   dynamics = setting.dynamics(scene.cargo, fixed)
   frames = voyage.sail(setting, rest.starting_pose(hull, loading), scene.cargo, scene.seconds)
+  prove every i, frame in frames { lashings_hold(scene.cargo, frame.cargo, scene.cues, i) } by {
+    voyage.only_a_cue_frees_a_crate(scene.cargo, frame.cargo, setting.cues, scene.cues, i)
+  }
+
   ending = frames[frames.size - 1].loading
   Study {
     scene,

@@ -41,6 +41,60 @@ pub fn Setting.dynamics(self, cargo: Cargo, fixed: [Part]) -> Dynamics {
   Dynamics(@ship.hull, loading, rest.starting_pose(@ship.hull, loading), @roll_damping)
 }
 
+// Parts the lashings that are cued for the frame with this index.
+fn Setting.part_lashings(self, edit cargo: Cargo, index: Int) {
+  claim same_aboard(old cargo.items, cargo.items)
+  claim every j, item in cargo.items {
+    item.has_parted == ((old cargo.items)[j].has_parted or parts_at(@cues, item.crate.name, index))
+  }
+
+  for at, cue in @cues {
+    invariant same_aboard(old cargo.items, cargo.items)
+    invariant every j, item in cargo.items {
+      item.has_parted
+        == ((old cargo.items)[j].has_parted or parts_at(@cues[..at], item.crate.name, index))
+    }
+
+    if cue.frame == index and cue.action is :lashing(name) { cargo.part_lashing(name) }
+  }
+}
+
+spec fn parts_at(cues: [Cue], name: Text, index: Int) -> Bool {
+  any cue in cues {
+    cue.frame == index and cue.action is :lashing(named) and named == name
+  }
+}
+
+// Whether the lashings that have parted since she set out are just those cued before this frame.
+spec fn has_parted_on_cue(stowed: Cargo, cargo: Cargo, cues: [Cue], index: Int) -> Bool {
+  cargo.items.size == stowed.items.size and every j, item in stowed.items {
+    cargo.items[j].has_parted == (item.has_parted or parts_before(cues, item.crate.name, index))
+  }
+}
+
+// Whether each crate that was lashed is still on deck where it was put, unless one of these cues
+// has named it before this frame.
+pub spec fn lashings_hold(stowed: Cargo, cargo: Cargo, cues: [Cue], index: Int) -> Bool {
+  cargo.items.size == stowed.items.size and every j, item in stowed.items {
+    not item.crate.lashed
+      or item.has_parted
+      or parts_before(cues, item.crate.name, index)
+      or (cargo.items[j].place is :on_deck(x, _) and identical(x, item.crate.x))
+  }
+}
+
+pub proof fn only_a_cue_frees_a_crate(
+  stowed: Cargo,
+  cargo: Cargo,
+  some_cues: [Cue],
+  cues: [Cue],
+  index: Int,
+) {
+  require follows(stowed.items, cargo.items), has_parted_on_cue(stowed, cargo, some_cues, index)
+  require identical(some_cues, cues.filter(cue => cue.acts_on_ship()))
+  claim lashings_hold(stowed, cargo, cues, index)
+}
+
 // Returns the masts that have fallen by the frame with this index.
 fn Setting.fallen_by(self, index: Int) -> List<Size> {
   claim every mast: Size { result.has(mast) == falls_before(@cues, mast, index) }
@@ -77,12 +131,7 @@ pub fn sail(setting: Setting, start: Pose, stowed: Cargo, seconds: Seconds) -> L
   claim every i in 1..result.size { follows(result[i - 1].cargo.items, result[i].cargo.items) }
 
   // A lashing parts just after the frame of its own cue, and at no other time.
-  claim every i, frame in result {
-    every j, item in frame.cargo.items {
-      item.has_parted
-        == (stowed.items[j].has_parted or parts_before(setting.cues, item.crate.name, i))
-    }
-  }
+  claim every i, frame in result { has_parted_on_cue(stowed, frame.cargo, setting.cues, i) }
 
   // A mast stands until the frame of its own cue, and is gone from every frame after it.
   claim every i, frame in result {
@@ -123,6 +172,17 @@ pub fn sail(setting: Setting, start: Pose, stowed: Cargo, seconds: Seconds) -> L
       and same_aboard(then.items, now.items)
   }
 
+  // The loading and the response are both those of a ship that never had the masts that have fallen
+  // by the step's own time.
+  claim before Dynamics.step(_, _, _, _, time, _) {
+    last Setting.fallen_by(_, next) returned gone
+      and (any step in (next - 1) * 5..next * 5 { identical(time, F64(step) * step_seconds) })
+      and last Cargo.loading(_, parts) returned _
+      and last Setting.dynamics(_, _, same_parts) returned _
+      and identical(parts, setting.ship.without(gone).fixed_parts())
+      and identical(parts, same_parts)
+  }
+
   var ship = Movement { pose: start }, cargo = copy stowed
   var fallen = setting.fallen_by(0)
   var fixed = setting.ship.without(fallen).fixed_parts()
@@ -130,8 +190,9 @@ pub fn sail(setting: Setting, start: Pose, stowed: Cargo, seconds: Seconds) -> L
   var frames: List<Frame> = [setting.frame(0, start, cargo, fallen, fixed, dynamics)]
   for index in 0..seconds * frames_per_second {
     invariant follows(stowed.items, cargo.items)
-    invariant last Setting.dynamics(_, then, _) returned latest
+    invariant last Setting.dynamics(_, then, parts) returned latest
       and identical(dynamics, latest)
+      and identical(parts, fixed)
       and same_aboard(then.items, cargo.items)
     invariant every frame in frames { follows(stowed.items, frame.cargo.items) }
     invariant frames.size > 0 and identical(frames[frames.size - 1].cargo, cargo)
@@ -139,10 +200,12 @@ pub fn sail(setting: Setting, start: Pose, stowed: Cargo, seconds: Seconds) -> L
       follows(frames[i - 1].cargo.items, frames[i].cargo.items)
     }
 
-    for cue in setting.cues {
-      if cue.frame == index and cue.action is :lashing(name) { cargo.part_lashing(name) }
-    }
+    invariant identical(fixed, setting.ship.without(fallen).fixed_parts())
+    invariant has_parted_on_cue(stowed, cargo, setting.cues, index)
+    invariant frames.size == index + 1
+    invariant every i, frame in frames { has_parted_on_cue(stowed, frame.cargo, setting.cues, i) }
 
+    setting.part_lashings(edit cargo, index)
     now_fallen = setting.fallen_by(index + 1)
     if now_fallen != fallen {
       fallen = now_fallen
@@ -152,8 +215,10 @@ pub fn sail(setting: Setting, start: Pose, stowed: Cargo, seconds: Seconds) -> L
 
     for step in index * steps_per_frame..(index + 1) * steps_per_frame {
       invariant follows(frames[frames.size - 1].cargo.items, cargo.items)
-      invariant last Setting.dynamics(_, then, _) returned latest
+      invariant has_parted_on_cue(stowed, cargo, setting.cues, index + 1)
+      invariant last Setting.dynamics(_, then, parts) returned latest
         and identical(dynamics, latest)
+        and identical(parts, fixed)
         and same_aboard(then.items, cargo.items)
 
       time = F64(step) * step_seconds
