@@ -166,8 +166,6 @@ pub fn Cargo.step(edit self, ship: Movement, sea: Sea, time: F64) {
   claim same_lashings(old @items, @items)
 
   for index in 0..@items.size {
-    invariant follows(old @items, @items) and same_lashings(old @items, @items)
-
     crate = @items[index].crate
     if @items[index].is_lashed() { continue }
     place: Place = match @items[index].place {

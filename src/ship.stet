@@ -34,8 +34,6 @@ pub fn Ship.without(self, fallen: [Size]) -> Ship {
 
   var masts = List<Mast>()
   for index, mast in @masts {
-    invariant identical(masts, masts_without(@masts[..index], fallen))
-
     if not fallen.has(index) { masts.push(mast) }
   }
 

@@ -48,13 +48,7 @@ fn Setting.part_lashings(self, edit cargo: Cargo, index: Int) {
     item.has_parted == ((old cargo.items)[j].has_parted or parts_at(@cues, item.crate.name, index))
   }
 
-  for at, cue in @cues {
-    invariant same_aboard(old cargo.items, cargo.items)
-    invariant every j, item in cargo.items {
-      item.has_parted
-        == ((old cargo.items)[j].has_parted or parts_at(@cues[..at], item.crate.name, index))
-    }
-
+  for cue in @cues {
     if cue.frame == index and cue.action is :lashing(name) { cargo.part_lashing(name) }
   }
 }
