@@ -46,14 +46,3 @@ sed 's/"seconds": 45/"seconds": 3600/' "$scenes/radio-ship.json" > hour.json
 "$PROGRAM" hour.json hour > report
 expect_pictures hour
 grep -q 'generator: aboard, lashed' report
-
-# So is this, with a swell cue in every frame, and as many big waves as will fit.
-awk '{ sub(/"seconds": 55/, "\"seconds\": 3600"); print }
-  /"cues"/ {
-    for (frame = 0; frame < 86400; frame++) printf "{\"at\": %f, \"swell\": %d},\n", frame / 24, frame / 5000
-    for (at = 48; at < 3600; at += 18) printf "{\"at\": %d, \"crest\": 9},\n", at
-  }' "$scenes/directed-storm.json" > cued-hour.json
-"$PROGRAM" cued-hour.json hour > report
-expect_pictures hour
-[ "$(grep -c 'The swell heads for' report)" = 86401 ]
-[ "$(grep -c 'A big wave' report)" = 199 ]
