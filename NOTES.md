@@ -1,7 +1,7 @@
 # Notes
 
 ## Open questions
-- Rules 10 and 11 clash when a heavy mast falls from a nearly full ship. One that never had it, lying that deep, would be raised in a single jump. For now she doesn't jump: the height that she's raised to takes 2 s after any mast's fall to become the lighter ship's. All else changes at once. Is that the right way round?
+None.
 
 ## Rules that must always hold
 1. At rest, the hull displaces its own weight, with all that it carries, to within 0.01%.
@@ -13,7 +13,7 @@
 7. The same scene and seed always give the same film.
 8. An ordinary ship, as README.md defines her, is never wholly under the sea unless she has capsized. That goes for cued waves too.
 9. A cue changes nothing before it begins. Until then the sea, the ship and the crates move exactly as they would without it, though the cameras may frame them differently.
-10. Once a mast has fallen, it never comes back, and she moves like a ship that never had it.
+10. Once a mast has fallen, it never comes back, and she moves like a ship that never had it. So that she doesn't jump, the least height that she's held up to takes 2 s to become the lighter ship's. All else changes at once.
 11. Neither the sea nor the ship jumps as a cue begins or ends.
 
 ## Other rules that a user would notice
