@@ -1,5 +1,5 @@
 import ./rest
-import ./samples { barge_directed }
+import ./samples { barge_directed, directed_storm }
 import ./scene { Scene }
 import ./sea { Sea }
 import ./study { Study }
@@ -99,10 +99,8 @@ test "water from a big wave is flagged just where the deck's edge is under it" {
   expect study.frames.any(frame => not frame.awash.is_empty()) and study.heave() > 10.0
 }
 
-const directed_storm: [u8] = embed "../scenes/directed-storm.json"
-
 test "the sample starts gently, takes the big wave aboard, and loses her generator and her mast" {
-  study = Study(Scene.read(directed_storm))
+  study = Study(Scene.read(directed_storm()))
   for frame in study.frames[..10 * 24] {
     expect frame.awash.is_empty() and frame.pose.angle.abs().to_degrees() < 8.0
   }

@@ -15,6 +15,13 @@ pub fn radio_ship_in(height: F64, seed: Int = 1964) -> Study {
   Study(Scene { ..scene, seconds: 30, swell: Swell { ..scene.swell, height, seed } })
 }
 
+const storm_with_cues: Str = embed "../scenes/directed-storm.json"
+
+// Returns the sample of a directed storm, with her mast's cue at this many seconds.
+pub fn directed_storm(mast_at: Int = 33) -> Text {
+  storm_with_cues.replace(`"at": 33`, "\"at\": {mast_at}")
+}
+
 const top_heavy: [u8] = embed "../scenes/top-heavy.json"
 
 // A boat that's a fifth as wide as the others, in a short sea. She loses a crate over each side.

@@ -1,5 +1,6 @@
 import ./geometry { Point }
-import ./samples { barge_directed }
+import ./samples { barge_directed, directed_storm }
+import ./scene { Scene }
 import ./study { Study }
 
 // The barge's second mast, which stands at x = 2, falls just after frame 300.
@@ -46,4 +47,12 @@ fn top_speed(path: [Point]) -> F64 {
 test "a mast may still be falling as the film ends" {
   study = Study(barge_directed(`{"at": 59.96, "mast": 1, "falls": "left"}`))
   expect study.wrecks[0].poses.size == 2
+}
+
+test "the sample's mast goes on down as she rolls back from under it" {
+  study = Study(Scene.read(directed_storm(mast_at: each(34, 33))))
+  leans = study.wrecks[0].poses.map(pose => pose.angle.to_degrees())
+  expect leans[24] > leans[12] + 3.0
+  expect leans[48] > leans[24] + 10.0
+  expect leans[72] > leans[48] + 10.0
 }
