@@ -11,8 +11,12 @@ pub const radio_ship: [u8] = embed "../scenes/radio-ship.json"
 
 // Sails the sample scene for 30 s, in waves of this height.
 pub fn radio_ship_in(height: F64, seed: Int = 1964) -> Study {
+  Study(radio_ship_scene(height, seed))
+}
+
+fn radio_ship_scene(height: F64, seed: Int) -> Scene {
   scene = Scene.read(radio_ship)
-  Study(Scene { ..scene, seconds: 30, swell: Swell { ..scene.swell, height, seed } })
+  Scene { ..scene, seconds: 30, swell: Swell { ..scene.swell, height, seed } }
 }
 
 const storm_with_cues: Str = embed "../scenes/directed-storm.json"
@@ -43,13 +47,15 @@ const dinghy = `
 // Voyages in which water comes aboard and crates are lost.
 pub type Rough = storm | capsize | small_boat
 
-pub fn Rough.study(self) -> Study {
+pub fn Rough.scene(self) -> Scene {
   match self {
-    :storm => radio_ship_in(10.0)
-    :capsize => Study(Scene { ..Scene.read(top_heavy), seconds: 40 })
-    :small_boat => Study(Scene.read(dinghy))
+    :storm => radio_ship_scene(10.0, 1964)
+    :capsize => Scene { ..Scene.read(top_heavy), seconds: 40 }
+    :small_boat => Scene.read(dinghy)
   }
 }
+
+pub fn Rough.study(self) -> Study { Study(@scene()) }
 
 // Reads a minute of a ballasted barge in a swell of 8 s, with these cues.
 pub fn barge_directed(cues: Str, height: F64 = 0.0) -> Scene {

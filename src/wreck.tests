@@ -1,5 +1,7 @@
+import ./cue { Cue }
+import ./falls { Ends, calm_seconds, expect_a_believable_fall }
 import ./geometry { Point }
-import ./samples { barge_directed, directed_storm }
+import ./samples { Rough, barge_directed, directed_storm }
 import ./scene { Scene }
 import ./study { Study }
 
@@ -55,4 +57,67 @@ test "the sample's mast goes on down as she rolls back from under it" {
   expect leans[24] > leans[12] + 3.0
   expect leans[48] > leans[24] + 10.0
   expect leans[72] > leans[48] + 10.0
+}
+
+// Returns where a mast is in every frame, standing or fallen.
+fn path_of(study: Study, wreck: Wreck) -> List<Ends> {
+  mast = study.scene.ship.masts[wreck.mast]
+  foot = point(mast.x, study.scene.ship.hull.deck.height)
+  standing = study.frames[..=wreck.first_frame].map(frame => Pose {
+    ..frame.pose,
+    origin: frame.pose.place(foot),
+  })
+
+  (standing + wreck.poses[1..]).map(pose => Ends {
+    foot: pose.origin,
+    tip: pose.place(point(0.0, mast.height)),
+  })
+}
+
+type Tenths = u8 where it <= 10
+type When = u16 where it < 40 * 24
+
+// Each step makes a mast about a quarter taller, from 0.1 m to 1,000 m.
+type HeightStep = u8 where it <= 40
+
+type Felling { frame: When, side: Side, height: HeightStep, along_deck: Tenths }
+
+test "any mast falls believably, whenever it's cued and however she rolls" (
+  ship: Rough,
+  below_breaking: Tenths,
+  seed: Int,
+  fellings: [Felling; 8],
+) {
+  set_time_limit(120s)
+  var scene = Scene { ..ship.scene(), seconds: 110 }
+  scene.swell.height = scene.swell.breaking_height() * (1.0 - F64(below_breaking) / 10.0)
+  scene.swell.seed = seed
+  deck = scene.ship.hull.deck
+  for felling in fellings.sorted_by(felling => felling.frame) {
+    scene.cues.push(Cue {
+      frame: felling.frame,
+      action: :mast(scene.ship.masts.size, felling.side),
+    })
+
+    scene.ship.masts.push(Mast {
+      tonnes: 0.001,
+      height: 10.0.pow(F64(felling.height) / 10.0) / 10.0,
+      x: deck.left + (deck.right - deck.left) * F64(felling.along_deck) / 10.0,
+    })
+  }
+
+  study = Study(scene)
+  for index, cue in scene.cues {
+    expect_a_believable_fall(study, cue, path_of(study, study.wrecks[index]))
+  }
+}
+
+test "in a calm, a mast takes as long to lie level as a pole would" {
+  (side, height) = (each(Side.all), each(0.1, 4.0, 36.0, 1000.0))
+  var scene = barge_directed("\{\"at\": 0, \"mast\": 1, \"falls\": \"{side.name}\"}")
+  scene.ship.masts = [Mast { tonnes: 0.001, height }]
+  study = Study(scene)
+  level = path_of(study, study.wrecks[0]).find_where(ends => ends.lean(side) >= pi / 2.0)
+    else panic("it falls")
+  expect (F64(level) / 24.0).is_near(calm_seconds(height), 0.25)
 }
