@@ -14,8 +14,10 @@ pub fn Ends.lean(self, side: Side) -> F64 {
 }
 
 pub fn Ends.is_under(self, study: Study, index: Size) -> Bool {
-  List.filled_by(21, twentieth => @tip.mix(@foot, F64(twentieth) / 20.0))
-    .all(at => at.y < study.sea.height(at.x, F64(index) / 24.0))
+  every twentieth in 0..=20 {
+    at = @tip.mix(@foot, F64(twentieth) / 20.0)
+    at.y < study.sea.height(at.x, F64(index) / 24.0)
+  }
 }
 
 // Returns how long a mast takes to lie level, on an upright ship in a calm.
@@ -31,7 +33,8 @@ pub fn expect_a_believable_fall(study: Study, cue: Cue, path: [Ends]) {
     expect_to_topple(study, cue.frame, side, mast.height, feet, path)
   }
 
-  expect_no_jump(cue.frame, feet, path)
+  backswing = max(-turn_into(cue.frame, side, path), 0.0) * mast.height
+  expect_no_jump(cue.frame, backswing, feet, path)
 
   last = path.size - 1
   expect path[last].is_under(study, last)
@@ -44,7 +47,7 @@ fn expect_to_topple(study: Study, cue: Size, side: Side, height: F64, feet: [Poi
 
   // Its first turn is hers, plus what it would be in a calm. The film has hers to 0.01°.
   from_rest = pi / 2.0 / (24.0 * seconds).powi(2)
-  error = 0.1 * swing.abs() + 0.02.to_radians()
+  error = 0.01 * swing.abs() + 0.02.to_radians()
   expect turn_into(cue + 1, side, path).is_near(swing + from_rest, error)
 
   var lean = path[cue].lean(side), index = cue
@@ -54,7 +57,10 @@ fn expect_to_topple(study: Study, cue: Size, side: Side, height: F64, feet: [Poi
     lean += turn
     expect (path[index].foot - feet[index]).length() < 0.01
     expect F64(index - cue) / 24.0 <= 2.0 * seconds + 1.0
-    if index - cue > 12 { expect turn > 0.0 and turn >= turn_into(index - 1, side, path) }
+    if index - cue > 12 {
+      expect turn > 0.0 and turn >= turn_into(index - 1, side, path)
+    }
+
     if swing >= 0.0 { expect turn > 0.0 }
   }
 }
@@ -65,12 +71,14 @@ fn turn_into(index: Size, side: Side, path: [Ends]) -> F64 {
 }
 
 // An end jumps if it goes much further in a frame than the mast just did, unless the deck jolts it.
-fn expect_no_jump(cue: Size, feet: [Point], path: [Ends]) {
+// The tip also has to lose any backswing, in metres a frame, within the first twelve frames.
+fn expect_no_jump(cue: Size, backswing: F64, feet: [Point], path: [Ends]) {
   for index in cue + 1..path.size {
     (earlier, before, now) = (path[max(index - 2, 0)], path[index - 1], path[index])
     jolt = (feet[index] - feet[index - 1].scale(2.0) + feet[max(index - 2, 0)]).length()
     pace = max((before.foot - earlier.foot).length(), (before.tip - earlier.tip).length())
     expect (now.foot - before.foot).length() < 1.1 * pace + jolt + 0.05
-    expect (now.tip - before.tip).length() < 1.1 * pace + jolt + 0.05
+    braking = if index - cue <= 12 { backswing / 12.0 } else { 0.0 }
+    expect (now.tip - before.tip).length() < 1.1 * pace + jolt + braking + 0.05
   }
 }

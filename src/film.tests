@@ -352,20 +352,24 @@ test "just after its cue, a mast loses its stays and light, topples in view, and
   scene.ship.masts = [Mast { tonnes: 5, height: 40.0, x: 2.0 }]
   study = Study(Scene { ..scene, seconds: 30 })
   screens = watch(study)
+  level = screens
+      .map(screen => mast_ends(screen.shots[0]))
+      .find_where(((foot, tip)) => tip.y <= foot.y)
+    else panic("it comes to lie level")
   for index, screen in screens {
     for shot in screen.shots {
       expect (shot.stays, shot.lights) == if index <= 120 { (4, 1) } else { (0, 0) }
       (foot, tip) = mast_ends(shot)
       expect (tip - foot).length().is_near(40.0, 0.01)
-      if index <= 210 {
+      if index <= level {
         expect (shot.on_deck(foot) - point(7.0, 0.0)).length() < 0.01
       }
 
-      if index <= 121 {
+      if index <= 120 {
         expect (shot.on_deck(tip) - point(7.0, 40.0)).length() < 0.02
       }
 
-      if index == 210 { expect side.sign * (shot.on_deck(tip).x - 7.0) > 35.0 }
+      if index == level { expect side.sign * (tip.x - foot.x) > 39.0 }
     }
 
     wide = screen.shots[0]
@@ -375,6 +379,12 @@ test "just after its cue, a mast loses its stays and light, topples in view, and
         expect wide.view.left < end.x < wide.view.right and end.y < wide.view.top
       }
     }
+  }
+
+  // In the first frame after the cue, the tip goes on as it was going.
+  for shot in 0..2 {
+    tips = screens[119..=121].map(screen => mast_ends(screen.shots[shot]).1)
+    expect (tips[2] - tips[1].scale(2.0) + tips[0]).length() < 0.02
   }
 
   expect screens[720].shots[0].mast_legs.all(at => at.y < -20.0)

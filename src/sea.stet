@@ -125,7 +125,7 @@ fn Wave.mean_height(self, amplitude: F64, x: F64, width: F64, time: F64) -> F64 
 }
 
 // Goes smoothly from 0 to 1 as `progress` does, and then stays there.
-fn eased(progress: F64) -> F64 {
+pub fn eased(progress: F64) -> F64 {
   done = min(progress, 1.0)
   done * done * (3.0 - 2.0 * done)
 }

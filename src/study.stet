@@ -125,7 +125,7 @@ pub fn Study.new(scene: Scene) -> Study {
 fn wrecks(scene: Scene, frames: [Frame], sea: Sea) -> List<Wreck> {
   scene.cues.filter_map(cue => {
     :mast(mast, side) = cue.action else return none
-    poses = wreck.fall(scene.ship.masts[mast], scene.ship.hull.deck, side, frames[cue.frame..], sea)
+    poses = wreck.fall(scene.ship.masts[mast], scene.ship.hull.deck, side, frames, cue.frame, sea)
     Wreck { mast, first_frame: cue.frame, poses }
   })
 }

@@ -1,6 +1,5 @@
 import ./cue { Cue }
 import ./falls { Ends, calm_seconds, expect_a_believable_fall }
-import ./geometry { Point }
 import ./samples { Rough, barge_directed, directed_storm }
 import ./scene { Scene }
 import ./study { Study }
@@ -18,14 +17,13 @@ test "a mast topples from its foot to its own side, however she's rolling" {
   [wreck] = study.wrecks else panic("one mast falls")
   expect wreck.mast == 1 and wreck.first_frame == 300 and wreck.poses.size == 1441 - 300
 
-  var leans = List<F64>()
-  for index, pose in wreck.poses[..68] {
-    ship = study.frames[300 + index].pose
-    expect pose.origin == ship.place(point(2.0, 6.0))
-    leans.push(side.sign * (ship.angle - pose.angle).to_degrees())
+  leans = wreck.poses.map(pose => -side.sign * pose.angle.to_degrees())
+  level = leans.find_where(degrees => degrees >= 90.0) else panic("it comes to lie level")
+  for index, pose in wreck.poses[..=level] {
+    expect pose.origin == study.frames[300 + index].pose.place(point(2.0, 6.0))
   }
 
-  expect leans[0] == 0.0 and leans[1] < 0.1 and leans.is_sorted() and leans[67] > 85.0
+  expect wreck.poses[0].angle == study.frames[300].pose.angle and leans[12..=level].is_sorted()
 }
 
 test "a mast of any height sinks for good, and neither of its ends jumps on the way" {
@@ -82,13 +80,7 @@ type HeightStep = u8 where it <= 40
 
 type Felling { frame: When, side: Side, height: HeightStep, along_deck: Tenths }
 
-test "any mast falls believably, whenever it's cued and however she rolls" (
-  ship: Rough,
-  below_breaking: Tenths,
-  seed: Int,
-  fellings: [Felling; 8],
-) {
-  set_time_limit(120s)
+fn expect_believable_falls(ship: Rough, below_breaking: Tenths, seed: Int, fellings: [Felling]) {
   var scene = Scene { ..ship.scene(), seconds: 110 }
   scene.swell.height = scene.swell.breaking_height() * (1.0 - F64(below_breaking) / 10.0)
   scene.swell.seed = seed
@@ -112,6 +104,34 @@ test "any mast falls believably, whenever it's cued and however she rolls" (
   }
 }
 
+test "any mast falls believably, whenever it's cued and however she rolls" (
+  ship: Rough,
+  below_breaking: Tenths,
+  seed: Int,
+  fellings: [Felling; 8],
+) {
+  set_time_limit(120s)
+  expect_believable_falls(ship, below_breaking, seed, fellings)
+}
+
+test "a very tall mast that she was swinging away from its side turns back smoothly" {
+  felling = Felling { frame: 421, side: :right, height: 32, along_deck: 0 }
+  expect_believable_falls(:capsize, 0, 30, [felling])
+}
+
+test "a mast keeps its foot on deck while a trough only just uncovers part of it" {
+  expect_believable_falls(
+    :capsize,
+    1,
+    3,
+    [
+      Felling { frame: 56, side: :left, height: 39, along_deck: 0 },
+      Felling { frame: 127, side: :right, height: 40, along_deck: 0 },
+      Felling { frame: 145, side: :left, height: 25, along_deck: 2 },
+    ] + List.filled(5, Felling { frame: 0, side: :left, height: 0, along_deck: 0 }),
+  )
+}
+
 test "in a calm, a mast takes as long to lie level as a pole would" {
   (side, height) = (each(Side.all), each(0.1, 4.0, 36.0, 1000.0))
   var scene = barge_directed("\{\"at\": 0, \"mast\": 1, \"falls\": \"{side.name}\"}")
@@ -120,4 +140,28 @@ test "in a calm, a mast takes as long to lie level as a pole would" {
   level = path_of(study, study.wrecks[0]).find_where(ends => ends.lean(side) >= pi / 2.0)
     else panic("it falls")
   expect (F64(level) / 24.0).is_near(calm_seconds(height), 0.25)
+}
+
+// A nearly full barge, which lists so far that a short mast on her low side is under water.
+const half_sunk = `
+  {
+    "hull": {"outline": "M 0 0 H 10 V 6 H 0 Z", "beam": 10, "length": 20, "tonnes": 410},
+    "weights": [{"name": "ballast", "tonnes": 795, "x": 1.5, "y": 0.5}],
+    "masts": [{"height": 1, "tonnes": 0.001, "x": 5}],
+    "swell": {"height": 0, "period": 8},
+    "seconds": 5
+  }
+  `
+
+test "a mast that's wholly under water leaves her deck, but not before it's over the top" {
+  side = each(Side.all)
+  cue = Cue { frame: 24, action: :mast(0, side) }
+  study = Study(Scene { ..Scene.read(half_sunk), cues: [cue] })
+  path = path_of(study, study.wrecks[0])
+  expect path[24].is_under(study, 24) and path[24].lean(:right).to_degrees() > 20.0
+
+  over = 24 + (path[24..].find_where(ends => ends.lean(side) > 0.0) else panic("it goes over"))
+  expect (path[over].foot - path[0].foot).length() < 1e-3
+  expect path[over + 6].foot.y < path[0].foot.y - 0.05
+  expect_a_believable_fall(study, cue, path)
 }
