@@ -12,9 +12,10 @@ pub fn Reel.moving(self, positions: [Point], content: Html) -> Html {
   "<g transform='translate({values[0]})'>{motion}{content}</g>\n"
 }
 
-// The angles are the world's: radians, counterclockwise.
-pub fn Reel.turning(self, angles: [F64], content: Html) -> Html {
-  values = angles.map(angle => "{(-angle).to_degrees().round_to(2) + 0.0}")
+// The angles are the world's: radians, counterclockwise. They're written in degrees, with this many
+// decimal places.
+pub fn Reel.turning(self, angles: [F64], content: Html, places: Size = 2) -> Html {
+  values = angles.map(angle => "{(-angle).to_degrees().round_to(places) + 0.0}")
   motion = @animate(`animateTransform attributeName="transform" type="rotate"`, values)
   "<g transform='rotate({values[0]})'>{motion}{content}</g>\n"
 }

@@ -29,6 +29,10 @@ const close_wave_error = 0.8
 // The distant waves are only scenery, so they get few keyframes.
 const distant_keys_per_second = 4
 
+// The tallest mast gains under a thousandth of a degree on each frame's turn. With fewer decimal
+// places than this, it would be seen to falter.
+const wreck_angle_places = 4
+
 // What the parts of the drawing share. `view` is what the wide shot takes in, in metres.
 type Stage { study: read Study, reel: Reel, camera: Camera, view: Bounds }
 
@@ -172,7 +176,7 @@ fn Stage.wreck(self, wreck: Wreck) -> Html {
   poses = List.filled(wreck.first_frame, wreck.poses[0]) + wreck.poses
   has_fallen = @study.frames.map(frame => frame.fallen.has(wreck.mast))
   drawing = artwork.fallen_mast(ship.masts[wreck.mast], ship.hull.deck, @camera)
-  @reel.showing(has_fallen, @posed(poses, drawing))
+  @reel.showing(has_fallen, @posed(poses, drawing, wreck_angle_places))
 }
 
 // A broken rail hangs over the side.
@@ -228,8 +232,8 @@ fn Stage.lost_crates(self) -> Html {
   drawing
 }
 
-fn Stage.posed(self, poses: [Pose], drawing: Html) -> Html {
-  turned = @reel.turning(poses.map(pose => pose.angle), drawing)
+fn Stage.posed(self, poses: [Pose], drawing: Html, places: Size = 2) -> Html {
+  turned = @reel.turning(poses.map(pose => pose.angle), drawing, places)
   @reel.moving(poses.map(pose => @camera.show(pose.origin)), turned)
 }
 

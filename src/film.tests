@@ -1,7 +1,8 @@
 import ./cinema { Shot, watch }
 import ./cue { Cue }
+import ./falls { Ends, expect_a_believable_fall }
 import ./player { Picture }
-import ./samples { Rough, Shape, barge_directed, radio_ship_in }
+import ./samples { Rough, Shape, barge_directed, directed_storm, radio_ship_in }
 import ./scene { Scene }
 import ./sea { Swell }
 import ./ship { Mast }
@@ -388,6 +389,55 @@ test "just after its cue, a mast loses its stays and light, topples in view, and
   }
 
   expect screens[720].shots[0].mast_legs.all(at => at.y < -20.0)
+}
+
+// Watches a film of a ship with one mast, which falls.
+fn expect_a_believable_film(scene: Scene) {
+  study = Study(scene)
+  cue = scene.cues.first_where(cue => cue.action is :mast(_, _)) else panic("a mast falls")
+  screens = watch(study)
+  for shot in 0..2 {
+    path = screens.map(screen => {
+      (foot, tip) = mast_ends(screen.shots[shot])
+      Ends { foot, tip }
+    })
+
+    expect_a_believable_fall(study, cue, path)
+  }
+
+  for index, screen in screens {
+    view = screen.shots[0].view
+    (foot, tip) = mast_ends(screen.shots[0])
+    for end in [foot, tip] {
+      if end.y > study.sea.height(end.x, F64(index) / 24.0) {
+        expect view.left < end.x < view.right and end.y < view.top
+      }
+    }
+  }
+}
+
+test "on screen, the sample's mast falls believably and in view, whenever it's cued" {
+  set_time_limit(120s)
+  expect_a_believable_film(Scene.read(directed_storm(mast_at: each(34, 33, 35, 29))))
+}
+
+test "so does a mast in a calm, after a capsize, or on a nearly full ship" {
+  set_time_limit(120s)
+  expect_a_believable_film(
+    Scene.read(
+      each(
+        samples.tall_mast_in_a_calm, samples.dismasted_after_capsizing,
+        samples.heavy_mast_on_a_full_ship,
+      )
+    )
+  )
+}
+
+test "on screen, even the tallest mast turns further and faster in every frame" {
+  set_time_limit(120s)
+  var scene = Scene { ..Scene.read(samples.tall_mast_in_a_calm), seconds: 30 }
+  scene.ship.masts[0].height = each(60.0, 1000.0)
+  expect_a_believable_film(scene)
 }
 
 test "when one mast falls, the other keeps its stays and light" {

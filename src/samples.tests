@@ -28,6 +28,48 @@ pub fn directed_storm(mast_at: Int = 33) -> Text {
 
 const top_heavy: [u8] = embed "../scenes/top-heavy.json"
 
+// Scenes in which a mast falls from an upright ship, a capsized one and a nearly full one.
+pub const tall_mast_in_a_calm = `
+  {
+    "name": "Barge",
+    "hull": {"outline": "M 0 0 H 10 V 6 H 0 Z", "beam": 10, "length": 20, "tonnes": 410},
+    "weights": [{"name": "ballast", "tonnes": 205, "y": 1}],
+    "masts": [{"height": 36, "tonnes": 0.001}],
+    "swell": {"height": 0, "period": 8},
+    "seconds": 12,
+    "cues": [{"at": 2, "mast": 1, "falls": "right"}]
+  }
+  `
+
+pub const dismasted_after_capsizing = `
+  {
+    "name": "Radio Folly",
+    "hull": {"outline": "M 0 0 V 2.5 A 4 3 0 0 0 8 2.5 V 0 Z", "beam": 8, "length": 36, "tonnes": 420, "rail_holds": 4},
+    "masts": [{"height": 42, "tonnes": 48}],
+    "weights": [{"name": "ballast", "tonnes": 410, "y": 1.2, "width": 4, "height": 1}],
+    "crates": [
+      {"name": "transmitter", "tonnes": 24, "x": -1.0, "size": 1.6, "slips_at": 7},
+      {"name": "generator", "tonnes": 16, "x": 1.2, "size": 1.4, "slips_at": 9},
+      {"name": "records", "tonnes": 0.8, "x": 2.9, "size": 1.2, "lashed": true}
+    ],
+    "swell": {"height": 12, "period": 8, "chop": 0.6, "from": "right", "seed": 3},
+    "seconds": 50,
+    "cues": [{"at": 40, "mast": 1, "falls": "right"}]
+  }
+  `
+
+pub const heavy_mast_on_a_full_ship = `
+  {
+    "name": "Laden",
+    "hull": {"outline": "M 0 0 H 10 V 6 H 0 Z", "beam": 10, "length": 20, "tonnes": 410},
+    "weights": [{"name": "ballast", "tonnes": 595, "y": 0.5}],
+    "masts": [{"height": 4, "tonnes": 200}],
+    "swell": {"height": 0, "period": 8},
+    "seconds": 12,
+    "cues": [{"at": 2, "mast": 1, "falls": "left"}]
+  }
+  `
+
 // A boat that's a fifth as wide as the others, in a short sea. She loses a crate over each side.
 const dinghy = `
   {
