@@ -68,7 +68,7 @@ fn close_view(hull: Hull, pose: Pose) -> Bounds {
 }
 
 // Returns a view that has the whole ship and the whole close-up in it, in every frame. It has a
-// fallen mast too, until that's under water.
+// fallen mast too, whenever an end of that is out of the water.
 fn wide_view(study: Study) -> Bounds {
   ship = study.scene.ship
   var seen = List<Point>()
@@ -84,8 +84,7 @@ fn wide_view(study: Study) -> Bounds {
     for index, pose in wreck.poses {
       time = study.frames[wreck.first_frame + index].time
       ends = pose.place_all([point(0.0, 0.0), point(0.0, ship.masts[wreck.mast].height)])
-      if ends.all(end => end.y < study.sea.height(end.x, time)) { break }
-      seen.append(ends)
+      if ends.any(end => end.y >= study.sea.height(end.x, time)) { seen.append(ends) }
     }
   }
 

@@ -440,6 +440,22 @@ test "on screen, even the tallest mast turns further and faster in every frame" 
   expect_a_believable_film(scene)
 }
 
+test "the wide shot follows a mast that comes out of the sea to go over the top" {
+  set_time_limit(120s)
+  scene = Scene.read(`
+    {
+      "hull": {"outline": "M 0 0 H 10 V 6 H 0 Z", "beam": 10, "length": 20, "tonnes": 410},
+      "weights": [{"name": "ballast", "tonnes": 795, "x": 1.5, "y": 2.7}],
+      "masts": [{"height": 40, "tonnes": 0.001, "x": 5}],
+      "swell": {"height": 0, "period": 8},
+      "seconds": 12,
+      "cues": [{"at": 1, "mast": 1, "falls": "left"}]
+    }
+    `)
+  expect Study(scene).frames[24].pose.place(point(5.0, 46.0)).y < 0.0
+  expect_a_believable_film(scene)
+}
+
 test "when one mast falls, the other keeps its stays and light" {
   scene = barge_directed(`{"at": 0, "mast": 2, "falls": "left"}`)
   shots = watch(Study(Scene { ..scene, seconds: 1 })).map(screen => screen.shots[0])
