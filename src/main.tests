@@ -1,5 +1,6 @@
 // These tests run the real main on a simulated machine.
 import server/scenarios { CommandResult, read_file, run_command, write_file }
+import ./samples
 
 const barge = `
   {
@@ -484,5 +485,223 @@ test "a bad cue makes a bad scene, and is named with its fault" with scenarios {
     stderr = "heavy-seas: scene.json: {message}\n"
     expect run_command("scene.json out") == CommandResult { exit_code: 2, stderr }
     expect read_file("out/film.svg") is none
+  })
+}
+
+// The directed storm's report, up to 33 s, if her mast is still standing then.
+const storm_report = """
+  Radio Meridian
+
+  At rest
+    Weight        1609.700 t
+    Displaces     1609.700 t (within 0.01%)
+    Draft         4.28 m
+    Floats        listing 1.1° to the left
+    Roll period   7.1 s
+
+  Righting
+    To the left   strongest at 44°, with an arm of 0.99 m; capsizes past 104°
+    To the right  strongest at 43°, with an arm of 1.03 m; capsizes past 103°
+
+  In 55 s at sea, with seed 1964
+    Rolls         39.4° to the left and 43.5° to the right
+    Heaves        13.18 m
+    Crates        0 aboard, 4 overboard
+                  generator: overboard
+                  spare valves: overboard
+                  records: overboard
+                  tea: overboard
+
+  Log
+       5.00 s     The swell heads for 5.00 m
+      13.33 s     Starts to slide: tea
+      24.46 s     Starts to slide: records
+      25.21 s     Starts to slide: spare valves
+      25.58 s     Water comes over the left side, for 0.92 s
+      28.67 s     Water comes over the right side, for 1.79 s
+      29.08 s     The right rail gives way
+      29.17 s     Overboard: tea
+      29.46 s     Overboard: records
+      29.96 s     Overboard: spare valves
+      30.00 s     A big wave, with its crest at 7.50 m
+      31.00 s     The lashing parts: generator
+      31.04 s     Starts to slide: generator
+
+  """
+
+test "the directed storm is reported, with her mast falling after the big wave" with scenarios {
+  (mast_at, left_roll, ending) = each(
+    (
+      33,
+      "36.4",
+      """
+            33.00 s     Mast 1 falls to the left
+            39.38 s     Overboard: generator
+
+        """,
+    ),
+    (
+      34,
+      "39.4",
+      """
+            33.75 s     Water comes over the left side, for 0.92 s
+            34.00 s     Mast 1 falls to the left
+            38.67 s     Overboard: generator
+
+        """,
+    ),
+    (
+      35,
+      "39.4",
+      """
+            33.75 s     Water comes over the left side, for 1.33 s
+            35.00 s     Mast 1 falls to the left
+            38.79 s     Overboard: generator
+
+        """,
+    ),
+  )
+  with_scene(samples.directed_storm(mast_at), () => {
+    stdout = storm_report.replace("39.4", left_roll) + ending
+    expect run_command("scene.json out") == CommandResult { stdout }
+  })
+}
+
+test "she keeps her generator if her mast falls before the big wave" with scenarios {
+  voyage = """
+      Rolls         33.8° to the left and 43.3° to the right
+      Heaves        13.28 m
+      Crates        1 aboard, 3 overboard
+                    generator: aboard
+                    spare valves: overboard
+                    records: overboard
+                    tea: overboard
+
+    Log
+         5.00 s     The swell heads for 5.00 m
+        13.33 s     Starts to slide: tea
+        24.46 s     Starts to slide: records
+        25.21 s     Starts to slide: spare valves
+        25.58 s     Water comes over the left side, for 0.92 s
+        28.67 s     Water comes over the right side, for 1.17 s
+        29.00 s     Mast 1 falls to the left
+        29.08 s     The right rail gives way
+        29.17 s     Overboard: tea
+        29.46 s     Overboard: records
+        29.96 s     Overboard: spare valves
+        30.00 s     A big wave, with its crest at 7.50 m
+        31.00 s     The lashing parts: generator
+        31.54 s     Starts to slide: generator
+
+    """
+  with_scene(samples.directed_storm(mast_at: 29), () => {
+    stdout = storm_report.cut_text("  Rolls").0 + voyage
+    expect run_command("scene.json out") == CommandResult { stdout }
+  })
+}
+
+test "a mast that falls in a calm is logged" with scenarios {
+  stdout = """
+    Barge
+
+    At rest
+      Weight        615.001 t
+      Displaces     615.001 t (within 0.01%)
+      Draft         3.00 m
+      Floats        upright
+      Roll period   5.2 s
+
+    Righting
+      To the left   strongest at 47°, with an arm of 1.61 m; capsizes past 110°
+      To the right  strongest at 47°, with an arm of 1.61 m; capsizes past 110°
+
+    In 12 s at sea, with seed 1
+      Rolls         0.0° to the left and 0.0° to the right
+      Heaves        0.00 m
+      Crates        0 aboard, 0 overboard
+
+    Log
+         2.00 s     Mast 1 falls to the right
+
+    """
+  with_scene(samples.tall_mast_in_a_calm, () => {
+    expect run_command("scene.json out") == CommandResult { stdout }
+  })
+}
+
+test "a mast that falls after she has capsized is logged" with scenarios {
+  stdout = """
+    Radio Folly
+
+    At rest
+      Weight        918.800 t
+      Displaces     918.800 t (within 0.01%)
+      Draft         3.76 m
+      Floats        listing 0.6° to the left
+      Roll period   26.0 s
+
+    Righting
+      To the left   strongest at 30°, with an arm of 0.19 m; capsizes past 51°
+      To the right  strongest at 30°, with an arm of 0.19 m; capsizes past 51°
+
+    In 50 s at sea, with seed 3
+      Rolls         395.6° to the left and 0.2° to the right
+      Heaves        15.94 m
+      Crates        1 aboard, 2 overboard
+                    transmitter: overboard
+                    generator: overboard
+                    records: aboard, lashed
+
+    Log
+         6.63 s     Starts to slide: transmitter
+         7.17 s     Starts to slide: generator
+         7.79 s     Water comes over the left side, for 1.54 s
+        14.88 s     Water comes over the left side, for 1.29 s
+        17.71 s     Water comes over the left side, for 1.29 s
+        22.21 s     Water comes over the left side, for 3.25 s
+        26.38 s     Water comes over the left side, for 2.00 s
+        26.54 s     The left rail gives way
+        27.00 s     Overboard: transmitter
+        27.38 s     Overboard: generator
+        30.08 s     Water comes over the left side, for 8.71 s
+        33.75 s     She capsizes
+        35.54 s     Water comes over the right side, for 1.00 s
+        37.79 s     Water comes over the right side, for 3.54 s
+        40.00 s     Mast 1 falls to the right
+        43.42 s     Water comes over the left side, for 0.33 s
+        47.96 s     Water comes over the right side, for 0.96 s
+
+    """
+  with_scene(samples.dismasted_after_capsizing, () => {
+    expect run_command("scene.json out") == CommandResult { stdout }
+  })
+}
+
+test "a nearly full ship rises when her heavy mast falls" with scenarios {
+  stdout = """
+    Laden
+
+    At rest
+      Weight        1205.000 t
+      Displaces     1205.000 t (within 0.01%)
+      Draft         5.88 m
+      Floats        upright
+      Roll period   5.5 s
+
+    Righting
+      To the left   strongest at 96°, with an arm of 0.42 m; capsizes past 171°
+      To the right  strongest at 96°, with an arm of 0.42 m; capsizes past 171°
+
+    In 12 s at sea, with seed 1
+      Rolls         0.0° to the left and 0.0° to the right
+      Heaves        1.41 m
+      Crates        0 aboard, 0 overboard
+
+    Log
+         2.00 s     Mast 1 falls to the left
+
+    """
+  with_scene(samples.heavy_mast_on_a_full_ship, () => {
+    expect run_command("scene.json out") == CommandResult { stdout }
   })
 }
