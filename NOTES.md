@@ -15,6 +15,8 @@ None.
 9. A cue changes nothing before it begins. Until then the sea, the ship and the crates move exactly as they would without it, though the cameras may frame them differently.
 10. Once a mast has fallen, it never comes back, and she moves like a ship that never had it. So that she doesn't jump, the least height that she's held up to takes 2 s to become the lighter ship's. All else changes at once.
 11. Neither the sea nor the ship jumps as a cue begins or ends.
+12. From half a second after its cue, a mast that's toppling never hangs or swings back against the horizon, however she rolls.
+13. Neither end of a mast jumps, from its cue until it has sunk.
 
 ## Other rules that a user would notice
 - Left and right are the camera's, and stay with the same edge of the deck when the ship turns over.
@@ -42,7 +44,9 @@ None.
 - A bad cue is named by its place in the scene's list, as other fields are, so the first is `cues[0]`.
 - A crest's "starting place" is where the middle of her keel is in the first frame. The seed's waves give way to the big one, so a crest that's lower than the swell makes a lull.
 - A crate whose lashing has parted keeps its color.
-- A mast falls toward that side's edge of the deck, however she's heeled, and passes behind her. The wide shot takes it in until it's under water.
+- A falling mast passes behind her. The wide shot takes it in whenever an end of it is out of the water.
+- A mast that's wholly under water while it still leans the wrong way keeps its foot on deck, and goes over the top. One that's wholly under on its own side leaves the deck, and goes on turning to level as it sinks.
+- For a mast, she "has capsized" if she's heeled past 90° in its cue's frame. If she has come up again by then, it topples as usual, and so it does if she capsizes afterward.
 - The report lists crates from left to right.
 - The chart holds the masts and crates where they were put. If a mast falls or the crates end up elsewhere, a dashed curve shows the ship as the film ends.
 - A run replaces film.svg and chart.svg. One that's refused leaves any earlier pictures as they were. The film is saved first, so if only the chart can't be saved, the new film is left beside the old chart.
