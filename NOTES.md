@@ -1,12 +1,12 @@
 # Notes
 
 ## Open questions
-None.
+- **What should a `secure` cue do if its crate is already overboard?** The ticket wants a secured crate on deck from its cue on, whatever the seed, but some seeds lose it first. Bringing it back would break rule 4, and holding it aboard until then would break rule 9. So for now it stays lost, the film is still made, and the log says `Too late to lash down: records`. The other choice is to refuse such a run, which would make a scene good or bad by its seed.
 
 ## Rules that must always hold
 1. At rest, the hull displaces its own weight, with all that it carries, to within 0.01%.
 2. A ship that's too heavy to float is reported, and no film is made of it.
-3. A lashed crate never moves on deck, and is never lost, until its own cue parts its lashing.
+3. A crate that's stowed lashed never moves on deck, and is never lost, until its own cue parts its lashing.
 4. Every crate is counted as aboard or overboard, in every frame, and a lost crate never comes back.
 5. A lost crate no longer weighs on the ship: she goes on to move like one that never had it.
 6. Water over the side is flagged in just those frames where an edge of the deck is under the sea.
@@ -17,6 +17,7 @@ None.
 11. Neither the sea nor the ship jumps as a cue begins or ends.
 12. From half a second after its cue, a mast that's toppling never hangs or swings back against the horizon, however she rolls.
 13. Neither end of a mast jumps, from its cue until it has sunk.
+14. A crate that's aboard in the frame of its `secure` cue stays on that spot of the deck to the end of the film, whatever the seed, and even if she capsizes. No cue can part those straps.
 
 ## Other rules that a user would notice
 - Left and right are the camera's, and stay with the same edge of the deck when the ship turns over.
@@ -43,7 +44,9 @@ None.
 - A crate is overboard once its middle passes the deck's edge. Past 90°, all loose crates are. A lost crate floats or sinks by its density, and never hits the ship.
 - A bad cue is named by its place in the scene's list, as other fields are, so the first is `cues[0]`.
 - A crest's "starting place" is where the middle of her keel is in the first frame. The seed's waves give way to the big one, so a crest that's lower than the swell makes a lull.
-- A crate whose lashing has parted keeps its color.
+- A crate keeps the color that it was stowed with, whether its lashing parts or it's secured.
+- A crate can be secured for as long as it's aboard, even while it hangs over the edge. If it's first overboard in the cue's own frame, the cue is too late. The timeline marks that cue all the same.
+- A secured crate weighs on her where it stands. As with any crate that has slid, her anchor and the damping of her roll still go by where it was put.
 - A falling mast passes behind her. The wide shot takes it in whenever an end of it is out of the water.
 - A mast that's wholly under water while it still leans the wrong way keeps its foot on deck, and goes over the top. One that's wholly under on its own side leaves the deck, and goes on turning to level as it sinks.
 - For a mast, she "has capsized" if she's heeled past 90° in its cue's frame. If she has come up again by then, it topples as usual, and so it does if she capsizes afterward.
