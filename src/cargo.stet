@@ -25,12 +25,13 @@ pub type Place = on_deck(x: F64, speed: F64) | overboard(Movement)
 pub type Item {
   pub readonly crate: Frozen<Crate>,
   pub readonly place: Place,
-  pub readonly has_parted: Bool = false,  // whether its lashing has
+  pub readonly has_parted: Bool = false,  // whether the lashing that it was stowed with has
+  pub readonly is_secured: Bool = false,  // whether the crew have lashed it down since
 }
   // Until its lashing parts, lashed cargo is on deck, just where it was put.
   claim if @crate.lashed and not @has_parted { @place is :on_deck(x, _) and identical(x, @crate.x) }
 
-pub fn Item.is_lashed(self) -> Bool { @crate.lashed and not @has_parted }
+pub fn Item.is_lashed(self) -> Bool { @is_secured or (@crate.lashed and not @has_parted) }
 pub fn Item.is_aboard(self) -> Bool { @place is :on_deck(_, _) }
 
 pub type Cargo {
@@ -159,6 +160,15 @@ pub fn Cargo.part_lashing(edit self, name: Str) {
 
   @items =
     @items.map(item => Item { ..item, has_parted: item.has_parted or item.crate.name == name })
+}
+
+// Stops the crate with this name, and lashes it down where it stands. One that's lost stays lost.
+pub fn Cargo.secure(edit self, name: Str) {
+  @items = @items.map(item => if item.crate.name == name and item.place is :on_deck(x, _) {
+    Item { ..item, place: :on_deck(x, 0.0), is_secured: true }
+  } else {
+    item
+  })
 }
 
 // Moves every loose or lost crate by one step.

@@ -57,6 +57,39 @@ test "once its lashing has parted, a crate slides and is knocked along like any 
   expect parted.positions()[1] != 0 and parted.positions()[2] == 400
 }
 
+test "a sliding crate that's secured stops dead, holds back another, and stays through a capsize" {
+  var cargo = Cargo([Crate { ..loose(-4.0), tonnes: 900 }, loose(-2.0), loose(0.0)], deck, 2.0)
+  cargo.tilt(25.0, steps: 120)
+  :on_deck(x, speed) = cargo.items[1].place else panic("it hasn't reached the rail")
+  expect speed > 2.0
+
+  cargo.secure("at -2")
+  expect cargo.items.map(item => item.is_lashed()) == [false, true, false]
+  expect cargo.items[1].place == :on_deck(x, 0.0)
+  cargo.tilt(25.0)
+
+  // It had gained 2.24 m/s in its one second, which in whole steps is 113 cm.
+  expect cargo.positions() == [-187, -87, none]
+  cargo.tilt(180.0)
+  expect cargo.items[1].place == :on_deck(x, 0.0) and cargo.aboard_count() == 1
+}
+
+test "a crate can be secured until its middle passes the edge, and then it stays lost" {
+  var cargo = Cargo([loose(4.0)], deck, 0.0), last_aboard = copy cargo
+  while cargo.aboard_count() == 1 {
+    last_aboard = copy cargo
+    cargo.tilt(25.0, steps: 1)
+  }
+
+  last_aboard.secure("at 4")
+  last_aboard.tilt(60.0)
+  expect last_aboard.items[0].place is :on_deck(x, _) and 4.98 < x <= 5.0
+
+  lost = copy cargo
+  cargo.secure("at 4")
+  expect cargo == lost
+}
+
 test "a rail gives way on a deck that's too steep" {
   var cargo = Cargo([loose(4.5)], deck, 100.0)
   cargo.tilt(44.0)
