@@ -6,13 +6,14 @@ pub type Action =
   | swell(height: F64, over: F64)
   | crest(height: F64)
   | lashing(crate: Text)
+  | secure(crate: Text)
   | mast(index: Size, falls: Side)  // The scene and the log count masts from 1, and this from 0.
 
 pub data Cue { frame: Size, action: Action }
 
 pub fn Cue.time(self) -> F64 { F64(@frame) / F64(frames_per_second) }
 
-pub fn Cue.acts_on_ship(self) -> Bool { @action is :lashing(_) | :mast(_, _) }
+pub fn Cue.acts_on_ship(self) -> Bool { @action is :lashing(_) | :secure(_) | :mast(_, _) }
 
 // Whether a cue before the frame with this index parts the lashing of the crate with this name.
 pub spec fn parts_before(cues: [Cue], name: Text, index: Int) -> Bool {
@@ -33,6 +34,7 @@ pub fn Action.words(self) -> Text {
     :swell(height, _) => "The swell heads for {height.to_fixed(2)} m"
     :crest(height) => "A big wave, with its crest at {height.to_fixed(2)} m"
     :lashing(crate) => "The lashing parts: {crate}"
+    :secure(crate) => "Lashed down: {crate}"
     :mast(index, side) => "Mast {index + 1} falls to the {side.name}"
   }
 }

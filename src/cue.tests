@@ -1,3 +1,5 @@
+import ./cargo { Cargo }
+import ./crate { Crate }
 import ./rest
 import ./samples { barge_directed, directed_storm }
 import ./scene { Scene }
@@ -85,6 +87,25 @@ test "each lashing and each mast holds until its own cue, and no longer" (board:
     aboard = frame.cargo.items.filter(item => item.is_aboard())
     expect frame.loading.kilograms == kilograms + aboard.sum(item => item.crate.tonnes.units)
   }
+}
+
+test "a secured crate weighs on her where it stands, like one that was stowed lashed there" {
+  var scene = barge_directed(`{"at": 0, "lashing": "generator"}, {"at": 3, "secure": "generator"}`)
+  scene.ship.weights[0].x = 1.0
+  caught = Study(scene)
+  :on_deck(x, _) = caught.frames[3 * 24].cargo.items[1].place else panic("it's caught in time")
+  expect x > 1.0
+
+  aboard = caught.last_frame().cargo.items.filter(item => item.is_aboard())
+  crates = aboard.map(item => {
+    :on_deck(now, _) = item.place else panic("it's aboard")
+    Crate { ..item.crate, x: now, lashed: true }
+  })
+
+  stowed = Study(Scene { ..scene, cargo: Cargo(crates, scene.ship.hull.deck, 3.0), cues: [] })
+  expect crates[1].x == x and caught.last_frame().loading == stowed.loading
+  expect caught.last_frame().pose.angle.is_near(stowed.at_rest.angle, 1e-4)
+  expect caught.ending_curves == stowed.curves
 }
 
 test "water from a big wave is flagged just where the deck's edge is under it" {

@@ -1,6 +1,7 @@
 // Checks a scene's cues against the rest of the scene, and puts them in the order that they act.
 import json { Json }
 import ./cargo { Cargo }
+import ./crate { Crate }
 import ./cue { Action, Cue }
 import ./hull { Side }
 import ./scene { BadScene, Scene }
@@ -22,6 +23,7 @@ pub data CueEntry {
   over: F64?,
   crest: F64?,
   lashing: Name?,
+  secure: Name?,
   mast: Int?,
   falls: Side?,
 }
@@ -37,7 +39,7 @@ pub fn read_cues(entries: [CueEntry], scene: Scene) -> List<Cue> {
   var rivals = List<Size>()
   for index, entry in entries {
     {
-      cues.push(entry.cue(scene))
+      cues.push(entry.cue(scene, entries))
       for rival in rivals { entry.check_against(entries[rival], rival, scene.swell) }
     } catch e {
       fail BadScene { message: "\"cues[{index}]\", at {entry.at} s: {e.reason}" }
@@ -51,14 +53,16 @@ pub fn read_cues(entries: [CueEntry], scene: Scene) -> List<Cue> {
   cues
 }
 
-fn CueEntry.cue(self, scene: Scene) -> Cue {
+fn CueEntry.nearest_frame(self) -> F64 { (@at * F64(frames_per_second)).round() }
+
+fn CueEntry.cue(self, scene: Scene, entries: [CueEntry]) -> Cue {
   last_frame = scene.seconds * frames_per_second
-  frame = (@at * F64(frames_per_second)).round().to_int(0, last_frame - 1)
+  frame = @nearest_frame().to_int(0, last_frame - 1)
     else fail BadCue { reason: "it must come before the last frame, at {scene.seconds} s" }
-  Cue { frame, action: @action(scene) }
+  Cue { frame, action: @action(scene, entries) }
 }
 
-fn CueEntry.action(self, scene: Scene) -> Action {
+fn CueEntry.action(self, scene: Scene, entries: [CueEntry]) -> Action {
   if @over is not none and @swell is none {
     fail BadCue { reason: "only a swell cue can have \"over\"" }
   }
@@ -67,19 +71,27 @@ fn CueEntry.action(self, scene: Scene) -> Action {
     fail BadCue { reason: "only a mast cue can have \"falls\"" }
   }
 
-  match (@swell, @crest, @lashing, @mast) {
-    (some(height), none, none, none) =>
+  match (@swell, @crest, @lashing, @secure, @mast) {
+    (some(height), none, none, none, none) =>
       swell_action(height, @over else scene.swell.period, scene.swell)
-    (none, some(height), none, none) => crest_action(height, @at, scene.swell)
-    (none, none, some(name), none) => lashing_action(name, scene.cargo)
-    (none, none, none, some(number)) => mast_action(number, @falls, scene.ship.masts)
-    else => fail BadCue { reason: "it must have just one of swell, crest, lashing and mast" }
+    (none, some(height), none, none, none) => crest_action(height, @at, scene.swell)
+    (none, none, some(name), none, none) => lashing_action(name, scene.cargo, entries)
+    (none, none, none, some(name), none) =>
+      secure_action(name, @nearest_frame(), scene.cargo, entries)
+    (none, none, none, none, some(number)) => mast_action(number, @falls, scene.ship.masts)
+    else => fail BadCue {
+      reason: "it must have just one of swell, crest, lashing, secure and mast",
+    }
   }
 }
 
 fn CueEntry.check_against(self, earlier: CueEntry, index: Size, swell: Swell) {
   if @lashing is not none and @lashing == earlier.lashing {
     fail BadCue { reason: "cues[{index}] parts the same lashing" }
+  }
+
+  if @secure is not none and @secure == earlier.secure {
+    fail BadCue { reason: "cues[{index}] secures the same crate" }
   }
 
   if @mast is not none and @mast == earlier.mast {
@@ -124,10 +136,31 @@ fn crest_action(height: F64, at: Time, swell: Swell) -> Action {
   :crest(height)
 }
 
-fn lashing_action(name: Name, cargo: Cargo) -> Action {
+fn lashing_action(name: Name, cargo: Cargo, entries: [CueEntry]) -> Action {
+  if crate_named(name, cargo).lashed { return :lashing(name) }
+  if entries.any(entry => entry.secure == name) {
+    fail BadCue {
+      reason: "the crate \"{name}\" wasn't stowed lashed, and no cue can part the straps that secure it",
+    }
+  }
+
+  fail BadCue { reason: "the crate \"{name}\" isn't lashed" }
+}
+
+fn secure_action(name: Name, frame: F64, cargo: Cargo, entries: [CueEntry]) -> Action {
+  if crate_named(name, cargo).lashed
+      and not entries.any(entry => entry.lashing == name and entry.nearest_frame() < frame) {
+    fail BadCue {
+      reason: "the crate \"{name}\" is still lashed: no cue parts its lashing in an earlier frame",
+    }
+  }
+
+  :secure(name)
+}
+
+fn crate_named(name: Name, cargo: Cargo) -> Frozen<Crate> {
   match cargo.items.filter(item => item.crate.name == name) {
-    [only] if only.crate.lashed => :lashing(name)
-    [_] => fail BadCue { reason: "the crate \"{name}\" isn't lashed" }
+    [only] => only.crate
     [] => fail BadCue { reason: "no crate is named \"{name}\"" }
     else => fail BadCue { reason: "more than one crate is named \"{name}\"" }
   }

@@ -86,12 +86,46 @@ test "a lashing cue names a lashed crate, which no other cue does" {
   expect refusal(cues) == "\"cues[1]\", at 1 s: {reason}"
 }
 
-test "a lashing cue can't name two crates, even if only one of them is lashed" {
+test "a cue can't name two crates, even if only one of them is lashed" {
   tea = Crate { name: "tea", tonnes: 1, x: 0.0, lashed: true }
   other = Crate { ..tea, x: 2.0, lashed: each(false, true) }
-  expect lashing_action("tea", Cargo([tea, other], samples.barge().deck, 3.0)) fails BadCue {
-    reason: `more than one crate is named "tea"`,
-  }
+  cargo = Cargo([tea, other], samples.barge().deck, 3.0)
+  ambiguous = BadCue { reason: `more than one crate is named "tea"` }
+  expect lashing_action("tea", cargo, []) fails ambiguous
+  expect secure_action("tea", 0.0, cargo, []) fails ambiguous
+}
+
+test "a secure cue names a crate that's loose by then, which no other secure cue does" {
+  still_lashed = "is still lashed: no cue parts its lashing in an earlier frame"
+  (at, name, reason) = each(
+    (9.0, "Tea", `no crate is named "Tea"`),
+    (9.0, "records", "the crate \"records\" {still_lashed}"),
+    (4.0, "generator", "the crate \"generator\" {still_lashed}"),
+    (5.02, "generator", "the crate \"generator\" {still_lashed}"),
+    (1.0, "tea", "cues[0] secures the same crate"),
+    (9.0, "tea", "cues[0] secures the same crate"),
+  )
+  others = `{"at": 9, "secure": "tea"}, {"at": 4.98, "lashing": "generator"}`
+  expect refusal("{others}, \{\"at\": {at}, \"secure\": \"{name}\"}")
+    == "\"cues[2]\", at {at} s: {reason}"
+}
+
+test "a crate can be secured in the frame after its lashing parts, wherever that cue is listed" {
+  (parts, secures) = (`{"at": 5.02, "lashing": "records"}`, `{"at": 5.021, "secure": "records"}`)
+  expect barge_directed(each("{parts}, {secures}", "{secures}, {parts}")).cues == [
+    Cue { frame: 120, action: :lashing("records") },
+    Cue { frame: 121, action: :secure("records") },
+  ]
+}
+
+test "no lashing cue can part the straps that secure a crate" {
+  expect refusal(`{"at": 5, "lashing": "tea"}, {"at": 1, "secure": "tea"}`)
+    == `"cues[0]", at 5 s: the crate "tea" wasn't stowed lashed, and no cue can part the straps `
+      + "that secure it"
+
+  caught = `{"at": 1, "lashing": "records"}, {"at": 2, "secure": "records"}`
+  expect refusal(caught + `, {"at": 3, "lashing": "records"}`)
+    == `"cues[2]", at 3 s: cues[0] parts the same lashing`
 }
 
 test "a mast cue names one of her masts, which no other cue does, and a side" {
@@ -106,11 +140,13 @@ test "a mast cue names one of her masts, which no other cue does, and a side" {
 }
 
 test "a cue is of just one kind" {
-  one_kind = "it must have just one of swell, crest, lashing and mast"
+  one_kind = "it must have just one of swell, crest, lashing, secure and mast"
   (fields, reason) = each(
     ("", one_kind),
     (`, "swell": 1, "crest": 1`, one_kind),
     (`, "crest": 1, "lashing": "records"`, one_kind),
+    (`, "lashing": "records", "secure": "tea"`, one_kind),
+    (`, "secure": "tea", "over": 8`, `only a swell cue can have "over"`),
     (`, "swell": 1, "mast": 1, "falls": "left"`, one_kind),
     (`, "lashing": "records", "falls": "left"`, `only a mast cue can have "falls"`),
     (`, "crest": 1, "over": 8`, `only a swell cue can have "over"`),

@@ -90,7 +90,7 @@ pub fn Sea.new(swell: Swell, cues: [Cue] = []) -> Sea {
         height,
         wave: Wave(swell, 1.0, 1.0, tau * time / swell.period),
       })
-      :lashing(_) | :mast(_, _) => {}
+      :lashing(_) | :secure(_) | :mast(_, _) => {}
     }
   }
 

@@ -53,6 +53,13 @@ fn Setting.part_lashings(self, edit cargo: Cargo, index: Int) {
   }
 }
 
+// Lashes down the crates that are cued for the frame with this index.
+fn Setting.secure_crates(self, edit cargo: Cargo, index: Int) {
+  for cue in @cues {
+    if cue.frame == index and cue.action is :secure(name) { cargo.secure(name) }
+  }
+}
+
 spec fn parts_at(cues: [Cue], name: Text, index: Int) -> Bool {
   any cue in cues {
     cue.frame == index and cue.action is :lashing(named) and named == name
@@ -200,6 +207,7 @@ pub fn sail(setting: Setting, start: Pose, stowed: Cargo, seconds: Seconds) -> L
     invariant every i, frame in frames { has_parted_on_cue(stowed, frame.cargo, setting.cues, i) }
 
     setting.part_lashings(edit cargo, index)
+    setting.secure_crates(edit cargo, index)
     now_fallen = setting.fallen_by(index + 1)
     if now_fallen != fallen {
       fallen = now_fallen
