@@ -70,7 +70,7 @@ fn timeline(study: Study, reel: Reel, top: F64) -> Html {
       drawing.add("<rect x='{x}' y='{top}' width='{length}' height='16' fill='{alarm}'/>\n")
     } else if entry.event is :lost(_) {
       drawing.add(svg.dot(point(x, top - 6.0), 4.5, crate_color))
-    } else if entry.event is :cue(_) {
+    } else if entry.event is :cue(_) | :too_late(_) {
       drawing.add(cue_mark(point(x, top + 16.0)))
     }
   }

@@ -72,3 +72,13 @@ test "the playhead passes a mark at each cue, and a film without cues has no key
   expect picture.marks().any(mark => mark.words == "cue")
   expect not timeline(radio_ship_in(0.0), reel, 0.0).text().contains(cue_color)
 }
+
+test "a secure cue is marked too, whether or not it's in time" {
+  (at, is_in_time) = each((1.0, true), (50.0, false))
+  study = Study(samples.barge_directed("\{\"at\": {at}, \"secure\": \"tea\"}", 9.0))
+  expect study.last_frame().cargo.items[2].is_aboard() == is_in_time
+  marks = Picture(svg.document("", timeline(study, Reel { seconds: 60 }, 100.0))).marks(at)
+  [mark] = marks.filter(mark => mark.paint.fill == cue_color and mark.points[0].y == 116.0)
+    else panic("one cue is marked")
+  expect mark.points[0].x.is_near(marks[marks.size - 1].points[0].x, 0.06)
+}

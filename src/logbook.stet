@@ -6,6 +6,7 @@ import ./voyage { Frame, frames_per_second }
 
 pub type Event =
   | cue(Action)
+  | too_late(Text)                   // A cue would have secured this crate, but it's already lost.
   | water(side: Side, frames: Size)  // It comes over for this many frames.
   | first_slide(Text)
   | rail_breaks(Side)
@@ -19,6 +20,7 @@ pub fn Entry.time(self) -> F64 { F64(@frame) / F64(frames_per_second) }
 pub fn Entry.words(self, frame_count: Size) -> Text {
   match @event {
     :cue(action) => action.words()
+    :too_late(name) => "Too late to lash down: {name}"
     :water(side, frames) if @frame + frames == frame_count =>
       "Water comes over the {side.name} side, until the film ends"
     :water(side, frames) => {
@@ -36,7 +38,7 @@ pub fn Entry.words(self, frame_count: Size) -> Text {
 pub fn entries(frames: [Frame], cues: [Cue]) -> List<Entry> {
   require not frames.is_empty()
 
-  var found = cues.map(cue => Entry { frame: cue.frame, event: :cue(cue.action) })
+  var found = cues.map(cue => Entry { frame: cue.frame, event: outcome(cue, frames[cue.frame]) })
   for side in Side.all {
     found.append(spells_awash(frames, side))
     add_first(edit found, frames, :rail_breaks(side), frame => frame.cargo.broken_rails.has(side))
@@ -55,6 +57,15 @@ pub fn entries(frames: [Frame], cues: [Cue]) -> List<Entry> {
   add_first(edit found, frames, :capsizes, frame => is_capsized(frame.pose))
   found.sort_by(entry => entry.frame)
   found
+}
+
+fn outcome(cue: Cue, frame: Frame) -> Event {
+  if cue.action is :secure(name)
+      and frame.cargo.items.any(item => item.crate.name == name and not item.is_aboard()) {
+    return :too_late(name)
+  }
+
+  :cue(cue.action)
 }
 
 fn add_first(edit found: List<Entry>, frames: [Frame], event: Event, has_begun: fn(Frame) -> Bool) {

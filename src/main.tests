@@ -329,6 +329,44 @@ test "a lashed crate holds back a loose one until its lashing parts" with scenar
   })
 }
 
+const slippery_tea = `{"name": "tea", "tonnes": 0.001, "x": 0, "size": 1, "slips_at": 0}`
+
+test "a crate is caught in its last frame aboard, and a frame later it's too late" with scenarios {
+  (at, ending) = each(
+    (
+      2.46,
+      """
+          Crates        1 aboard, 0 overboard
+                        tea: aboard, lashed
+
+        Log
+             0.04 s     Starts to slide: tea
+             2.38 s     The right rail gives way
+             2.46 s     Lashed down: tea
+
+        """,
+    ),
+    (
+      2.5,
+      """
+          Crates        0 aboard, 1 overboard
+                        tea: overboard
+
+        Log
+             0.04 s     Starts to slide: tea
+             2.38 s     The right rail gives way
+             2.50 s     Too late to lash down: tea
+             2.50 s     Overboard: tea
+
+        """,
+    ),
+  )
+  with_scene(lister(slippery_tea, "\{\"at\": {at}, \"secure\": \"tea\"}"), () => {
+    stdout = lister_report.replace("615.002", "615.001") + ending
+    expect run_command("scene.json out") == CommandResult { stdout }
+  })
+}
+
 // The ballasted barge, with these fields as well.
 fn ballasted(fields: Str) -> Text {
   """
