@@ -331,6 +331,92 @@ test "a lashed crate holds back a loose one until its lashing parts" with scenar
 
 const slippery_tea = `{"name": "tea", "tonnes": 0.001, "x": 0, "size": 1, "slips_at": 0}`
 
+test "a crate that's secured just short of the rail doesn't break it" with scenarios {
+  ending = """
+      Crates        1 aboard, 0 overboard
+                    tea: aboard, lashed
+
+    Log
+         0.04 s     Starts to slide: tea
+         2.29 s     Lashed down: tea
+
+    """
+  with_scene(lister(slippery_tea, `{"at": 2.3, "secure": "tea"}`), () => {
+    stdout = lister_report.replace("615.002", "615.001") + ending
+    expect run_command("scene.json out") == CommandResult { stdout }
+  })
+}
+
+test "a secured crate stops the one behind it, and the one ahead goes over" with scenarios {
+  crates = `
+    {"name": "valves", "tonnes": 0.001, "x": -4, "size": 1, "slips_at": 0},
+    {"name": "records", "tonnes": 0.001, "x": -2, "size": 1, "slips_at": 0},
+    `
+  ending = """
+      Crates        2 aboard, 1 overboard
+                    valves: aboard
+                    records: aboard, lashed
+                    tea: overboard
+
+    Log
+         0.04 s     Starts to slide: valves
+         0.04 s     Starts to slide: records
+         0.04 s     Starts to slide: tea
+         1.00 s     Lashed down: records
+         2.38 s     The right rail gives way
+         2.50 s     Overboard: tea
+
+    """
+  with_scene(lister(crates + slippery_tea, `{"at": 1, "secure": "records"}`), () => {
+    stdout = lister_report.replace("615.002", "615.003") + ending
+    expect run_command("scene.json out") == CommandResult { stdout }
+  })
+}
+
+const lashed_tea =
+  `{"name": "tea", "tonnes": 0.001, "x": 0, "size": 1, "slips_at": 0, "lashed": true}`
+
+test "a crate breaks loose and is caught, with its cues listed the other way round" with scenarios {
+  ending = """
+      Crates        1 aboard, 0 overboard
+                    tea: aboard, lashed
+
+    Log
+         3.00 s     The lashing parts: tea
+         3.04 s     Starts to slide: tea
+         4.00 s     Lashed down: tea
+
+    """
+  with_scene(lister(lashed_tea, `{"at": 4, "secure": "tea"}, {"at": 3, "lashing": "tea"}`), () => {
+    stdout = lister_report.replace("615.002", "615.001") + ending
+    expect run_command("scene.json out") == CommandResult { stdout }
+  })
+}
+
+test "a crate can't be secured while it's lashed, or twice, or be freed again" with scenarios {
+  (crate, cues, message) = each(
+    (
+      lashed_tea,
+      `{"at": 3, "lashing": "tea"}, {"at": 3.01, "secure": "tea"}`,
+      `at 3.01 s: the crate "tea" is still lashed: no cue parts its lashing in an earlier frame`,
+    ),
+    (
+      slippery_tea,
+      `{"at": 1, "secure": "tea"}, {"at": 2, "secure": "tea"}`,
+      "at 2 s: cues[0] secures the same crate",
+    ),
+    (
+      slippery_tea,
+      `{"at": 1, "secure": "tea"}, {"at": 5, "lashing": "tea"}`,
+      `at 5 s: the crate "tea" wasn't stowed lashed, and no cue can part the straps that secure it`,
+    ),
+  )
+  with_scene(lister(crate, cues), () => {
+    stderr = "heavy-seas: scene.json: \"cues[1]\", {message}\n"
+    expect run_command("scene.json out") == CommandResult { exit_code: 2, stderr }
+  })
+}
+
 test "a crate is caught in its last frame aboard, and a frame later it's too late" with scenarios {
   (at, ending) = each(
     (
@@ -446,6 +532,87 @@ test "cues in the last frames leave the rest of the report as it was" with scena
     Log
         23.92 s     The swell heads for 9.00 m
         23.96 s     Mast 1 falls to the right
+
+    """
+  with_scene(scene, () => {
+    expect run_command("scene.json out") == CommandResult { stdout }
+  })
+}
+
+test "a crate that's secured in the first frame never slides" with scenarios {
+  scene = ballasted(`
+    "masts": [{"height": 20, "tonnes": 10}],
+    "crates": [{"name": "generator", "tonnes": 6, "x": 2}],
+    "swell": {"height": 5, "period": 8, "seed": 7},
+    "seconds": 30,
+    "cues": [{"at": 0, "secure": "generator"}]
+    `)
+  stdout = """
+    Barge
+
+    At rest
+      Weight        631.000 t
+      Displaces     631.000 t (within 0.01%)
+      Draft         3.14 m
+      Floats        listing 0.7° to the right
+      Roll period   6.3 s
+
+    Righting
+      To the left   strongest at 45°, with an arm of 1.40 m; capsizes past 102°
+      To the right  strongest at 45°, with an arm of 1.38 m; capsizes past 103°
+
+    In 30 s at sea, with seed 7
+      Rolls         35.7° to the left and 42.9° to the right
+      Heaves        6.38 m
+      Crates        1 aboard, 0 overboard
+                    generator: aboard, lashed
+
+    Log
+         0.00 s     Lashed down: generator
+         9.29 s     Water comes over the left side, for 0.71 s
+        26.04 s     Water comes over the left side, for 0.88 s
+        28.83 s     Water comes over the right side, until the film ends
+
+    """
+  with_scene(scene, () => {
+    expect run_command("scene.json out") == CommandResult { stdout }
+  })
+}
+
+test "a crate that has slid about in a storm is secured" with scenarios {
+  scene = ballasted(`
+    "masts": [{"height": 20, "tonnes": 10}],
+    "crates": [{"name": "records", "tonnes": 0.001, "x": 0, "size": 1, "slips_at": 12}],
+    "swell": {"height": 5, "period": 8, "seed": 7},
+    "seconds": 30,
+    "cues": [{"at": 20, "secure": "records"}]
+    `)
+  stdout = """
+    Barge
+
+    At rest
+      Weight        625.001 t
+      Displaces     625.001 t (within 0.01%)
+      Draft         3.05 m
+      Floats        upright
+      Roll period   6.2 s
+
+    Righting
+      To the left   strongest at 45°, with an arm of 1.43 m; capsizes past 104°
+      To the right  strongest at 45°, with an arm of 1.43 m; capsizes past 104°
+
+    In 30 s at sea, with seed 7
+      Rolls         35.8° to the left and 41.8° to the right
+      Heaves        6.40 m
+      Crates        1 aboard, 0 overboard
+                    records: aboard, lashed
+
+    Log
+         6.08 s     Starts to slide: records
+         9.25 s     Water comes over the left side, for 0.75 s
+        20.00 s     Lashed down: records
+        26.04 s     Water comes over the left side, for 0.83 s
+        28.88 s     Water comes over the right side, for 1.00 s
 
     """
   with_scene(scene, () => {
