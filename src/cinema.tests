@@ -26,7 +26,13 @@ pub data Shot {
 }
 
 // Its corners start at the top left, as it was stowed, and run clockwise.
-pub data ShownCrate { name: Text, corners: List<Point>, has_straps: Bool, is_behind_ship: Bool }
+pub data ShownCrate {
+  name: Text,
+  color: Text,
+  corners: List<Point>,
+  has_straps: Bool,
+  is_behind_ship: Bool,
+}
 
 pub fn ShownCrate.middle(self) -> Point { @corners[0].mix(@corners[2], 0.5) }
 
@@ -102,7 +108,13 @@ fn crates_in(marks: [Mark]) -> List<ShownCrate> {
     label = marks[index..].first_where(later => later.tag == "text") else panic("it has a name")
     has_straps = marks[index + 1].paint.stroke == "#ffd84d"
     corners = mark.points[..4]
-    crates.push(ShownCrate { name: label.words, corners, has_straps, is_behind_ship })
+    crates.push(ShownCrate {
+      name: label.words,
+      color: mark.paint.fill,
+      corners,
+      has_straps,
+      is_behind_ship,
+    })
   }
 
   crates

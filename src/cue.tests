@@ -11,7 +11,7 @@ type When = u16 where it < 36 * 24
 type SwellHeight = u8 where it <= 14
 type CrestHeight = u8 where 1 <= it <= 7
 
-// Cues of every kind for `barge_directed`, which may overlap in any way.
+// Cues of every kind but `secure` for `barge_directed`, which may overlap in any way.
 type Storyboard {
   height: SwellHeight,
   seed: Int,
@@ -86,6 +86,42 @@ test "each lashing and each mast holds until its own cue, and no longer" (board:
     if index <= board.masts[1].0 { kilograms += 10_000 }
     aboard = frame.cargo.items.filter(item => item.is_aboard())
     expect frame.loading.kilograms == kilograms + aboard.sum(item => item.crate.tonnes.units)
+  }
+}
+
+// Counts the barge's crates from the left.
+type Which = u8 where it < 3
+
+test "a secure cue changes nothing before it, and holds any crate that's still aboard" (
+  board: Storyboard,
+  which: Which,
+  wait: When,
+) {
+  set_time_limit(120s)
+  var scene = Scene { ..board.scene(), seconds: 40 }
+  plain = Study(scene)
+  loose_from = [board.lashings.1 + 1, board.lashings.0 + 1, 0][which]
+  cued_at = Int(loose_from) + Int(wait) % (40 * 24 - Int(loose_from))
+  scene.cues.push(Cue { frame: cued_at, action: :secure(scene.cargo.items[which].crate.name) })
+  scene.cues.sort_by(cue => cue.frame)
+  frames = Study(scene).frames
+  expect frames[..=cued_at] == plain.frames[..=cued_at]
+
+  :on_deck(x, _) = frames[cued_at].cargo.items[which].place else {
+    expect frames == plain.frames
+    return
+  }
+
+  for frame in frames[cued_at + 1..] {
+    expect frame.cargo.items[which].place == :on_deck(x, 0.0)
+    expect frame.cargo.items[which].is_lashed()
+
+    // No crate passes into it. Each is 1.2 m wide.
+    for index, item in frame.cargo.items {
+      if index != which and item.place is :on_deck(other, _) {
+        expect (other - x) * F64((index - which).sign()) > 1.2 - 1e-6
+      }
+    }
   }
 }
 

@@ -305,6 +305,40 @@ test "straps vanish just after their own cue's frame, and the crate is lost with
   expect screens[480].shots[0].crate("generator").is_behind_ship
 }
 
+// Watches a crate slide until its cue, and then stand strapped on one spot, in its own color.
+fn expect_a_catch(study: Study, name: Str, loose_from: Int, cued_at: Int) {
+  screens = watch(study)
+  for camera in 0..2 {
+    shots = screens.map(screen => screen.shots[camera])
+    spots = shots.map(shot => shot.on_deck(shot.crate(name).middle()))
+    expect (spots[cued_at] - spots[cued_at - 1]).length() > 0.02
+    for index, shot in shots {
+      shown = shot.crate(name)
+      expect shown.has_straps == (index < loose_from or index > cued_at)
+      expect shown.color == shots[0].crate(name).color and not shown.is_behind_ship
+
+      // A key's time has 8 decimals, so the cue's own frame may have a trace of the one before.
+      if index > cued_at { expect (spots[index] - spots[cued_at]).length() < 1e-5 }
+    }
+  }
+}
+
+test "on screen, a secured crate stops dead and gets straps, and stays through a capsize" {
+  set_time_limit(120s)
+  cue = Cue { frame: 27 * 24, action: :secure("generator") }
+  scene = Scene.read(samples.dismasted_after_capsizing)
+  study = Study(Scene { ..scene, cues: [cue] + scene.cues })
+  expect study.largest_heel(:left) > 180.0
+  expect_a_catch(study, "generator", loose_from: 0, cued_at: cue.frame)
+}
+
+test "on screen, a crate that breaks loose and is caught has straps again" {
+  set_time_limit(120s)
+  cues = `{"at": 2, "lashing": "generator"}, {"at": 6, "secure": "generator"}`
+  study = Study(Scene { ..barge_directed(cues, 9.0), seconds: 20 })
+  expect_a_catch(study, "generator", loose_from: 49, cued_at: 144)
+}
+
 test "a rail stands until it's broken, and then hangs over its own side" {
   study = Rough.small_boat.study()
   expect study.last_frame().cargo.broken_rails.size == 2
