@@ -30,6 +30,7 @@ pub type Item {
 }
   // Until its lashing parts, lashed cargo is on deck, just where it was put.
   claim if @crate.lashed and not @has_parted { @place is :on_deck(x, _) and identical(x, @crate.x) }
+  claim if @is_secured { @place is :on_deck(_, _) }
 
 pub fn Item.is_lashed(self) -> Bool { @is_secured or (@crate.lashed and not @has_parted) }
 pub fn Item.is_aboard(self) -> Bool { @place is :on_deck(_, _) }
@@ -55,9 +56,29 @@ pub spec fn same_aboard(one: [Item], other: [Item]) -> Bool {
   follows(one, other) and follows(other, one)
 }
 
-// Whether the same lashings have parted in both.
+// Whether the same lashings have parted in both, and the same crates are secured on the same spots.
 pub spec fn same_lashings(one: [Item], other: [Item]) -> Bool {
-  one.size == other.size and every i in 0..one.size { one[i].has_parted == other[i].has_parted }
+  one.size == other.size and every i in 0..one.size {
+    one[i].has_parted == other[i].has_parted and is_secured_if(false, one[i], other[i])
+  }
+}
+
+// Whether `later` is secured on the spot of the deck where `earlier` stood.
+pub spec fn is_held(earlier: Item, later: Item) -> Bool {
+  later.is_secured
+    and earlier.place is :on_deck(x, _)
+    and later.place is :on_deck(now, _)
+    and identical(now, x)
+}
+
+// Whether a crate is held if it was secured already, or was called for while it was aboard, and
+// isn't secured otherwise.
+pub spec fn is_secured_if(is_called_for: Bool, earlier: Item, later: Item) -> Bool {
+  if earlier.is_secured or (is_called_for and earlier.place is :on_deck(_, _)) {
+    is_held(earlier, later)
+  } else {
+    not later.is_secured
+  }
 }
 
 pub type StowingProblem = off_deck(Text) | overlap(Text, Text)
@@ -68,7 +89,7 @@ pub fn Cargo.new(crates: [Crate], deck: Deck, rail_holds: RailStrength) -> Cargo
   }
 
   claim if succeeds {
-    every item in result.items { not item.has_parted }
+    every item in result.items { not item.has_parted and not item.is_secured }
   }
 
   claim if succeeds {
@@ -158,12 +179,24 @@ pub fn Cargo.part_lashing(edit self, name: Str) {
     item.has_parted == ((old @items)[i].has_parted or item.crate.name == name)
   }
 
+  claim every i, item in @items {
+    item.is_secured == (old @items)[i].is_secured and identical(item.place, (old @items)[i].place)
+  }
+
   @items =
     @items.map(item => Item { ..item, has_parted: item.has_parted or item.crate.name == name })
 }
 
 // Stops the crate with this name, and lashes it down where it stands. One that's lost stays lost.
 pub fn Cargo.secure(edit self, name: Str) {
+  claim same_aboard(old @items, @items)
+  claim every i, item in @items {
+    item.has_parted == (old @items)[i].has_parted
+      and is_secured_if(item.crate.name == name, (old @items)[i], item)
+  }
+
+  claim every i, item in @items { item.is_secured or identical(item, (old @items)[i]) }
+
   @items = @items.map(item => if item.crate.name == name and item.place is :on_deck(x, _) {
     Item { ..item, place: :on_deck(x, 0.0), is_secured: true }
   } else {

@@ -8,7 +8,7 @@ import ./rest { is_capsized }
 import ./scene { Scene }
 import ./sea { Sea }
 import ./stability { Curve }
-import ./voyage { Frame, Setting, is_under, lashings_hold }
+import ./voyage { Frame, Setting, is_secured_on_cue, is_under, lashings_hold, secured_crates_stay }
 import ./wreck { Wreck }
 
 pub data Study {
@@ -65,6 +65,18 @@ pub fn Study.new(scene: Scene) -> Study {
     every i, frame in result.frames { lashings_hold(scene.cargo, frame.cargo, scene.cues, i) }
   }
 
+  // A crate is secured by a cue of the scene's, if it's aboard then, and by nothing else.
+  claim if succeeds {
+    every i in 1..result.frames.size {
+      is_secured_on_cue(result.frames[i - 1].cargo, result.frames[i].cargo, scene.cues, i - 1)
+    }
+  }
+
+  // From that cue to the end of the film, it never moves on deck and is never lost.
+  claim if succeeds {
+    every i in 0..result.frames.size { secured_crates_stay(result.frames, scene.cues, i) }
+  }
+
   // Just the masts that the scene's cues have brought down are fallen, and none ever comes back.
   claim if succeeds {
     every i, frame in result.frames {
@@ -106,6 +118,14 @@ pub fn Study.new(scene: Scene) -> Study {
   frames = voyage.sail(setting, rest.starting_pose(hull, loading), scene.cargo, scene.seconds)
   prove every i, frame in frames { lashings_hold(scene.cargo, frame.cargo, scene.cues, i) } by {
     voyage.only_a_cue_frees_a_crate(scene.cargo, frame.cargo, setting.cues, scene.cues, i)
+  }
+
+  prove every i in 1..frames.size {
+    is_secured_on_cue(frames[i - 1].cargo, frames[i].cargo, scene.cues, i - 1)
+  }
+
+  prove every i in 0..frames.size { secured_crates_stay(frames, scene.cues, i) } by {
+    voyage.nothing_frees_a_secured_crate(frames, scene.cues, i)
   }
 
   ending = frames[frames.size - 1].loading

@@ -1,5 +1,5 @@
 // Runs the ship and her cargo through the sea, and keeps what each frame of the film needs.
-import ./cargo { Cargo, a_loss_lowers_the_count, follows, same_aboard }
+import ./cargo { Cargo, a_loss_lowers_the_count, follows, is_held, is_secured_if, same_aboard }
 import ./cue { Cue, falls_before, parts_before }
 import ./geometry { Point, Pose }
 import ./hull { Deck, Side }
@@ -48,6 +48,11 @@ fn Setting.part_lashings(self, edit cargo: Cargo, index: Int) {
     item.has_parted == ((old cargo.items)[j].has_parted or parts_at(@cues, item.crate.name, index))
   }
 
+  claim every j, item in cargo.items {
+    item.is_secured == (old cargo.items)[j].is_secured
+      and identical(item.place, (old cargo.items)[j].place)
+  }
+
   for cue in @cues {
     if cue.frame == index and cue.action is :lashing(name) { cargo.part_lashing(name) }
   }
@@ -55,7 +60,24 @@ fn Setting.part_lashings(self, edit cargo: Cargo, index: Int) {
 
 // Lashes down the crates that are cued for the frame with this index.
 fn Setting.secure_crates(self, edit cargo: Cargo, index: Int) {
-  for cue in @cues {
+  claim same_aboard(old cargo.items, cargo.items)
+  claim every j, item in cargo.items { item.has_parted == (old cargo.items)[j].has_parted }
+  claim is_secured_on_cue(old cargo, cargo, @cues, index)
+
+  for at, cue in @cues {
+    invariant same_aboard(old cargo.items, cargo.items)
+    invariant every j, item in cargo.items {
+      item.is_secured or identical(item, (old cargo.items)[j])
+    }
+
+    invariant is_secured_on_cue(old cargo, cargo, @cues[..at], index)
+
+    prove every item in (old cargo).items {
+      secures_at(@cues[..at + 1], item.crate.name, index)
+        == (secures_at(@cues[..at], item.crate.name, index)
+          or (cue.frame == index and cue.action is :secure(named) and named == item.crate.name))
+    }
+
     if cue.frame == index and cue.action is :secure(name) { cargo.secure(name) }
   }
 }
@@ -96,6 +118,46 @@ pub proof fn only_a_cue_frees_a_crate(
   claim lashings_hold(stowed, cargo, cues, index)
 }
 
+spec fn secures_at(cues: [Cue], name: Text, index: Int) -> Bool {
+  any cue in cues {
+    cue.frame == index and cue.action is :secure(named) and named == name
+  }
+}
+
+// Whether the crates that are secured after the frame with this index are just those that already
+// were, and those aboard that its cues name, each where that frame had it.
+pub spec fn is_secured_on_cue(earlier: Cargo, later: Cargo, cues: [Cue], index: Int) -> Bool {
+  later.items.size == earlier.items.size and every j, item in earlier.items {
+    is_secured_if(secures_at(cues, item.crate.name, index), item, later.items[j])
+  }
+}
+
+// Whether each crate that's aboard in the frame of a cue that secures it is still on that spot of
+// the deck, and secured, in the frame with this index, if that's a later one.
+pub spec fn secured_crates_stay(frames: [Frame], cues: [Cue], index: Int) -> Bool {
+  require 0 <= index < frames.size
+
+  every at in 0..index {
+    frames[at].cargo.items.size == frames[index].cargo.items.size
+      and every j, item in frames[at].cargo.items {
+        if secures_at(cues, item.crate.name, at) and item.place is :on_deck(_, _) {
+          is_held(item, frames[index].cargo.items[j])
+        }
+      }
+  }
+}
+
+pub proof fn nothing_frees_a_secured_crate(frames: [Frame], cues: [Cue], index: Int) {
+  require 0 <= index < frames.size
+  require every i in 1..frames.size {
+    is_secured_on_cue(frames[i - 1].cargo, frames[i].cargo, cues, i - 1)
+  }
+
+  claim secured_crates_stay(frames, cues, index)
+
+  if index > 0 { nothing_frees_a_secured_crate(frames, cues, index - 1) }
+}
+
 // Returns the masts that have fallen by the frame with this index.
 fn Setting.fallen_by(self, index: Int) -> List<Size> {
   claim every mast: Size { result.has(mast) == falls_before(@cues, mast, index) }
@@ -133,6 +195,11 @@ pub fn sail(setting: Setting, start: Pose, stowed: Cargo, seconds: Seconds) -> L
 
   // A lashing parts just after the frame of its own cue, and at no other time.
   claim every i, frame in result { has_parted_on_cue(stowed, frame.cargo, setting.cues, i) }
+
+  // A crate is secured just after the frame of its own cue, if it's aboard, and at no other time.
+  claim every i in 1..result.size {
+    is_secured_on_cue(result[i - 1].cargo, result[i].cargo, setting.cues, i - 1)
+  }
 
   // A mast stands until the frame of its own cue, and is gone from every frame after it.
   claim every i, frame in result {
@@ -205,6 +272,9 @@ pub fn sail(setting: Setting, start: Pose, stowed: Cargo, seconds: Seconds) -> L
     invariant has_parted_on_cue(stowed, cargo, setting.cues, index)
     invariant frames.size == index + 1
     invariant every i, frame in frames { has_parted_on_cue(stowed, frame.cargo, setting.cues, i) }
+    invariant every i in 1..frames.size {
+      is_secured_on_cue(frames[i - 1].cargo, frames[i].cargo, setting.cues, i - 1)
+    }
 
     setting.part_lashings(edit cargo, index)
     setting.secure_crates(edit cargo, index)
@@ -218,6 +288,7 @@ pub fn sail(setting: Setting, start: Pose, stowed: Cargo, seconds: Seconds) -> L
     for step in index * steps_per_frame..(index + 1) * steps_per_frame {
       invariant follows(frames[frames.size - 1].cargo.items, cargo.items)
       invariant has_parted_on_cue(stowed, cargo, setting.cues, index + 1)
+      invariant is_secured_on_cue(frames[frames.size - 1].cargo, cargo, setting.cues, index)
       invariant last Setting.dynamics(_, then, parts) returned latest
         and identical(dynamics, latest)
         and identical(parts, fixed)
