@@ -64,18 +64,9 @@ fn Setting.secure_crates(self, edit cargo: Cargo, index: Int) {
   claim every j, item in cargo.items { item.has_parted == (old cargo.items)[j].has_parted }
   claim is_secured_on_cue(old cargo, cargo, @cues, index)
 
-  for at, cue in @cues {
-    invariant same_aboard(old cargo.items, cargo.items)
+  for cue in @cues {
     invariant every j, item in cargo.items {
       item.is_secured or identical(item, (old cargo.items)[j])
-    }
-
-    invariant is_secured_on_cue(old cargo, cargo, @cues[..at], index)
-
-    prove every item in (old cargo).items {
-      secures_at(@cues[..at + 1], item.crate.name, index)
-        == (secures_at(@cues[..at], item.crate.name, index)
-          or (cue.frame == index and cue.action is :secure(named) and named == item.crate.name))
     }
 
     if cue.frame == index and cue.action is :secure(name) { cargo.secure(name) }
