@@ -44,6 +44,24 @@ test "a lashed crate is drawn at one place on the ship, and a lost one changes p
 
 test "the whole film runs on one clock" { expect draw(radio_ship_in(4.0)).count("<svg") == 1 }
 
+test "the hull on screen has the upright sides that were drawn under a thin deck" {
+  scene = Scene.read(`
+    {
+      "hull": {"outline": "M0 0 H14 V0.1 H12 V6 H2 V0.1 H0 Z", "beam": 14, "length": 20, "tonnes": 820},
+      "swell": {"height": 0, "period": 8},
+      "seconds": 1
+    }
+    `)
+  for shot in watch(Study(scene))[0].shots {
+    expect shot.hull.size == 8
+    for (x, y) in [(7.0, 2.0), (7.0, 1.9), (5.0, 1.9), (5.0, -4.0)] {
+      for side in Side.all {
+        expect shot.hull.any(corner => (corner - point(side.sign * x, y)).length() < 0.01)
+      }
+    }
+  }
+}
+
 test "in a calm, the hull on screen displaces the ship's weight" {
   shape = each(Shape.all)
   scene = Scene.read("""

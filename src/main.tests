@@ -910,3 +910,48 @@ test "a nearly full ship rises when her heavy mast falls" with scenarios {
     expect run_command("scene.json out") == CommandResult { stdout }
   })
 }
+
+// A box that's 10 m wide, under a 10 cm deck that overhangs each side by 2 m.
+const pontoon = `
+  {
+    "name": "Pontoon",
+    "hull": {"outline": "M0 0 H14 V0.1 H12 V6 H2 V0.1 H0 Z", "beam": 14, "length": 20, "tonnes": 1300},
+    "swell": {"height": 0, "period": 8},
+    "seconds": 2
+  }
+  `
+
+test "a thin, overhanging deck doesn't float a ship that's too heavy" with scenarios {
+  stderr = "heavy-seas: Pontoon is too heavy to float: she weighs 1300.000 t, "
+    + "and her whole hull displaces only 1238.200 t\n"
+  with_scene(pontoon, () => {
+    expect run_command("scene.json out") == CommandResult { exit_code: 1, stderr }
+  })
+}
+
+test "a ship with a thin, overhanging deck floats as she was drawn" with scenarios {
+  stdout = """
+    Pontoon
+
+    At rest
+      Weight        820.000 t
+      Displaces     820.000 t (within 0.01%)
+      Draft         4.00 m
+      Floats        upright
+      Roll period   7.5 s
+
+    Righting
+      To the left   strongest at 48°, with an arm of 1.09 m; capsizes past 112°
+      To the right  strongest at 48°, with an arm of 1.09 m; capsizes past 112°
+
+    In 2 s at sea, with seed 1
+      Rolls         0.0° to the left and 0.0° to the right
+      Heaves        0.00 m
+      Crates        0 aboard, 0 overboard
+
+    """
+  ballasted = `615}, "weights": [{"name": "ballast", "tonnes": 205, "y": 1}]`
+  with_scene(pontoon.replace("1300}", ballasted), () => {
+    expect run_command("scene.json out") == CommandResult { stdout }
+  })
+}
