@@ -1,3 +1,4 @@
+import sim
 import ./drawing
 
 fn hull_of(path: Str) -> Hull { Hull(drawing.read_outline(path), 10.0, 20.0) }
@@ -87,4 +88,99 @@ test "an outline that can't be a hull is refused" {
   }
 
   panic("the outline was accepted")
+}
+
+// Returns how far the furthest part of one outline is from the other.
+fn furthest_from(one: [Point], other: [Point]) -> F64 {
+  var furthest = 0.0
+  for index in 0..one.size {
+    (start, end) = edge(one, index)
+    for twentieth in 0..20 {
+      at = start.mix(end, F64(twentieth) / 20.0)
+      distances = List.filled_by(other.size, line => {
+        (a, b) = edge(other, line)
+        along = if a == b { 0.0 } else { (at - a).dot(b - a) / (b - a).length_squared() }
+        (at - a.mix(b, along.clamp(0.0, 1.0))).length()
+      })
+
+      furthest = max(furthest, distances.min() else panic("an outline has lines"))
+    }
+  }
+
+  furthest
+}
+
+// Makes a hull from corners that are already in its own metres. The drawing may start at any of
+// them, and run either way.
+fn hull_through(corners: [Point], start: u8, is_reversed: Bool) -> Hull {
+  first = Int(start) % corners.size
+  var drawn = (corners[first..] + corners[..first]).map(corner => point(corner.x, -corner.y))
+  if is_reversed { drawn.reverse() }
+  Hull(drawn, Bounds.of(corners).width(), 20.0)
+}
+
+fn expect_to_be_as_drawn(hull: Hull, corners: [Point]) {
+  most = 0.02 * Bounds.of(corners).height() + 1e-9
+  expect furthest_from(corners, hull.outline) <= most
+  expect furthest_from(hull.outline, corners) <= most
+}
+
+// One end of a deck that's 6 m above the keel. The top 2% is 12 cm.
+type Overhang {
+  sag: u8,    // of its tip
+  lip: u8,    // its thickness there
+  reach: u8,  // past her side
+  slope: u8,  // of its underside, which may rise a little
+}
+
+// Returns the tip, and then both ends of the underside.
+fn Overhang.corners(self, side: Side) -> List<Point> {
+  tip = point(side.sign * 5.0, 6.0 - F64(@sag % 12) / 100.0)
+  outer = tip - point(0.0, F64(@lip % 8) * 0.03)
+  reach = 0.1 + F64(@reach % 40) / 10.0
+  drop = if @slope % 4 == 0 { (outer.y - tip.y) / 2.0 } else { reach * F64(@slope % 90) / 100.0 }
+  [tip, outer, outer - point(side.sign * reach, drop)]
+}
+
+test "an overhang's underside stays where it is, however thin the deck" (
+  left: Overhang,
+  right: Overhang,
+  start: u8,
+  is_reversed: Bool,
+) {
+  (port, starboard) = (left.corners(:left), right.corners(:right))
+  bottom: List<Point> = [point(port[2].x, 0.0), point(starboard[2].x, 0.0)]
+  corners = [point(0.0, 6.0)] + port + bottom + starboard.reversed()
+  hull = hull_through(corners, start, is_reversed)
+  expect hull.deck == Deck { left: -5.0, right: 5.0, height: 6.0 }
+  expect_to_be_as_drawn(hull, corners)
+  for corner in port[1..] + starboard[1..] {
+    expect hull.outline.any(kept => (kept - corner).length() < 1e-9)
+  }
+}
+
+test "leveling moves no part of any outline by more than 2% of her depth" (
+  upper: [(u8, u8); 5],
+  bottom: (u8, u8),
+  start: u8,
+  is_reversed: Bool,
+) {
+  // Five corners are anywhere in her top 3%, and two are on the keel. Most such outlines cross
+  // themselves, so each order of the five is tried.
+  var corners = upper[..].map(((x, y)) => point(F64(x % 41), 6.0 - F64(y % 7) * 0.03))
+  for _ in 0..40 {
+    corners.swap(Sim.below(5), Sim.below(5))
+    whole = corners + [point(F64(bottom.0 % 20), 0.0), point(F64(bottom.1 % 20) + 21.0, 0.0)]
+    middle = Bounds.of(whole).middle().x
+    centered = whole.map(corner => point(corner.x - middle, corner.y))
+    hull = hull_through(centered, start, is_reversed) catch HullProblem(_) { continue }
+    expect_to_be_as_drawn(hull, centered)
+  }
+}
+
+test "nor is a raft's overhang lost, though its corners are close together beside her beam" {
+  under = 1.0 - each(0.01, 0.03, 0.09)
+  left = [point(-50.0, 1.0), point(-50.0, under), point(-40.0, under), point(-40.0, 0.0)]
+  corners = left[..] + left[..].reversed().map(corner => point(-corner.x, corner.y))
+  expect_to_be_as_drawn(hull_through(corners, each(0, 1, 2), each(false, true)), corners)
 }
