@@ -18,6 +18,7 @@
 12. From half a second after its cue, a mast that's toppling never hangs or swings back against the horizon, however she rolls.
 13. Neither end of a mast jumps, from its cue until it has sunk.
 14. A crate that's aboard in the frame of its `secure` cue stays on that spot of the deck to the end of the film, whatever the seed, and even if she capsizes. No cue can part those straps.
+15. Leveling the deck moves no part of the outline by more than 2% of her depth, and an overhang's underside stays where it is.
 
 ## Other rules that a user would notice
 - Left and right are the camera's, and stay with the same edge of the deck when the ship turns over.
@@ -26,6 +27,8 @@
 - There's no sound.
 - The sea is salt water, at 1,025 kg/m³. Only the hull floats: masts, deckhouses and crates aboard add no buoyancy, and meet no water or wind.
 - A shoulder's slope is that of the drawn line which leaves the hull's top 2%, before leveling, and it only counts if that line reaches out past the deck's end.
+- Leveling raises the top's outermost corner on each side to the deck. If the line below that corner faces more down than sideways, it's an underside, so it stays, and an upright edge joins it to the deck.
+- Before leveling, neighboring corners are taken as one if they're within a thousandth of the beam, and within 2% of the depth, unless just one of them is in the top 2%. So an overhang that's thinner than that tapers to its tip, or is refused as touching itself.
 - An outline is refused if it has no level top or several, crosses or touches itself, or has a depth outside a hundredth to ten times its beam.
 - A path's last move, `M` or `m` with one point and nothing after it, is ignored, whether or not a `Z` comes before it. It counts for nothing in the hull's size. Any other second move is refused as a second shape.
 - Masts and crates have to stand on the deck, and crates can't overlap. Crates pass in front of masts and weights.

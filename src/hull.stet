@@ -54,7 +54,7 @@ pub table HullProblem | message: Str {
 
 // Makes a hull from a drawing, in which y runs down, by scaling it until it's `beam` wide.
 pub fn Hull.new(drawn: [Point], beam: Beam, length: Length) -> Hull {
-  var scaled = without_repeats(to_metres(drawn, beam), beam / 1000.0)
+  var scaled = without_repeats(to_metres(drawn, beam), beam)
   if scaled.size < 3 { fail HullProblem.no_area }
   if crosses_itself(scaled) { fail HullProblem.crosses_itself }
   if geometry.area(scaled) < 0.0 { scaled.reverse() }
@@ -87,22 +87,31 @@ fn to_metres(drawn: [Point], beam: Beam) -> List<Point> {
   scaled
 }
 
-// Drops each corner that's within `gap` of the one before it. A drawing program rounds its numbers,
-// so a closed path often ends very near its start, and not on it.
-fn without_repeats(outline: [Point], gap: F64) -> List<Point> {
+// Drops each corner that repeats the one before it. A drawing program rounds its numbers, so a
+// closed path often ends very near its start, and not on it.
+fn without_repeats(outline: [Point], beam: Beam) -> List<Point> {
+  height = Bounds.of(outline).top
   var kept: List<Point> = [outline[0]]
   for corner in outline {
-    if (corner - kept[kept.size - 1]).length() > gap { kept.push(corner) }
+    if not repeats(corner, kept[kept.size - 1], beam, height) { kept.push(corner) }
   }
 
-  while kept.size > 1 and (kept[kept.size - 1] - kept[0]).length() <= gap { _ = kept.pop() }
+  while kept.size > 1 and repeats(kept[kept.size - 1], kept[0], beam, height) { _ = kept.pop() }
   kept
 }
 
-// Replaces the run of corners along the top by one level edge, which closes the new outline.
+// One corner in the top and one below it stay apart, or leveling would raise the lower too far.
+fn repeats(corner: Point, other: Point, beam: Beam, height: F64) -> Bool {
+  (corner - other).length() <= min(beam / 1000.0, deck_slack * height)
+    and is_in_top(corner, height) == is_in_top(other, height)
+}
+
+fn is_in_top(corner: Point, height: F64) -> Bool { corner.y >= height * (1.0 - deck_slack) }
+
+// Replaces the upper face of the top by one level edge, which closes the new outline.
 fn level_the_deck(outline: [Point]) -> (List<Point>, Deck) {
   height = Bounds.of(outline).top
-  is_on_top = outline.map(corner => corner.y >= height * (1.0 - deck_slack))
+  is_on_top = outline.map(corner => is_in_top(corner, height))
   var run_ends = List<Size>()
   for index in 0..outline.size {
     if is_on_top[index] and not is_on_top[(index + 1) % outline.size] { run_ends.push(index) }
@@ -111,19 +120,35 @@ fn level_the_deck(outline: [Point]) -> (List<Point>, Deck) {
   [run_end] = run_ends else fail HullProblem.no_deck
   from_deck = outline[run_end + 1..] + outline[..run_end + 1]
   lower_count = is_on_top.count(is_on => not is_on)
-  top = Bounds.of(from_deck[lower_count..])
-  if top.width() == 0.0 { fail HullProblem.no_deck }
+  (lower, top) = (from_deck[..lower_count], from_deck[lower_count..])
+  crown = top.find_max_by(corner => corner.y) else panic("the highest corner is on top")
+  left = leveled_end(top[crown..], lower[0], :left)
+  right = leveled_end(top[..=crown].reversed(), lower[lower_count - 1], :right)
+  deck = Deck { left: left[0].x, right: right[0].x, height }
+  if deck.left == deck.right { fail HullProblem.no_deck }
 
-  deck = Deck { left: top.left, right: top.right, height }
-  if slopes_gently(deck, :left, outline[run_end], from_deck[0])
-      or slopes_gently(deck, :right, from_deck[lower_count], from_deck[lower_count - 1]) {
+  if slopes_gently(deck, :left, outline[run_end], lower[0])
+      or slopes_gently(deck, :right, top[0], lower[lower_count - 1]) {
     fail HullProblem.sloping_deck
   }
 
-  var leveled: List<Point> = [deck.edge(:left)]
-  leveled.extend(from_deck[..lower_count])
-  leveled.push(deck.edge(:right))
-  (leveled, deck)
+  (left + lower + right.reversed(), deck)
+}
+
+// Takes the top's corners from the highest one toward this side, and the next corner below them.
+// Returns the deck's end, and then the corners past the top's tip, which stay where they were
+// drawn.
+fn leveled_end(top: [Point], below: Point, side: Side) -> List<Point> {
+  tip = top.find_max_by(corner => side.sign * corner.x) else panic("the top has a highest corner")
+  var corners: List<Point> = [point(top[tip].x, top[0].y)]
+
+  // The tip stays too if it begins an underside, which faces more down than sideways.
+  onward = (top.get(tip + 1) else below) - top[tip]
+  if side.sign * onward.x < onward.y and top[0].y - top[tip].y > negligible {
+    corners.push(top[tip])
+  }
+
+  corners + top[tip + 1..]
 }
 
 // Whether the line that leaves the top on this side runs out past the deck, at too gentle a slope.

@@ -138,7 +138,8 @@ fn Overhang.corners(self, side: Side) -> List<Point> {
   tip = point(side.sign * 5.0, 6.0 - F64(@sag % 12) / 100.0)
   outer = tip - point(0.0, F64(@lip % 8) * 0.03)
   reach = 0.1 + F64(@reach % 40) / 10.0
-  drop = if @slope % 4 == 0 { (outer.y - tip.y) / 2.0 } else { reach * F64(@slope % 90) / 100.0 }
+  rises = @slope % 4 == 0 and outer != tip
+  drop = if rises { (outer.y - tip.y) / 2.0 } else { reach * F64(1 + @slope % 90) / 100.0 }
   [tip, outer, outer - point(side.sign * reach, drop)]
 }
 
@@ -151,6 +152,13 @@ test "an overhang's underside stays where it is, however thin the deck" (
   (port, starboard) = (left.corners(:left), right.corners(:right))
   bottom: List<Point> = [point(port[2].x, 0.0), point(starboard[2].x, 0.0)]
   corners = [point(0.0, 6.0)] + port + bottom + starboard.reversed()
+
+  // An underside that leaves the top 2%, and climbs back into it, counts as a second top.
+  if [port, starboard].any(end => end[1].y < 0.98 * 6.0 <= end[2].y) {
+    expect hull_through(corners, start, is_reversed) fails HullProblem.no_deck
+    return
+  }
+
   hull = hull_through(corners, start, is_reversed)
   expect hull.deck == Deck { left: -5.0, right: 5.0, height: 6.0 }
   expect_to_be_as_drawn(hull, corners)
@@ -178,9 +186,32 @@ test "leveling moves no part of any outline by more than 2% of her depth" (
   }
 }
 
-test "nor is a raft's overhang lost, though its corners are close together beside her beam" {
-  under = 1.0 - each(0.01, 0.03, 0.09)
+test "a corner just below the top isn't raised along with a neighbor that's just in it" {
+  corners: List<Point> = [
+    point(15.5, 6.0),
+    point(0.0, 5.89),
+    point(0.0, 5.87),
+    point(-15.5, 0.0),
+    point(15.5, 0.0),
+  ]
+  expect_to_be_as_drawn(hull_through(corners, each(0, 2), each(false, true)), corners)
+}
+
+// She's 100 m wide and 1 m deep.
+fn raft_under_a_deck(thickness: F64) -> List<Point> {
+  under = 1.0 - thickness
   left = [point(-50.0, 1.0), point(-50.0, under), point(-40.0, under), point(-40.0, 0.0)]
-  corners = left[..] + left[..].reversed().map(corner => point(-corner.x, corner.y))
+  left[..] + left[..].reversed().map(corner => point(-corner.x, corner.y))
+}
+
+test "nor is a raft's overhang lost, though its corners are close together beside her beam" {
+  corners = raft_under_a_deck(each(0.03, 0.09))
   expect_to_be_as_drawn(hull_through(corners, each(0, 1, 2), each(false, true)), corners)
+}
+
+test "an overhang whose tip is thin enough to be taken as one corner tapers, or touches itself" {
+  corners = raft_under_a_deck(0.01)
+  is_reversed = each(false, true)
+  expect_to_be_as_drawn(hull_through(corners, each(0, 2), is_reversed), corners)
+  expect hull_through(corners, 1, false) fails HullProblem.crosses_itself
 }
