@@ -133,6 +133,15 @@ test "a ship that's upside down keeps only what's lashed, and only that weighs o
   expect (cargo.loading(fixed).center - point(0.02, 1.6)).length() < 1e-12
 }
 
+test "a crate stops against a secured one, though the crate between them was lost" {
+  var cargo = Cargo([lashed(-3.0), loose(0.0), loose(3.0)], deck, 2.0)
+  cargo.secure("at 3")
+  cargo.tilt(180.0, steps: 1)
+  cargo.part_lashing("at -3")
+  cargo.tilt(25.0)
+  expect cargo.positions() == [200, none, 300]
+}
+
 type Slot = empty | loose(tonnes: mass.Tonnes, slips_at: u8) | lashed
 
 test "crates never pass through each other, or through a whole rail" (

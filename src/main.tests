@@ -955,3 +955,63 @@ test "a ship with a thin, overhanging deck floats as she was drawn" with scenari
     expect run_command("scene.json out") == CommandResult { stdout }
   })
 }
+
+test "a crate stops against a lashed one, though the crate between them was lost" with scenarios {
+  scene = `
+    {
+      "name": "Lister",
+      "hull": {"outline": "M0 0H10V6H0Z", "beam": 10, "length": 20, "tonnes": 210},
+      "weights": [{"name": "ballast", "tonnes": 600, "x": 1, "y": 0}],
+      "masts": [{"height": 60, "tonnes": 60}],
+      "crates": [
+        {"name": "valves", "tonnes": 0.001, "x": -3, "size": 1, "slips_at": 0, "lashed": true},
+        {"name": "records", "tonnes": 0.001, "x": 0, "size": 1, "slips_at": 0},
+        {"name": "tea", "tonnes": 0.001, "x": 3, "size": 1, "lashed": true}
+      ],
+      "swell": {"height": 0, "period": 8},
+      "seconds": 70,
+      "cues": [{"at": 20, "mast": 1, "falls": "right"}, {"at": 60, "lashing": "valves"}]
+    }
+    `
+  stdout = """
+    Lister
+
+    At rest
+      Weight        870.003 t
+      Displaces     870.003 t (within 0.01%)
+      Draft         6.10 m
+      Floats        capsized, 153.2° to the right
+      Roll period   none
+
+    Righting
+      To the left   strongest at 28°, with an arm of 1.05 m; capsizes past 83°
+      To the right  nothing rights her
+
+    In 70 s at sea, with seed 1
+      Rolls         19.8° to the left and 150.9° to the right
+      Heaves        3.46 m
+      Crates        2 aboard, 1 overboard
+                    valves: aboard
+                    records: overboard
+                    tea: aboard, lashed
+
+    Log
+         0.04 s     Starts to slide: records
+         3.67 s     Water comes over the right side, for 19.13 s
+        13.21 s     Overboard: records
+        13.21 s     She capsizes
+        18.00 s     Water comes over the left side, for 2.75 s
+        20.00 s     Mast 1 falls to the right
+        23.83 s     Water comes over the left side, for 0.71 s
+        25.13 s     Water comes over the right side, for 1.67 s
+        29.88 s     Water comes over the right side, for 0.63 s
+        60.00 s     The lashing parts: valves
+        60.04 s     Starts to slide: valves
+
+    """
+  with_scene(scene, () => {
+    expect run_command("scene.json out") == CommandResult { stdout }
+  })
+
+  expect Study(Scene.read(scene)).last_frame().cargo.items[0].place == :on_deck(2.0, 0.0)
+}
