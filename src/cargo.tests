@@ -172,6 +172,75 @@ test "crates never pass through each other, or through a whole rail" (
   }
 }
 
+// What may happen on deck. A number picks a crate, or is a tilt in half degrees.
+type Turn = heel(i8) | capsize | part(u8) | secure(u8)
+
+type Berth { tonnes: mass.Tonnes, size: u8, slips_at: u8, is_lashed: Bool }
+
+fn Cargo.expect_crates_in_order(self) {
+  var taken_to = -F64.infinity()
+  for item in @items {
+    :on_deck(x, _) = item.place else continue
+    expect x - item.crate.size / 2.0 >= taken_to - 1e-9
+    taken_to = x + item.crate.size / 2.0
+  }
+}
+
+test "crates on deck never overlap or pass each other, whichever others have been lost" (
+  berths: [Berth; 6],
+  turns: [Turn; 12],
+  rail_holds: u8,
+) {
+  crates = List.filled_by(6, index => Crate {
+    name: "{index}",
+    tonnes: berths[index].tonnes,
+    x: F64(index) * 1.5 - 4.0,
+    size: F64(15 - berths[index].size % 15) / 10.0,
+    slips_at: F64(berths[index].slips_at % 30),
+    lashed: berths[index].is_lashed,
+  })
+
+  var cargo = Cargo(crates, deck, F64(rail_holds % 10))
+  for turn in turns {
+    match turn {
+      :heel(tilt) => for _ in 0..150 {
+        cargo.tilt(F64(tilt) / 2.0, steps: 1)
+        cargo.expect_crates_in_order()
+      }
+      :capsize => cargo.tilt(180.0, steps: 1)
+      :part(which) => cargo.part_lashing("{which % 6}")
+      :secure(which) => cargo.secure("{which % 6}")
+    }
+  }
+}
+
+test "crates slide and knock each other just as if the lost ones had never been there" (
+  row: [Stowed; 3],
+  gone: [Bool; 4],
+  side: Side,
+) {
+  // Those that stay are lashed through the capsize, and the one furthest downhill for good.
+  var kept: List<Crate> = [lashed(4.5 * side.sign)], lost = List<Crate>()
+  for index, stowed in row {
+    x = side.sign * (F64(index) * 2.0 - 3.5)
+    kept.push(Crate { ..lashed(x), tonnes: stowed.tonnes, slips_at: F64(stowed.slips_at % 60) })
+  }
+
+  for index, is_gone in gone {
+    if is_gone { lost.push(loose(side.sign * (F64(index) * 2.0 - 4.5))) }
+  }
+
+  decks = [kept + lost, kept][..].map(crates => {
+    var cargo = Cargo(crates, deck, 2.0)
+    cargo.tilt(180.0, steps: 1)
+    for crate in kept[1..] { cargo.part_lashing(crate.name) }
+    cargo.tilt(30.0 * side.sign)
+    cargo.items.filter(item => item.is_aboard())
+  })
+
+  expect decks[0] == decks[1] and decks[0].size == 4
+}
+
 type Stowed { tonnes: mass.Tonnes, slips_at: u8, has_gap: Bool }
 
 test "away from rails and lashings, only friction holds the cargo back" (
