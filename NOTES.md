@@ -19,6 +19,7 @@
 13. Neither end of a mast jumps, from its cue until it has sunk.
 14. A crate that's aboard in the frame of its `secure` cue stays on that spot of the deck to the end of the film, whatever the seed, and even if she capsizes. No cue can part those straps.
 15. Leveling the deck moves no part of the outline by more than 2% of her depth, and an overhang's underside stays where it is.
+16. Crates on deck never overlap or pass each other, whichever others have been lost.
 
 ## Other rules that a user would notice
 - Left and right are the camera's, and stay with the same edge of the deck when the ship turns over.

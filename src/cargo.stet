@@ -233,8 +233,8 @@ fn Cargo.slide(edit self, index: Size, x: F64, old_speed: F64, ship: Movement) -
   side = if speed < 0.0 { Side.left } else { Side.right }
   travel = speed.abs() * step_seconds
 
-  if @room_ahead(index, side) is some(room) and travel >= room {
-    return :on_deck(moved_up(x, side, room), @shove(index, old_speed, speed, side, tilt))
+  if @next_ahead(index, x, side) is some((ahead, room)) and travel >= room {
+    return :on_deck(moved_up(x, side, room), @shove(index, ahead, old_speed, speed, side, tilt))
   }
 
   to_edge = side.sign * (@deck.edge(side).x - x)
@@ -257,15 +257,16 @@ fn moved_up(x: F64, side: Side, room: F64) -> F64 {
   if room <= touching { x } else { x + side.sign * room }
 }
 
-fn next_toward(index: Int, side: Side) -> Int {
-  if side is :left { index - 1 } else { index + 1 }
-}
-
-// Returns the metres between a crate and the next one toward this side, if both are on deck.
-fn Cargo.room_ahead(self, index: Int, side: Side) -> F64? {
-  (one, other) = (@items[index], try @items.get(next_toward(index, side)))
-  (:on_deck(x, _), :on_deck(other_x, _)) = (one.place, other.place) else return none
-  gap(one.crate, x, other.crate, other_x)
+// Returns the nearest crate toward this side that's still on deck, and the metres to it from `x`.
+fn Cargo.next_ahead(self, index: Int, x: F64, side: Side) -> (Int, F64)? {
+  var at = index
+  loop {
+    at += if side is :left { -1 } else { 1 }
+    other = try @items.get(at)
+    if other.place is :on_deck(other_x, _) {
+      return (at, gap(@items[index].crate, x, other.crate, other_x))
+    }
+  }
 }
 
 fn Cargo.room_to_rail(self, crate: Crate, x: F64, side: Side) -> F64 {
@@ -276,14 +277,23 @@ fn Cargo.rail_can_take(self, speed: F64, tilt: F64) -> Bool {
   speed.abs() <= @rail_holds and tilt.abs() <= rail_tilt_limit
 }
 
-// Returns a crate's speed after it meets the next one toward this side. That one, and the row of
-// crates that it would reach in this step, take up the blow together and go on at the same speed.
-fn Cargo.shove(edit self, index: Size, old_speed: F64, speed: F64, side: Side, tilt: F64) -> F64 {
+// Returns a crate's speed after it meets the one `ahead`, toward this side. That one, and the row
+// of crates that it would reach in this step, take up the blow together and go on at the same
+// speed.
+fn Cargo.shove(
+  edit self,
+  index: Size,
+  ahead: Int,
+  old_speed: F64,
+  speed: F64,
+  side: Side,
+  tilt: F64,
+) -> F64 {
   claim same_lashings(old @items, @items)
 
   var shared = speed, kilograms = @items[index].crate.tonnes.units
   var grip = @items[index].crate.spare_grip(tilt)
-  var row = List<Int>(), at = next_toward(index, side)
+  var row = List<Int>(), at = ahead
   loop {
     crate = @items[at].crate
     :on_deck(x, own_speed) = @items[at].place else panic("only a crate on deck is hit")
@@ -305,8 +315,9 @@ fn Cargo.shove(edit self, index: Size, old_speed: F64, speed: F64, side: Side, t
       break
     }
 
-    if (@room_ahead(at, side) else break) > reach { break }
-    at = next_toward(at, side)
+    (next, room) = @next_ahead(at, x, side) else break
+    if room > reach { break }
+    at = next
   }
 
   for hit in row { @set_speed(hit, shared) }
