@@ -26,7 +26,7 @@ pub fn directed_storm(mast_at: Int = 33) -> Text {
   storm_with_cues.replace(`"at": 33`, "\"at\": {mast_at}")
 }
 
-const top_heavy: [u8] = embed "../scenes/top-heavy.json"
+pub const top_heavy: [u8] = embed "../scenes/top-heavy.json"
 
 // Scenes in which a mast falls from an upright ship, a capsized one and a nearly full one.
 pub const tall_mast_in_a_calm = `

@@ -241,3 +241,26 @@ test "a nearly full ship rises smoothly when a heavy mast falls, and doesn't jum
     expect (heights[index] - heights[index - 1]).abs() < 1.5 / 24.0
   }
 }
+
+// Returns how far to the right of its start the hull's center is in each frame, in wavelengths.
+fn strays(setting: Setting, frames: [Frame]) -> List<F64> {
+  center = setting.ship.hull.center()
+  start = frames[0].pose.place(center).x
+  frames.map(frame => (frame.pose.place(center).x - start) / setting.sea.swell.wavelength())
+}
+
+fn radio_ship_in_a_gale(seed: Int) -> Scene {
+  scene = Scene.read(samples.radio_ship)
+  Scene { ..scene, swell: Swell { ..scene.swell, height: 15.0, seed } }
+}
+
+test "a heavy sea doesn't carry either sample ship away" {
+  scene = each(radio_ship_in_a_gale(31), Scene.read(samples.top_heavy))
+  expect strays(setting_of(scene), frames_of(scene)).all(stray => stray.abs() <= 0.25)
+}
+
+test "in a heavy sea, she's still there to be lifted by a cued crest" {
+  scene = Scene { ..radio_ship_in_a_gale(37), cues: [Cue { frame: 30 * 24, action: :crest(8.0) }] }
+  center = frames_of(scene)[30 * 24].pose.place(scene.ship.hull.center())
+  expect setting_of(scene).sea.height(center.x, 30.0) > 0.0
+}
