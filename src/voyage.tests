@@ -6,7 +6,7 @@ import ./mass { Tonnes }
 import ./samples { Shape }
 import ./scene { Scene }
 import ./sea { Swell }
-import ./ship { Weight }
+import ./ship { Mast, Weight }
 
 fn barge_with(crates: [Str]) -> Scene {
   Scene.read("""
@@ -247,6 +247,94 @@ fn strays(setting: Setting, frames: [Frame]) -> List<F64> {
   center = setting.ship.hull.center()
   start = frames[0].pose.place(center).x
   frames.map(frame => (frame.pose.place(center).x - start) / setting.sea.swell.wavelength())
+}
+
+// A swell that's at least ten times as long as a ship's beam and depth, and its cues.
+type Storm {
+  length: Tenths,
+  gentleness: Tenths,
+  smoothness: Tenths,
+  seed: Int,
+  from: Side,
+  has_crests: Bool,
+}
+
+// Returns her setting in this storm, and how many seconds its eight periods take.
+fn Storm.around(self, setting: Setting) -> (Setting, Int) {
+  hull = setting.ship.hull
+  shortest = (10.0 * max(hull.beam, hull.deck.height) * tau / 9.81).sqrt()
+  frames = (between(shortest, 30.0, @length) * 24.0).ceil().to_int() else panic("it's a number")
+  period = F64(frames) / 24.0
+  flat = Swell {
+    height: 0.0,
+    period,
+    chop: between(1.0, 0.0, @smoothness),
+    seed: @seed,
+    from: @from,
+  }
+
+  highest = min(flat.breaking_height(), 40.0)
+  crests = [3, 5][..].map(at => Cue { frame: at * frames, action: :crest(highest / 2.0) })
+  swell = Swell { ..flat, height: between(highest, highest / 2.0, @gentleness) }
+  (Setting { ..setting, sea: Sea(swell, if @has_crests { crests } else { [] }) }, frames / 3)
+}
+
+test "any ship within a tenth of the wavelength stays within a quarter of it of her start" (
+  shape: Shape,
+  beam: Metres,
+  lightness: Tenths,
+  mast: (u8, u16),  // its height in quarters of her beam, and the frame in which it falls
+  balance: (i8, i8),
+  storm: Storm,
+) {
+  set_time_limit(120s)
+  hull = Hull(drawing.read_outline(shape.path), F64(beam - 3) / 2.0 + 0.5, 30.0)
+  third = (hull.capacity() * between(0.33, 0.001, lightness)).floor().to_int()
+    else panic("the capacity is a number")
+  tonnes = Tonnes(0.001) * third
+  at = point(F64(balance.0), F64(balance.1)).scale(hull.beam / 10.0)
+  ship = Ship {
+    name: "Any",
+    hull,
+    tonnes,
+    weights: [Weight { name: "block", tonnes, x: at.x, y: at.y }],
+    masts: [Mast { tonnes, height: F64(Int(mast.0) + 1) * hull.beam / 4.0 }],
+  }
+
+  cues: List<Cue> = [Cue { frame: mast.1 % 1500, action: :mast(0, :left) }]
+  calm = Sea(Swell { height: 0.0, period: 8.0 })
+  (setting, seconds) = storm.around(Setting { ship, roll_damping: 0.08, sea: calm, cues })
+  expect strays(setting, sail_empty(setting, seconds)).all(stray => stray.abs() <= 0.25)
+}
+
+fn sail_empty(setting: Setting, seconds: Int) -> List<Frame> {
+  cargo = Cargo([], setting.ship.hull.deck, 3.0)
+  start = rest.starting_pose(setting.ship.hull, cargo.loading(setting.ship.fixed_parts()))
+  sail(setting, start, cargo, seconds)
+}
+
+test "she's brought up smoothly, and goes on swaying and rolling" (ship: Ordinary, storm: Storm) {
+  set_time_limit(120s)
+  (setting, seconds) = storm.around(ship.setting(Swell { height: 0.0, period: 8.0 }))
+  frames = sail_empty(setting, seconds)
+  across = strays(setting, frames)
+  expect across.all(stray => stray.abs() <= 0.25)
+
+  // While she's far out, her speed changes by less in a frame than at three times gravity.
+  for index in 2..across.size {
+    if across[index].abs() < 1.0 / 7.0 { continue }
+    change = across[index] - 2.0 * across[index - 1] + across[index - 2]
+    expect (change * setting.sea.swell.wavelength()).abs() < 3.0 * 9.81 / 24.0 / 24.0
+  }
+
+  // She never lies still for two periods, as she would against a wall.
+  span = frames.size / 4
+  for first in span / 2..frames.size - span by span / 2 {
+    swing = Bounds.of(
+      List.filled_by(span, at => point(across[first + at], frames[first + at].pose.angle))
+    )
+    expect swing.width() > 0.005 and swing.height() > 0.01
+  }
 }
 
 fn radio_ship_in_a_gale(seed: Int) -> Scene {
