@@ -20,6 +20,7 @@
 14. A crate that's aboard in the frame of its `secure` cue stays on that spot of the deck to the end of the film, whatever the seed, and even if she capsizes. No cue can part those straps.
 15. Leveling the deck moves no part of the outline by more than 2% of her depth, and an overhang's underside stays where it is.
 16. Crates on deck never overlap or pass each other, whichever others have been lost.
+17. If her beam and depth are within a tenth of the swell's wavelength, her hull's center stays within a quarter of a wavelength of where it starts, in any swell or cued wave. Nothing is done about that until she first strays a seventh.
 
 ## Other rules that a user would notice
 - Left and right are the camera's, and stay with the same edge of the deck when the ship turns over.
@@ -42,7 +43,8 @@
 - "Capsizes past" is the heel beyond which nothing stops her short of 90°, so falling into a loll doesn't count. It's given even for a ship that would roll on round and come up again. It's read from whole degrees, so a range of stability that's narrower than one can be missed.
 - A ship whose beam and depth are within a sixth of the swell's wavelength rises and falls with the mean height of the sea about her. A larger one follows it less, and from a third of the wavelength only the water's flow and her buoyancy move her.
 - A ship within that sixth is raised if less than half of her reserve buoyancy is out of the water, and always keeps a corner dry, even when she has capsized. In the steepest seas that can show as a jolt, as it can when a nearly full ship loses a very heavy crate. A larger ship is held up less, or not at all, so a wave can bury her.
-- The ship is anchored, so she sways with the waves but doesn't drift away. After losing a crate or a mast, she eases over to where she'd have lain without it.
+- The hull's center is that of its cross section's area. Her cable only pulls her sideways, and doesn't heel her.
+- After losing a crate or a mast, she eases over to where she'd have lain without it. Her cable's limits are still measured from where she really started.
 - A sliding crate can knock a row of loose ones along, whatever their slip angles, and the blow goes through them to the rail. One that only leans on a row moves it once the tilt overcomes their friction together. A lashed one stops them dead.
 - A rail also gives way if a crate presses on it past 45° of tilt, and it stays broken.
 - A crate is overboard once its middle passes the deck's edge. Past 90°, all loose crates are. A lost crate floats or sinks by its density, and never hits the ship.

@@ -343,7 +343,7 @@ fn expect_a_catch(study: Study, name: Str, loose_from: Int, cued_at: Int) {
 
 test "on screen, a secured crate stops dead and gets straps, and stays through a capsize" {
   set_time_limit(120s)
-  cue = Cue { frame: 27 * 24, action: :secure("generator") }
+  cue = Cue { frame: 28 * 24 + 12, action: :secure("generator") }
   scene = Scene.read(samples.dismasted_after_capsizing)
   study = Study(Scene { ..scene, cues: [cue] + scene.cues })
   expect study.largest_heel(:left) > 180.0

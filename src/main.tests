@@ -849,32 +849,27 @@ test "a mast that falls after she has capsized is logged" with scenarios {
       To the left   strongest at 30°, with an arm of 0.19 m; capsizes past 51°
       To the right  strongest at 30°, with an arm of 0.19 m; capsizes past 51°
 
-    In 50 s at sea, with seed 3
-      Rolls         395.6° to the left and 0.2° to the right
-      Heaves        15.94 m
+    In 50 s at sea, with seed 1
+      Rolls         406.4° to the left and 1.2° to the right
+      Heaves        19.32 m
       Crates        1 aboard, 2 overboard
                     transmitter: overboard
                     generator: overboard
                     records: aboard, lashed
 
     Log
-         6.63 s     Starts to slide: transmitter
-         7.17 s     Starts to slide: generator
-         7.79 s     Water comes over the left side, for 1.54 s
-        14.88 s     Water comes over the left side, for 1.29 s
-        17.71 s     Water comes over the left side, for 1.29 s
-        22.21 s     Water comes over the left side, for 3.25 s
-        26.38 s     Water comes over the left side, for 2.00 s
-        26.54 s     The left rail gives way
-        27.00 s     Overboard: transmitter
-        27.38 s     Overboard: generator
-        30.08 s     Water comes over the left side, for 8.71 s
-        33.75 s     She capsizes
-        35.54 s     Water comes over the right side, for 1.00 s
-        37.79 s     Water comes over the right side, for 3.54 s
+        10.46 s     Starts to slide: transmitter
+        11.29 s     Starts to slide: generator
+        12.00 s     Water comes over the left side, for 1.79 s
+        24.79 s     Water comes over the left side, for 15.96 s
+        28.08 s     The left rail gives way
+        28.58 s     Overboard: transmitter
+        28.96 s     Overboard: generator
+        34.63 s     She capsizes
+        37.38 s     Water comes over the right side, for 8.50 s
         40.00 s     Mast 1 falls to the right
-        43.42 s     Water comes over the left side, for 0.33 s
-        47.96 s     Water comes over the right side, for 0.96 s
+        41.79 s     Water comes over the left side, for 1.29 s
+        46.71 s     Water comes over the left side, for 1.42 s
 
     """
   with_scene(samples.dismasted_after_capsizing, () => {

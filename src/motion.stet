@@ -1,5 +1,6 @@
 // Moves a hull through one small step of time, under its weight and the buoyancy of its wet part.
 import math { pi, tau }
+import ./cable
 import ./geometry { Bounds, Point, Pose, point, rotate }
 import ./hull { Hull }
 import ./mass { Loading }
@@ -17,7 +18,8 @@ const heave_damping = 0.25
 // Eddies add damping to a fast roll. This is the added rate of decay for each radian per second.
 const eddy_drag = 0.3
 
-// The anchor's pull, in m/s² for each metre of drift. It's too soft to snub a wave.
+// The anchor's pull, in m/s² for each metre of drift. It's too soft to snub a wave, and leaves that
+// to the cable.
 const mooring = 0.02
 
 // A hull that displaces fewer kilograms than this is clear of the water, and falls.
@@ -114,11 +116,12 @@ fn Dynamics.lifting_center(self, wet: [Point]) -> Point? {
   if @hull.displacement(wet) > least_displacement { geometry.centroid(wet) } else { none }
 }
 
-// Returns the ship's movement one step after `time`. She may lie `slack` kilograms deeper than her
-// weight calls for, before she's raised to her least freeboard.
+// Returns the ship's movement one step after `time`, on a voyage that began at `start`. She may lie
+// `slack` kilograms deeper than her weight calls for, before she's raised to her least freeboard.
 pub fn Dynamics.step(
   self,
   ship: Movement,
+  start: Pose,
   loading: Loading,
   sea: Sea,
   time: F64,
@@ -150,9 +153,9 @@ pub fn Dynamics.step(
     // Forces move the center of gravity, and turn the ship about it.
     body.velocity = @next_velocity(body, loading, displaced, felt)
     body.spin = @next_spin(body.spin, loading, (center - body.pose.origin).cross(buoyancy))
-    @carried(body, loading, level, sea, time)
+    @carried(body, start, loading, level, sea, time)
   } else {
-    @fall(body, loading, felt, level, sea, time)
+    @fall(body, start, loading, felt, level, sea, time)
   }
 
   // Heeled on a steep face, she could still be buried faster than buoyancy brings her up, so she's
@@ -185,25 +188,54 @@ fn Dynamics.share_carried(self, sea: Sea) -> F64 {
   (sea.swell.wavelength() / @size / 3.0 - 1.0).clamp(0.0, 1.0)
 }
 
+// Returns the x of the hull's center. Here and below, `body` has its origin at the center of
+// gravity.
+fn Dynamics.middle(self, body: Movement, loading: Loading) -> F64 {
+  body.pose.place(@hull_center - loading.center).x
+}
+
 // Returns how far the surface has carried her up, which is her share of its mean height about her.
-// Here and below, `body` has its origin at the center of gravity.
 fn Dynamics.level(self, body: Movement, loading: Loading, sea: Sea, time: F64) -> F64 {
-  x = body.pose.place(@hull_center - loading.center).x
-  @share_carried(sea) * sea.mean_height(x, @size, time)
+  @share_carried(sea) * sea.mean_height(@middle(body, loading), @size, time)
 }
 
 // Returns the ship's movement after a step at the body's speeds, as the sea lifts her from `level`.
 fn Dynamics.carried(
   self,
   body: Movement,
+  start: Pose,
   loading: Loading,
   level: F64,
   sea: Sea,
   time: F64,
 ) -> Movement {
-  after = @level(body.advanced(), loading, sea, time + step_seconds)
-  velocity = body.velocity + point(0.0, (after - level) / step_seconds)
-  Movement { ..body, velocity }.advanced().about(loading.center.scale(-1.0))
+  var held = @held_by_cable(body, start, loading, sea)
+  after = @level(held.advanced(), loading, sea, time + step_seconds)
+  held.velocity.y += (after - level) / step_seconds
+  held.advanced().about(loading.center.scale(-1.0))
+}
+
+// Returns the body with the sideways speed that her cable allows it in this step. The cable holds
+// the hull, which may swing far from a center of gravity that's high up a mast.
+fn Dynamics.held_by_cable(
+  self,
+  body: Movement,
+  start: Pose,
+  loading: Loading,
+  sea: Sea,
+) -> Movement {
+  wavelength = sea.swell.wavelength()
+  if @size > wavelength / 10.0 { return body }
+
+  home = start.place(@hull_center).x
+  to = (@middle(body.advanced(), loading) - home) / wavelength
+  if to.abs() <= cable.slack_length { return body }
+
+  from = (@middle(body, loading) - home) / wavelength
+  pull = gravity * step_seconds * step_seconds / wavelength
+  var held = body
+  held.velocity.x += (cable.brought_up(from, to, pull) - to) * wavelength / step_seconds
+  held
 }
 
 // Takes one step for a hull that's clear of the water. It's still carried, or the rise of a steep
@@ -211,6 +243,7 @@ fn Dynamics.carried(
 fn Dynamics.fall(
   self,
   body: Movement,
+  start: Pose,
   loading: Loading,
   flow: Flow,
   level: F64,
@@ -219,14 +252,14 @@ fn Dynamics.fall(
 ) -> Movement {
   var falling = body
   falling.velocity.y -= gravity * step_seconds
-  var next = @carried(falling, loading, level, sea, time)
+  var next = @carried(falling, start, loading, level, sea, time)
 
   // As it lands, it shares its momentum with the added mass. Without that loss, a light hull would
   // bounce higher on every wave.
   if @center_of_buoyancy(next.pose, sea, time + step_seconds) is not none {
     water_share = @added_mass / (F64(loading.kilograms) + @added_mass)
     falling.velocity = falling.velocity.mix(flow.velocity, water_share)
-    next.velocity = @carried(falling, loading, level, sea, time).velocity
+    next.velocity = @carried(falling, start, loading, level, sea, time).velocity
   }
 
   next

@@ -21,7 +21,7 @@ fn poses(
   start = Pose { origin: at_rest.origin + point(0.0, lift), angle: at_rest.angle + roll }
   var ship = Movement { pose: start }, all = List<Pose>()
   for step in 0..seconds * steps_per_second {
-    ship = dynamics.step(ship, loading, sea, F64(step) * step_seconds)
+    ship = dynamics.step(ship, start, loading, sea, F64(step) * step_seconds)
     all.push(ship.pose)
   }
 
@@ -120,7 +120,7 @@ test "however hard a small hull is thrown into the sea, a corner of it stays dry
   pose = Pose { origin: point(0.0, each(-3.0, 1.0)), angle: each(0.0, 0.1, 3.0) }
   var ship = Movement { pose, velocity: point(0.0, -each(30.0, 3000.0)) }
   for _ in 0..steps_per_second {
-    ship = dynamics.step(ship, laden, Sea(calm), 0.0)
+    ship = dynamics.step(ship, pose, laden, Sea(calm), 0.0)
     expect Bounds.of(ship.pose.place_all(barge().outline)).top > 0.2
   }
 }

@@ -53,7 +53,7 @@ test "the rolls and the heave are the extremes of the frames" {
 }
 
 test "the log gives the times at which the film has a wave aboard and a capsize" {
-  study = Rough.capsize.study()
+  study = Study(Scene.read(samples.dismasted_after_capsizing))
   frames = study.frames
   wet = frames.find_where(frame => frame.awash.has(:right)) else panic("a wave comes aboard")
   spell = frames[wet..].find_where(frame => not frame.awash.has(:right)) else panic("it runs off")

@@ -52,7 +52,7 @@ pub const dismasted_after_capsizing = `
       {"name": "generator", "tonnes": 16, "x": 1.2, "size": 1.4, "slips_at": 9},
       {"name": "records", "tonnes": 0.8, "x": 2.9, "size": 1.2, "lashed": true}
     ],
-    "swell": {"height": 12, "period": 8, "chop": 0.6, "from": "right", "seed": 3},
+    "swell": {"height": 10, "period": 12, "chop": 0.6, "from": "right", "seed": 1},
     "seconds": 50,
     "cues": [{"at": 40, "mast": 1, "falls": "right"}]
   }

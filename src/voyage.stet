@@ -212,19 +212,19 @@ pub fn sail(setting: Setting, start: Pose, stowed: Cargo, seconds: Seconds) -> L
   }
 
   // The hull is only ever moved under the loading of the cargo as it is then.
-  claim before Dynamics.step(_, _, loading, _, _, _) {
+  claim before Dynamics.step(_, _, _, loading, _, _, _) {
     last Cargo.loading returned latest and identical(loading, latest)
   }
 
   // That cargo has none of the crates that were lost in earlier steps.
-  claim before Dynamics.step(_, _, _, _, _, _) {
+  claim before Dynamics.step(_, _, _, _, _, _, _) {
     last Cargo.step(earlier, _, _, _) returned _
       and last Cargo.loading(now, _) returned _
       and follows(earlier.items, now.items)
   }
 
   // Nor is the hull moved with a response that was worked out for a crate that's since been lost.
-  claim before Dynamics.step(response, _, _, _, _, _) {
+  claim before Dynamics.step(response, _, _, _, _, _, _) {
     last Setting.dynamics(_, then, _) returned latest
       and identical(response, latest)
       and last Cargo.loading(now, _) returned _
@@ -233,7 +233,7 @@ pub fn sail(setting: Setting, start: Pose, stowed: Cargo, seconds: Seconds) -> L
 
   // The loading and the response are both those of a ship that never had the masts that have fallen
   // by the step's own time.
-  claim before Dynamics.step(_, _, _, _, time, _) {
+  claim before Dynamics.step(_, _, _, _, _, time, _) {
     last Setting.fallen_by(_, next) returned gone
       and (any step in (next - 1) * 5..next * 5 { identical(time, F64(step) * step_seconds) })
       and last Cargo.loading(_, parts) returned _
@@ -292,7 +292,7 @@ pub fn sail(setting: Setting, start: Pose, stowed: Cargo, seconds: Seconds) -> L
       proof a_loss_lowers_the_count(before_step, cargo.items)
       if cargo.aboard_count() != aboard { dynamics = setting.dynamics(cargo, fixed) }
       slack = setting.slack(fallen, time)
-      ship = dynamics.step(ship, cargo.loading(fixed), setting.sea, time, slack)
+      ship = dynamics.step(ship, start, cargo.loading(fixed), setting.sea, time, slack)
     }
 
     frames.push(setting.frame(index + 1, ship.pose, cargo, fallen, fixed, dynamics))

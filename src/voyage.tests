@@ -63,10 +63,11 @@ test "a frame has the ship as she is at its own time" {
   setting = setting_of(scene)
   loading = scene.cargo.loading(scene.ship.fixed_parts())
   dynamics = setting.dynamics(scene.cargo, scene.ship.fixed_parts())
-  var ship = Movement { pose: rest.settle(setting.ship.hull, loading) }, steps = 0
-  for frame in sail(setting, ship.pose, scene.cargo, 10) {
+  start = rest.settle(setting.ship.hull, loading)
+  var ship = Movement { pose: start }, steps = 0
+  for frame in sail(setting, start, scene.cargo, 10) {
     while F64(steps) * step_seconds < frame.time - 1e-9 {
-      ship = dynamics.step(ship, loading, setting.sea, F64(steps) * step_seconds)
+      ship = dynamics.step(ship, start, loading, setting.sea, F64(steps) * step_seconds)
       steps += 1
     }
 
@@ -313,27 +314,55 @@ fn sail_empty(setting: Setting, seconds: Int) -> List<Frame> {
   sail(setting, start, cargo, seconds)
 }
 
-test "she's brought up smoothly, and goes on swaying and rolling" (ship: Ordinary, storm: Storm) {
+test "her cable does nothing within a seventh of a wavelength, and then brings her up smoothly" (
+  ship: Ordinary,
+  storm: Storm,
+) {
+  set_time_limit(120s)
+  (setting, seconds) = storm.around(ship.setting(Swell { height: 0.0, period: 8.0 }))
+  (hull, sea, fixed) = (setting.ship.hull, setting.sea, setting.ship.fixed_parts())
+  (loading, center) = (Loading.of(fixed), hull.center())
+  dynamics = setting.dynamics(Cargo([], hull.deck, 3.0), fixed)
+  start = rest.starting_pose(hull, loading)
+  var now = Movement { pose: start }, last_x = start.place(center).x
+  var hardest = 3.0 * 9.81 * step_seconds * step_seconds
+  for step in 0..seconds * steps_per_second {
+    // A ship that started just here would have all of her cable slack.
+    time = F64(step) * step_seconds
+    free = dynamics.step(now, now.pose, loading, sea, time)
+    held = dynamics.step(now, start, loading, sea, time)
+    (x, free_x) = (now.pose.place(center).x, free.pose.place(center).x)
+    if (free_x - start.place(center).x).abs() < sea.swell.wavelength() / 7.0 - 1e-9 {
+      expect held == free
+    }
+
+    // The cable adds under three gravities, unless the sea itself has jolted her harder. It does
+    // that to a light hull as she lands, and may send her outward with little room left.
+    coasting = 2.0 * x - last_x
+    jolt = (free_x - coasting).abs()
+    hardest = max(hardest, max(jolt, (free.velocity.x - now.velocity.x).abs() * step_seconds))
+    expect (held.pose.place(center).x - coasting).abs() - jolt < hardest
+    last_x = x
+    now = held
+  }
+}
+
+test "on her cable, she goes on swaying and rolling" (ship: Ordinary, storm: Storm) {
   set_time_limit(120s)
   (setting, seconds) = storm.around(ship.setting(Swell { height: 0.0, period: 8.0 }))
   frames = sail_empty(setting, seconds)
   across = strays(setting, frames)
   expect across.all(stray => stray.abs() <= 0.25)
 
-  // While she's far out, her speed changes by less in a frame than at three times gravity.
-  for index in 2..across.size {
-    if across[index].abs() < 1.0 / 7.0 { continue }
-    change = across[index] - 2.0 * across[index - 1] + across[index - 2]
-    expect (change * setting.sea.swell.wavelength()).abs() < 3.0 * 9.81 / 24.0 / 24.0
-  }
-
-  // She never lies still for two periods, as she would against a wall.
+  // Out there, she never lies still for two periods, as she would against a wall.
   span = frames.size / 4
   for first in span / 2..frames.size - span by span / 2 {
     swing = Bounds.of(
       List.filled_by(span, at => point(across[first + at], frames[first + at].pose.angle))
     )
-    expect swing.width() > 0.005 and swing.height() > 0.01
+    if max(-swing.left, swing.right) > 1.0 / 7.0 {
+      expect swing.width() > 0.005 and swing.height() > 0.01
+    }
   }
 }
 
@@ -345,6 +374,28 @@ fn radio_ship_in_a_gale(seed: Int) -> Scene {
 test "a heavy sea doesn't carry either sample ship away" {
   scene = each(radio_ship_in_a_gale(31), Scene.read(samples.top_heavy))
   expect strays(setting_of(scene), frames_of(scene)).all(stray => stray.abs() <= 0.25)
+}
+
+test "the sample ship is never snubbed much harder than the same waves push her" {
+  set_time_limit(120s)
+  scene = radio_ship_in_a_gale(each(31..=40))
+  across = frames_of(scene).map(frame => frame.pose.place(scene.ship.hull.center()).x)
+
+  // With no cable, these waves reach 1.1 times gravity.
+  for index in 2..across.size {
+    change = across[index] - 2.0 * across[index - 1] + across[index - 2]
+    expect change.abs() * 24.0 * 24.0 < 1.3 * 9.81
+  }
+}
+
+test "a ship that's over a tenth of the wavelength has no cable" {
+  scene = barge_with([])
+  (setting, fixed) = (setting_of(scene), scene.ship.fixed_parts())
+  (dynamics, loading) = (setting.dynamics(scene.cargo, fixed), Loading.of(fixed))
+  start = rest.settle(scene.ship.hull, loading)
+  far = Movement { pose: Pose { ..start, origin: start.origin + point(13.0, 0.0) } }
+  expect dynamics.step(far, start, loading, setting.sea, 9.0)
+    == dynamics.step(far, far.pose, loading, setting.sea, 9.0)
 }
 
 test "in a heavy sea, she's still there to be lifted by a cued crest" {
