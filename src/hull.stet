@@ -54,12 +54,14 @@ pub table HullProblem | message: Str {
 
 // Makes a hull from a drawing, in which y runs down, by scaling it until it's `beam` wide.
 pub fn Hull.new(drawn: [Point], beam: Beam, length: Length) -> Hull {
-  var scaled = without_repeats(to_metres(drawn, beam), beam)
+  var scaled = to_metres(drawn, beam)
+  depth = Bounds.of(scaled).top
+  scaled = without_repeats(scaled, beam, depth)
   if scaled.size < 3 { fail HullProblem.no_area }
   if crosses_itself(scaled) { fail HullProblem.crosses_itself }
   if geometry.area(scaled) < 0.0 { scaled.reverse() }
 
-  (outline, deck) = level_the_deck(scaled)
+  (outline, deck) = level_the_deck(scaled, depth)
   if crosses_itself(outline) { fail HullProblem.crosses_itself }
   if geometry.area(outline) < 1e-4 * beam * deck.height { fail HullProblem.no_area }
   Hull { outline, deck, beam, length }
@@ -89,29 +91,27 @@ fn to_metres(drawn: [Point], beam: Beam) -> List<Point> {
 
 // Drops each corner that repeats the one before it. A drawing program rounds its numbers, so a
 // closed path often ends very near its start, and not on it.
-fn without_repeats(outline: [Point], beam: Beam) -> List<Point> {
-  height = Bounds.of(outline).top
+fn without_repeats(outline: [Point], beam: Beam, depth: F64) -> List<Point> {
   var kept: List<Point> = [outline[0]]
   for corner in outline {
-    if not repeats(corner, kept[kept.size - 1], beam, height) { kept.push(corner) }
+    if not repeats(corner, kept[kept.size - 1], beam, depth) { kept.push(corner) }
   }
 
-  while kept.size > 1 and repeats(kept[kept.size - 1], kept[0], beam, height) { _ = kept.pop() }
+  while kept.size > 1 and repeats(kept[kept.size - 1], kept[0], beam, depth) { _ = kept.pop() }
   kept
 }
 
 // One corner in the top and one below it stay apart, or leveling would raise the lower too far.
-fn repeats(corner: Point, other: Point, beam: Beam, height: F64) -> Bool {
-  (corner - other).length() <= min(beam / 1000.0, deck_slack * height)
-    and is_in_top(corner, height) == is_in_top(other, height)
+fn repeats(corner: Point, other: Point, beam: Beam, depth: F64) -> Bool {
+  (corner - other).length() <= min(beam / 1000.0, deck_slack * depth)
+    and is_in_top(corner, depth) == is_in_top(other, depth)
 }
 
-fn is_in_top(corner: Point, height: F64) -> Bool { corner.y >= height * (1.0 - deck_slack) }
+fn is_in_top(corner: Point, depth: F64) -> Bool { corner.y >= depth * (1.0 - deck_slack) }
 
 // Replaces the upper face of the top by one level edge, which closes the new outline.
-fn level_the_deck(outline: [Point]) -> (List<Point>, Deck) {
-  height = Bounds.of(outline).top
-  is_on_top = outline.map(corner => is_in_top(corner, height))
+fn level_the_deck(outline: [Point], depth: F64) -> (List<Point>, Deck) {
+  is_on_top = outline.map(corner => is_in_top(corner, depth))
   var run_ends = List<Size>()
   for index in 0..outline.size {
     if is_on_top[index] and not is_on_top[(index + 1) % outline.size] { run_ends.push(index) }
@@ -124,7 +124,7 @@ fn level_the_deck(outline: [Point]) -> (List<Point>, Deck) {
   crown = top.find_max_by(corner => corner.y) else panic("the highest corner is on top")
   left = leveled_end(top[crown..], lower[0], :left)
   right = leveled_end(top[..=crown].reversed(), lower[lower_count - 1], :right)
-  deck = Deck { left: left[0].x, right: right[0].x, height }
+  deck = Deck { left: left[0].x, right: right[0].x, height: top[crown].y }
   if deck.left == deck.right { fail HullProblem.no_deck }
 
   if slopes_gently(deck, :left, outline[run_end], lower[0])

@@ -197,6 +197,21 @@ test "a corner just below the top isn't raised along with a neighbor that's just
   expect_to_be_as_drawn(hull_through(corners, each(0, 2), each(false, true)), corners)
 }
 
+test "the top 2% doesn't reach lower when the highest corner is taken as one with its neighbor" {
+  // This notch is just below the top 2% as it's drawn, so it divides the top in two.
+  corners: List<Point> = [
+    point(-15.0, 5.94),
+    point(-15.0, 5.97),
+    point(-14.0, 5.85),
+    point(-14.0, 5.82),
+    point(15.0, 5.94),
+    point(6.0, 0.0),
+    point(-15.0, 0.0),
+  ]
+
+  expect hull_through(corners, 0, false) fails HullProblem.no_deck
+}
+
 // She's 100 m wide and 1 m deep.
 fn raft_under_a_deck(thickness: F64) -> List<Point> {
   under = 1.0 - thickness
