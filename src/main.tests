@@ -1010,3 +1010,51 @@ test "a crate stops against a lashed one, though the crate between them was lost
 
   expect Study(Scene.read(scene)).last_frame().cargo.items[0].place == :on_deck(2.0, 0.0)
 }
+
+const ledge_refusal = `heavy-seas: scene.json: "hull.outline": a ledge beside the top could be the `
+  + "real deck, so draw a hatch or deckhouse as a weight\n"
+
+test "a hatch that would hide water coming over the side is refused" with scenarios {
+  scene = `
+    {
+      "hull": {"outline": "M3 -.2H7V0H10V6H0V0H3Z", "beam": 10, "length": 20, "tonnes": 560},
+      "weights": [{"name": "ballast", "tonnes": 300, "y": 1}],
+      "swell": {"height": 4, "period": 8}
+    }
+    `
+  with_scene(scene, () => {
+    expect run_command("scene.json out") == CommandResult { exit_code: 2, stderr: ledge_refusal }
+    expect read_file("out/film.svg") is none
+
+    write_file("scene.json", scene.replace("M3 -.2H7V0H10V6H0V0H3Z", "M0 0H10V6H0Z"))
+    expect run_command("scene.json out").stdout.count("Water comes over") == 4
+  })
+}
+
+test "a ledge of 6% of the beam is refused, and narrower or lower ones aren't" with scenarios {
+  stdout = """
+    Barge
+
+    At rest
+      Weight        615.000 t
+      Displaces     615.000 t (within 0.01%)
+      Draft         3.25 m
+      Floats        upright
+      Roll period   8.5 s
+
+    Righting
+      To the left   strongest at 53°, with an arm of 1.17 m; capsizes past 120°
+      To the right  strongest at 53°, with an arm of 1.17 m; capsizes past 120°
+
+    In 2 s at sea, with seed 1
+      Rolls         0.0° to the left and 0.0° to the right
+      Heaves        0.00 m
+      Crates        0 aboard, 0 overboard
+
+    """
+  with_scene("", () => {
+    expect run_outline("M0 -.2H9.4V0H10V6H0Z")
+      == CommandResult { exit_code: 2, stderr: ledge_refusal }
+    expect run_outline("M1.4 -.2H8.6V0H9V4H10V6H0V4H1V0H1.4Z") == CommandResult { stdout }
+  })
+}
