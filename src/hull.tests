@@ -230,3 +230,87 @@ test "an overhang whose tip is thin enough to be taken as one corner tapers, or 
   expect_to_be_as_drawn(hull_through(corners, each(0, 2), is_reversed), corners)
   expect hull_through(corners, 1, false) fails HullProblem.crosses_itself
 }
+
+// Whether the drawing is refused for its ledges. Nothing else may be wrong with it.
+fn has_ledges(drawn: [Point]) -> Bool {
+  _ = Hull(drawn, 10.0, 20.0) catch problem {
+    expect problem.message.contains("ledge")
+    return true
+  }
+
+  false
+}
+
+// Walks down from the deck's end in hundredths of the depth, and then out and down along a slope.
+type Stair { drop: u8, run: u8, degrees: u8, turns_inward: Bool }
+
+// Returns the corners of the right side, for a hull that's 6 deep and has its deck's end at x = 5.
+fn side_with(stairs: [Stair]) -> List<Point> {
+  var corners: List<Point> = [point(5.0, 0.0)], at = point(5.0, 0.13)
+  for stair in stairs {
+    run = 0.05 + F64(stair.run % 30) / 40.0
+    at.y += 0.02 + F64(stair.drop % 20) * 0.06
+    corners.push(at)
+    at += point(
+      if stair.turns_inward { -run } else { run },
+      run * (F64(stair.degrees % 12) * 2.0).to_radians().tan(),
+    )
+
+    corners.push(at)
+  }
+
+  corners + [point(at.x, 6.0)]
+}
+
+// Counts the thin columns beyond the deck in which a ledge is seen, as the ticket words it.
+fn width_with_a_ledge(corners: [Point]) -> F64 {
+  var columns = 0
+  for column in 0..4000 {
+    x = 5.0 + (F64(column) + 0.5) / 1000.0
+    for index in 1..corners.size {
+      (a, b) = (corners[index - 1], corners[index])
+      if not (a.x < x < b.x) { continue }
+      y = a.y + (b.y - a.y) * (x - a.x) / (b.x - a.x)
+      if (b.y - a.y).atan2(b.x - a.x).to_degrees() < 15.0 and 0.12 < y < 3.0 {
+        columns += 1
+        break
+      }
+    }
+  }
+
+  F64(columns) / 1000.0
+}
+
+test "a drawing is refused just if the ledges on one side span more than 5% of the beam" (
+  left: [Stair; 3],
+  right: [Stair; 3],
+  is_reversed: Bool,
+) {
+  sides = [side_with(left), side_with(right)]
+  var drawn = sides[0].map(corner => point(-corner.x, corner.y)).reversed() + sides[1]
+  if is_reversed { drawn.reverse() }
+  excess = max(width_with_a_ledge(sides[0]), width_with_a_ledge(sides[1]))
+    - 0.05 * Bounds.of(drawn).width()
+
+  // The columns can't tell a closer call than this.
+  if excess.abs() > 0.003 { expect has_ledges(drawn) == (excess > 0.0) }
+}
+
+test "ledges are judged exactly at their limits" {
+  (path, is_refused) = each(
+    ("M0 0H9.5V1H10V6H0", false),  // just 5% of the beam
+    ("M0 0H9.49V1H10V6H0", true),
+    ("M0 0H9V3H10V6H0", false),  // just halfway down
+    ("M0 0H9V2.99H10V6H0", true),
+    ("M0 0H9V2.9L10 3.1V6H0", false),   // half of it is in the lower half
+    ("M0 0H9V3.09L10 2.89V6H0", true),  // it rises outward
+    ("M0 0H9V0.11H10V6H0", false),      // it's leveled into the deck
+    ("M0 0H9V0.13H10V6H0", true),
+    ("M0 0H9V1L10 1.27V6H0", false),  // 15.1°
+    ("M0 0H9V1L10 1.26V6H0", true),
+    ("M0 0H9.4V1H9.7V2H10V6H0", true),          // two together
+    ("M0 0H9.7V1H10V1.5H9.7V2H10V6H0", false),  // one above the other
+    ("M0 0H9.6V1H5V2H10V6H0", false),           // mostly under the deck
+  )
+  expect has_ledges(drawing.read_outline(path)) == is_refused
+}
