@@ -31,6 +31,8 @@
 - A shoulder's slope is that of the drawn line which leaves the hull's top 2%, before leveling, and it only counts if that line reaches out past the deck's end.
 - Leveling raises the top's outermost corner on each side to the deck. If the line below that corner faces more down than sideways, it's an underside, so it stays, and an upright edge joins it to the deck.
 - Before leveling, neighboring corners are taken as one if they're within a thousandth of the beam, and within 2% of the depth, unless just one of them is in the top 2%. So an overhang that's thinner than that tapers to its tip, or is refused as touching itself.
+- A ledge's span is measured level, and where one ledge is above another, the stretch that they share counts once. A ledge exactly halfway down her depth isn't in the upper half.
+- Any other fault in an outline is reported ahead of its ledges. Like those faults, ledges are reported ahead of a fault in her masts, crates or cues, or her being too heavy.
 - An outline is refused if it has no level top or several, crosses or touches itself, or has a depth outside a hundredth to ten times its beam.
 - A path's last move, `M` or `m` with one point and nothing after it, is ignored, whether or not a `Z` comes before it. It counts for nothing in the hull's size. Any other second move is refused as a second shape.
 - Masts and crates have to stand on the deck, and crates can't overlap. Crates pass in front of masts and weights.

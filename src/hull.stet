@@ -13,6 +13,9 @@ const deck_slack = 0.02
 // A gentler slope than this, outward from the deck, would pass for more deck beyond its edge.
 const least_shoulder = 15.0.to_radians()
 
+// Ledges that span more than this share of the beam, on one side, could be the real deck.
+const widest_ledges = 0.05
+
 // Distances and areas below this are put down to rounding.
 const negligible = 1e-10
 
@@ -49,6 +52,7 @@ pub table HullProblem | message: Str {
   out_of_proportion   | "the hull's depth must be from a hundredth of its beam to ten times its beam"
   no_deck             | "the top of the outline must be one level line, which is the deck"
   sloping_deck        | "the top slopes away from the deck at less than 15°, so draw the deck level"
+  ledge               | "a ledge beside the top could be the real deck, so draw a hatch or deckhouse as a weight"
   crosses_itself      | "the outline crosses or touches itself"
 }
 
@@ -64,6 +68,11 @@ pub fn Hull.new(drawn: [Point], beam: Beam, length: Length) -> Hull {
   (outline, deck) = level_the_deck(scaled, depth)
   if crosses_itself(outline) { fail HullProblem.crosses_itself }
   if geometry.area(outline) < 1e-4 * beam * deck.height { fail HullProblem.no_area }
+  for side in Side.all {
+    span = ledge_span(scaled, depth, deck, side)
+    if span > widest_ledges * beam + negligible { fail HullProblem.ledge }
+  }
+
   Hull { outline, deck, beam, length }
 }
 
@@ -156,6 +165,36 @@ fn leveled_end(top: [Point], below: Point, side: Side) -> List<Point> {
 fn slopes_gently(deck: Deck, side: Side, upper: Point, lower: Point) -> Bool {
   side.sign * (lower.x - deck.edge(side).x) > 0.0
     and upper.y - lower.y < side.sign * (lower.x - upper.x) * least_shoulder.tan()
+}
+
+// Returns the metres beyond this end of the deck over which the outline has a ledge.
+fn ledge_span(outline: [Point], depth: F64, deck: Deck, side: Side) -> F64 {
+  var stretches = List<(F64, F64)>()
+  for index in 0..outline.size {
+    (start, end) = edge(outline, index)
+    (a, b) = ledge_along(start, end, depth) else continue
+    stretches.push((min(side.sign * a, side.sign * b), max(side.sign * a, side.sign * b)))
+  }
+
+  var span = 0.0, reached = side.sign * deck.edge(side).x
+  for (inner, outer) in stretches.sorted_by(stretch => stretch.0) {
+    if outer <= reached { continue }
+    span += outer - max(inner, reached)
+    reached = outer
+  }
+
+  span
+}
+
+// Returns the x at each end of a line's part in her upper half, if it faces up at a gentle slope.
+// One that reaches the top is left to `slopes_gently`.
+fn ledge_along(start: Point, end: Point, depth: F64) -> (F64, F64)? {
+  (low, high) = if start.y < end.y { (start, end) } else { (end, start) }
+  faces_up = high.y - low.y < (start.x - end.x) * least_shoulder.tan()
+  half = depth / 2.0 + negligible
+  if not faces_up or high.y <= half or is_in_top(high, depth) { return none }
+  foot = if low.y < half { low.mix(high, (half - low.y) / (high.y - low.y)) } else { low }
+  (foot.x, high.x)
 }
 
 // Touching counts too, since an outline can cross itself exactly at a corner.
