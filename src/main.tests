@@ -1058,3 +1058,51 @@ test "a ledge of 6% of the beam is refused, and narrower or lower ones aren't" w
     expect run_outline("M1.4 -.2H8.6V0H9V4H10V6H0V4H1V0H1.4Z") == CommandResult { stdout }
   })
 }
+
+test "a nearly full ship doesn't jump as a heavy crate's lashing parts" with scenarios {
+  scene = `
+    {
+      "name": "Laden",
+      "hull": {"outline": "M0 0H10V6H0Z", "beam": 10, "length": 20, "tonnes": 900},
+      "crates": [{"name": "generator", "tonnes": 300, "size": 3, "x": 2, "lashed": true}],
+      "swell": {"height": 0, "period": 8},
+      "seconds": 31,
+      "cues": [{"at": 30.75, "lashing": "generator"}]
+    }
+    `
+  longer = Scene { ..Scene.read(scene), seconds: 45 }
+  heights = Study(longer).frames.map(frame => frame.pose.place(longer.ship.hull.center()).y)
+  for index in 30 * 24..heights.size { expect heights[index] - heights[index - 1] < 0.1 }
+
+  stdout = """
+    Laden
+
+    At rest
+      Weight        1200.000 t
+      Displaces     1200.000 t (within 0.01%)
+      Draft         8.15 m
+      Floats        capsized, 159.4° to the right
+      Roll period   none
+
+    Righting
+      To the left   strongest at 2°, with an arm of 0.51 m; capsizes past 27°
+      To the right  nothing rights her
+
+    In 31 s at sea, with seed 1
+      Rolls         0.0° to the left and 204.8° to the right
+      Heaves        1.84 m
+      Crates        0 aboard, 1 overboard
+                    generator: overboard
+
+    Log
+         0.50 s     Water comes over the right side, until the film ends
+         3.46 s     She capsizes
+         4.04 s     Water comes over the left side, until the film ends
+        30.75 s     The lashing parts: generator
+        30.79 s     Overboard: generator
+
+    """
+  with_scene(scene, () => {
+    expect run_command("scene.json out") == CommandResult { stdout }
+  })
+}
