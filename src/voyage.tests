@@ -403,3 +403,49 @@ test "in a heavy sea, she's still there to be lifted by a cued crest" {
   center = frames_of(scene)[30 * 24].pose.place(scene.ship.hull.center())
   expect setting_of(scene).sea.height(center.x, 30.0) > 0.0
 }
+
+// The ways in which a ship can lose a load that's on her deck.
+type Parting = mast_falls | lashing_parts | slides_off
+
+// Sails a box that's upside down in a calm, or else one that lists, as she loses a load.
+// Returns how far her hull's center rises in each frame.
+fn rises_after(parting: Parting, tonnes: Int, reserve: Int, is_capsized: Bool) -> List<F64> {
+  load = "\"tonnes\": {tonnes}, \"x\": 4.5"
+  crate = "\"crates\": [\{\"name\": \"lead\", \"size\": 1, \"slips_at\": 0, {load}"
+  fields = match parting {
+    :mast_falls =>
+      "\"masts\": [\{\"height\": 1, {load}}], " + `"cues": [{"at": 1, "mast": 1, "falls": "left"}]`
+    :lashing_parts => crate + `, "lashed": true}], "cues": [{"at": 1, "lashing": "lead"}]`
+    :slides_off => crate + "}]"
+  }
+
+  scene = Scene.read("""
+    \{
+      "hull": \{"outline": "M0 0H10V6H0", "beam": 10, "length": 20, "tonnes": 1, "rail_holds": 0},
+      "weights": [\{"name": "ballast", "tonnes": {1229 - reserve - tonnes}, "y": {if is_capsized { 6 } else { 0 }}}],
+      "swell": \{"height": 0, "period": 8},
+      {fields}
+    }
+    """)
+  loading = scene.cargo.loading(scene.ship.fixed_parts())
+  frames = sail(setting_of(scene), rest.settle(scene.ship.hull, loading), scene.cargo, 6)
+  heights = frames.map(frame => frame.pose.place(scene.ship.hull.center()).y)
+  expect frames[3 * 24].loading.kilograms == loading.kilograms - 1000 * tonnes
+  List.filled_by(heights.size - 1, index => heights[index + 1] - heights[index])
+}
+
+type Load = u16 where 50 <= it <= 500
+
+test "losing a crate, cued or not, jolts her no more than losing a mast of its weight" (
+  tonnes: Load,
+  reserve: u8,
+  is_capsized: Bool,
+) {
+  fastest = Parting.all.map(parting => {
+    rises_after(parting, tonnes, Int(reserve) + 1, is_capsized).max()
+      else panic("a film has frames")
+  })
+
+  // On a deck that's right way up, the crate has slid a little further out by the time it goes.
+  expect fastest[1] <= 1.1 * fastest[0] and fastest[2] <= 1.1 * fastest[0]
+}
