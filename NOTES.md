@@ -8,7 +8,7 @@
 2. A ship that's too heavy to float is reported, and no film is made of it.
 3. A crate that's stowed lashed never moves on deck, and is never lost, until its own cue parts its lashing.
 4. Every crate is counted as aboard or overboard, in every frame, and a lost crate never comes back.
-5. A lost crate no longer weighs on the ship: she goes on to move like one that never had it.
+5. A lost crate no longer weighs on the ship: she goes on to move like one that never had it. So that she doesn't jump, the least height that she's held up to takes 2 s to become the lighter ship's, whether or not a cue caused the loss. All else changes at once.
 6. Water over the side is flagged in just those frames where an edge of the deck is under the sea.
 7. The same scene and seed always give the same film.
 8. An ordinary ship, as README.md defines her, is never wholly under the sea unless she has capsized. That goes for cued waves too.
@@ -44,7 +44,7 @@
 - "Capsized" means heeled past 90°. It's reported, and the film goes on.
 - "Capsizes past" is the heel beyond which nothing stops her short of 90°, so falling into a loll doesn't count. It's given even for a ship that would roll on round and come up again. It's read from whole degrees, so a range of stability that's narrower than one can be missed.
 - A ship whose beam and depth are within a sixth of the swell's wavelength rises and falls with the mean height of the sea about her. A larger one follows it less, and from a third of the wavelength only the water's flow and her buoyancy move her.
-- A ship within that sixth is raised if less than half of her reserve buoyancy is out of the water, and always keeps a corner dry, even when she has capsized. In the steepest seas that can show as a jolt, as it can when a nearly full ship loses a very heavy crate. A larger ship is held up less, or not at all, so a wave can bury her.
+- A ship within that sixth is raised if less than half of her reserve buoyancy is out of the water, and always keeps a corner dry, even when she has capsized. In the steepest seas that can show as a jolt. A larger ship is held up less, or not at all, so a wave can bury her.
 - The hull's center is that of its cross section's area. Her cable only pulls her sideways, and doesn't heel her.
 - After losing a crate or a mast, she eases over to where she'd have lain without it. Her cable's limits are still measured from where she really started.
 - A sliding crate can knock a row of loose ones along, whatever their slip angles, and the blow goes through them to the rail. One that only leans on a row moves it once the tilt overcomes their friction together. A lashed one stops them dead.

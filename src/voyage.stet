@@ -12,7 +12,8 @@ import ./ship { Ship }
 pub const frames_per_second = 24
 const steps_per_frame = steps_per_second / frames_per_second
 
-// After a mast falls, her least freeboard takes this many seconds to become the lighter ship's.
+// After she loses a mast or a crate, her least freeboard takes this many seconds to become the
+// lighter ship's.
 const slack_seconds = 2.0
 
 pub type Seconds = Int where 1 <= it <= 3600
@@ -160,14 +161,13 @@ fn Setting.fallen_by(self, index: Int) -> List<Size> {
   })
 }
 
-// Returns the kilograms of fallen masts that she may still lie deeper by. Without that, a nearly
-// full ship would be raised in one jump, before her buoyancy had time to lift her.
-fn Setting.slack(self, fallen: [Size], time: F64) -> F64 {
-  @cues.sum(cue => if cue.action is :mast(mast, _) and fallen.has(mast) {
-    F64(@ship.masts[mast].tonnes.units) * max(1.0 - (time - cue.time()) / slack_seconds, 0.0)
-  } else {
-    0.0
-  })
+// A drop in her weight, whatever its cause.
+type Loss { time: F64, kilograms: Int }
+
+// Returns the lost kilograms that she may still lie deeper by. Without that, a nearly full ship
+// would be raised in one jump, before her buoyancy had time to lift her.
+fn slack(losses: [Loss], time: F64) -> F64 {
+  losses.sum(loss => F64(loss.kilograms) * max(1.0 - (time - loss.time) / slack_seconds, 0.0))
 }
 
 // Whether this side's edge of the deck is under the sea, at the time of the frame with this index.
@@ -247,6 +247,7 @@ pub fn sail(setting: Setting, start: Pose, stowed: Cargo, seconds: Seconds) -> L
   var fixed = setting.ship.without(fallen).fixed_parts()
   var dynamics = setting.dynamics(cargo, fixed)
   var frames: List<Frame> = [setting.frame(0, start, cargo, fallen, fixed, dynamics)]
+  var kilograms = frames[0].loading.kilograms, losses = List<Loss>()
   for index in 0..seconds * frames_per_second {
     invariant follows(stowed.items, cargo.items)
     invariant last Setting.dynamics(_, then, parts) returned latest
@@ -291,8 +292,13 @@ pub fn sail(setting: Setting, start: Pose, stowed: Cargo, seconds: Seconds) -> L
       cargo.step(ship, setting.sea, time)
       proof a_loss_lowers_the_count(before_step, cargo.items)
       if cargo.aboard_count() != aboard { dynamics = setting.dynamics(cargo, fixed) }
-      slack = setting.slack(fallen, time)
-      ship = dynamics.step(ship, start, cargo.loading(fixed), setting.sea, time, slack)
+      loading = cargo.loading(fixed)
+      if loading.kilograms < kilograms {
+        losses.push(Loss { time, kilograms: kilograms - loading.kilograms })
+        kilograms = loading.kilograms
+      }
+
+      ship = dynamics.step(ship, start, loading, setting.sea, time, slack(losses, time))
     }
 
     frames.push(setting.frame(index + 1, ship.pose, cargo, fallen, fixed, dynamics))
