@@ -1,8 +1,5 @@
 # Notes
 
-## Open questions
-- **What should a `secure` cue do if its crate is already overboard?** The ticket wants a secured crate on deck from its cue on, whatever the seed, but some seeds lose it first. Bringing it back would break rule 4, and holding it aboard until then would break rule 9. So for now it stays lost, the film is still made, and the log says `Too late to lash down: records`. The other choice is to refuse such a run, which would make a scene good or bad by its seed.
-
 ## Rules that must always hold
 1. At rest, the hull displaces its own weight, with all that it carries, to within 0.01%.
 2. A ship that's too heavy to float is reported, and no film is made of it.
@@ -17,7 +14,7 @@
 11. Neither the sea nor the ship jumps as a cue begins or ends.
 12. From half a second after its cue, a mast that's toppling never hangs or swings back against the horizon, however she rolls.
 13. Neither end of a mast jumps, from its cue until it has sunk.
-14. A crate that's aboard in the frame of its `secure` cue stays on that spot of the deck to the end of the film, whatever the seed, and even if she capsizes. No cue can part those straps.
+14. A crate that's aboard in the frame of its `secure` cue stays on that spot of the deck to the end of the film, whatever the seed, and even if she capsizes. No cue can part those straps. If the crate is already overboard, it stays lost, the film is still made, and the log says `Too late to lash down`.
 15. Leveling the deck moves no part of the outline by more than 2% of her depth, and an overhang's underside stays where it is.
 16. Crates on deck never overlap or pass each other, whichever others have been lost.
 17. If her beam and depth are within a tenth of the swell's wavelength, her hull's center stays within a quarter of a wavelength of where it starts, in any swell or cued wave. Nothing is done about that until she first strays a seventh.

@@ -772,6 +772,17 @@ test "the directed storm is reported, with her mast falling after the big wave" 
   })
 }
 
+test "a secure cue that comes too late only adds a line to the log" with scenarios {
+  cues = `"falls": "left" }, { "at": 31, "secure": "records" }`
+  slide = "    31.04 s     Starts to slide: generator\n"
+  ending = "    31.00 s     Too late to lash down: records\n{slide}"
+    + "    33.00 s     Mast 1 falls to the left\n    39.38 s     Overboard: generator\n"
+  with_scene(samples.directed_storm().replace(`"falls": "left" }`, cues), () => {
+    stdout = storm_report.replace("39.4", "36.4").replace(slide, ending)
+    expect run_command("scene.json out") == CommandResult { stdout }
+  })
+}
+
 test "she keeps her generator if her mast falls before the big wave" with scenarios {
   voyage = """
       Rolls         33.8° to the left and 43.3° to the right
