@@ -526,3 +526,16 @@ test "a viewer that can't animate sees the first frame" {
   picture = Picture(draw(each(Rough.all).study()))
   expect picture.marks() == picture.marks(0.0)
 }
+
+test "a small boat's flags match the water on screen, after two minutes in a steep sea" {
+  set_time_limit(120s)
+  scene = Scene.read(`
+    {
+      "hull": {"outline": "M0 0H2V1.2H0Z", "beam": 2, "length": 6, "tonnes": 4},
+      "weights": [{"name": "ballast", "tonnes": 4, "y": 0.2}],
+      "swell": {"height": 10, "period": 7, "chop": 0.8, "seed": 27},
+      "seconds": 120
+    }
+    `)
+  expect_flags_to_match_the_water(Study(scene))
+}
