@@ -1,4 +1,4 @@
-// Holds a mast's fall to the rules in README.md, as a viewer would: from where its two ends are in
+// Holds a mast's fall to the rules in NOTES.md, as a viewer would: from where its two ends are in
 // each frame, against the horizon and the sea. It shares none of the code that makes the fall.
 import math { pi }
 import ./cue { Cue }

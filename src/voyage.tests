@@ -124,7 +124,7 @@ fn between(hardest: F64, easiest: F64, tenths: Tenths) -> F64 {
   (hardest * F64(10 - tenths) + easiest * F64(tenths)) / 10.0
 }
 
-// Any ship within README.md's limits. Drawn numbers lean toward 0, so that's her hardest case.
+// Any ship that NOTES.md calls ordinary. Drawn numbers lean toward 0, so that's her hardest case.
 type Ordinary {
   shape: Shape,
   beam: Metres,
