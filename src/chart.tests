@@ -1,6 +1,7 @@
 import ./player { Mark, Picture }
 import ./samples { radio_ship_in }
 import ./scene { Scene }
+import ./sketches { CrateSketch, Sketch, barge_with_lead, lead }
 
 test "the chart names the limits of each side's curve" {
   study = radio_ship_in(0.0)
@@ -30,21 +31,11 @@ test "there's a second curve only if the cargo has moved" {
   expect draw(radio_ship_in(8.0)).contains("as the film ends")
 }
 
-// Charts a barge whose 410 t, at 3 m above the keel, give her a draft of 2 m.
-fn barge_chart(crates: Str, rail_holds: F64 = 0.0) -> Picture {
-  Picture(draw(Study(Scene.read("""
-    \{
-      "hull": \{"outline": "M 0 0 H 10 V 6 H 0", "beam": 10, "length": 20, "tonnes": 410, "rail_holds": {rail_holds}},
-      "crates": [{crates}],
-      "swell": \{"height": 0, "period": 8},
-      "seconds": 10
-    }
-    """))))
-}
+fn chart_of(sketch: Sketch) -> Picture { Picture(draw(sketch.study())) }
 
-// This lists the barge enough to slide to the right.
-fn lead_at(x: F64, is_lashed: Bool = false) -> Text {
-  `{"name": "lead", "tonnes": 41, "size": 2, "slips_at": 2, "x": ` + "{x}, \"lashed\": {is_lashed}}"
+const barge_with_lashed_lead = Sketch {
+  ..barge_with_lead,
+  crates: [CrateSketch { ..lead, lashed: true }],
 }
 
 // Reads a point of the chart off its labeled axes, as degrees to the right and metres of arm.
@@ -83,9 +74,10 @@ fn expect_same_arms(one: [F64], other: [F64]) {
 }
 
 test "read off its axes, a barge's curve follows the textbook's formula" {
-  arms = arms_in(barge_chart(lead_at(3.0, is_lashed: true)), ink)
+  arms = arms_in(chart_of(barge_with_lashed_lead), ink)
 
-  // With the crate she weighs 451 t, and draws 2.2 m. Her bilge leaves the water at 23.7°.
+  // Her own 410 t are 3 m above the keel. With the crate she weighs 451 t, and draws 2.2 m. Her
+  // bilge leaves the water at 23.7°.
   center = point(41.0 * 3.0, 410.0 * 3.0 + 41.0 * 7.0).scale(1.0 / 451.0)
   radius = 100.0 / (12.0 * 2.2)
   for degrees in 0..=23 {
@@ -97,10 +89,11 @@ test "read off its axes, a barge's curve follows the textbook's formula" {
 }
 
 test "after a loss, the dashed curve is that of a ship that never had the crate" {
-  lightened = barge_chart(lead_at(3.0))
-  expect_same_arms(arms_in(lightened, ending_color), arms_in(barge_chart(""), ink))
+  lightened = chart_of(barge_with_lead)
+  never_had_it = chart_of(Sketch { ..barge_with_lead, crates: [] })
+  expect_same_arms(arms_in(lightened, ending_color), arms_in(never_had_it, ink))
 
-  as_stowed = barge_chart(lead_at(3.0, is_lashed: true))
+  as_stowed = chart_of(barge_with_lashed_lead)
   expect_same_arms(arms_in(lightened, ink), arms_in(as_stowed, ink))
   expect arms_in(as_stowed, ending_color) == []
 }
@@ -119,9 +112,10 @@ test "after a mast has fallen, the dashed curve is that of a ship that never had
 }
 
 test "after a slide, the dashed curve has the crate where it stopped" {
-  shifted = barge_chart(lead_at(3.0), rail_holds: 100.0)
-  at_the_rail = barge_chart(lead_at(4.0, is_lashed: true))
-  expect_same_arms(arms_in(shifted, ending_color), arms_in(at_the_rail, ink))
+  var shifted = barge_with_lead, at_the_rail = barge_with_lashed_lead
+  shifted.hull.rail_holds = 100.0
+  at_the_rail.crates[0].x = 4.0
+  expect_same_arms(arms_in(chart_of(shifted), ending_color), arms_in(chart_of(at_the_rail), ink))
 }
 
 test "the chart's dots, shading and sketches stand at the heels that they describe" {
@@ -168,14 +162,15 @@ fn filled(marks: [Mark], tag: Str, color: Str) -> List<List<Point>> {
 
 test "the plot has room for a dashed curve that's higher than the solid one" {
   // The crate is so tall that she has hardly any stability until it's gone.
-  picture = barge_chart(`{"name": "tower", "tonnes": 100, "size": 8, "slips_at": 2, "x": 0.1}`)
+  tower = CrateSketch { name: "tower", tonnes: 100, x: 0.1, size: 8.0, slips_at: 2.0 }
+  picture = chart_of(Sketch { ..barge_with_lead, crates: [tower] })
   dashed = picture.marks().filter(mark => mark.paint.stroke == ending_color)
   expect dashed.size == 2
   expect dashed.all(curve => curve.points.all(at => plot.bottom < at.y < plot.top))
 }
 
 test "a ship that lists all through the film isn't shaded as having been upright" {
-  picture = barge_chart(lead_at(3.0, is_lashed: true))
+  picture = chart_of(barge_with_lashed_lead)
   band = Bounds.of(filled(picture.marks(), "path", "#f5e3ad")[0])
   expect band.left.is_near(9.79, 0.05) and band.right.is_near(9.79, 0.05)
 }

@@ -1,6 +1,5 @@
 import ./samples { radio_ship_in }
-import ./scene { Scene }
-import ./study { Study }
+import ./sketches { CrateSketch, HullSketch, Sketch, bare_barge, box }
 
 test "the log flags just the frames that are awash, and each crate that's lost" {
   frames = radio_ship_in(each(0.0, 10.0), seed: each(1..4)).frames
@@ -25,17 +24,17 @@ test "the log flags just the frames that are awash, and each crate that's lost" 
 }
 
 test "a crate that a lashed one holds where it was put isn't said to slide" {
-  study = Study(Scene.read(`
-    {
-      "hull": {"outline": "M 0 0 H 10 V 6 H 0", "beam": 10, "length": 20, "tonnes": 615},
-      "crates": [
-        {"name": "tea", "tonnes": 1, "x": 1, "slips_at": 2},
-        {"name": "lead", "tonnes": 41, "x": 2.2, "lashed": true}
-      ],
-      "swell": {"height": 0, "period": 8},
-      "seconds": 1
-    }
-    `))
+  sketch = Sketch {
+    ..bare_barge,
+    hull: HullSketch { ..box, tonnes: 615 },
+    crates: [
+      CrateSketch { name: "tea", tonnes: 1, x: 1.0, slips_at: 2.0 },
+      CrateSketch { name: "lead", tonnes: 41, x: 2.2, lashed: true },
+    ],
+    seconds: 1,
+  }
+
+  study = sketch.study()
   expect study.at_rest.angle.to_degrees() < -2.0
   expect entries(study.frames, []) == []
   expect study.ending_curves.is_empty()

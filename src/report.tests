@@ -1,26 +1,16 @@
-import ./cargo { Cargo }
-import ./crate { Crate }
 import ./geometry { point }
 import ./samples { Rough }
 import ./scene { Scene }
-
-// The crate lists the barge, slides off on that side, and leaves her to come upright.
-fn listing_barge(side: Side) -> Study {
-  Study(Scene.read("""
-    \{
-      "hull": \{"outline": "M 0 0 H 10 V 6 H 0", "beam": 10, "length": 20, "tonnes": 410, "rail_holds": 0},
-      "crates": [\{"name": "lead", "tonnes": 41, "x": {3.0 * side.sign}, "size": 2, "slips_at": 2}],
-      "swell": \{"height": 0, "period": 8},
-      "seconds": 10
-    }
-    """))
+import ./sketches {
+  CrateSketch, HullSketch, Sketch, WeightSketch, bare_barge, barge_with_lead, box, lead,
 }
 
 // By the formula for upright sides, tan(list) × (1.524 + 1.894 tan²(list)) = 0.2727, so the list is
 // 9.79°. The low bilge is then 2.2 cos(list) + 5 sin(list) = 3.02 m down.
 test "a list is reported to its own side, with the draft of the low bilge" {
   side = each(Side.all)
-  text = summary(listing_barge(side))
+  crate = CrateSketch { ..lead, x: 3.0 * side.sign }
+  text = summary(Sketch { ..barge_with_lead, crates: [crate] }.study())
   expect text.contains("  Floats        listing 9.8° to the {side.name}\n")
   expect text.contains("  Draft         3.02 m\n")
   expect text.contains("Starts to slide: lead\n")
@@ -28,14 +18,11 @@ test "a list is reported to its own side, with the draft of the low bilge" {
 }
 
 test "the rest position is reported with every crate aboard, whatever is lost later" {
-  study = listing_barge(:left)
-  expect study.last_frame().cargo.overboard_count() == 1
-  expect at_rest(study) == at_rest(Study(Scene { ..study.scene, seconds: 1, cargo: lashed(study) }))
-}
-
-fn lashed(study: Study) -> Cargo {
-  crates = study.scene.cargo.items.map(item => Crate { ..item.crate, lashed: true })
-  Cargo(crates, study.scene.ship.hull.deck, 0.0)
+  crate = CrateSketch { ..lead, x: -3.0 }
+  lost = Sketch { ..barge_with_lead, crates: [crate] }.study()
+  kept = Sketch { ..barge_with_lead, crates: [CrateSketch { ..crate, lashed: true }], seconds: 1 }
+  expect lost.last_frame().cargo.overboard_count() == 1
+  expect at_rest(lost) == at_rest(kept.study())
 }
 
 test "the rolls and the heave are the extremes of the frames" {
@@ -65,15 +52,14 @@ test "the log gives the times at which the film has a wave aboard and a capsize"
 }
 
 test "water isn't said to come over for longer than the film lasts" {
-  study = Study(Scene.read(`
-    {
-      "hull": {"outline": "M 0 0 H 10 V 6 H 0", "beam": 10, "length": 20, "tonnes": 900},
-      "weights": [{"name": "lead", "tonnes": 200, "x": 2, "y": 1}],
-      "swell": {"height": 0, "period": 8},
-      "seconds": 2
-    }
-    `))
-  expect log(study)
+  deck_under = Sketch {
+    ..bare_barge,
+    hull: HullSketch { ..box, tonnes: 900 },
+    weights: [WeightSketch { name: "lead", tonnes: 200, x: 2.0, y: 1.0 }],
+    seconds: 2,
+  }
+
+  expect log(deck_under.study())
     == "\nLog\n     0.00 s     Water comes over the right side, until the film ends\n"
 }
 

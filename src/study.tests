@@ -1,6 +1,7 @@
 import math
 import ./geometry { point }
 import ./samples { radio_ship_in }
+import ./sketches { CrateSketch, MastSketch, Sketch, SwellSketch, barge_with_lead, lead }
 
 test "in a calm, the ship stays at rest, and her deck stays dry" {
   study = radio_ship_in(0.0)
@@ -34,17 +35,14 @@ test "in a storm, water comes over where the deck's edge is under it, and crates
 }
 
 // The crate is a tenth of the whole weight, and lists the barge enough to slide off.
-const overloaded = `
-  {
-    "hull": {"outline": "M 0 0 H 10 V 6 H 0 Z", "beam": 10, "length": 20, "tonnes": 410, "rail_holds": 0},
-    "crates": [{"name": "lead", "tonnes": 41, "x": 4, "size": 2, "slips_at": 5}],
-    "swell": {"height": 0, "period": 8},
-    "seconds": 120
-  }
-  `
+const overloaded = Sketch {
+  ..barge_with_lead,
+  crates: [CrateSketch { ..lead, x: 4.0, slips_at: 5.0 }],
+  seconds: 120,
+}
 
 test "a ship that loses a crate rises, and comes upright" {
-  study = Study(Scene.read(overloaded))
+  study = overloaded.study()
   expect study.at_rest.angle.to_degrees() < -5.0
   expect study.last_frame().pose.origin.y.is_near(-2.0, 0.001)
   expect study.last_frame().pose.angle.abs() < 0.001
@@ -52,9 +50,9 @@ test "a ship that loses a crate rises, and comes upright" {
 
 test "after a loss, the roll dies away by the scene's damping" {
   damping = each(0.05, 0.1)
-  study = Study(
-    Scene.read(overloaded.replace(`"rail_holds"`, `"roll_damping": ` + "{damping}, \"rail_holds\""))
-  )
+  var sketch = overloaded
+  sketch.hull.roll_damping = damping
+  study = sketch.study()
   angles = study.frames[60 * 24..].map(frame => frame.pose.angle)
   var peaks = List<F64>()
   for at in 1..angles.size - 1 {
@@ -80,25 +78,15 @@ test "a light crate that's lost rides the waves" {
   expect heights.all(height => height.is_near(0.21, 0.05))  // That's where it floats in a calm.
 }
 
-// Sails a barge in a regular swell, which in the end leaves no trace of how she started.
-fn barge_with(crates: [Str]) -> Study {
-  Study(Scene.read("""
-    \{
-      "hull": \{"outline": "M 0 0 H 10 V 6 H 0 Z", "beam": 10, "length": 20, "tonnes": 410, "rail_holds": 0},
-      "crates": [{crates.join(", ")}],
-      "swell": \{"height": 1, "period": 6, "chop": 0},
-      "seconds": 400
-    }
-    """))
-}
-
-const lead = `{"name": "lead", "tonnes": 60, "x": 3, "size": 2, "slips_at": 2}`
-const engine = `{"name": "engine", "tonnes": 9, "x": -2, "lashed": true}`
-
 test "a ship that has lost a heavy crate goes on to roll like one that never had it" {
   set_time_limit(120s)
-  lightened = barge_with([engine, lead])
-  without = barge_with([engine])
+
+  // In the end, a regular swell leaves no trace of how she started.
+  swell = SwellSketch { height: 1.0, period: 6.0, chop: 0.0 }
+  engine = CrateSketch { name: "engine", tonnes: 9, x: -2.0, lashed: true }
+  barge = Sketch { ..barge_with_lead, swell, seconds: 400 }
+  lightened = Sketch { ..barge, crates: [engine, CrateSketch { ..lead, tonnes: 60 }] }.study()
+  without = Sketch { ..barge, crates: [engine] }.study()
   expect lightened.frames[10 * 24].cargo.overboard_count() == 1
   expect without.largest_heel(:right) > 5.0
   for index in 380 * 24..=400 * 24 {
@@ -109,8 +97,7 @@ test "a ship that has lost a heavy crate goes on to roll like one that never had
 }
 
 test "a ship that's too top-heavy starts upright, and goes over" {
-  mast = `"masts": [{"height": 40, "tonnes": 150}], "crates"`
-  study = Study(Scene.read(overloaded.replace(`"crates"`, mast)))
+  study = Sketch { ..overloaded, masts: [MastSketch { height: 40.0, tonnes: 150 }] }.study()
   expect rest.is_capsized(study.at_rest) and study.roll_period is none
   expect study.frames[0].pose.angle == 0.0 and rest.is_capsized(study.last_frame().pose)
 }
