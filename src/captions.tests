@@ -1,5 +1,6 @@
 import ./player { Picture }
 import ./samples { Rough, radio_ship_in }
+import ./sketches { CueSketch, Sketch, rigged_barge, waves_of }
 
 const reel = Reel { seconds: 30 }
 
@@ -57,10 +58,14 @@ test "no bar runs past the ends of the timeline" {
 }
 
 test "the playhead passes a mark at each cue, and a film without cues has no key for them" {
-  study = Study(samples.barge_directed(`
-    {"at": 0, "swell": 2}, {"at": 30, "crest": 3},
-    {"at": 41.5, "lashing": "records"}, {"at": 59.9, "mast": 1, "falls": "left"}
-    `))
+  cues = [
+    CueSketch { at: 0.0, swell: 2.0 },
+    CueSketch { at: 30.0, crest: 3.0 },
+    CueSketch { at: 41.5, lashing: "records" },
+    CueSketch { at: 59.9, mast: 1, falls: "left" },
+  ]
+
+  study = Sketch { ..rigged_barge, cues }.study()
   picture = Picture(svg.document("", timeline(study, Reel { seconds: 60 }, 100.0)))
   tips = picture.marks().filter(mark => mark.paint.fill == cue_color).map(mark => mark.points[0])
   expect tips.count(tip => tip.y == 116.0) == 4
@@ -75,7 +80,8 @@ test "the playhead passes a mark at each cue, and a film without cues has no key
 
 test "a secure cue is marked too, whether or not it's in time" {
   (at, is_in_time) = each((1.0, true), (50.0, false))
-  study = Study(samples.barge_directed("\{\"at\": {at}, \"secure\": \"tea\"}", 9.0))
+  cue = CueSketch { at, secure: "tea" }
+  study = Sketch { ..rigged_barge, swell: waves_of(9.0), cues: [cue] }.study()
   expect study.last_frame().cargo.items[2].is_aboard() == is_in_time
   marks = Picture(svg.document("", timeline(study, Reel { seconds: 60 }, 100.0))).marks(at)
   [mark] = marks.filter(mark => mark.paint.fill == cue_color and mark.points[0].y == 116.0)

@@ -1,7 +1,6 @@
 import ./player { Mark, Picture }
 import ./samples { radio_ship_in }
-import ./scene { Scene }
-import ./sketches { CrateSketch, Sketch, barge_with_lead, lead }
+import ./sketches { CrateSketch, CueSketch, Sketch, barge_with_lead, lead, rigged_barge }
 
 test "the chart names the limits of each side's curve" {
   study = radio_ship_in(0.0)
@@ -99,8 +98,8 @@ test "after a loss, the dashed curve is that of a ship that never had the crate"
 }
 
 test "after a mast has fallen, the dashed curve is that of a ship that never had it" {
-  calm = samples.barge_directed(`{"at": 0.95, "mast": 2, "falls": "left"}`)
-  var scene = Scene { ..calm, seconds: 1 }
+  cue = CueSketch { at: 0.95, mast: 2, falls: "left" }
+  var scene = Sketch { ..rigged_barge, seconds: 1, cues: [cue] }.scene()
   dismasted = draw(Study(scene))
   expect dismasted.contains(">with the masts and crates as the film ends<")
 

@@ -1,9 +1,10 @@
 import ./cargo { Cargo }
 import ./crate { Crate }
 import ./rest
-import ./samples { barge_directed, directed_storm }
+import ./samples { directed_storm }
 import ./scene { Scene }
 import ./sea { Sea }
+import ./sketches { CueSketch, Sketch, SwellSketch, rigged_barge, waves_of }
 import ./study { Study }
 
 // Frames from the start, and metres.
@@ -11,7 +12,7 @@ type When = u16 where it < 36 * 24
 type SwellHeight = u8 where it <= 14
 type CrestHeight = u8 where 1 <= it <= 7
 
-// Cues of every kind but `secure` for `barge_directed`, which may overlap in any way.
+// Cues of every kind but `secure` for `rigged_barge`, which may overlap in any way.
 type Storyboard {
   height: SwellHeight,
   seed: Int,
@@ -21,21 +22,23 @@ type Storyboard {
   masts: [(When, Side); 2],
 }
 
-fn at(frame: Int, fields: Str) -> Text { "\{\"at\": {F64(frame) / 24.0}, {fields}}" }
+fn time_of(frame: Int) -> F64 { F64(frame) / 24.0 }
 
 fn Storyboard.scene(self) -> Scene {
-  var cues = List<Text>()
-  for (frame, height) in @swells { cues.push(at(frame, "\"swell\": {height}")) }
-  cues.push(at(16 * 24 + @crest.0 / 2, "\"crest\": {@crest.1}"))
-  cues.push(at(@lashings.0, `"lashing": "generator"`))
-  cues.push(at(@lashings.1, `"lashing": "records"`))
-  for index, (frame, side) in @masts {
-    cues.push(at(frame, "\"mast\": {index + 1}, \"falls\": \"{side.name}\""))
+  var cues = List<CueSketch>()
+  for (frame, height) in @swells {
+    cues.push(CueSketch { at: time_of(frame), swell: F64(height) })
   }
 
-  var scene = Scene { ..barge_directed(cues.join(", "), F64(@height)), seconds: 36 }
-  scene.swell.seed = @seed
-  scene
+  cues.push(CueSketch { at: time_of(16 * 24 + @crest.0 / 2), crest: F64(@crest.1) })
+  cues.push(CueSketch { at: time_of(@lashings.0), lashing: "generator" })
+  cues.push(CueSketch { at: time_of(@lashings.1), lashing: "records" })
+  for index, (frame, side) in @masts {
+    cues.push(CueSketch { at: time_of(frame), mast: index + 1, falls: side.name })
+  }
+
+  swell = SwellSketch { ..waves_of(F64(@height)), seed: @seed }
+  Sketch { ..rigged_barge, swell, seconds: 36, cues }.scene()
 }
 
 type Choice = u8 where it < 7
@@ -126,7 +129,8 @@ test "a secure cue changes nothing before it, and holds any crate that's still a
 }
 
 test "a secured crate weighs on her where it stands, like one that was stowed lashed there" {
-  var scene = barge_directed(`{"at": 0, "lashing": "generator"}, {"at": 3, "secure": "generator"}`)
+  cues = [CueSketch { at: 0.0, lashing: "generator" }, CueSketch { at: 3.0, secure: "generator" }]
+  var scene = Sketch { ..rigged_barge, cues }.scene()
   scene.ship.weights[0].x = 1.0
   caught = Study(scene)
   :on_deck(x, _) = caught.frames[3 * 24].cargo.items[1].place else panic("it's caught in time")
@@ -145,7 +149,8 @@ test "a secured crate weighs on her where it stands, like one that was stowed la
 }
 
 test "water from a big wave is flagged just where the deck's edge is under it" {
-  study = Study(barge_directed(`{"at": 16, "crest": 7}, {"at": 32, "crest": 7}`))
+  cues = [CueSketch { at: 16.0, crest: 7.0 }, CueSketch { at: 32.0, crest: 7.0 }]
+  study = Sketch { ..rigged_barge, cues }.study()
   for frame in study.frames {
     for side in Side.all {
       edge = frame.pose.place(study.scene.ship.hull.deck.edge(side))

@@ -1,19 +1,27 @@
 import ./crate { Crate }
-import ./samples { barge_directed }
+import ./sketches { CueSketch, Sketch, rigged_barge }
+import ./samples
 
-fn refusal(cues: Str) -> Text {
-  _ = barge_directed(cues) catch e { return e.message }
+fn accepted(cues: [CueSketch]) -> List<Cue> { Sketch { ..rigged_barge, cues }.scene().cues }
+
+fn refusal(cues: [CueSketch]) -> Text {
+  _ = accepted(cues) catch e { return e.message }
   panic("the scene was accepted")
 }
 
 test "a cue is rounded to the nearest frame, and to the later on a tie" {
   (at, frame) = each((0.0, 0), (0.02, 0), (0.021, 1), (1.0624, 25), (1.0625, 26), (59.979, 1439))
-  expect barge_directed("\{\"at\": {at}, \"swell\": 1}").cues[0].frame == frame
+  expect accepted([CueSketch { at, swell: 1.0 }])[0].frame == frame
 }
 
 test "cues act by frame, and within a frame in the scene's order" {
-  cues = `{"at": 2.01, "swell": 1}, {"at": 2, "swell": 2, "over": 3600}, {"at": 1, "swell": 3}`
-  expect barge_directed(cues).cues == [
+  cues = [
+    CueSketch { at: 2.01, swell: 1.0 },
+    CueSketch { at: 2.0, swell: 2.0, over: 3600.0 },
+    CueSketch { at: 1.0, swell: 3.0 },
+  ]
+
+  expect accepted(cues) == [
     Cue { frame: 24, action: :swell(3.0, 8.0) },
     Cue { frame: 48, action: :swell(1.0, 8.0) },
     Cue { frame: 48, action: :swell(2.0, 3600.0) },
@@ -21,53 +29,57 @@ test "cues act by frame, and within a frame in the scene's order" {
 }
 
 test "a cue at a bad time is refused, with its place in the list" {
-  (cue, message) = each(
-    (`{"swell": 1}`, `"cues[1].at": is needed`),
-    (`{"at": -0.001, "swell": 1}`, `"cues[1].at": can't be before 0 seconds`),
+  good = CueSketch { at: 9.0, swell: 1.0 }
+  (bad, message) = each(
+    (CueSketch { ..good, at: none }, `"cues[1].at": is needed`),
+    (CueSketch { ..good, at: -0.001 }, `"cues[1].at": can't be before 0 seconds`),
     (
-      `{"at": 59.98, "swell": 1}`,
+      CueSketch { ..good, at: 59.98 },
       `"cues[1]", at 59.98 s: it must come before the last frame, at 60 s`,
     ),
   )
-  expect refusal(`{"at": 9, "swell": 1}, ` + cue) == message
-  expect refusal(`{"at": 1e308, "swell": 1}`).contains("before the last frame")
+  expect refusal([good, bad]) == message
+  expect refusal([CueSketch { ..good, at: 1e308 }]).contains("before the last frame")
 }
 
 test "a swell cue keeps to the limits on height, and takes from a period to an hour" {
   too_quick_or_slow = `"cues[0]", at 1 s: "over" must be from one period, 8, to 3600 seconds`
-  (fields, message) = each(
-    (`"swell": -1`, `"cues[0].swell": must be from 0 to 40 metres`),
-    (`"swell": 41`, `"cues[0].swell": must be from 0 to 40 metres`),
-    (`"swell": 14.28`, `"cues[0]", at 1 s: at this period, waves over 14.27 metres would break`),
-    (`"swell": 1, "over": 7.99`, too_quick_or_slow),
-    (`"swell": 1, "over": 3600.01`, too_quick_or_slow),
+  (cue, message) = each(
+    (CueSketch { at: 1.0, swell: -1.0 }, `"cues[0].swell": must be from 0 to 40 metres`),
+    (CueSketch { at: 1.0, swell: 41.0 }, `"cues[0].swell": must be from 0 to 40 metres`),
+    (
+      CueSketch { at: 1.0, swell: 14.28 },
+      `"cues[0]", at 1 s: at this period, waves over 14.27 metres would break`,
+    ),
+    (CueSketch { at: 1.0, swell: 1.0, over: 7.99 }, too_quick_or_slow),
+    (CueSketch { at: 1.0, swell: 1.0, over: 3600.01 }, too_quick_or_slow),
   )
-  expect refusal("\{\"at\": 1, {fields}}") == message
-  expect barge_directed(`{"at": 1, "swell": 14.27, "over": 8}`).cues.size == 1
+  expect refusal([cue]) == message
+  expect accepted([CueSketch { at: 1.0, swell: 14.27, over: 8.0 }]).size == 1
 }
 
 test "a crest is above 0, no higher than would break, and two periods from the start and another" {
-  (cue, reason) = each(
-    (`"at": 20, "crest": 0`, "at 20 s: a crest must be above 0 metres"),
-    (`"at": 20, "crest": 7.14`, "at 20 s: at this period, a crest over 7.13 metres would break"),
-    (`"at": 15.999, "crest": 3`, "at 15.999 s: a crest must be two periods, 16 s, after the start"),
-    (
-      `"at": 24.001, "crest": 3`,
-      "at 24.001 s: a crest must be two periods, 16 s, from the one in cues[0]",
-    ),
-    (
-      `"at": 55.999, "crest": 3`,
-      "at 55.999 s: a crest must be two periods, 16 s, from the one in cues[0]",
-    ),
+  (at, crest, reason) = each(
+    (20.0, 0.0, "at 20 s: a crest must be above 0 metres"),
+    (20.0, 7.14, "at 20 s: at this period, a crest over 7.13 metres would break"),
+    (15.999, 3.0, "at 15.999 s: a crest must be two periods, 16 s, after the start"),
+    (24.001, 3.0, "at 24.001 s: a crest must be two periods, 16 s, from the one in cues[0]"),
+    (55.999, 3.0, "at 55.999 s: a crest must be two periods, 16 s, from the one in cues[0]"),
   )
-  others = `{"at": 40, "crest": 7.13}, {"at": 20, "swell": 1}`
-  expect refusal("{others}, \{{cue}}") == "\"cues[2]\", {reason}"
+  cues = [
+    CueSketch { at: 40.0, crest: 7.13 },
+    CueSketch { at: 20.0, swell: 1.0 },
+    CueSketch { at, crest },
+  ]
+
+  expect refusal(cues) == "\"cues[2]\", {reason}"
 }
 
 test "crests may be just two periods apart as written, though their floats are nearer" {
   expect 32.3 - 16.3 < 16.0
-  expect barge_directed(`{"at": 16.3, "crest": 1}, {"at": 32.3, "crest": 1}`).cues.size == 2
-  expect barge_directed(`{"at": 16, "crest": 1}`).cues.size == 1
+  cues = [CueSketch { at: 16.3, crest: 1.0 }, CueSketch { at: 32.3, crest: 1.0 }]
+  expect accepted(cues).size == 2
+  expect accepted([CueSketch { at: 16.0, crest: 1.0 }]).size == 1
 }
 
 test "in the longest swells, a crest is at most half of 40 m" {
@@ -82,7 +94,7 @@ test "a lashing cue names a lashed crate, which no other cue does" {
     ("Records", `no crate is named "Records"`),
     ("generator", "cues[0] parts the same lashing"),
   )
-  cues = `{"at": 9, "lashing": "generator"}, {"at": 1, "lashing": "` + name + `"}`
+  cues = [CueSketch { at: 9.0, lashing: "generator" }, CueSketch { at: 1.0, lashing: name }]
   expect refusal(cues) == "\"cues[1]\", at 1 s: {reason}"
 }
 
@@ -105,51 +117,61 @@ test "a secure cue names a crate that's loose by then, which no other secure cue
     (1.0, "tea", "cues[0] secures the same crate"),
     (9.0, "tea", "cues[0] secures the same crate"),
   )
-  others = `{"at": 9, "secure": "tea"}, {"at": 4.98, "lashing": "generator"}`
-  expect refusal("{others}, \{\"at\": {at}, \"secure\": \"{name}\"}")
-    == "\"cues[2]\", at {at} s: {reason}"
+  cues = [
+    CueSketch { at: 9.0, secure: "tea" },
+    CueSketch { at: 4.98, lashing: "generator" },
+    CueSketch { at, secure: name },
+  ]
+
+  expect refusal(cues) == "\"cues[2]\", at {at} s: {reason}"
 }
 
 test "a crate can be secured in the frame after its lashing parts, wherever that cue is listed" {
-  (parts, secures) = (`{"at": 5.02, "lashing": "records"}`, `{"at": 5.021, "secure": "records"}`)
-  expect barge_directed(each("{parts}, {secures}", "{secures}, {parts}")).cues == [
+  parts = CueSketch { at: 5.02, lashing: "records" }
+  secures = CueSketch { at: 5.021, secure: "records" }
+  expect accepted(each([parts, secures], [secures, parts])) == [
     Cue { frame: 120, action: :lashing("records") },
     Cue { frame: 121, action: :secure("records") },
   ]
 }
 
 test "no lashing cue can part the straps that secure a crate" {
-  expect refusal(`{"at": 5, "lashing": "tea"}, {"at": 1, "secure": "tea"}`)
+  expect refusal([CueSketch { at: 5.0, lashing: "tea" }, CueSketch { at: 1.0, secure: "tea" }])
     == `"cues[0]", at 5 s: the crate "tea" wasn't stowed lashed, and no cue can part the straps `
       + "that secure it"
 
-  caught = `{"at": 1, "lashing": "records"}, {"at": 2, "secure": "records"}`
-  expect refusal(caught + `, {"at": 3, "lashing": "records"}`)
-    == `"cues[2]", at 3 s: cues[0] parts the same lashing`
+  caught_and_cued_again = [
+    CueSketch { at: 1.0, lashing: "records" },
+    CueSketch { at: 2.0, secure: "records" },
+    CueSketch { at: 3.0, lashing: "records" },
+  ]
+
+  expect refusal(caught_and_cued_again) == `"cues[2]", at 3 s: cues[0] parts the same lashing`
 }
 
 test "a mast cue names one of her masts, which no other cue does, and a side" {
-  (fields, reason) = each(
-    (`0, "falls": "left"`, "there's no mast 0: they count from 1, and she has 2"),
-    (`3, "falls": "left"`, "there's no mast 3: they count from 1, and she has 2"),
-    (`2, "falls": "left"`, "cues[0] brings down the same mast"),
-    ("1", `a mast cue needs "falls", which is left or right`),
+  good = CueSketch { at: 1.0, mast: 1, falls: "left" }
+  (bad, reason) = each(
+    (CueSketch { ..good, mast: 0 }, "there's no mast 0: they count from 1, and she has 2"),
+    (CueSketch { ..good, mast: 3 }, "there's no mast 3: they count from 1, and she has 2"),
+    (CueSketch { ..good, mast: 2 }, "cues[0] brings down the same mast"),
+    (CueSketch { ..good, falls: none }, `a mast cue needs "falls", which is left or right`),
   )
-  cues = `{"at": 9, "mast": 2, "falls": "right"}, {"at": 1, "mast": ` + fields + "}"
+  cues = [CueSketch { at: 9.0, mast: 2, falls: "right" }, bad]
   expect refusal(cues) == "\"cues[1]\", at 1 s: {reason}"
 }
 
 test "a cue is of just one kind" {
   one_kind = "it must have just one of swell, crest, lashing, secure and mast"
-  (fields, reason) = each(
-    ("", one_kind),
-    (`, "swell": 1, "crest": 1`, one_kind),
-    (`, "crest": 1, "lashing": "records"`, one_kind),
-    (`, "lashing": "records", "secure": "tea"`, one_kind),
-    (`, "secure": "tea", "over": 8`, `only a swell cue can have "over"`),
-    (`, "swell": 1, "mast": 1, "falls": "left"`, one_kind),
-    (`, "lashing": "records", "falls": "left"`, `only a mast cue can have "falls"`),
-    (`, "crest": 1, "over": 8`, `only a swell cue can have "over"`),
+  (cue, reason) = each(
+    (CueSketch { at: 20.0 }, one_kind),
+    (CueSketch { at: 20.0, swell: 1.0, crest: 1.0 }, one_kind),
+    (CueSketch { at: 20.0, crest: 1.0, lashing: "records" }, one_kind),
+    (CueSketch { at: 20.0, lashing: "records", secure: "tea" }, one_kind),
+    (CueSketch { at: 20.0, secure: "tea", over: 8.0 }, `only a swell cue can have "over"`),
+    (CueSketch { at: 20.0, swell: 1.0, mast: 1, falls: "left" }, one_kind),
+    (CueSketch { at: 20.0, lashing: "records", falls: "left" }, `only a mast cue can have "falls"`),
+    (CueSketch { at: 20.0, crest: 1.0, over: 8.0 }, `only a swell cue can have "over"`),
   )
-  expect refusal("\{\"at\": 20{fields}}") == "\"cues[0]\", at 20 s: {reason}"
+  expect refusal([cue]) == "\"cues[0]\", at 20 s: {reason}"
 }

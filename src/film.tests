@@ -2,10 +2,10 @@ import ./cinema { Shot, watch }
 import ./cue { Cue }
 import ./falls { Ends, expect_a_believable_fall }
 import ./player { Picture }
-import ./samples { Rough, Shape, barge_directed, directed_storm, radio_ship_in }
+import ./samples { Rough, Shape, directed_storm, radio_ship_in }
 import ./scene { Scene }
 import ./sea { Swell }
-import ./ship { Mast }
+import ./sketches { CueSketch, MastSketch, Sketch, rigged_barge, waves_of }
 
 test "the wide shot has the top of the mast, and the keel, in every frame" {
   study = radio_ship_in(each(0.0, 4.0, 15.0))
@@ -311,7 +311,8 @@ test "on screen, lashed cargo never moves, and the first loose crate to go slide
 }
 
 test "straps vanish just after their own cue's frame, and the crate is lost without them" {
-  study = Study(Scene { ..barge_directed(`{"at": 2, "lashing": "generator"}`, 9.0), seconds: 20 })
+  cue = CueSketch { at: 2.0, lashing: "generator" }
+  study = Sketch { ..rigged_barge, swell: waves_of(9.0), seconds: 20, cues: [cue] }.study()
   screens = watch(study)
   for index, screen in screens {
     for shot in screen.shots {
@@ -352,8 +353,8 @@ test "on screen, a secured crate stops dead and gets straps, and stays through a
 
 test "on screen, a crate that breaks loose and is caught has straps again" {
   set_time_limit(120s)
-  cues = `{"at": 2, "lashing": "generator"}, {"at": 6, "secure": "generator"}`
-  study = Study(Scene { ..barge_directed(cues, 9.0), seconds: 20 })
+  cues = [CueSketch { at: 2.0, lashing: "generator" }, CueSketch { at: 6.0, secure: "generator" }]
+  study = Sketch { ..rigged_barge, swell: waves_of(9.0), seconds: 20, cues }.study()
   expect_a_catch(study, "generator", loose_from: 49, cued_at: 144)
 }
 
@@ -401,9 +402,15 @@ fn mast_ends(shot: Shot) -> (Point, Point) {
 test "just after its cue, a mast loses its stays and light, topples in view, and sinks" {
   set_time_limit(120s)
   side = each(Side.all)
-  var scene = barge_directed("\{\"at\": 5, \"mast\": 1, \"falls\": \"{side.name}\"}", 4.0)
-  scene.ship.masts = [Mast { tonnes: 5, height: 40.0, x: 2.0 }]
-  study = Study(Scene { ..scene, seconds: 30 })
+  sketch = Sketch {
+    ..rigged_barge,
+    masts: [MastSketch { height: 40.0, tonnes: 5, x: 2.0 }],
+    swell: waves_of(4.0),
+    seconds: 30,
+    cues: [CueSketch { at: 5.0, mast: 1, falls: side.name }],
+  }
+
+  study = sketch.study()
   screens = watch(study)
   level = screens
       .map(screen => mast_ends(screen.shots[0]))
@@ -509,8 +516,9 @@ test "the wide shot follows a mast that comes out of the sea to go over the top"
 }
 
 test "when one mast falls, the other keeps its stays and light" {
-  scene = barge_directed(`{"at": 0, "mast": 2, "falls": "left"}`)
-  shots = watch(Study(Scene { ..scene, seconds: 1 })).map(screen => screen.shots[0])
+  cue = CueSketch { at: 0.0, mast: 2, falls: "left" }
+  study = Sketch { ..rigged_barge, seconds: 1, cues: [cue] }.study()
+  shots = watch(study).map(screen => screen.shots[0])
   expect (shots[0].stays, shots[0].lights, shots[1].stays, shots[1].lights) == (8, 2, 4, 1)
   expect shots[24].mast_legs.last_items(24 * 6)
     .all(at => shots[24].on_deck(at).x.is_near(3.0, 0.31))

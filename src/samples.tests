@@ -99,25 +99,6 @@ pub fn Rough.scene(self) -> Scene {
 
 pub fn Rough.study(self) -> Study { Study(@scene()) }
 
-// Reads a minute of a ballasted barge in a swell of 8 s, with these cues.
-pub fn barge_directed(cues: Str, height: F64 = 0.0) -> Scene {
-  Scene.read("""
-    \{
-      "hull": \{"outline": "M 0 0 H 10 V 6 H 0 Z", "beam": 10, "length": 20, "tonnes": 410},
-      "weights": [\{"name": "ballast", "tonnes": 205, "y": 1}],
-      "masts": [\{"height": 12, "tonnes": 4, "x": -2}, \{"height": 20, "tonnes": 10, "x": 2}],
-      "crates": [
-        \{"name": "tea", "tonnes": 0.3, "x": 3, "slips_at": 5},
-        \{"name": "generator", "tonnes": 6, "x": 0, "slips_at": 5, "lashed": true},
-        \{"name": "records", "tonnes": 1, "x": -3, "slips_at": 5, "lashed": true}
-      ],
-      "swell": \{"height": {height}, "period": 8},
-      "seconds": 60,
-      "cues": [{cues}]
-    }
-    """)
-}
-
 // This is 10 m wide, 6 m deep and 20 m long, so each metre of draft displaces 205 t.
 pub fn barge() -> Hull { Hull(drawing.read_outline("M 0 0 H 10 V 6 H 0"), 10.0, 20.0) }
 

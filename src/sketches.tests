@@ -77,8 +77,28 @@ pub const box = HullSketch {
   tonnes: 410,
 }
 
-pub const calm = SwellSketch { height: 0.0, period: 8.0 }
+pub fn waves_of(height: F64) -> SwellSketch { SwellSketch { height, period: 8.0 } }
+
+pub const calm = waves_of(0.0)
 pub const bare_barge = Sketch { name: "Barge", hull: box, swell: calm }
+
+pub const ballast = WeightSketch { name: "ballast", tonnes: 205, y: 1.0 }
+pub const ballasted_barge = Sketch { ..bare_barge, weights: [ballast] }
+
+// She has something for every kind of cue to act on.
+pub const rigged_barge = Sketch {
+  ..ballasted_barge,
+  masts: [
+    MastSketch { height: 12.0, tonnes: 4, x: -2.0 },
+    MastSketch { height: 20.0, tonnes: 10, x: 2.0 },
+  ],
+  crates: [
+    CrateSketch { name: "tea", tonnes: 0.3, x: 3.0, slips_at: 5.0 },
+    CrateSketch { name: "generator", tonnes: 6, x: 0.0, slips_at: 5.0, lashed: true },
+    CrateSketch { name: "records", tonnes: 1, x: -3.0, slips_at: 5.0, lashed: true },
+  ],
+  seconds: 60,
+}
 
 pub const lead = CrateSketch { name: "lead", tonnes: 41, x: 3.0, size: 2.0, slips_at: 2.0 }
 

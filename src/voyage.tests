@@ -7,6 +7,7 @@ import ./samples { Shape }
 import ./scene { Scene }
 import ./sea { Swell }
 import ./ship { Mast, Weight }
+import ./sketches { CueSketch, Sketch, rigged_barge, waves_of }
 
 fn barge_with(crates: [Str]) -> Scene {
   Scene.read("""
@@ -40,7 +41,8 @@ test "from the step in which crates are lost, she moves exactly as if she'd neve
 
 test "from the step in which a mast falls, she moves exactly as if she'd never had it" {
   number = each(1, 2)
-  cued = samples.barge_directed("\{\"at\": 0, \"mast\": {number}, \"falls\": \"left\"}", 3.0)
+  cue = CueSketch { at: 0.0, mast: number, falls: "left" }
+  cued = Sketch { ..rigged_barge, swell: waves_of(3.0), cues: [cue] }.scene()
   rigged = Scene { ..cued, cues: [] }
   var never_had_it = copy rigged
   _ = never_had_it.ship.masts.remove(number - 1)

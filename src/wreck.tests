@@ -1,14 +1,16 @@
 import ./cue { Cue }
 import ./falls { Ends, calm_seconds, expect_a_believable_fall }
-import ./samples { Rough, barge_directed, directed_storm }
+import ./samples { Rough, directed_storm }
 import ./scene { Scene }
+import ./sketches { CueSketch, MastSketch, Sketch, rigged_barge, waves_of }
 import ./study { Study }
 
 // The barge's second mast, which stands at x = 2, falls just after frame 300.
 fn dismasted(side: Side, mast_height: F64, swell: F64) -> Study {
-  var scene = barge_directed("\{\"at\": 12.5, \"mast\": 2, \"falls\": \"{side.name}\"}", swell)
-  scene.ship.masts[1].height = mast_height
-  Study(scene)
+  cue = CueSketch { at: 12.5, mast: 2, falls: side.name }
+  var sketch = Sketch { ..rigged_barge, swell: waves_of(swell), cues: [cue] }
+  sketch.masts[1].height = mast_height
+  sketch.study()
 }
 
 test "a mast topples from its foot to its own side, however she's rolling" {
@@ -45,7 +47,8 @@ fn top_speed(path: [Point]) -> F64 {
 }
 
 test "a mast may still be falling as the film ends" {
-  study = Study(barge_directed(`{"at": 59.96, "mast": 1, "falls": "left"}`))
+  cue = CueSketch { at: 59.96, mast: 1, falls: "left" }
+  study = Sketch { ..rigged_barge, cues: [cue] }.study()
   expect study.wrecks[0].poses.size == 2
 }
 
@@ -134,9 +137,9 @@ test "a mast keeps its foot on deck while a trough only just uncovers part of it
 
 test "in a calm, a mast takes as long to lie level as a pole would" {
   (side, height) = (each(Side.all), each(0.1, 4.0, 36.0, 1000.0))
-  var scene = barge_directed("\{\"at\": 0, \"mast\": 1, \"falls\": \"{side.name}\"}")
-  scene.ship.masts = [Mast { tonnes: 0.001, height }]
-  study = Study(scene)
+  cue = CueSketch { at: 0.0, mast: 1, falls: side.name }
+  mast = MastSketch { height, tonnes: 0.001 }
+  study = Sketch { ..rigged_barge, masts: [mast], cues: [cue] }.study()
   level = path_of(study, study.wrecks[0]).find_where(ends => ends.lean(side) >= pi / 2.0)
     else panic("it falls")
   expect (F64(level) / 24.0).is_near(calm_seconds(height), 0.25)
