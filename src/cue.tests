@@ -162,7 +162,7 @@ test "water from a big wave is flagged just where the deck's edge is under it" {
 }
 
 test "the sample starts gently, takes the big wave aboard, and loses her generator and her mast" {
-  study = Study(Scene.read(directed_storm()))
+  study = directed_storm().study()
   for frame in study.frames[..10 * 24] {
     expect frame.awash.is_empty() and frame.pose.angle.abs().to_degrees() < 8.0
   }

@@ -5,7 +5,10 @@ import ./player { Picture }
 import ./samples { Rough, Shape, directed_storm, radio_ship_in }
 import ./scene { Scene }
 import ./sea { Swell }
-import ./sketches { CueSketch, MastSketch, Sketch, rigged_barge, waves_of }
+import ./sketches {
+  CrateSketch, CueSketch, HullSketch, MastSketch, Sketch, SwellSketch, Tonnage, WeightSketch,
+  ballast, bare_barge, box, calm, rigged_barge, waves_of,
+}
 
 test "the wide shot has the top of the mast, and the keel, in every frame" {
   study = radio_ship_in(each(0.0, 4.0, 15.0))
@@ -45,14 +48,7 @@ test "a lashed crate is drawn at one place on the ship, and a lost one changes p
 test "the whole film runs on one clock" { expect draw(radio_ship_in(4.0)).count("<svg") == 1 }
 
 test "the hull on screen has the upright sides that were drawn under a thin deck" {
-  scene = Scene.read(`
-    {
-      "hull": {"outline": "M0 0 H14 V0.1 H12 V6 H2 V0.1 H0 Z", "beam": 14, "length": 20, "tonnes": 820},
-      "swell": {"height": 0, "period": 8},
-      "seconds": 1
-    }
-    `)
-  for shot in watch(Study(scene))[0].shots {
+  for shot in watch(Sketch { ..samples.pontoon, seconds: 1 }.study())[0].shots {
     expect shot.hull.size == 8
     for (x, y) in [(7.0, 2.0), (7.0, 1.9), (5.0, 1.9), (5.0, -4.0)] {
       for side in Side.all {
@@ -63,19 +59,16 @@ test "the hull on screen has the upright sides that were drawn under a thin deck
 }
 
 test "in a calm, the hull on screen displaces the ship's weight" {
-  shape = each(Shape.all)
-  scene = Scene.read("""
-    \{
-      "hull": \{"outline": "{shape.path}", "beam": 20, "length": 100, "tonnes": 150},
-      "weights": [\{"name": "keel", "tonnes": 130, "x": 1, "y": -3}],
-      "crates": [\{"name": "lead", "tonnes": 20, "x": -1, "lashed": true}],
-      "swell": \{"height": 0, "period": 8},
-      "seconds": 1
-    }
-    """)
+  sketch = Sketch {
+    hull: HullSketch { outline: each(Shape.all).path, beam: 20.0, length: 100.0, tonnes: 150 },
+    weights: [WeightSketch { name: "keel", tonnes: 130, x: 1.0, y: -3.0 }],
+    crates: [CrateSketch { name: "lead", tonnes: 20, x: -1.0, lashed: true }],
+    swell: calm,
+    seconds: 1,
+  }
 
   // The film has a ten-thousandth of the beam as its finest step, which here is 2 mm of draft.
-  for screen in watch(Study(scene)) {
+  for screen in watch(sketch.study()) {
     for shot in screen.shots {
       expect (shot.wet_part().0 * 100.0 * 1025.0).is_near(300_000.0, 0.002 * 20.0 * 100.0 * 1025.0)
     }
@@ -175,30 +168,41 @@ test "a flag is up just when its edge of the deck is under the sea on screen" {
 
 test "the flags match short waves on screen, however far a mast pulls the wide shot back" {
   set_time_limit(120s)
-  scene = Scene.read("""
-    \{
-      "hull": \{"outline": "M 0 0 H 10 V 6 H 0", "beam": 4, "length": 50, "tonnes": 100},
-      "masts": [\{"height": {each(10, 150, 1000)}, "tonnes": 0.01}],
-      "weights": [\{"name": "ballast", "tonnes": 340, "y": 0.3}],
-      "swell": \{"height": 0.8, "period": 2, "chop": 0.8},
-      "seconds": 10
-    }
-    """)
-  expect_flags_to_match_the_water(Study(scene))
+  sketch = Sketch {
+    hull: HullSketch { ..box, beam: 4.0, length: 50.0, tonnes: 100 },
+    masts: [MastSketch { height: each(10.0, 150.0, 1000.0), tonnes: 0.01 }],
+    weights: [WeightSketch { ..ballast, tonnes: 340, y: 0.3 }],
+    swell: SwellSketch { height: 0.8, period: 2.0, chop: 0.8 },
+    seconds: 10,
+  }
+
+  expect_flags_to_match_the_water(sketch.study())
+}
+
+fn tonnage(tonnes: F64) -> Tonnage {
+  Tonnage.read(tonnes.to_fixed(3)) else panic("it has three decimals")
 }
 
 // A hull that's so deeply laden that water often comes aboard, in a steep sea.
 fn laden_boat(beam: F64, mast: F64, period: F64, seconds: Int) -> Study {
   capacity = beam * beam * 0.6 * 50.0 * 1.025
-  Study(Scene.read("""
-    \{
-      "hull": \{"outline": "M 0 0 H 10 V 6 H 0", "beam": {beam}, "length": 50, "tonnes": {(0.3 * capacity).to_fixed(3)}},
-      "masts": [\{"height": {mast}, "tonnes": 0.001}],
-      "weights": [\{"name": "ballast", "tonnes": {(0.65 * capacity).to_fixed(3)}, "y": {0.1 * beam}, "width": 0.2, "height": 0.2}],
-      "swell": \{"height": {10.0 * period * period / 81.0}, "period": {period}, "chop": 0.6},
-      "seconds": {seconds}
-    }
-    """))
+  sketch = Sketch {
+    hull: HullSketch { ..box, beam, length: 50.0, tonnes: tonnage(0.3 * capacity) },
+    masts: [MastSketch { height: mast, tonnes: 0.001 }],
+    weights: [
+      WeightSketch {
+        ..ballast,
+        tonnes: tonnage(0.65 * capacity),
+        y: 0.1 * beam,
+        width: 0.2,
+        height: 0.2,
+      },
+    ],
+    swell: SwellSketch { height: 10.0 * period * period / 81.0, period, chop: 0.6 },
+    seconds,
+  }
+
+  sketch.study()
 }
 
 test "the flags match long waves on screen, under a boat that's small beside them" {
@@ -221,12 +225,12 @@ test "all across the close-up, the sea is within a pixel of the one that floats 
 
 test "both shots follow her over cued waves that rise from a calm, and draw them as finely" {
   set_time_limit(120s)
-  calm = laden_boat(each(1.0, 4.0), 60.0, 9.0, seconds: 30).scene
+  boat = laden_boat(each(1.0, 4.0), 60.0, 9.0, seconds: 30).scene
   cue = each(
     Cue { frame: 0, action: :swell(17.0, 9.0) },
     Cue { frame: 18 * 24, action: :crest(9.0) },
   )
-  study = Study(Scene { ..calm, swell: Swell { ..calm.swell, height: 0.0 }, cues: [cue] })
+  study = Study(Scene { ..boat, swell: Swell { ..boat.swell, height: 0.0 }, cues: [cue] })
   for index, screen in watch(study) {
     for shot in screen.shots {
       expect shot.hull.all(at => shot.view.left < at.x < shot.view.right)
@@ -345,7 +349,7 @@ fn expect_a_catch(study: Study, name: Str, loose_from: Int, cued_at: Int) {
 test "on screen, a secured crate stops dead and gets straps, and stays through a capsize" {
   set_time_limit(120s)
   cue = Cue { frame: 28 * 24 + 12, action: :secure("generator") }
-  scene = Scene.read(samples.dismasted_after_capsizing)
+  scene = samples.dismasted_after_capsizing().scene()
   study = Study(Scene { ..scene, cues: [cue] + scene.cues })
   expect study.largest_heel(:left) > 180.0
   expect_a_catch(study, "generator", loose_from: 0, cued_at: cue.frame)
@@ -477,42 +481,38 @@ fn expect_a_believable_film(scene: Scene) {
 
 test "on screen, the sample's mast falls believably and in view, whenever it's cued" {
   set_time_limit(120s)
-  expect_a_believable_film(Scene.read(directed_storm(mast_at: each(34, 33, 35, 29))))
+  expect_a_believable_film(directed_storm(mast_at: each(34.0, 33.0, 35.0, 29.0)).scene())
 }
 
 test "so does a mast in a calm, after a capsize, or on a nearly full ship" {
   set_time_limit(120s)
-  expect_a_believable_film(
-    Scene.read(
-      each(
-        samples.tall_mast_in_a_calm, samples.dismasted_after_capsizing,
-        samples.heavy_mast_on_a_full_ship,
-      )
-    )
+  sketch = each(
+    samples.tall_mast_in_a_calm,
+    samples.dismasted_after_capsizing(),
+    samples.heavy_mast_on_a_full_ship,
   )
+  expect_a_believable_film(sketch.scene())
 }
 
 test "on screen, even the tallest mast turns further and faster in every frame" {
   set_time_limit(120s)
-  var scene = Scene { ..Scene.read(samples.tall_mast_in_a_calm), seconds: 30 }
+  var scene = Scene { ..samples.tall_mast_in_a_calm.scene(), seconds: 30 }
   scene.ship.masts[0].height = each(60.0, 1000.0)
   expect_a_believable_film(scene)
 }
 
 test "the wide shot follows a mast that comes out of the sea to go over the top" {
   set_time_limit(120s)
-  scene = Scene.read(`
-    {
-      "hull": {"outline": "M 0 0 H 10 V 6 H 0 Z", "beam": 10, "length": 20, "tonnes": 410},
-      "weights": [{"name": "ballast", "tonnes": 795, "x": 1.5, "y": 2.7}],
-      "masts": [{"height": 40, "tonnes": 0.001, "x": 5}],
-      "swell": {"height": 0, "period": 8},
-      "seconds": 12,
-      "cues": [{"at": 1, "mast": 1, "falls": "left"}]
-    }
-    `)
-  expect Study(scene).frames[24].pose.place(point(5.0, 46.0)).y < 0.0
-  expect_a_believable_film(scene)
+  sketch = Sketch {
+    ..bare_barge,
+    weights: [WeightSketch { ..ballast, tonnes: 795, x: 1.5, y: 2.7 }],
+    masts: [MastSketch { height: 40.0, tonnes: 0.001, x: 5.0 }],
+    seconds: 12,
+    cues: [CueSketch { at: 1.0, mast: 1, falls: "left" }],
+  }
+
+  expect sketch.study().frames[24].pose.place(point(5.0, 46.0)).y < 0.0
+  expect_a_believable_film(sketch.scene())
 }
 
 test "when one mast falls, the other keeps its stays and light" {
@@ -537,13 +537,12 @@ test "a viewer that can't animate sees the first frame" {
 
 test "a small boat's flags match the water on screen, after two minutes in a steep sea" {
   set_time_limit(120s)
-  scene = Scene.read(`
-    {
-      "hull": {"outline": "M0 0H2V1.2H0Z", "beam": 2, "length": 6, "tonnes": 4},
-      "weights": [{"name": "ballast", "tonnes": 4, "y": 0.2}],
-      "swell": {"height": 10, "period": 7, "chop": 0.8, "seed": 27},
-      "seconds": 120
-    }
-    `)
-  expect_flags_to_match_the_water(Study(scene))
+  sketch = Sketch {
+    hull: HullSketch { outline: "M0 0H2V1.2H0Z", beam: 2.0, length: 6.0, tonnes: 4 },
+    weights: [WeightSketch { ..ballast, tonnes: 4, y: 0.2 }],
+    swell: SwellSketch { height: 10.0, period: 7.0, chop: 0.8, seed: 27 },
+    seconds: 120,
+  }
+
+  expect_flags_to_match_the_water(sketch.study())
 }

@@ -1,6 +1,7 @@
 // These tests run the real main on a simulated machine.
 import server/scenarios { CommandResult, read_file, run_command, write_file }
 import ./samples
+import ./sketches { CueSketch }
 
 const barge = `
   {
@@ -766,18 +767,19 @@ test "the directed storm is reported, with her mast falling after the big wave" 
         """,
     ),
   )
-  with_scene(samples.directed_storm(mast_at), () => {
+  with_scene(samples.directed_storm(F64(mast_at)).file(), () => {
     stdout = storm_report.replace("39.4", left_roll) + ending
     expect run_command("scene.json out") == CommandResult { stdout }
   })
 }
 
 test "a secure cue that comes too late only adds a line to the log" with scenarios {
-  cues = `"falls": "left" }, { "at": 31, "secure": "records" }`
+  var storm = samples.directed_storm()
+  storm.cues.push(CueSketch { at: 31.0, secure: "records" })
   slide = "    31.04 s     Starts to slide: generator\n"
   ending = "    31.00 s     Too late to lash down: records\n{slide}"
     + "    33.00 s     Mast 1 falls to the left\n    39.38 s     Overboard: generator\n"
-  with_scene(samples.directed_storm().replace(`"falls": "left" }`, cues), () => {
+  with_scene(storm.file(), () => {
     stdout = storm_report.replace("39.4", "36.4").replace(slide, ending)
     expect run_command("scene.json out") == CommandResult { stdout }
   })
@@ -810,7 +812,7 @@ test "she keeps her generator if her mast falls before the big wave" with scenar
         31.54 s     Starts to slide: generator
 
     """
-  with_scene(samples.directed_storm(mast_at: 29), () => {
+  with_scene(samples.directed_storm(mast_at: 29.0).file(), () => {
     stdout = storm_report.cut_text("  Rolls").0 + voyage
     expect run_command("scene.json out") == CommandResult { stdout }
   })
@@ -840,7 +842,7 @@ test "a mast that falls in a calm is logged" with scenarios {
          2.00 s     Mast 1 falls to the right
 
     """
-  with_scene(samples.tall_mast_in_a_calm, () => {
+  with_scene(samples.tall_mast_in_a_calm.file(), () => {
     expect run_command("scene.json out") == CommandResult { stdout }
   })
 }
@@ -883,7 +885,7 @@ test "a mast that falls after she has capsized is logged" with scenarios {
         46.71 s     Water comes over the left side, for 1.42 s
 
     """
-  with_scene(samples.dismasted_after_capsizing, () => {
+  with_scene(samples.dismasted_after_capsizing().file(), () => {
     expect run_command("scene.json out") == CommandResult { stdout }
   })
 }
@@ -912,7 +914,7 @@ test "a nearly full ship rises when her heavy mast falls" with scenarios {
          2.00 s     Mast 1 falls to the left
 
     """
-  with_scene(samples.heavy_mast_on_a_full_ship, () => {
+  with_scene(samples.heavy_mast_on_a_full_ship.file(), () => {
     expect run_command("scene.json out") == CommandResult { stdout }
   })
 }

@@ -1,6 +1,5 @@
 import ./geometry { point }
 import ./samples { Rough }
-import ./scene { Scene }
 import ./sketches {
   CrateSketch, HullSketch, Sketch, WeightSketch, bare_barge, barge_with_lead, box, lead,
 }
@@ -40,7 +39,7 @@ test "the rolls and the heave are the extremes of the frames" {
 }
 
 test "the log gives the times at which the film has a wave aboard and a capsize" {
-  study = Study(Scene.read(samples.dismasted_after_capsizing))
+  study = samples.dismasted_after_capsizing().study()
   frames = study.frames
   wet = frames.find_where(frame => frame.awash.has(:right)) else panic("a wave comes aboard")
   spell = frames[wet..].find_where(frame => not frame.awash.has(:right)) else panic("it runs off")

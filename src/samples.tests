@@ -5,6 +5,10 @@ import ./hull { Hull }
 import ./mass { Loading }
 import ./scene { Scene }
 import ./sea { Swell }
+import ./sketches {
+  CrateSketch, CueSketch, HullSketch, MastSketch, Sketch, SwellSketch, WeightSketch, ballast,
+  ballasted_barge, bare_barge, box, calm,
+}
 import ./study { Study }
 
 pub const radio_ship: [u8] = embed "../scenes/radio-ship.json"
@@ -19,72 +23,72 @@ fn radio_ship_scene(height: F64, seed: Int) -> Scene {
   Scene { ..scene, seconds: 30, swell: Swell { ..scene.swell, height, seed } }
 }
 
-const storm_with_cues: Str = embed "../scenes/directed-storm.json"
+const storm_with_cues: [u8] = embed "../scenes/directed-storm.json"
 
 // Returns the sample of a directed storm, with her mast's cue at this many seconds.
-pub fn directed_storm(mast_at: Int = 33) -> Text {
-  storm_with_cues.replace(`"at": 33`, "\"at\": {mast_at}")
+pub fn directed_storm(mast_at: F64 = 33.0) -> Sketch {
+  var storm = Sketch.read(storm_with_cues)
+  for edit cue in storm.cues {
+    if cue.mast is not none { cue.at = mast_at }
+  }
+
+  storm
 }
 
 pub const top_heavy: [u8] = embed "../scenes/top-heavy.json"
 
 // Scenes in which a mast falls from an upright ship, a capsized one and a nearly full one.
-pub const tall_mast_in_a_calm = `
-  {
-    "name": "Barge",
-    "hull": {"outline": "M 0 0 H 10 V 6 H 0 Z", "beam": 10, "length": 20, "tonnes": 410},
-    "weights": [{"name": "ballast", "tonnes": 205, "y": 1}],
-    "masts": [{"height": 36, "tonnes": 0.001}],
-    "swell": {"height": 0, "period": 8},
-    "seconds": 12,
-    "cues": [{"at": 2, "mast": 1, "falls": "right"}]
-  }
-  `
+pub const tall_mast_in_a_calm = Sketch {
+  ..ballasted_barge,
+  masts: [MastSketch { height: 36.0, tonnes: 0.001 }],
+  seconds: 12,
+  cues: [CueSketch { at: 2.0, mast: 1, falls: "right" }],
+}
 
-pub const dismasted_after_capsizing = `
-  {
-    "name": "Radio Folly",
-    "hull": {"outline": "M 0 0 V 2.5 A 4 3 0 0 0 8 2.5 V 0 Z", "beam": 8, "length": 36, "tonnes": 420, "rail_holds": 4},
-    "masts": [{"height": 42, "tonnes": 48}],
-    "weights": [{"name": "ballast", "tonnes": 410, "y": 1.2, "width": 4, "height": 1}],
-    "crates": [
-      {"name": "transmitter", "tonnes": 24, "x": -1.0, "size": 1.6, "slips_at": 7},
-      {"name": "generator", "tonnes": 16, "x": 1.2, "size": 1.4, "slips_at": 9},
-      {"name": "records", "tonnes": 0.8, "x": 2.9, "size": 1.2, "lashed": true}
-    ],
-    "swell": {"height": 10, "period": 12, "chop": 0.6, "from": "right", "seed": 1},
-    "seconds": 50,
-    "cues": [{"at": 40, "mast": 1, "falls": "right"}]
+pub fn dismasted_after_capsizing() -> Sketch {
+  Sketch {
+    ..Sketch.read(top_heavy),
+    swell: SwellSketch { height: 10.0, period: 12.0, chop: 0.6, from: "right", seed: 1 },
+    cues: [CueSketch { at: 40.0, mast: 1, falls: "right" }],
   }
-  `
+}
 
-pub const heavy_mast_on_a_full_ship = `
-  {
-    "name": "Laden",
-    "hull": {"outline": "M 0 0 H 10 V 6 H 0 Z", "beam": 10, "length": 20, "tonnes": 410},
-    "weights": [{"name": "ballast", "tonnes": 595, "y": 0.5}],
-    "masts": [{"height": 4, "tonnes": 200}],
-    "swell": {"height": 0, "period": 8},
-    "seconds": 12,
-    "cues": [{"at": 2, "mast": 1, "falls": "left"}]
-  }
-  `
+pub const heavy_mast_on_a_full_ship = Sketch {
+  ..bare_barge,
+  name: "Laden",
+  weights: [WeightSketch { ..ballast, tonnes: 595, y: 0.5 }],
+  masts: [MastSketch { height: 4.0, tonnes: 200 }],
+  seconds: 12,
+  cues: [CueSketch { at: 2.0, mast: 1, falls: "left" }],
+}
+
+// A box that's 10 m wide, under a 10 cm deck that overhangs each side by 2 m. She draws 4 m.
+pub const pontoon = Sketch {
+  name: "Pontoon",
+  hull: HullSketch { ..box, outline: "M0 0 H14 V0.1 H12 V6 H2 V0.1 H0 Z", beam: 14.0, tonnes: 820 },
+  swell: calm,
+  seconds: 2,
+}
 
 // A boat that's a fifth as wide as the others, in a short sea. She loses a crate over each side.
-const dinghy = `
-  {
-    "hull": {"outline": "M 0 0 H 10 L 8 5 H 2 Z", "beam": 2, "length": 5, "tonnes": 3, "rail_holds": 0.5},
-    "masts": [{"height": 5, "tonnes": 0.02, "x": 0.2}],
-    "weights": [{"name": "keel", "tonnes": 2, "y": 0.15, "height": 0.2}],
-    "crates": [
-      {"name": "bait", "tonnes": 0.05, "x": -0.6, "size": 0.3, "slips_at": 8},
-      {"name": "radio", "tonnes": 0.03, "x": 0.1, "size": 0.2, "lashed": true},
-      {"name": "anvil", "tonnes": 0.1, "x": 0.6, "size": 0.25, "slips_at": 12}
-    ],
-    "swell": {"height": 1.4, "period": 3, "from": "right"},
-    "seconds": 13
-  }
-  `
+const dinghy = Sketch {
+  hull: HullSketch {
+    outline: "M 0 0 H 10 L 8 5 H 2 Z",
+    beam: 2.0,
+    length: 5.0,
+    tonnes: 3,
+    rail_holds: 0.5,
+  },
+  masts: [MastSketch { height: 5.0, tonnes: 0.02, x: 0.2 }],
+  weights: [WeightSketch { name: "keel", tonnes: 2, y: 0.15, height: 0.2 }],
+  crates: [
+    CrateSketch { name: "bait", tonnes: 0.05, x: -0.6, size: 0.3, slips_at: 8.0 },
+    CrateSketch { name: "radio", tonnes: 0.03, x: 0.1, size: 0.2, lashed: true },
+    CrateSketch { name: "anvil", tonnes: 0.1, x: 0.6, size: 0.25, slips_at: 12.0 },
+  ],
+  swell: SwellSketch { height: 1.4, period: 3.0, from: "right" },
+  seconds: 13,
+}
 
 // Voyages in which water comes aboard and crates are lost.
 pub type Rough = storm | capsize | small_boat
@@ -93,14 +97,15 @@ pub fn Rough.scene(self) -> Scene {
   match self {
     :storm => radio_ship_scene(10.0, 1964)
     :capsize => Scene { ..Scene.read(top_heavy), seconds: 40 }
-    :small_boat => Scene.read(dinghy)
+    :small_boat => dinghy.scene()
   }
 }
 
 pub fn Rough.study(self) -> Study { Study(@scene()) }
 
-// This is 10 m wide, 6 m deep and 20 m long, so each metre of draft displaces 205 t.
-pub fn barge() -> Hull { Hull(drawing.read_outline("M 0 0 H 10 V 6 H 0"), 10.0, 20.0) }
+pub fn barge() -> Hull {
+  Hull(drawing.read_outline(box.outline), box.beam, box.length)
+}
 
 pub fn loaded(kilograms: Int, center: Point) -> Loading {
   Loading { kilograms, center, inertia: 12.0 * F64(kilograms) }

@@ -65,6 +65,7 @@ pub data CueSketch is Json {
   falls: Text? = none,
 }
 
+pub fn Sketch.read(file: [u8]) -> Sketch { json.decode_strict<Sketch>(file) }
 pub fn Sketch.file(self) -> Text { json.encode(self) }
 pub fn Sketch.scene(self) -> Scene { Scene.read(@file()) }
 pub fn Sketch.study(self) -> Study { Study(@scene()) }

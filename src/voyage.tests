@@ -7,16 +7,15 @@ import ./samples { Shape }
 import ./scene { Scene }
 import ./sea { Swell }
 import ./ship { Mast, Weight }
-import ./sketches { CueSketch, Sketch, rigged_barge, waves_of }
+import ./sketches {
+  CrateSketch, CueSketch, HullSketch, MastSketch, Sketch, SwellSketch, Tonnage, WeightSketch,
+  ballast, bare_barge, box, rigged_barge, waves_of,
+}
 
-fn barge_with(crates: [Str]) -> Scene {
-  Scene.read("""
-    \{
-      "hull": \{"outline": "M 0 0 H 10 V 6 H 0 Z", "beam": 10, "length": 20, "tonnes": 410},
-      "crates": [{crates.join(", ")}],
-      "swell": \{"height": 3, "period": 6}
-    }
-    """)
+// Her swell is under six times as long as she is wide.
+const barge_in_a_short_sea = Sketch {
+  ..bare_barge,
+  swell: SwellSketch { height: 3.0, period: 6.0 },
 }
 
 fn setting_of(scene: Scene) -> Setting {
@@ -31,12 +30,14 @@ fn poses_after_a_knockdown(scene: Scene) -> List<Pose> {
 }
 
 test "from the step in which crates are lost, she moves exactly as if she'd never had them" {
-  engine = `{"name": "engine", "tonnes": 9, "x": -2, "lashed": true}`
-  lead = `{"name": "lead", "tonnes": 60, "x": 3, "size": 2}`
-  tea = `{"name": "tea", "tonnes": 0.1, "x": -4}`
-  expect poses_after_a_knockdown(barge_with([engine, lead, tea]))
-    == poses_after_a_knockdown(barge_with([engine]))
-  expect poses_after_a_knockdown(barge_with([engine])) != poses_after_a_knockdown(barge_with([]))
+  engine = CrateSketch { name: "engine", tonnes: 9, x: -2.0, lashed: true }
+  lead = CrateSketch { name: "lead", tonnes: 60, x: 3.0, size: 2.0 }
+  tea = CrateSketch { name: "tea", tonnes: 0.1, x: -4.0 }
+  laden = Sketch { ..barge_in_a_short_sea, crates: [engine, lead, tea] }.scene()
+  never_had_them = Sketch { ..barge_in_a_short_sea, crates: [engine] }.scene()
+  empty = barge_in_a_short_sea.scene()
+  expect poses_after_a_knockdown(laden) == poses_after_a_knockdown(never_had_them)
+  expect poses_after_a_knockdown(never_had_them) != poses_after_a_knockdown(empty)
 }
 
 test "from the step in which a mast falls, she moves exactly as if she'd never had it" {
@@ -51,7 +52,8 @@ test "from the step in which a mast falls, she moves exactly as if she'd never h
 }
 
 test "her response doesn't depend on where the crates had slid to when it was worked out" {
-  scene = barge_with([`{"name": "lead", "tonnes": 60, "x": 0, "size": 2}`])
+  lead = CrateSketch { name: "lead", tonnes: 60, x: 0.0, size: 2.0 }
+  scene = Sketch { ..barge_in_a_short_sea, crates: [lead] }.scene()
   heeled = Movement { pose: Pose { origin: point(0.0, 0.0), angle: 0.3 } }
   var shifted = copy scene.cargo
   for _ in 0..120 { shifted.step(heeled, Sea(scene.swell), 0.0) }
@@ -61,7 +63,7 @@ test "her response doesn't depend on where the crates had slid to when it was wo
 }
 
 test "a frame has the ship as she is at its own time" {
-  scene = barge_with([])
+  scene = barge_in_a_short_sea.scene()
   setting = setting_of(scene)
   loading = scene.cargo.loading(scene.ship.fixed_parts())
   dynamics = setting.dynamics(scene.cargo, scene.ship.fixed_parts())
@@ -78,14 +80,17 @@ test "a frame has the ship as she is at its own time" {
 }
 
 // Her swell is thirty times as long as she is wide.
-const boat = `
-  {
-    "hull": {"outline": "M 0 0 H 4 V 1.2 L 3 2.2 H 1 L 0 1.2 Z", "beam": 4, "length": 12, "tonnes": 25},
-    "weights": [{"name": "ballast", "tonnes": 25, "y": 0.4}],
-    "swell": {"height": 6, "period": 9, "chop": 0.5},
-    "seconds": 45
-  }
-  `
+const boat = Sketch {
+  hull: HullSketch {
+    outline: "M 0 0 H 4 V 1.2 L 3 2.2 H 1 L 0 1.2 Z",
+    beam: 4.0,
+    length: 12.0,
+    tonnes: 25,
+  },
+  weights: [WeightSketch { ..ballast, tonnes: 25, y: 0.4 }],
+  swell: SwellSketch { height: 6.0, period: 9.0, chop: 0.5 },
+  seconds: 45,
+}
 
 fn frames_of(scene: Scene) -> List<Frame> {
   setting = setting_of(scene)
@@ -105,8 +110,8 @@ fn displaced(hull: Hull, frame: Frame, sea: Sea) -> F64 {
 
 test "neither the sample ship nor a boat sinks inside a smooth wave" {
   set_time_limit(120s)
-  (source, height) = each((samples.radio_ship, 10.0), (boat.bytes, 6.0))
-  var scene = Scene.read(source)
+  (sketch, height) = each((Sketch.read(samples.radio_ship), 10.0), (boat, 6.0))
+  var scene = sketch.scene()
   scene.swell = Swell { ..scene.swell, height, seed: each(1..=40) }
   (hull, sea) = (scene.ship.hull, Sea(scene.swell))
   for frame in frames_of(scene) {
@@ -224,19 +229,17 @@ test "the sample ship isn't tamed: over forty seeds she rolls about 32°, and mo
 }
 
 // Her mast weighs more than she has buoyancy to spare.
-const nearly_full = `
-  {
-    "hull": {"outline": "M 0 0 H 10 V 6 H 0 Z", "beam": 10, "length": 20, "tonnes": 100},
-    "weights": [{"name": "ballast", "tonnes": 820, "y": 0.5}],
-    "masts": [{"height": 2, "tonnes": 300}],
-    "swell": {"height": 0, "period": 8},
-    "seconds": 40,
-    "cues": [{"at": 1, "mast": 1, "falls": "left"}]
-  }
-  `
+const nearly_full = Sketch {
+  ..bare_barge,
+  hull: HullSketch { ..box, tonnes: 100 },
+  weights: [WeightSketch { ..ballast, tonnes: 820, y: 0.5 }],
+  masts: [MastSketch { height: 2.0, tonnes: 300 }],
+  seconds: 40,
+  cues: [CueSketch { at: 1.0, mast: 1, falls: "left" }],
+}
 
 test "a nearly full ship rises smoothly when a heavy mast falls, and doesn't jump" {
-  heights = frames_of(Scene.read(nearly_full)).map(frame => frame.pose.origin.y)
+  heights = frames_of(nearly_full.scene()).map(frame => frame.pose.origin.y)
   expect heights[24].is_near(-1220.0 / 205.0, 1e-6) and heights[960].is_near(-920.0 / 205.0, 0.001)
 
   // She has 1.46 m to rise, and her buoyancy alone brings her up at about a metre a second.
@@ -391,7 +394,7 @@ test "the sample ship is never snubbed much harder than the same waves push her"
 }
 
 test "a ship that's over a tenth of the wavelength has no cable" {
-  scene = barge_with([])
+  scene = barge_in_a_short_sea.scene()
   (setting, fixed) = (setting_of(scene), scene.ship.fixed_parts())
   (dynamics, loading) = (setting.dynamics(scene.cargo, fixed), Loading.of(fixed))
   start = rest.settle(scene.ship.hull, loading)
@@ -412,23 +415,35 @@ type Parting = mast_falls | lashing_parts | slides_off
 // Sails a box that's upside down in a calm, or else one that lists, as she loses a load.
 // Returns how far her hull's center rises in each frame.
 fn rises_after(parting: Parting, tonnes: Int, reserve: Int, is_capsized: Bool) -> List<F64> {
-  load = "\"tonnes\": {tonnes}, \"x\": 4.5"
-  crate = "\"crates\": [\{\"name\": \"lead\", \"size\": 1, \"slips_at\": 0, {load}"
-  fields = match parting {
-    :mast_falls =>
-      "\"masts\": [\{\"height\": 1, {load}}], " + `"cues": [{"at": 1, "mast": 1, "falls": "left"}]`
-    :lashing_parts => crate + `, "lashed": true}], "cues": [{"at": 1, "lashing": "lead"}]`
-    :slides_off => crate + "}]"
+  load = Tonnage(1) * tonnes
+  fill = WeightSketch {
+    ..ballast,
+    tonnes: Tonnage(1) * (1229 - reserve - tonnes),
+    y: if is_capsized { 6.0 } else { 0.0 },
   }
 
-  scene = Scene.read("""
-    \{
-      "hull": \{"outline": "M0 0H10V6H0", "beam": 10, "length": 20, "tonnes": 1, "rail_holds": 0},
-      "weights": [\{"name": "ballast", "tonnes": {1229 - reserve - tonnes}, "y": {if is_capsized { 6 } else { 0 }}}],
-      "swell": \{"height": 0, "period": 8},
-      {fields}
+  ship = Sketch {
+    ..bare_barge,
+    hull: HullSketch { ..box, tonnes: 1, rail_holds: 0.0 },
+    weights: [fill],
+  }
+
+  lead = CrateSketch { name: "lead", tonnes: load, x: 4.5, size: 1.0, slips_at: 0.0 }
+  sketch = match parting {
+    :mast_falls => Sketch {
+      ..ship,
+      masts: [MastSketch { height: 1.0, tonnes: load, x: 4.5 }],
+      cues: [CueSketch { at: 1.0, mast: 1, falls: "left" }],
     }
-    """)
+    :lashing_parts => Sketch {
+      ..ship,
+      crates: [CrateSketch { ..lead, lashed: true }],
+      cues: [CueSketch { at: 1.0, lashing: "lead" }],
+    }
+    :slides_off => Sketch { ..ship, crates: [lead] }
+  }
+
+  scene = sketch.scene()
   loading = scene.cargo.loading(scene.ship.fixed_parts())
   frames = sail(setting_of(scene), rest.settle(scene.ship.hull, loading), scene.cargo, 6)
   heights = frames.map(frame => frame.pose.place(scene.ship.hull.center()).y)

@@ -2,7 +2,9 @@ import ./cue { Cue }
 import ./falls { Ends, calm_seconds, expect_a_believable_fall }
 import ./samples { Rough, directed_storm }
 import ./scene { Scene }
-import ./sketches { CueSketch, MastSketch, Sketch, rigged_barge, waves_of }
+import ./sketches {
+  CueSketch, MastSketch, Sketch, WeightSketch, ballast, bare_barge, rigged_barge, waves_of,
+}
 import ./study { Study }
 
 // The barge's second mast, which stands at x = 2, falls just after frame 300.
@@ -53,7 +55,7 @@ test "a mast may still be falling as the film ends" {
 }
 
 test "the sample's mast goes on down as she rolls back from under it" {
-  study = Study(Scene.read(directed_storm(mast_at: each(34, 33))))
+  study = directed_storm(mast_at: each(34.0, 33.0)).study()
   leans = study.wrecks[0].poses.map(pose => pose.angle.to_degrees())
   expect leans[24] > leans[12] + 3.0
   expect leans[48] > leans[24] + 10.0
@@ -146,20 +148,17 @@ test "in a calm, a mast takes as long to lie level as a pole would" {
 }
 
 // A nearly full barge, which lists so far that a short mast on her low side is under water.
-const half_sunk = `
-  {
-    "hull": {"outline": "M 0 0 H 10 V 6 H 0 Z", "beam": 10, "length": 20, "tonnes": 410},
-    "weights": [{"name": "ballast", "tonnes": 795, "x": 1.5, "y": 0.5}],
-    "masts": [{"height": 1, "tonnes": 0.001, "x": 5}],
-    "swell": {"height": 0, "period": 8},
-    "seconds": 5
-  }
-  `
+const half_sunk = Sketch {
+  ..bare_barge,
+  weights: [WeightSketch { ..ballast, tonnes: 795, x: 1.5, y: 0.5 }],
+  masts: [MastSketch { height: 1.0, tonnes: 0.001, x: 5.0 }],
+  seconds: 5,
+}
 
 test "a mast that's wholly under water leaves her deck, but not before it's over the top" {
   side = each(Side.all)
   cue = Cue { frame: 24, action: :mast(0, side) }
-  study = Study(Scene { ..Scene.read(half_sunk), cues: [cue] })
+  study = Study(Scene { ..half_sunk.scene(), cues: [cue] })
   path = path_of(study, study.wrecks[0])
   expect path[24].is_under(study, 24) and path[24].lean(:right).to_degrees() > 20.0
 
