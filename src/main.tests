@@ -1,7 +1,7 @@
 // These tests run the real main on a simulated machine.
 import server/scenarios { CommandResult, read_file, run_command, write_file }
 import ./samples
-import ./sketches { CueSketch }
+import ./sketches { CueSketch, Sketch }
 
 const barge = `
   {
@@ -12,8 +12,27 @@ const barge = `
   }
   `
 
-fn with_scene(scene: Str, commands: fn()) {
+pub fn with_scene(scene: Str, commands: fn()) {
   scenarios.run(main, autostart: false, files: [("scene.json", scene)], commands)
+}
+
+pub fn expect_report(sketch: Sketch, report: Str) {
+  with_scene(sketch.file(), () => {
+    expect run_command("scene.json out") == CommandResult { stdout: report }
+  })
+}
+
+// Expects the command to give this exit code and message, and to save nothing.
+pub fn expect_refusal(sketch: Sketch, exit_code: u8, message: Str) {
+  with_scene(sketch.file(), () => {
+    stderr = "heavy-seas: {message}\n"
+    expect run_command("scene.json out") == CommandResult { exit_code, stderr }
+    expect read_file("out/film.svg") is none and read_file("out/chart.svg") is none
+  })
+}
+
+pub fn expect_bad_scene(sketch: Sketch, reason: Str) {
+  expect_refusal(sketch, 2, "scene.json: {reason}")
 }
 
 test "a barge in a calm is reported" with scenarios {
@@ -178,23 +197,6 @@ test "a run replaces earlier pictures with those of its scene and seed" with sce
   })
 }
 
-// Returns what the command does for a ballasted barge in a calm, if she's drawn with this outline.
-fn run_outline(outline: Str) -> CommandResult {
-  write_file(
-    "scene.json",
-    """
-      \{
-        "name": "Barge",
-        "hull": \{"outline": "{outline}", "beam": 10, "length": 20, "tonnes": 410},
-        "weights": [\{"name": "ballast", "tonnes": 205, "y": 1}],
-        "swell": \{"height": 0, "period": 8},
-        "seconds": 2
-      }
-      """,
-  )
-  run_command("scene.json out")
-}
-
 const ballasted_report = """
   Barge
 
@@ -215,39 +217,6 @@ const ballasted_report = """
     Crates        0 aboard, 0 overboard
 
   """
-
-test "a path may end in a move, as some editors write it" with scenarios {
-  outline = each("M 0 0 H 10 V 6 H 0 Z M 0 0", "m 0,0 h 10 v 6 h -10 m 30,-20 ")
-  with_scene("", () => {
-    expect run_outline(outline) == CommandResult { stdout: ballasted_report }
-  })
-}
-
-test "a second shape is refused" with scenarios {
-  stderr = `heavy-seas: scene.json: "hull.outline": a hull has only one outline, at character 22`
-  with_scene("", () => {
-    expect run_outline("M 0 0 H 10 V 6 H 0 Z M 2 2 H 3 V 3 Z")
-      == CommandResult { exit_code: 2, stderr: "{stderr}\n" }
-  })
-}
-
-test "a deck that slopes gently away at either end is refused" with scenarios {
-  outline = each("M 0 0 Q 5 -0.4 10 0 V 6 H 0 Z", "M 0 0 H 9 L 10 0.25 V 6 H 0 Z")
-  stderr = `heavy-seas: scene.json: "hull.outline": the top slopes away from the deck at less `
-    + "than 15°, so draw the deck level\n"
-  with_scene("", () => {
-    expect run_outline(outline) == CommandResult { exit_code: 2, stderr }
-  })
-}
-
-test "steeper shoulders are accepted, and so is a camber that's leveled away" with scenarios {
-  with_scene("", () => {
-    expect run_outline("M 0 0.3 L 1 0 H 9 L 10 0.3 V 6 H 0 Z")
-      == CommandResult { stdout: ballasted_report.replace("1.61 m", "1.59 m") }
-    expect run_outline("M 0 0 Q 5 -0.2 10 0 V 5.9 H 0 Z")
-      == CommandResult { stdout: ballasted_report }
-  })
-}
 
 // A barge that lists to the right, with these crates and cues.
 fn lister(crates: Str, cues: Str) -> Text {
@@ -919,51 +888,6 @@ test "a nearly full ship rises when her heavy mast falls" with scenarios {
   })
 }
 
-// A box that's 10 m wide, under a 10 cm deck that overhangs each side by 2 m.
-const pontoon = `
-  {
-    "name": "Pontoon",
-    "hull": {"outline": "M0 0 H14 V0.1 H12 V6 H2 V0.1 H0 Z", "beam": 14, "length": 20, "tonnes": 1300},
-    "swell": {"height": 0, "period": 8},
-    "seconds": 2
-  }
-  `
-
-test "a thin, overhanging deck doesn't float a ship that's too heavy" with scenarios {
-  stderr = "heavy-seas: Pontoon is too heavy to float: she weighs 1300.000 t, "
-    + "and her whole hull displaces only 1238.200 t\n"
-  with_scene(pontoon, () => {
-    expect run_command("scene.json out") == CommandResult { exit_code: 1, stderr }
-  })
-}
-
-test "a ship with a thin, overhanging deck floats as she was drawn" with scenarios {
-  stdout = """
-    Pontoon
-
-    At rest
-      Weight        820.000 t
-      Displaces     820.000 t (within 0.01%)
-      Draft         4.00 m
-      Floats        upright
-      Roll period   7.5 s
-
-    Righting
-      To the left   strongest at 48°, with an arm of 1.09 m; capsizes past 112°
-      To the right  strongest at 48°, with an arm of 1.09 m; capsizes past 112°
-
-    In 2 s at sea, with seed 1
-      Rolls         0.0° to the left and 0.0° to the right
-      Heaves        0.00 m
-      Crates        0 aboard, 0 overboard
-
-    """
-  ballasted = `615}, "weights": [{"name": "ballast", "tonnes": 205, "y": 1}]`
-  with_scene(pontoon.replace("1300}", ballasted), () => {
-    expect run_command("scene.json out") == CommandResult { stdout }
-  })
-}
-
 test "a crate stops against a lashed one, though the crate between them was lost" with scenarios {
   scene = `
     {
@@ -1022,54 +946,6 @@ test "a crate stops against a lashed one, though the crate between them was lost
   })
 
   expect Study(Scene.read(scene)).last_frame().cargo.items[0].place == :on_deck(2.0, 0.0)
-}
-
-const ledge_refusal = `heavy-seas: scene.json: "hull.outline": a ledge beside the top could be the `
-  + "real deck, so draw a hatch or deckhouse as a weight\n"
-
-test "a hatch that would hide water coming over the side is refused" with scenarios {
-  scene = `
-    {
-      "hull": {"outline": "M3 -.2H7V0H10V6H0V0H3Z", "beam": 10, "length": 20, "tonnes": 560},
-      "weights": [{"name": "ballast", "tonnes": 300, "y": 1}],
-      "swell": {"height": 4, "period": 8}
-    }
-    `
-  with_scene(scene, () => {
-    expect run_command("scene.json out") == CommandResult { exit_code: 2, stderr: ledge_refusal }
-    expect read_file("out/film.svg") is none
-
-    write_file("scene.json", scene.replace("M3 -.2H7V0H10V6H0V0H3Z", "M0 0H10V6H0Z"))
-    expect run_command("scene.json out").stdout.count("Water comes over") == 4
-  })
-}
-
-test "a ledge of 6% of the beam is refused, and narrower or lower ones aren't" with scenarios {
-  stdout = """
-    Barge
-
-    At rest
-      Weight        615.000 t
-      Displaces     615.000 t (within 0.01%)
-      Draft         3.25 m
-      Floats        upright
-      Roll period   8.5 s
-
-    Righting
-      To the left   strongest at 53°, with an arm of 1.17 m; capsizes past 120°
-      To the right  strongest at 53°, with an arm of 1.17 m; capsizes past 120°
-
-    In 2 s at sea, with seed 1
-      Rolls         0.0° to the left and 0.0° to the right
-      Heaves        0.00 m
-      Crates        0 aboard, 0 overboard
-
-    """
-  with_scene("", () => {
-    expect run_outline("M0 -.2H9.4V0H10V6H0Z")
-      == CommandResult { exit_code: 2, stderr: ledge_refusal }
-    expect run_outline("M1.4 -.2H8.6V0H9V4H10V6H0V4H1V0H1.4Z") == CommandResult { stdout }
-  })
 }
 
 test "a nearly full ship doesn't jump as a heavy crate's lashing parts" with scenarios {
