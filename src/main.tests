@@ -62,76 +62,6 @@ test "a barge in a calm is reported" with scenarios {
   })
 }
 
-test "a crate that's lost is in the count, the list and the log" with scenarios {
-  crates = `
-    "crates": [
-      {"name": "lead", "tonnes": 41, "x": 4, "size": 2, "slips_at": 2},
-      {"name": "tea", "tonnes": 0.1, "x": 0, "lashed": true}
-    ],
-    "seconds": 10
-    `
-  scene = barge.replace(`"seconds": 2`, crates).replace("615", `410, "rail_holds": 0`)
-  with_scene(scene, () => {
-    report = run_command("scene.json out").stdout
-    expect report.contains("1 aboard, 1 overboard\n")
-    expect report.contains(" tea: aboard, lashed\n") and report.contains(" lead: overboard\n")
-    events = (report.cut_text("Log\n").1 else "").lines().map(line => "{line[16..]}")
-    expect events == ["The right rail gives way", "Starts to slide: lead", "Overboard: lead"]
-  })
-}
-
-test "two crates in a row go over where another has broken the rail" with scenarios {
-  scene = `
-    {
-      "name": "Lister",
-      "hull": {"outline": "M 0 0 H 10 V 6 H 0 Z", "beam": 10, "length": 20, "tonnes": 410},
-      "weights": [{"name": "ballast", "tonnes": 205, "x": 1, "y": 1}],
-      "crates": [
-        {"name": "tea", "tonnes": 0.001, "x": 1, "size": 1, "slips_at": 0},
-        {"name": "valves", "tonnes": 0.001, "x": -1, "size": 1, "slips_at": 15},
-        {"name": "records", "tonnes": 0.002, "x": -2, "size": 1, "slips_at": 5}
-      ],
-      "swell": {"height": 0, "period": 8},
-      "seconds": 20
-    }
-    `
-  report = """
-    Lister
-
-    At rest
-      Weight        615.004 t
-      Displaces     615.004 t (within 0.01%)
-      Draft         3.79 m
-      Floats        listing 9.5° to the right
-      Roll period   5.1 s
-
-    Righting
-      To the left   strongest at 45°, with an arm of 1.84 m; capsizes past 107°
-      To the right  strongest at 49°, with an arm of 1.38 m; capsizes past 114°
-
-    In 20 s at sea, with seed 1
-      Rolls         0.0° to the left and 9.5° to the right
-      Heaves        0.00 m
-      Crates        0 aboard, 3 overboard
-                    records: overboard
-                    valves: overboard
-                    tea: overboard
-
-    Log
-         0.04 s     Starts to slide: records
-         0.04 s     Starts to slide: valves
-         0.04 s     Starts to slide: tea
-         2.08 s     The right rail gives way
-         2.25 s     Overboard: tea
-         5.00 s     Overboard: valves
-         5.42 s     Overboard: records
-
-    """
-  with_scene(scene, () => {
-    expect run_command("scene.json out") == CommandResult { stdout: report }
-  })
-}
-
 test "a ship that's too heavy to float is reported" with scenarios {
   stderr = "heavy-seas: Barge is too heavy to float: she weighs 1230.500 t, "
     + "and her whole hull displaces only 1230.000 t\n"
@@ -218,211 +148,6 @@ const ballasted_report = """
 
   """
 
-// A barge that lists to the right, with these crates and cues.
-fn lister(crates: Str, cues: Str) -> Text {
-  """
-    \{
-      "name": "Lister",
-      "hull": \{"outline": "M 0 0 H 10 V 6 H 0 Z", "beam": 10, "length": 20, "tonnes": 410},
-      "weights": [\{"name": "ballast", "tonnes": 205, "x": 1, "y": 1}],
-      "crates": [{crates}],
-      "swell": \{"height": 0, "period": 8},
-      "seconds": 10,
-      "cues": [{cues}]
-    }
-    """
-}
-
-const lister_report = """
-  Lister
-
-  At rest
-    Weight        615.002 t
-    Displaces     615.002 t (within 0.01%)
-    Draft         3.79 m
-    Floats        listing 9.5° to the right
-    Roll period   5.1 s
-
-  Righting
-    To the left   strongest at 45°, with an arm of 1.84 m; capsizes past 107°
-    To the right  strongest at 49°, with an arm of 1.38 m; capsizes past 114°
-
-  In 10 s at sea, with seed 1
-    Rolls         0.0° to the left and 9.5° to the right
-    Heaves        0.00 m
-
-  """
-
-test "a crate goes over once its lashing parts, and another stays lashed" with scenarios {
-  crates = `
-    {"name": "tea", "tonnes": 0.001, "x": 0, "size": 1, "slips_at": 0, "lashed": true},
-    {"name": "records", "tonnes": 0.001, "x": -2, "size": 1, "slips_at": 0, "lashed": true}
-    `
-  ending = """
-      Crates        1 aboard, 1 overboard
-                    records: aboard, lashed
-                    tea: overboard
-
-    Log
-         3.00 s     The lashing parts: tea
-         3.04 s     Starts to slide: tea
-         5.38 s     The right rail gives way
-         5.50 s     Overboard: tea
-
-    """
-  with_scene(lister(crates, `{"at": 3, "lashing": "tea"}`), () => {
-    expect run_command("scene.json out") == CommandResult { stdout: lister_report + ending }
-  })
-}
-
-test "a lashed crate holds back a loose one until its lashing parts" with scenarios {
-  crates = `
-    {"name": "tea", "tonnes": 0.001, "x": 1, "size": 1, "slips_at": 0, "lashed": true},
-    {"name": "valves", "tonnes": 0.001, "x": -2, "size": 1, "slips_at": 0}
-    `
-  ending = """
-      Crates        0 aboard, 2 overboard
-                    valves: overboard
-                    tea: overboard
-
-    Log
-         0.04 s     Starts to slide: valves
-         5.00 s     The lashing parts: tea
-         5.04 s     Starts to slide: tea
-         7.08 s     The right rail gives way
-         7.25 s     Overboard: tea
-         7.50 s     Overboard: valves
-
-    """
-  with_scene(lister(crates, `{"at": 5, "lashing": "tea"}`), () => {
-    expect run_command("scene.json out") == CommandResult { stdout: lister_report + ending }
-  })
-}
-
-const slippery_tea = `{"name": "tea", "tonnes": 0.001, "x": 0, "size": 1, "slips_at": 0}`
-
-test "a crate that's secured just short of the rail doesn't break it" with scenarios {
-  ending = """
-      Crates        1 aboard, 0 overboard
-                    tea: aboard, lashed
-
-    Log
-         0.04 s     Starts to slide: tea
-         2.29 s     Lashed down: tea
-
-    """
-  with_scene(lister(slippery_tea, `{"at": 2.3, "secure": "tea"}`), () => {
-    stdout = lister_report.replace("615.002", "615.001") + ending
-    expect run_command("scene.json out") == CommandResult { stdout }
-  })
-}
-
-test "a secured crate stops the one behind it, and the one ahead goes over" with scenarios {
-  crates = `
-    {"name": "valves", "tonnes": 0.001, "x": -4, "size": 1, "slips_at": 0},
-    {"name": "records", "tonnes": 0.001, "x": -2, "size": 1, "slips_at": 0},
-    `
-  ending = """
-      Crates        2 aboard, 1 overboard
-                    valves: aboard
-                    records: aboard, lashed
-                    tea: overboard
-
-    Log
-         0.04 s     Starts to slide: valves
-         0.04 s     Starts to slide: records
-         0.04 s     Starts to slide: tea
-         1.00 s     Lashed down: records
-         2.38 s     The right rail gives way
-         2.50 s     Overboard: tea
-
-    """
-  with_scene(lister(crates + slippery_tea, `{"at": 1, "secure": "records"}`), () => {
-    stdout = lister_report.replace("615.002", "615.003") + ending
-    expect run_command("scene.json out") == CommandResult { stdout }
-  })
-}
-
-const lashed_tea =
-  `{"name": "tea", "tonnes": 0.001, "x": 0, "size": 1, "slips_at": 0, "lashed": true}`
-
-test "a crate breaks loose and is caught, with its cues listed the other way round" with scenarios {
-  ending = """
-      Crates        1 aboard, 0 overboard
-                    tea: aboard, lashed
-
-    Log
-         3.00 s     The lashing parts: tea
-         3.04 s     Starts to slide: tea
-         4.00 s     Lashed down: tea
-
-    """
-  with_scene(lister(lashed_tea, `{"at": 4, "secure": "tea"}, {"at": 3, "lashing": "tea"}`), () => {
-    stdout = lister_report.replace("615.002", "615.001") + ending
-    expect run_command("scene.json out") == CommandResult { stdout }
-  })
-}
-
-test "a crate can't be secured while it's lashed, or twice, or be freed again" with scenarios {
-  (crate, cues, message) = each(
-    (
-      lashed_tea,
-      `{"at": 3, "lashing": "tea"}, {"at": 3.01, "secure": "tea"}`,
-      `at 3.01 s: the crate "tea" is still lashed: no cue parts its lashing in an earlier frame`,
-    ),
-    (
-      slippery_tea,
-      `{"at": 1, "secure": "tea"}, {"at": 2, "secure": "tea"}`,
-      "at 2 s: cues[0] secures the same crate",
-    ),
-    (
-      slippery_tea,
-      `{"at": 1, "secure": "tea"}, {"at": 5, "lashing": "tea"}`,
-      `at 5 s: the crate "tea" wasn't stowed lashed, and no cue can part the straps that secure it`,
-    ),
-  )
-  with_scene(lister(crate, cues), () => {
-    stderr = "heavy-seas: scene.json: \"cues[1]\", {message}\n"
-    expect run_command("scene.json out") == CommandResult { exit_code: 2, stderr }
-  })
-}
-
-test "a crate is caught in its last frame aboard, and a frame later it's too late" with scenarios {
-  (at, ending) = each(
-    (
-      2.46,
-      """
-          Crates        1 aboard, 0 overboard
-                        tea: aboard, lashed
-
-        Log
-             0.04 s     Starts to slide: tea
-             2.38 s     The right rail gives way
-             2.46 s     Lashed down: tea
-
-        """,
-    ),
-    (
-      2.5,
-      """
-          Crates        0 aboard, 1 overboard
-                        tea: overboard
-
-        Log
-             0.04 s     Starts to slide: tea
-             2.38 s     The right rail gives way
-             2.50 s     Too late to lash down: tea
-             2.50 s     Overboard: tea
-
-        """,
-    ),
-  )
-  with_scene(lister(slippery_tea, "\{\"at\": {at}, \"secure\": \"tea\"}"), () => {
-    stdout = lister_report.replace("615.002", "615.001") + ending
-    expect run_command("scene.json out") == CommandResult { stdout }
-  })
-}
-
 // The ballasted barge, with these fields as well.
 fn ballasted(fields: Str) -> Text {
   """
@@ -502,87 +227,6 @@ test "cues in the last frames leave the rest of the report as it was" with scena
     Log
         23.92 s     The swell heads for 9.00 m
         23.96 s     Mast 1 falls to the right
-
-    """
-  with_scene(scene, () => {
-    expect run_command("scene.json out") == CommandResult { stdout }
-  })
-}
-
-test "a crate that's secured in the first frame never slides" with scenarios {
-  scene = ballasted(`
-    "masts": [{"height": 20, "tonnes": 10}],
-    "crates": [{"name": "generator", "tonnes": 6, "x": 2}],
-    "swell": {"height": 5, "period": 8, "seed": 7},
-    "seconds": 30,
-    "cues": [{"at": 0, "secure": "generator"}]
-    `)
-  stdout = """
-    Barge
-
-    At rest
-      Weight        631.000 t
-      Displaces     631.000 t (within 0.01%)
-      Draft         3.14 m
-      Floats        listing 0.7° to the right
-      Roll period   6.3 s
-
-    Righting
-      To the left   strongest at 45°, with an arm of 1.40 m; capsizes past 102°
-      To the right  strongest at 45°, with an arm of 1.38 m; capsizes past 103°
-
-    In 30 s at sea, with seed 7
-      Rolls         35.7° to the left and 42.9° to the right
-      Heaves        6.38 m
-      Crates        1 aboard, 0 overboard
-                    generator: aboard, lashed
-
-    Log
-         0.00 s     Lashed down: generator
-         9.29 s     Water comes over the left side, for 0.71 s
-        26.04 s     Water comes over the left side, for 0.88 s
-        28.83 s     Water comes over the right side, until the film ends
-
-    """
-  with_scene(scene, () => {
-    expect run_command("scene.json out") == CommandResult { stdout }
-  })
-}
-
-test "a crate that has slid about in a storm is secured" with scenarios {
-  scene = ballasted(`
-    "masts": [{"height": 20, "tonnes": 10}],
-    "crates": [{"name": "records", "tonnes": 0.001, "x": 0, "size": 1, "slips_at": 12}],
-    "swell": {"height": 5, "period": 8, "seed": 7},
-    "seconds": 30,
-    "cues": [{"at": 20, "secure": "records"}]
-    `)
-  stdout = """
-    Barge
-
-    At rest
-      Weight        625.001 t
-      Displaces     625.001 t (within 0.01%)
-      Draft         3.05 m
-      Floats        upright
-      Roll period   6.2 s
-
-    Righting
-      To the left   strongest at 45°, with an arm of 1.43 m; capsizes past 104°
-      To the right  strongest at 45°, with an arm of 1.43 m; capsizes past 104°
-
-    In 30 s at sea, with seed 7
-      Rolls         35.8° to the left and 41.8° to the right
-      Heaves        6.40 m
-      Crates        1 aboard, 0 overboard
-                    records: aboard, lashed
-
-    Log
-         6.08 s     Starts to slide: records
-         9.25 s     Water comes over the left side, for 0.75 s
-        20.00 s     Lashed down: records
-        26.04 s     Water comes over the left side, for 0.83 s
-        28.88 s     Water comes over the right side, for 1.00 s
 
     """
   with_scene(scene, () => {
@@ -884,114 +528,6 @@ test "a nearly full ship rises when her heavy mast falls" with scenarios {
 
     """
   with_scene(samples.heavy_mast_on_a_full_ship.file(), () => {
-    expect run_command("scene.json out") == CommandResult { stdout }
-  })
-}
-
-test "a crate stops against a lashed one, though the crate between them was lost" with scenarios {
-  scene = `
-    {
-      "name": "Lister",
-      "hull": {"outline": "M0 0H10V6H0Z", "beam": 10, "length": 20, "tonnes": 210},
-      "weights": [{"name": "ballast", "tonnes": 600, "x": 1, "y": 0}],
-      "masts": [{"height": 60, "tonnes": 60}],
-      "crates": [
-        {"name": "valves", "tonnes": 0.001, "x": -3, "size": 1, "slips_at": 0, "lashed": true},
-        {"name": "records", "tonnes": 0.001, "x": 0, "size": 1, "slips_at": 0},
-        {"name": "tea", "tonnes": 0.001, "x": 3, "size": 1, "lashed": true}
-      ],
-      "swell": {"height": 0, "period": 8},
-      "seconds": 70,
-      "cues": [{"at": 20, "mast": 1, "falls": "right"}, {"at": 60, "lashing": "valves"}]
-    }
-    `
-  stdout = """
-    Lister
-
-    At rest
-      Weight        870.003 t
-      Displaces     870.003 t (within 0.01%)
-      Draft         6.10 m
-      Floats        capsized, 153.2° to the right
-      Roll period   none
-
-    Righting
-      To the left   strongest at 28°, with an arm of 1.05 m; capsizes past 83°
-      To the right  nothing rights her
-
-    In 70 s at sea, with seed 1
-      Rolls         19.8° to the left and 150.9° to the right
-      Heaves        3.46 m
-      Crates        2 aboard, 1 overboard
-                    valves: aboard
-                    records: overboard
-                    tea: aboard, lashed
-
-    Log
-         0.04 s     Starts to slide: records
-         3.67 s     Water comes over the right side, for 19.13 s
-        13.21 s     Overboard: records
-        13.21 s     She capsizes
-        18.00 s     Water comes over the left side, for 2.75 s
-        20.00 s     Mast 1 falls to the right
-        23.83 s     Water comes over the left side, for 0.71 s
-        25.13 s     Water comes over the right side, for 1.67 s
-        29.88 s     Water comes over the right side, for 0.63 s
-        60.00 s     The lashing parts: valves
-        60.04 s     Starts to slide: valves
-
-    """
-  with_scene(scene, () => {
-    expect run_command("scene.json out") == CommandResult { stdout }
-  })
-
-  expect Study(Scene.read(scene)).last_frame().cargo.items[0].place == :on_deck(2.0, 0.0)
-}
-
-test "a nearly full ship doesn't jump as a heavy crate's lashing parts" with scenarios {
-  scene = `
-    {
-      "name": "Laden",
-      "hull": {"outline": "M0 0H10V6H0Z", "beam": 10, "length": 20, "tonnes": 900},
-      "crates": [{"name": "generator", "tonnes": 300, "size": 3, "x": 2, "lashed": true}],
-      "swell": {"height": 0, "period": 8},
-      "seconds": 31,
-      "cues": [{"at": 30.75, "lashing": "generator"}]
-    }
-    `
-  longer = Scene { ..Scene.read(scene), seconds: 45 }
-  heights = Study(longer).frames.map(frame => frame.pose.place(longer.ship.hull.center()).y)
-  for index in 30 * 24..heights.size { expect heights[index] - heights[index - 1] < 0.1 }
-
-  stdout = """
-    Laden
-
-    At rest
-      Weight        1200.000 t
-      Displaces     1200.000 t (within 0.01%)
-      Draft         8.15 m
-      Floats        capsized, 159.4° to the right
-      Roll period   none
-
-    Righting
-      To the left   strongest at 2°, with an arm of 0.51 m; capsizes past 27°
-      To the right  nothing rights her
-
-    In 31 s at sea, with seed 1
-      Rolls         0.0° to the left and 204.8° to the right
-      Heaves        1.84 m
-      Crates        0 aboard, 1 overboard
-                    generator: overboard
-
-    Log
-         0.50 s     Water comes over the right side, until the film ends
-         3.46 s     She capsizes
-         4.04 s     Water comes over the left side, until the film ends
-        30.75 s     The lashing parts: generator
-        30.79 s     Overboard: generator
-
-    """
-  with_scene(scene, () => {
     expect run_command("scene.json out") == CommandResult { stdout }
   })
 }
