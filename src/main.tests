@@ -1,15 +1,7 @@
-// These tests run the real main on a simulated machine.
+// These tests run the real main on a simulated machine. They cover the ship's figures, the command
+// line and the files that are saved. The main_*.tests files cover the other subjects.
 import server/scenarios { CommandResult, read_file, run_command, write_file }
-import ./sketches { Sketch }
-
-const barge = `
-  {
-    "name": "Barge",
-    "hull": {"outline": "M 0 0 H 10 V 6 H 0 Z", "beam": 10, "length": 20, "tonnes": 615},
-    "swell": {"height": 0, "period": 8},
-    "seconds": 2
-  }
-  `
+import ./sketches { HullSketch, Sketch, SwellSketch, Tonnage, bare_barge, box, waves_of }
 
 pub fn with_scene(scene: Str, commands: fn()) {
   scenarios.run(main, autostart: false, files: [("scene.json", scene)], commands)
@@ -34,6 +26,12 @@ pub fn expect_bad_scene(sketch: Sketch, reason: Str) {
   expect_refusal(sketch, 2, "scene.json: {reason}")
 }
 
+fn barge_of(tonnes: Tonnage) -> Sketch {
+  Sketch { ..bare_barge, hull: HullSketch { ..box, tonnes }, seconds: 2 }
+}
+
+const barge = barge_of(tonnes: 615)
+
 test "a barge in a calm is reported" with scenarios {
   report = """
     Barge
@@ -55,19 +53,16 @@ test "a barge in a calm is reported" with scenarios {
       Crates        0 aboard, 0 overboard
 
     """
-  with_scene(barge, () => {
+  with_scene(barge.file(), () => {
     expect run_command("scene.json out") == CommandResult { stdout: report }
     expect (read_file("out/chart.svg") else "").contains("1.14 m at 43°")
   })
 }
 
 test "a ship that's too heavy to float is reported" with scenarios {
-  stderr = "heavy-seas: Barge is too heavy to float: she weighs 1230.500 t, "
-    + "and her whole hull displaces only 1230.000 t\n"
-  with_scene(barge.replace("615", "1230.5"), () => {
-    expect run_command("scene.json out") == CommandResult { exit_code: 1, stderr }
-    expect read_file("out/film.svg") is none and read_file("out/chart.svg") is none
-  })
+  message = "Barge is too heavy to float: she weighs 1230.500 t, "
+    + "and her whole hull displaces only 1230.000 t"
+  expect_refusal(barge_of(tonnes: 1230.5), 1, message)
 }
 
 test "a scene that's missing or wrong is refused" with scenarios {
@@ -80,35 +75,41 @@ test "a scene that's missing or wrong is refused" with scenarios {
 }
 
 test "--seed takes the place of the scene's seed" with scenarios {
-  stormy = barge.replace(`"height": 0`, `"height": 5, "seed": 7`).replace(`ds": 2`, `ds": 9`)
-  with_scene(stormy, () => {
+  stormy = Sketch { ..barge, swell: SwellSketch { ..waves_of(5.0), seed: 7 }, seconds: 9 }
+  with_scene(stormy.file(), () => {
     expect run_command("scene.json out --seed 7") == run_command("scene.json out")
-    expect run_command("scene.json out --seed 8").stdout.replace("seed 8", "seed 7")
-      != run_command("scene.json out").stdout
+
+    // The report names its seed, so only what follows that is compared.
+    (seventh, eighth) = (run_command("scene.json out"), run_command("scene.json out --seed 8"))
+    (some(voyage), some(other_voyage)) = (
+      seventh.stdout.cut_text("with seed 7").1,
+      eighth.stdout.cut_text("with seed 8").1,
+    ) else panic("each report names its seed")
+    expect voyage != other_voyage
   })
 }
 
 test "a picture that can't be saved is reported, and never replaces the scene" with scenarios {
-  with_scene(barge, () => {
+  with_scene(barge.file(), () => {
     expect run_command("scene.json scene.json").exit_code == 3
 
-    write_file("chart.svg", barge)
+    write_file("chart.svg", barge.file())
     stderr = "heavy-seas: saving chart.svg would overwrite the scene\n"
     expect run_command("chart.svg .") == CommandResult { exit_code: 3, stderr }
-    expect read_file("chart.svg") == barge
+    expect read_file("chart.svg") == barge.file()
   })
 }
 
 test "a run that's refused leaves earlier pictures as they were" with scenarios {
-  (scene_path, scene, exit_code) = each(
-    ("scene.json", barge.replace("615", "1230"), 1),
-    ("scene.json", barge.replace("615", "0"), 2),
-    ("film.svg", Text(barge), 3),
-    ("chart.svg", Text(barge), 3),
+  (scene_path, sketch, exit_code) = each(
+    ("scene.json", barge_of(tonnes: 1230), 1),
+    ("scene.json", barge_of(tonnes: 0), 2),
+    ("film.svg", barge, 3),
+    ("chart.svg", barge, 3),
   )
   with_scene("", () => {
     for name in ["film.svg", "chart.svg"] { write_file(name, "earlier") }
-    write_file(scene_path, scene)
+    write_file(scene_path, sketch.file())
     before = (read_file("film.svg"), read_file("chart.svg"))
     expect run_command("{scene_path} .").exit_code == exit_code
     expect (read_file("film.svg"), read_file("chart.svg")) == before
@@ -116,9 +117,9 @@ test "a run that's refused leaves earlier pictures as they were" with scenarios 
 }
 
 test "a run replaces earlier pictures with those of its scene and seed" with scenarios {
-  stormy = barge.replace(`"height": 0`, `"height": 5`)
-  study = Study(Scene.read(stormy.replace(`"period"`, `"seed": 7, "period"`)))
-  with_scene(stormy, () => {
+  stormy = Sketch { ..barge, swell: waves_of(5.0) }
+  study = Sketch { ..stormy, swell: SwellSketch { ..stormy.swell, seed: 7 } }.study()
+  with_scene(stormy.file(), () => {
     expect run_command("scene.json out").exit_code == 0
     expect run_command("scene.json out --seed 7").stdout == report.summary(study)
     expect read_file("out/film.svg") == film.draw(study)
