@@ -1,7 +1,9 @@
 // These tests run the real main on a simulated machine. They cover the ship's figures, the command
 // line and the files that are saved. The main_*.tests files cover the other subjects.
 import server/scenarios { CommandResult, read_file, run_command, write_file }
-import ./sketches { HullSketch, Sketch, SwellSketch, Tonnage, bare_barge, box, waves_of }
+import ./sketches {
+  CrateSketch, HullSketch, Sketch, SwellSketch, Tonnage, WeightSketch, bare_barge, box, waves_of,
+}
 
 pub fn with_scene(scene: Str, commands: fn()) {
   scenarios.run(main, autostart: false, files: [("scene.json", scene)], commands)
@@ -59,10 +61,74 @@ test "a barge in a calm is reported" with scenarios {
   })
 }
 
+test "a ship that lolls is reported with her list, and with a capsize beyond it" with scenarios {
+  studio = WeightSketch { name: "studio", tonnes: 205, y: 7.2 }
+  report = """
+    Loller
+
+    At rest
+      Weight        615.000 t
+      Displaces     615.000 t (within 0.01%)
+      Draft         4.30 m
+      Floats        listing 16.5° to the right
+      Roll period   16.9 s
+
+    Righting
+      To the left   strongest at 36°, with an arm of 0.25 m; capsizes past 50°
+      To the right  strongest at 36°, with an arm of 0.25 m; capsizes past 50°
+
+    In 2 s at sea, with seed 1
+      Rolls         0.0° to the left and 16.5° to the right
+      Heaves        0.00 m
+      Crates        0 aboard, 0 overboard
+
+    """
+  expect_report(Sketch { ..barge_of(tonnes: 410), name: "Loller", weights: [studio] }, report)
+}
+
+test "a ship with a deep keel comes back from any angle" with scenarios {
+  sketch = Sketch {
+    name: "Keeler",
+    hull: HullSketch { ..box, tonnes: 205, roll_damping: 1.0 },
+    weights: [WeightSketch { name: "keel", tonnes: 410, y: -4.5 }],
+    swell: SwellSketch { height: 3.0, period: 6.0, chop: 0.0, from: "right" },
+    seconds: 20,
+  }
+
+  report = """
+    Keeler
+
+    At rest
+      Weight        615.000 t
+      Displaces     615.000 t (within 0.01%)
+      Draft         3.00 m
+      Floats        upright
+      Roll period   5.8 s
+
+    Righting
+      To the left   strongest at 70°, with an arm of 5.33 m; comes back from any angle
+      To the right  strongest at 70°, with an arm of 5.33 m; comes back from any angle
+
+    In 20 s at sea, with seed 1
+      Rolls         4.6° to the left and 4.1° to the right
+      Heaves        2.84 m
+      Crates        0 aboard, 0 overboard
+
+    """
+  expect_report(sketch, report)
+}
+
 test "a ship that's too heavy to float is reported" with scenarios {
   message = "Barge is too heavy to float: she weighs 1230.500 t, "
     + "and her whole hull displaces only 1230.000 t"
   expect_refusal(barge_of(tonnes: 1230.5), 1, message)
+}
+
+test "a crate that brings her just to the limit makes her too heavy" with scenarios {
+  tea = CrateSketch { name: "tea", tonnes: 1, x: 0.0 }
+  message = "Brimful is too heavy to float: she weighs 1230.000 t, "
+    + "and her whole hull displaces only 1230.000 t"
+  expect_refusal(Sketch { ..barge_of(tonnes: 1229), name: "Brimful", crates: [tea] }, 1, message)
 }
 
 test "a scene that's missing or wrong is refused" with scenarios {

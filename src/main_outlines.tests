@@ -2,7 +2,10 @@
 import server/scenarios { run_command }
 import ./main { expect_bad_scene, expect_refusal, expect_report, with_scene }
 import ./samples { pontoon }
-import ./sketches { HullSketch, Sketch, WeightSketch, ballast, ballasted_barge, box, waves_of }
+import ./sketches {
+  CrateSketch, HullSketch, Sketch, WeightSketch, ballast, ballasted_barge, bare_barge, box,
+  waves_of,
+}
 
 fn barge_drawn_as(outline: Str) -> Sketch {
   Sketch { ..ballasted_barge, hull: HullSketch { ..box, outline }, seconds: 2 }
@@ -156,4 +159,14 @@ test "a ledge of 6% of the beam is refused, and narrower or lower ones aren't" w
 
     """
   expect_report(barge_drawn_as("M1.4 -.2H8.6V0H9V4H10V6H0V4H1V0H1.4Z"), report)
+}
+
+test "a ledge is reported ahead of a crate off the deck, and of too much weight" with scenarios {
+  sketch = Sketch {
+    ..bare_barge,
+    hull: HullSketch { ..box, outline: "M0 0H9V1H10V6H0Z", tonnes: 9000 },
+    crates: [CrateSketch { name: "tea", tonnes: 1, x: 9.0 }],
+  }
+
+  expect_bad_scene(sketch, has_a_ledge)
 }

@@ -11,6 +11,7 @@ import ./sketches {
 }
 import ./study { Study }
 
+pub const round_bilged_barge: Str = embed "../scenes/barge.json"
 pub const radio_ship: [u8] = embed "../scenes/radio-ship.json"
 
 // Sails the sample scene for 30 s, in waves of this height.
