@@ -112,6 +112,9 @@ pub fn loaded(kilograms: Int, center: Point) -> Loading {
   Loading { kilograms, center, inertia: 12.0 * F64(kilograms) }
 }
 
+// How far a generated number is from one end of its range to the other.
+pub type Tenths = u8 where it <= 10
+
 pub table Shape | path: Str {
   box           | "M 0 0 H 10 V 6 H 0"
   raft          | "M 0 0 H 100 V 1.1 H 0"

@@ -3,7 +3,7 @@ import ./drawing
 import ./geometry { Bounds, point }
 import ./hull { Hull }
 import ./mass { Tonnes }
-import ./samples { Shape }
+import ./samples { Shape, Tenths }
 import ./scene { Scene }
 import ./sea { Swell }
 import ./ship { Mast, Weight }
@@ -123,7 +123,6 @@ test "neither the sample ship nor a boat sinks inside a smooth wave" {
   }
 }
 
-type Tenths = u8 where it <= 10
 type Metres = u8 where 4 <= it <= 25
 
 // Returns the number that's this many tenths of the way from one limit to the other.
@@ -140,7 +139,7 @@ type Ordinary {
   balance: (i8, i8),  // fiftieths of her beam, from the middle of her section
 }
 
-fn Ordinary.setting(self, swell: Swell) -> Setting {
+fn Ordinary.ship(self) -> Ship {
   drawn = drawing.read_outline(@shape.path)
   bounds = Bounds.of(drawn)
   stretch = between(0.35, 0.9, @depth) * bounds.width() / bounds.height()
@@ -152,64 +151,74 @@ fn Ordinary.setting(self, swell: Swell) -> Setting {
   // All but a kilogram of her is in one block.
   (tonnes, side) = (Tonnes(0.001) * (kilograms - 1), 0.6.sqrt() * hull.beam)
   block = Weight { name: "all", tonnes, x: center.x, y: center.y, width: side, height: side }
-  ship = Ship { name: "Ordinary", hull, tonnes: 0.001, weights: [block], masts: [] }
-  Setting { ship, roll_damping: 0.08, sea: Sea(swell) }
+  Ship { name: "Ordinary", hull, tonnes: 0.001, weights: [block], masts: [] }
+}
+
+// Any swell that's at least ten times as long as a ship's beam and depth, but for its height.
+type LongSwell { length: Tenths, smoothness: Tenths, seed: Int, from: Side }
+
+fn LongSwell.period(self, hull: Hull) -> F64 {
+  shortest = (10.0 * max(hull.beam, hull.deck.height) * tau / 9.81).sqrt()
+  between(shortest, 30.0, @length)
+}
+
+// Cues fall on frames, so a swell that has them gets its period rounded up to this many.
+fn LongSwell.period_in_frames(self, hull: Hull) -> Int {
+  (@period(hull) * 24.0).ceil().to_int() else panic("a period is a number")
+}
+
+fn LongSwell.steepest(self, period: F64) -> Swell {
+  chop = between(1.0, 0.0, @smoothness)
+  flat = Swell { height: 0.0, period, chop, seed: @seed, from: @from }
+  Swell { ..flat, height: min(flat.breaking_height(), 40.0) }
+}
+
+fn with_an_empty_deck(ship: Ship, swell: Swell, seconds: Int, cues: [Cue] = []) -> Scene {
+  cargo = Cargo([], ship.hull.deck, 3.0)
+  Scene { ship, cargo, roll_damping: 0.08, swell, seconds, cues: cues.sorted_by(cue => cue.frame) }
 }
 
 test "an ordinary ship is never wholly under the sea, in any swell" (
-  ship: Ordinary,
-  length: Tenths,
+  ordinary: Ordinary,
+  waves: LongSwell,
   gentleness: Tenths,
-  smoothness: Tenths,
-  seed: Int,
-  from: Side,
 ) {
   set_time_limit(120s)
-  shortest = (10.0 * F64(ship.beam) * tau / 9.81).sqrt()
-  period = between(shortest, 30.0, length)
-  flat = Swell { height: 0.0, period, chop: between(1.0, 0.0, smoothness), seed, from }
-  height = between(min(flat.breaking_height(), 40.0), 0.0, gentleness)
-  expect_to_stay_on_top(ship.setting(Swell { ..flat, height }), seconds: 40)
+  ship = ordinary.ship()
+  var swell = waves.steepest(waves.period(ship.hull))
+  swell.height = between(swell.height, 0.0, gentleness)
+  expect_to_stay_on_top(with_an_empty_deck(ship, swell, seconds: 40))
 }
 
 test "nor is she under the highest cued waves, whenever the swell turns" (
-  ship: Ordinary,
-  length: Tenths,
-  smoothness: Tenths,
+  ordinary: Ordinary,
+  waves: LongSwell,
   starts_calm: Bool,
   turn: Tenths,
-  seed: Int,
-  from: Side,
 ) {
   set_time_limit(120s)
-  shortest = (10.0 * F64(ship.beam) * tau / 9.81).sqrt()
-  period = (between(shortest, 30.0, length) * 24.0).ceil() / 24.0
-  flat = Swell { height: 0.0, period, chop: between(1.0, 0.0, smoothness), seed, from }
-  highest = min(flat.breaking_height(), 40.0)
-  (first, second) = if starts_calm { (0.0, highest) } else { (highest, 0.0) }
-
-  frames = (period * 24.0).round().to_int() else panic("a period is a number")
-  cues: List<Cue> = [
-    Cue { frame: frames * Int(turn) / 2, action: :swell(second, period) },
-    Cue { frame: 2 * frames, action: :crest(highest / 2.0) },
-    Cue { frame: 4 * frames, action: :crest(highest / 2.0) },
+  ship = ordinary.ship()
+  frames = waves.period_in_frames(ship.hull)
+  steepest = waves.steepest(F64(frames) / 24.0)
+  (first, second) = if starts_calm { (0.0, steepest.height) } else { (steepest.height, 0.0) }
+  cues = [
+    Cue { frame: frames * Int(turn) / 2, action: :swell(second, steepest.period) },
+    Cue { frame: 2 * frames, action: :crest(steepest.height / 2.0) },
+    Cue { frame: 4 * frames, action: :crest(steepest.height / 2.0) },
   ]
 
-  swell = Swell { ..flat, height: first }
-  setting = Setting { ..ship.setting(swell), sea: Sea(swell, cues) }
-  expect_to_stay_on_top(setting, seconds: 6 * frames / 24)
+  swell = Swell { ..steepest, height: first }
+  expect_to_stay_on_top(with_an_empty_deck(ship, swell, seconds: 6 * frames / 24, cues: cues))
 }
 
-fn expect_to_stay_on_top(setting: Setting, seconds: Int) {
-  cargo = Cargo([], setting.ship.hull.deck, 3.0)
-  loading = cargo.loading(setting.ship.fixed_parts())
-  reserve = setting.ship.hull.capacity() - F64(loading.kilograms)
-  for frame in sail(setting, rest.starting_pose(setting.ship.hull, loading), cargo, seconds) {
-    expect has_a_dry_corner(setting.ship.hull, frame, setting.sea)
+fn expect_to_stay_on_top(scene: Scene) {
+  (hull, sea) = (scene.ship.hull, setting_of(scene).sea)
+  for frame in frames_of(scene) {
+    expect has_a_dry_corner(hull, frame, sea)
 
     // The tip of a corner wouldn't do on film.
-    expect setting.ship.hull.capacity() - displaced(setting.ship.hull, frame, setting.sea)
-      > 0.05 * reserve
+    reserve = hull.capacity() - F64(frame.loading.kilograms)
+    expect hull.capacity() - displaced(hull, frame, sea) > 0.05 * reserve
   }
 }
 
@@ -249,40 +258,23 @@ test "a nearly full ship rises smoothly when a heavy mast falls, and doesn't jum
 }
 
 // Returns how far to the right of its start the hull's center is in each frame, in wavelengths.
-fn strays(setting: Setting, frames: [Frame]) -> List<F64> {
-  center = setting.ship.hull.center()
+fn strays(scene: Scene, frames: [Frame]) -> List<F64> {
+  center = scene.ship.hull.center()
   start = frames[0].pose.place(center).x
-  frames.map(frame => (frame.pose.place(center).x - start) / setting.sea.swell.wavelength())
+  frames.map(frame => (frame.pose.place(center).x - start) / scene.swell.wavelength())
 }
 
-// A swell that's at least ten times as long as a ship's beam and depth, and its cues.
-type Storm {
-  length: Tenths,
-  gentleness: Tenths,
-  smoothness: Tenths,
-  seed: Int,
-  from: Side,
-  has_crests: Bool,
-}
+// Eight periods of a long swell that's at least half as high as it could be.
+type Storm { waves: LongSwell, gentleness: Tenths, has_crests: Bool }
 
-// Returns her setting in this storm, and how many seconds its eight periods take.
-fn Storm.around(self, setting: Setting) -> (Setting, Int) {
-  hull = setting.ship.hull
-  shortest = (10.0 * max(hull.beam, hull.deck.height) * tau / 9.81).sqrt()
-  frames = (between(shortest, 30.0, @length) * 24.0).ceil().to_int() else panic("it's a number")
-  period = F64(frames) / 24.0
-  flat = Swell {
-    height: 0.0,
-    period,
-    chop: between(1.0, 0.0, @smoothness),
-    seed: @seed,
-    from: @from,
-  }
-
-  highest = min(flat.breaking_height(), 40.0)
+fn Storm.around(self, ship: Ship, other_cues: [Cue] = []) -> Scene {
+  frames = @waves.period_in_frames(ship.hull)
+  steepest = @waves.steepest(F64(frames) / 24.0)
+  highest = steepest.height
   crests = [3, 5][..].map(at => Cue { frame: at * frames, action: :crest(highest / 2.0) })
-  swell = Swell { ..flat, height: between(highest, highest / 2.0, @gentleness) }
-  (Setting { ..setting, sea: Sea(swell, if @has_crests { crests } else { [] }) }, frames / 3)
+  swell = Swell { ..steepest, height: between(highest, highest / 2.0, @gentleness) }
+  cues = if @has_crests { crests + other_cues } else { other_cues }
+  with_an_empty_deck(ship, swell, seconds: 8 * frames / 24, cues: cues)
 }
 
 test "any ship within a tenth of the wavelength stays within a quarter of it of her start" (
@@ -307,31 +299,24 @@ test "any ship within a tenth of the wavelength stays within a quarter of it of 
     masts: [Mast { tonnes, height: F64(Int(mast.0) + 1) * hull.beam / 4.0 }],
   }
 
-  cues: List<Cue> = [Cue { frame: mast.1 % 1500, action: :mast(0, :left) }]
-  calm = Sea(Swell { height: 0.0, period: 8.0 })
-  (setting, seconds) = storm.around(Setting { ship, roll_damping: 0.08, sea: calm, cues })
-  expect strays(setting, sail_empty(setting, seconds)).all(stray => stray.abs() <= 0.25)
-}
-
-fn sail_empty(setting: Setting, seconds: Int) -> List<Frame> {
-  cargo = Cargo([], setting.ship.hull.deck, 3.0)
-  start = rest.starting_pose(setting.ship.hull, cargo.loading(setting.ship.fixed_parts()))
-  sail(setting, start, cargo, seconds)
+  scene = storm.around(ship, [Cue { frame: mast.1 % 1500, action: :mast(0, :left) }])
+  expect strays(scene, frames_of(scene)).all(stray => stray.abs() <= 0.25)
 }
 
 test "her cable does nothing within a seventh of a wavelength, and then brings her up smoothly" (
-  ship: Ordinary,
+  ordinary: Ordinary,
   storm: Storm,
 ) {
   set_time_limit(120s)
-  (setting, seconds) = storm.around(ship.setting(Swell { height: 0.0, period: 8.0 }))
+  scene = storm.around(ordinary.ship())
+  setting = setting_of(scene)
   (hull, sea, fixed) = (setting.ship.hull, setting.sea, setting.ship.fixed_parts())
   (loading, center) = (Loading.of(fixed), hull.center())
-  dynamics = setting.dynamics(Cargo([], hull.deck, 3.0), fixed)
+  dynamics = setting.dynamics(scene.cargo, fixed)
   start = rest.starting_pose(hull, loading)
   var now = Movement { pose: start }, last_x = start.place(center).x
   var hardest = 3.0 * 9.81 * step_seconds * step_seconds
-  for step in 0..seconds * steps_per_second {
+  for step in 0..scene.seconds * steps_per_second {
     // A ship that started just here would have all of her cable slack.
     time = F64(step) * step_seconds
     free = dynamics.step(now, now.pose, loading, sea, time)
@@ -352,11 +337,11 @@ test "her cable does nothing within a seventh of a wavelength, and then brings h
   }
 }
 
-test "on her cable, she goes on swaying and rolling" (ship: Ordinary, storm: Storm) {
+test "on her cable, she goes on swaying and rolling" (ordinary: Ordinary, storm: Storm) {
   set_time_limit(120s)
-  (setting, seconds) = storm.around(ship.setting(Swell { height: 0.0, period: 8.0 }))
-  frames = sail_empty(setting, seconds)
-  across = strays(setting, frames)
+  scene = storm.around(ordinary.ship())
+  frames = frames_of(scene)
+  across = strays(scene, frames)
   expect across.all(stray => stray.abs() <= 0.25)
 
   // Out there, she never lies still for two periods, as she would against a wall.
@@ -378,7 +363,7 @@ fn radio_ship_in_a_gale(seed: Int) -> Scene {
 
 test "a heavy sea doesn't carry either sample ship away" {
   scene = each(radio_ship_in_a_gale(31), Scene.read(samples.top_heavy))
-  expect strays(setting_of(scene), frames_of(scene)).all(stray => stray.abs() <= 0.25)
+  expect strays(scene, frames_of(scene)).all(stray => stray.abs() <= 0.25)
 }
 
 test "the sample ship is never snubbed much harder than the same waves push her" {

@@ -1,6 +1,6 @@
 import ./cue { Cue }
 import ./falls { Ends, calm_seconds, expect_a_believable_fall }
-import ./samples { Rough, directed_storm }
+import ./samples { Rough, Tenths, directed_storm }
 import ./scene { Scene }
 import ./sketches {
   CueSketch, MastSketch, Sketch, WeightSketch, ballast, bare_barge, rigged_barge, waves_of,
@@ -77,7 +77,6 @@ fn path_of(study: Study, wreck: Wreck) -> List<Ends> {
   })
 }
 
-type Tenths = u8 where it <= 10
 type When = u16 where it < 40 * 24
 
 // Each step makes a mast about a quarter taller, from 0.1 m to 1,000 m.
