@@ -142,40 +142,24 @@ test "a crate stops against a secured one, though the crate between them was los
   expect cargo.positions() == [200, none, 300]
 }
 
-type Slot = empty | loose(tonnes: mass.Tonnes, slips_at: u8) | lashed
+// A generated crate. Each test uses the fields that it needs.
+type Stowed { tonnes: mass.Tonnes, slips_at: u8, size: u8, is_lashed: Bool, has_gap: Bool }
 
-test "crates never pass through each other, or through a whole rail" (
-  slots: [Slot; 6],
-  tilts: [i8; 8],
-  rail_holds: u8,
-) {
-  var crates = List<Crate>()
-  for index, slot in slots {
-    x = F64(index) * 1.5 - 4.0
-    match slot {
-      :empty => {}
-      :lashed => crates.push(lashed(x))
-      :loose(tonnes, slips_at) =>
-        crates.push(Crate { ..loose(x), tonnes, slips_at: F64(slips_at % 30) })
-    }
-  }
-
-  var cargo = Cargo(crates, deck, F64(rail_holds % 10))
-  for tilt in tilts {
-    for _ in 0..30 {
-      cargo.tilt(F64(tilt) / 2.0, steps: 5)
-      aboard = cargo.positions().filter_map(x => x)
-      expect every i in 1..aboard.size { aboard[i] - aboard[i - 1] >= 99 }
-      expect aboard.all(x => x >= if cargo.broken_rails.has(:left) { -500 } else { -450 })
-      expect aboard.all(x => x <= if cargo.broken_rails.has(:right) { 500 } else { 450 })
-    }
-  }
+// Returns it as a loose cube of one metre, which slips at fewer degrees than `slips_below`.
+fn Stowed.loose_at(self, x: F64, slips_below: u8) -> Crate {
+  Crate { ..loose(x), tonnes: @tonnes, slips_at: F64(@slips_at % slips_below) }
 }
 
-// What may happen on deck. A number picks a crate, or is a tilt in half degrees.
-type Turn = heel(i8) | capsize | part(u8) | secure(u8)
+// Stows a row of loose crates inward from this side's rail.
+fn row_from_the_rail(row: [Stowed], side: Side, gap: F64, slips_below: u8) -> List<Crate> {
+  var crates = List<Crate>(), x = 5.5
+  for stowed in row {
+    x -= if stowed.has_gap { 1.0 + gap } else { 1.0 }
+    crates.push(stowed.loose_at(side.sign * x, slips_below))
+  }
 
-type Berth { tonnes: mass.Tonnes, size: u8, slips_at: u8, is_lashed: Bool }
+  crates
+}
 
 fn Cargo.expect_crates_in_order(self) {
   var taken_to = -F64.infinity()
@@ -186,18 +170,43 @@ fn Cargo.expect_crates_in_order(self) {
   }
 }
 
+test "crates never pass through each other, or through a whole rail" (
+  row: [Stowed?; 6],
+  tilts: [i8; 8],
+  rail_holds: u8,
+) {
+  var crates = List<Crate>()
+  for index, place in row {
+    stowed = place else continue
+    crate = stowed.loose_at(F64(index) * 1.5 - 4.0, slips_below: 30)
+    crates.push(Crate { ..crate, lashed: stowed.is_lashed })
+  }
+
+  var cargo = Cargo(crates, deck, F64(rail_holds % 10))
+  for tilt in tilts {
+    for _ in 0..30 {
+      cargo.tilt(F64(tilt) / 2.0, steps: 5)
+      cargo.expect_crates_in_order()
+      aboard = cargo.positions().filter_map(x => x)
+      expect aboard.all(x => x >= if cargo.broken_rails.has(:left) { -500 } else { -450 })
+      expect aboard.all(x => x <= if cargo.broken_rails.has(:right) { 500 } else { 450 })
+    }
+  }
+}
+
+// What may happen on deck. A number picks a crate, or is a tilt in half degrees.
+type Turn = heel(i8) | capsize | part(u8) | secure(u8)
+
 test "crates on deck never overlap or pass each other, whichever others have been lost" (
-  berths: [Berth; 6],
+  row: [Stowed; 6],
   turns: [Turn; 12],
   rail_holds: u8,
 ) {
   crates = List.filled_by(6, index => Crate {
+    ..row[index].loose_at(F64(index) * 1.5 - 4.0, slips_below: 30),
     name: "{index}",
-    tonnes: berths[index].tonnes,
-    x: F64(index) * 1.5 - 4.0,
-    size: F64(15 - berths[index].size % 15) / 10.0,
-    slips_at: F64(berths[index].slips_at % 30),
-    lashed: berths[index].is_lashed,
+    size: F64(15 - row[index].size % 15) / 10.0,
+    lashed: row[index].is_lashed,
   })
 
   var cargo = Cargo(crates, deck, F64(rail_holds % 10))
@@ -223,7 +232,7 @@ test "crates slide and knock each other just as if the lost ones had never been 
   var kept: List<Crate> = [lashed(4.5 * side.sign)], lost = List<Crate>()
   for index, stowed in row {
     x = side.sign * (F64(index) * 2.0 - 3.5)
-    kept.push(Crate { ..lashed(x), tonnes: stowed.tonnes, slips_at: F64(stowed.slips_at % 60) })
+    kept.push(Crate { ..stowed.loose_at(x, slips_below: 60), lashed: true })
   }
 
   for index, is_gone in gone {
@@ -241,8 +250,6 @@ test "crates slide and knock each other just as if the lost ones had never been 
   expect decks[0] == decks[1] and decks[0].size == 4
 }
 
-type Stowed { tonnes: mass.Tonnes, slips_at: u8, has_gap: Bool }
-
 test "away from rails and lashings, only friction holds the cargo back" (
   row: [Stowed; 4],
   side: Side,
@@ -250,7 +257,7 @@ test "away from rails and lashings, only friction holds the cargo back" (
   var crates = List<Crate>(), x = 0.0
   for stowed in row {
     x += if stowed.has_gap { 1.1 } else { 1.0 }
-    crates.push(Crate { ..loose(x), tonnes: stowed.tonnes, slips_at: F64(stowed.slips_at % 60) })
+    crates.push(stowed.loose_at(x, slips_below: 60))
   }
 
   var cargo = Cargo(crates, Deck { ..deck, left: -50.0, right: 50.0 }, 2.0)
@@ -276,12 +283,7 @@ test "a row goes through a broken rail just as if there had never been one" (
   row: [Stowed; 4],
   side: Side,
 ) {
-  var crates = List<Crate>(), x = 5.5
-  for stowed in row {
-    x -= if stowed.has_gap { 1.5 } else { 1.0 }
-    slips_at = F64(stowed.slips_at % 20)
-    crates.push(Crate { ..loose(side.sign * x), tonnes: stowed.tonnes, slips_at })
-  }
+  crates = row_from_the_rail(row, side, gap: 0.5, slips_below: 20)
 
   // If this rail were whole, it would stop any blow.
   var cargo = Cargo { ..Cargo(crates, deck, 100.0), broken_rails: [side] }
@@ -300,12 +302,7 @@ test "a row that has hardly any room to slide never gathers the speed to break a
   row: [Stowed; 4],
   side: Side,
 ) {
-  var crates = List<Crate>(), x = 5.5
-  for stowed in row {
-    x -= if stowed.has_gap { 1.02 } else { 1.0 }
-    slips_at = F64(stowed.slips_at % 81)
-    crates.push(Crate { ..loose(side.sign * x), tonnes: stowed.tonnes, slips_at })
-  }
+  crates = row_from_the_rail(row, side, gap: 0.02, slips_below: 81)
 
   // With no friction at all, 8 cm at this tilt gives 1 m/s.
   var cargo = Cargo(crates, deck, 1.2)
