@@ -23,14 +23,16 @@ pub fn Ends.is_under(self, study: Study, index: Size) -> Bool {
 // Returns how long a mast takes to lie level, on an upright ship in a calm.
 pub fn calm_seconds(height: F64) -> F64 { 3.83 * (height / 36.0).sqrt() }
 
-// `path` has the mast in every frame of the film, which has to last until it has sunk.
-pub fn expect_a_believable_fall(study: Study, cue: Cue, path: [Ends]) {
+// `path` has the mast in every frame of the film, which has to last until it has sunk. While
+// it topples, its foot may be `foot_error` metres from its place on her deck.
+pub fn expect_a_believable_fall(study: Study, cue: Cue, path: [Ends], foot_error: F64 = 0.0) {
   :mast(index, side) = cue.action else panic("the cue is a mast's")
   mast = study.scene.ship.masts[index]
   foot = point(mast.x, study.scene.ship.hull.deck.height)
   feet = study.frames.map(frame => frame.pose.place(foot))
   if study.frames[cue.frame].pose.angle.cos() >= 0.0 {
-    expect_to_topple(study, cue.frame, side, mast.height, feet, path)
+    last_on_deck = expect_to_topple(study, cue.frame, side, mast.height, path)
+    for at in 0..=last_on_deck { expect (path[at].foot - feet[at]).length() <= foot_error }
   }
 
   backswing = max(-turn_into(cue.frame, side, path), 0.0) * mast.height
@@ -41,7 +43,8 @@ pub fn expect_a_believable_fall(study: Study, cue: Cue, path: [Ends]) {
   expect path[last].foot.y + path[last].tip.y < path[last - 24].foot.y + path[last - 24].tip.y - 2.0
 }
 
-fn expect_to_topple(study: Study, cue: Size, side: Side, height: F64, feet: [Point], path: [Ends]) {
+// Returns the first frame in which the mast lies level, or is wholly under on its own side.
+fn expect_to_topple(study: Study, cue: Size, side: Side, height: F64, path: [Ends]) -> Size {
   seconds = calm_seconds(height)
   swing = turn_into(cue, side, path)
 
@@ -55,7 +58,6 @@ fn expect_to_topple(study: Study, cue: Size, side: Side, height: F64, feet: [Poi
     index += 1
     turn = turn_into(index, side, path)
     lean += turn
-    expect (path[index].foot - feet[index]).length() < 0.01
     expect F64(index - cue) / 24.0 <= 2.0 * seconds + 1.0
     if index - cue > 12 {
       expect turn > 0.0 and turn >= turn_into(index - 1, side, path)
@@ -63,6 +65,8 @@ fn expect_to_topple(study: Study, cue: Size, side: Side, height: F64, feet: [Poi
 
     if swing >= 0.0 { expect turn > 0.0 }
   }
+
+  index
 }
 
 // Returns how much the lean grew on the way into this frame. The film starts from rest.

@@ -1,4 +1,4 @@
-import ./cinema { Shot, watch }
+import ./cinema { Screen, Shot, watch }
 import ./cue { Cue }
 import ./falls { Ends, expect_a_believable_fall }
 import ./player { Picture }
@@ -396,11 +396,29 @@ test "the mast and the weights are drawn where they weigh" {
   }
 }
 
-// Returns the foot and the tip of the one mast in a shot.
-fn mast_ends(shot: Shot) -> (Point, Point) {
+// Returns the ends of the one mast in a shot.
+fn mast_ends(shot: Shot) -> Ends {
   expect shot.mast_legs.size == 24 * 6
   top = shot.mast_legs.last_items(6)
-  (shot.mast_legs[0].mix(shot.mast_legs[2], 0.5), top[1].mix(top[3], 0.5))
+  Ends { foot: shot.mast_legs[0].mix(shot.mast_legs[2], 0.5), tip: top[1].mix(top[3], 0.5) }
+}
+
+// Checks the film of a ship with one mast, which falls.
+fn expect_a_believable_film(study: Study, screens: [Screen]) {
+  cue = study.scene.cues.first_where(cue => cue.action is :mast(_, _)) else panic("a mast falls")
+  for shot in 0..2 {
+    path = screens.map(screen => mast_ends(screen.shots[shot]))
+    expect_a_believable_fall(study, cue, path, foot_error: 0.01)
+  }
+
+  for index, screen in screens {
+    (view, ends) = (screen.shots[0].view, mast_ends(screen.shots[0]))
+    for end in [ends.foot, ends.tip] {
+      if end.y > study.sea.height(end.x, F64(index) / 24.0) {
+        expect view.left < end.x < view.right and end.y < view.top
+      }
+    }
+  }
 }
 
 test "just after its cue, a mast loses its stays and light, topples in view, and sinks" {
@@ -416,72 +434,37 @@ test "just after its cue, a mast loses its stays and light, topples in view, and
 
   study = sketch.study()
   screens = watch(study)
-  level = screens
-      .map(screen => mast_ends(screen.shots[0]))
-      .find_where(((foot, tip)) => tip.y <= foot.y)
-    else panic("it comes to lie level")
+  expect_a_believable_film(study, screens)
+
   for index, screen in screens {
     for shot in screen.shots {
       expect (shot.stays, shot.lights) == if index <= 120 { (4, 1) } else { (0, 0) }
-      (foot, tip) = mast_ends(shot)
-      expect (tip - foot).length().is_near(40.0, 0.01)
-      if index <= level {
-        expect (shot.on_deck(foot) - point(7.0, 0.0)).length() < 0.01
-      }
-
+      ends = mast_ends(shot)
+      expect (ends.tip - ends.foot).length().is_near(40.0, 0.01)
       if index <= 120 {
-        expect (shot.on_deck(tip) - point(7.0, 40.0)).length() < 0.02
-      }
-
-      if index == level { expect side.sign * (tip.x - foot.x) > 39.0 }
-    }
-
-    wide = screen.shots[0]
-    (foot, tip) = mast_ends(wide)
-    for end in [foot, tip] {
-      if end.y > study.sea.height(end.x, F64(index) / 24.0) {
-        expect wide.view.left < end.x < wide.view.right and end.y < wide.view.top
+        expect (shot.on_deck(ends.tip) - point(7.0, 40.0)).length() < 0.02
       }
     }
   }
 
+  // It doesn't whip past level.
+  level = screens.first_where(screen => mast_ends(screen.shots[0]).lean(side).cos() <= 0.0)
+    else panic("it comes to lie level")
+  for ends in level.shots.map(mast_ends) { expect side.sign * (ends.tip.x - ends.foot.x) > 39.0 }
+
   // In the first frame after the cue, the tip goes on as it was going.
   for shot in 0..2 {
-    tips = screens[119..=121].map(screen => mast_ends(screen.shots[shot]).1)
+    tips = screens[119..=121].map(screen => mast_ends(screen.shots[shot]).tip)
     expect (tips[2] - tips[1].scale(2.0) + tips[0]).length() < 0.02
   }
 
   expect screens[720].shots[0].mast_legs.all(at => at.y < -20.0)
 }
 
-// Watches a film of a ship with one mast, which falls.
-fn expect_a_believable_film(scene: Scene) {
-  study = Study(scene)
-  cue = scene.cues.first_where(cue => cue.action is :mast(_, _)) else panic("a mast falls")
-  screens = watch(study)
-  for shot in 0..2 {
-    path = screens.map(screen => {
-      (foot, tip) = mast_ends(screen.shots[shot])
-      Ends { foot, tip }
-    })
-
-    expect_a_believable_fall(study, cue, path)
-  }
-
-  for index, screen in screens {
-    view = screen.shots[0].view
-    (foot, tip) = mast_ends(screen.shots[0])
-    for end in [foot, tip] {
-      if end.y > study.sea.height(end.x, F64(index) / 24.0) {
-        expect view.left < end.x < view.right and end.y < view.top
-      }
-    }
-  }
-}
-
 test "on screen, the sample's mast falls believably and in view, whenever it's cued" {
   set_time_limit(120s)
-  expect_a_believable_film(directed_storm(mast_at: each(34.0, 33.0, 35.0, 29.0)).scene())
+  study = directed_storm(mast_at: each(34.0, 33.0, 35.0, 29.0)).study()
+  expect_a_believable_film(study, watch(study))
 }
 
 test "so does a mast in a calm, after a capsize, or on a nearly full ship" {
@@ -491,14 +474,16 @@ test "so does a mast in a calm, after a capsize, or on a nearly full ship" {
     samples.dismasted_after_capsizing(),
     samples.heavy_mast_on_a_full_ship,
   )
-  expect_a_believable_film(sketch.scene())
+  study = sketch.study()
+  expect_a_believable_film(study, watch(study))
 }
 
 test "on screen, even the tallest mast turns further and faster in every frame" {
   set_time_limit(120s)
-  var scene = Scene { ..samples.tall_mast_in_a_calm.scene(), seconds: 30 }
-  scene.ship.masts[0].height = each(60.0, 1000.0)
-  expect_a_believable_film(scene)
+  var sketch = Sketch { ..samples.tall_mast_in_a_calm, seconds: 30 }
+  sketch.masts[0].height = each(60.0, 1000.0)
+  study = sketch.study()
+  expect_a_believable_film(study, watch(study))
 }
 
 test "the wide shot follows a mast that comes out of the sea to go over the top" {
@@ -511,8 +496,9 @@ test "the wide shot follows a mast that comes out of the sea to go over the top"
     cues: [CueSketch { at: 1.0, mast: 1, falls: "left" }],
   }
 
-  expect sketch.study().frames[24].pose.place(point(5.0, 46.0)).y < 0.0
-  expect_a_believable_film(sketch.scene())
+  study = sketch.study()
+  expect study.frames[24].pose.place(point(5.0, 46.0)).y < 0.0
+  expect_a_believable_film(study, watch(study))
 }
 
 test "when one mast falls, the other keeps its stays and light" {

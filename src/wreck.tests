@@ -7,34 +7,38 @@ import ./sketches {
 }
 import ./study { Study }
 
-// The barge's second mast, which stands at x = 2, falls just after frame 300.
-fn dismasted(side: Side, mast_height: F64, swell: F64) -> Study {
-  cue = CueSketch { at: 12.5, mast: 2, falls: side.name }
-  var sketch = Sketch { ..rigged_barge, swell: waves_of(swell), cues: [cue] }
-  sketch.masts[1].height = mast_height
-  sketch.study()
+// Returns where a mast is in every frame, standing or fallen.
+fn path_of(study: Study, wreck: Wreck) -> List<Ends> {
+  mast = study.scene.ship.masts[wreck.mast]
+  foot = point(mast.x, study.scene.ship.hull.deck.height)
+  standing = study.frames[..=wreck.first_frame].map(frame => Pose {
+    ..frame.pose,
+    origin: frame.pose.place(foot),
+  })
+
+  (standing + wreck.poses[1..]).map(pose => Ends {
+    foot: pose.origin,
+    tip: pose.place(point(0.0, mast.height)),
+  })
 }
 
-test "a mast topples from its foot to its own side, however she's rolling" {
-  side = each(Side.all)
-  study = dismasted(side, 20.0, swell: each(0.0, 7.0))
+test "a mast of any height falls believably, at no more than a fall's speed, and sinks for good" {
+  (side, height) = (each(Side.all), each(0.1, 3.0, 20.0, 60.0))
+
+  // The barge's second mast, which stands at x = 2, falls just after frame 300.
+  cue = CueSketch { at: 12.5, mast: 2, falls: side.name }
+  var sketch = Sketch { ..rigged_barge, swell: waves_of(each(0.0, 7.0)), cues: [cue] }
+  sketch.masts[1].height = height
+  study = sketch.study()
   [wreck] = study.wrecks else panic("one mast falls")
   expect wreck.mast == 1 and wreck.first_frame == 300 and wreck.poses.size == 1441 - 300
 
-  leans = wreck.poses.map(pose => -side.sign * pose.angle.to_degrees())
-  level = leans.find_where(degrees => degrees >= 90.0) else panic("it comes to lie level")
-  for index, pose in wreck.poses[..=level] {
-    expect pose.origin == study.frames[300 + index].pose.place(point(2.0, 6.0))
-  }
+  ship = study.frames[300].pose
+  expect wreck.poses[0] == Pose { origin: ship.place(point(2.0, 6.0)), angle: ship.angle }
+  expect_a_believable_fall(study, study.scene.cues[0], path_of(study, wreck))
 
-  expect wreck.poses[0].angle == study.frames[300].pose.angle and leans[12..=level].is_sorted()
-}
-
-test "a mast of any height sinks for good, and neither of its ends jumps on the way" {
-  height = each(0.1, 3.0, 20.0, 60.0)
-  study = dismasted(each(Side.all), height, swell: each(0.0, 7.0))
   for end in [point(0.0, 0.0), point(0.0, height)] {
-    path = study.wrecks[0].poses.map(pose => pose.place(end))
+    path = wreck.poses.map(pose => pose.place(end))
     expect path[30 * 24..].all(at => at.y < -20.0)
 
     // It can't go much faster than a fall from its height, on top of the swing that she gives it.
@@ -60,21 +64,6 @@ test "the sample's mast goes on down as she rolls back from under it" {
   expect leans[24] > leans[12] + 3.0
   expect leans[48] > leans[24] + 10.0
   expect leans[72] > leans[48] + 10.0
-}
-
-// Returns where a mast is in every frame, standing or fallen.
-fn path_of(study: Study, wreck: Wreck) -> List<Ends> {
-  mast = study.scene.ship.masts[wreck.mast]
-  foot = point(mast.x, study.scene.ship.hull.deck.height)
-  standing = study.frames[..=wreck.first_frame].map(frame => Pose {
-    ..frame.pose,
-    origin: frame.pose.place(foot),
-  })
-
-  (standing + wreck.poses[1..]).map(pose => Ends {
-    foot: pose.origin,
-    tip: pose.place(point(0.0, mast.height)),
-  })
 }
 
 type When = u16 where it < 40 * 24
