@@ -1,8 +1,8 @@
 // Draws the ship's parts where they stand on the hull, which is always 1,000 units wide.
 import markup
 import ./crate { Crate }
-import ./geometry { Bounds, Point, point }
-import ./hull { Deck, Hull, Side }
+import ./geometry { Bounds, Point, Side, point }
+import ./hull { Deck, Hull }
 import ./ship { Mast, Ship, Weight }
 import ./svg { Camera, short }
 

@@ -1,8 +1,7 @@
 // What's written over the film: warnings, the count of crates, and a timeline of the log.
 import markup
 import ./animation { Reel }
-import ./geometry { Point, point }
-import ./hull { Side }
+import ./geometry { Point, Side, point }
 import ./logbook
 import ./rest { is_capsized }
 import ./study { Study }

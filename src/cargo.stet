@@ -2,8 +2,8 @@
 // that are still aboard weigh.
 import math { pi }
 import ./crate { Crate }
-import ./geometry { point }
-import ./hull { Deck, Side }
+import ./geometry { Side, point }
+import ./hull { Deck }
 import ./mass { Loading, Part }
 import ./motion { Movement, step_seconds }
 import ./sea { Sea }

@@ -1,7 +1,6 @@
 // Draws the righting arm against the heel. Upright is in the middle, with each side on its side.
 import markup
-import ./geometry { Bounds, Point, point }
-import ./hull { Side }
+import ./geometry { Bounds, Point, Side, point }
 import ./rest
 import ./stability { Curve, Heeled }
 import ./study { Study }

@@ -1,8 +1,7 @@
 // Watches a saved film a frame at a time, and measures what's in each shot. Things are told apart
 // by their colors, as a viewer would tell them.
 import ./film
-import ./geometry { Bounds, Point, point }
-import ./hull { Side }
+import ./geometry { Bounds, Point, Side, point }
 import ./player { Mark, Picture }
 import ./study { Study }
 

@@ -1,5 +1,4 @@
-import ./geometry { Pose }
-import ./hull { Side }
+import ./geometry { Pose, Side }
 import ./sea { Swell }
 
 const books = Crate { name: "books", tonnes: 4.1, x: 0.0, size: 2.0, slips_at: 20.0 }

@@ -1,5 +1,5 @@
 // Something that the animator has asked for at a set time.
-import ./hull { Side }
+import ./geometry { Side }
 import ./voyage { frames_per_second }
 
 pub type Action =

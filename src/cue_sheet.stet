@@ -3,7 +3,7 @@ import json { Json }
 import ./cargo { Cargo }
 import ./crate { Crate }
 import ./cue { Action, Cue }
-import ./hull { Side }
+import ./geometry { Side }
 import ./scene { BadScene, Scene }
 import ./sea { Height, Swell }
 import ./ship { Mast, Name }

@@ -2,8 +2,7 @@
 // each frame, against the horizon and the sea. It shares none of the code that makes the fall.
 import math { pi }
 import ./cue { Cue }
-import ./geometry { Point, point, within_half_turn }
-import ./hull { Side }
+import ./geometry { Point, Side, point, within_half_turn }
 import ./study { Study }
 
 pub data Ends { foot: Point, tip: Point }

@@ -4,8 +4,8 @@ import markup
 import ./animation { Reel }
 import ./artwork
 import ./captions
-import ./geometry { Bounds, Point, Pose, point }
-import ./hull { Hull, Side }
+import ./geometry { Bounds, Point, Pose, Side, point }
+import ./hull { Hull }
 import ./rest { is_capsized }
 import ./study { Study }
 import ./svg { Camera, short }

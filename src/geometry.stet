@@ -16,6 +16,16 @@ pub fn rotate(arm: Point, angle: F64) -> Point {
 // Returns the same direction, as an angle from -pi to pi.
 pub fn within_half_turn(angle: F64) -> F64 { angle - tau * (angle / tau).round() }
 
+// The sides are named as the camera sees them. `sign` is the direction of x on that side.
+pub table Side | sign: F64 {
+  left         | -1.0
+  right        | 1.0
+}
+
+pub fn Side.lowered_by(roll: F64) -> Side {
+  if roll > 0.0 { :left } else { :right }
+}
+
 // Where a body is: it's turned about its own origin, which is then moved to `origin`.
 pub data Pose { origin: Point, angle: F64 }
 

@@ -1,6 +1,6 @@
 // A hull is one cross section, which is the same along its whole length. Its origin is level with
 // the keel, and halfway across the beam.
-import ./geometry { Bounds, Point, edge, point }
+import ./geometry { Bounds, Point, Side, edge, point }
 import ./water
 
 // The motion's time step is only short enough for a hull that's at least this big.
@@ -18,16 +18,6 @@ const widest_ledges = 0.05
 
 // Distances and areas below this are put down to rounding.
 const negligible = 1e-10
-
-// The sides are named as the camera sees them. `sign` is the direction of x on that side.
-pub table Side | sign: F64 {
-  left         | -1.0
-  right        | 1.0
-}
-
-pub fn Side.lowered_by(roll: F64) -> Side {
-  if roll > 0.0 { :left } else { :right }
-}
 
 // The level top of the hull.
 pub data Deck { left: F64, right: F64, height: F64 }

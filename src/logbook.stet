@@ -1,6 +1,6 @@
 // Picks out the moments of a voyage that an animator would want to know of.
 import ./cue { Action, Cue }
-import ./hull { Side }
+import ./geometry { Side }
 import ./rest { is_capsized }
 import ./voyage { Frame, frames_per_second }
 

@@ -1,7 +1,6 @@
 // The words that the command prints.
 import ./cargo { Item }
-import ./geometry { Bounds, Pose }
-import ./hull { Side }
+import ./geometry { Bounds, Pose, Side }
 import ./logbook
 import ./rest { TooHeavy, is_capsized }
 import ./ship { Ship }

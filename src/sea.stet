@@ -4,8 +4,7 @@ import json { Json }
 import math { tau }
 import random
 import ./cue { Cue }
-import ./geometry { Bounds, Point, point }
-import ./hull { Side }
+import ./geometry { Bounds, Point, Side, point }
 import ./water { Surface, gravity }
 
 const most_height = 40.0

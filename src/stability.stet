@@ -1,6 +1,6 @@
 // A hull's tendency to right itself, at each angle of heel in still water.
-import ./geometry { Pose }
-import ./hull { Hull, Side }
+import ./geometry { Pose, Side }
+import ./hull { Hull }
 import ./mass { Loading }
 import ./rest
 

@@ -1,8 +1,8 @@
 // All that's worked out about a scene. The report and the pictures only present it.
 import ./cargo { follows }
 import ./cue { falls_before }
-import ./geometry { Bounds, Pose }
-import ./hull { Hull, Side }
+import ./geometry { Bounds, Pose, Side }
+import ./hull { Hull }
 import ./mass { Loading }
 import ./rest { is_capsized }
 import ./scene { Scene }
