@@ -1,8 +1,9 @@
 // Draws the ship's parts where they stand on the hull, which is always 1,000 units wide.
 import markup
 import ./crate { Crate }
+import ./deck { Deck }
 import ./geometry { Bounds, Point, Side, point }
-import ./hull { Deck, Hull }
+import ./hull { Hull }
 import ./ship { Mast, Ship, Weight }
 import ./svg { Camera, short }
 

@@ -2,8 +2,8 @@
 // that are still aboard weigh.
 import math { pi }
 import ./crate { Crate }
+import ./deck { Deck }
 import ./geometry { Side, point }
-import ./hull { Deck }
 import ./mass { Loading, Part }
 import ./motion { Movement, step_seconds }
 import ./sea { Sea }

@@ -1,7 +1,7 @@
 import ./geometry { Pose }
 import ./sea { Swell }
 
-const deck = Deck { left: -5.0, right: 5.0, height: 6.0 }
+const barge_deck = Deck { left: -5.0, right: 5.0, height: 6.0 }
 
 fn loose(x: F64) -> Crate { Crate { name: "at {x}", tonnes: 2, x, size: 1.0 } }
 fn lashed(x: F64) -> Crate { Crate { ..loose(x), lashed: true } }
@@ -19,27 +19,31 @@ fn Cargo.positions(self) -> List<Int?> {
 }
 
 test "crates have to stand on the deck, and apart" {
-  expect Cargo([loose(4.6)], deck, 2.0) fails StowingProblem.off_deck("at 4.6")
-  expect Cargo([loose(0.9), lashed(0.0)], deck, 2.0) fails StowingProblem.overlap("at 0", "at 0.9")
-  expect Cargo([loose(4.5), lashed(3.5)], deck, 2.0).positions() == [350, 450]
+  expect Cargo([loose(4.6)], barge_deck, 2.0) fails StowingProblem.off_deck("at 4.6")
+  expect Cargo([loose(0.9), lashed(0.0)], barge_deck, 2.0) fails StowingProblem.overlap(
+    "at 0",
+    "at 0.9",
+  )
+  expect Cargo([loose(4.5), lashed(3.5)], barge_deck, 2.0).positions() == [350, 450]
 }
 
 test "nothing moves on a deck that's tilted too little" {
-  var cargo = Cargo([loose(-2.0), loose(1.0)], deck, 2.0)
+  var cargo = Cargo([loose(-2.0), loose(1.0)], barge_deck, 2.0)
   cargo.tilt(each(-14.9, 14.9))
   expect cargo.positions() == [-200, 100]
 }
 
 test "a strong rail stops a row of crates, however long a heavy one leans on it" {
   sign = each(-1.0, 1.0)
-  var cargo = Cargo([Crate { ..loose(3.0 * sign), tonnes: 900 }, loose(4.2 * sign)], deck, 2.0)
+  var cargo =
+    Cargo([Crate { ..loose(3.0 * sign), tonnes: 900 }, loose(4.2 * sign)], barge_deck, 2.0)
   cargo.tilt(20.0 * sign, steps: 6000)
   expect cargo.positions() == if sign > 0.0 { [350, 450] } else { [-450, -350] }
   expect cargo.broken_rails == []
 }
 
 test "a fast crate breaks the rail and is lost, but lashed cargo holds back the one behind it" {
-  var cargo = Cargo([loose(-4.0), lashed(-1.0), loose(0.0)], deck, 2.0)
+  var cargo = Cargo([loose(-4.0), lashed(-1.0), loose(0.0)], barge_deck, 2.0)
   cargo.tilt(25.0)
   expect cargo.positions() == [-200, -100, none]
   expect cargo.broken_rails == [:right]
@@ -48,8 +52,9 @@ test "a fast crate breaks the rail and is lost, but lashed cargo holds back the 
 
 test "once its lashing has parted, a crate slides and is knocked along like any other" {
   stubborn = Crate { ..loose(0.0), slips_at: each(15.0, 60.0) }
-  var parted = Cargo([loose(-4.0), Crate { ..stubborn, lashed: true }, lashed(4.0)], deck, 2.0)
-  var never_lashed = Cargo([loose(-4.0), stubborn, lashed(4.0)], deck, 2.0)
+  var parted =
+    Cargo([loose(-4.0), Crate { ..stubborn, lashed: true }, lashed(4.0)], barge_deck, 2.0)
+  var never_lashed = Cargo([loose(-4.0), stubborn, lashed(4.0)], barge_deck, 2.0)
   parted.part_lashing("at 0")
   parted.tilt(25.0)
   never_lashed.tilt(25.0)
@@ -58,7 +63,8 @@ test "once its lashing has parted, a crate slides and is knocked along like any 
 }
 
 test "a sliding crate that's secured stops dead, holds back another, and stays through a capsize" {
-  var cargo = Cargo([Crate { ..loose(-4.0), tonnes: 900 }, loose(-2.0), loose(0.0)], deck, 2.0)
+  var cargo =
+    Cargo([Crate { ..loose(-4.0), tonnes: 900 }, loose(-2.0), loose(0.0)], barge_deck, 2.0)
   cargo.tilt(25.0, steps: 120)
   :on_deck(x, speed) = cargo.items[1].place else panic("it hasn't reached the rail")
   expect speed > 2.0
@@ -75,7 +81,7 @@ test "a sliding crate that's secured stops dead, holds back another, and stays t
 }
 
 test "a crate can be secured until its middle passes the edge, and then it stays lost" {
-  var cargo = Cargo([loose(4.0)], deck, 0.0), last_aboard = copy cargo
+  var cargo = Cargo([loose(4.0)], barge_deck, 0.0), last_aboard = copy cargo
   while cargo.aboard_count() == 1 {
     last_aboard = copy cargo
     cargo.tilt(25.0, steps: 1)
@@ -91,7 +97,7 @@ test "a crate can be secured until its middle passes the edge, and then it stays
 }
 
 test "a rail gives way on a deck that's too steep" {
-  var cargo = Cargo([loose(4.5)], deck, 100.0)
+  var cargo = Cargo([loose(4.5)], barge_deck, 100.0)
   cargo.tilt(44.0)
   expect cargo.positions() == [450]
   cargo.tilt(46.0)
@@ -99,7 +105,7 @@ test "a rail gives way on a deck that's too steep" {
 }
 
 test "a sliding crate knocks along one that wouldn't have slipped" {
-  var cargo = Cargo([loose(-4.0), Crate { ..loose(0.0), slips_at: 60.0 }], deck, 2.0)
+  var cargo = Cargo([loose(-4.0), Crate { ..loose(0.0), slips_at: 60.0 }], barge_deck, 2.0)
   cargo.tilt(25.0)
 
   // They meet at 3.67 m/s, go on together at half of that, and lose 2.97 m/s in each second.
@@ -110,31 +116,31 @@ test "a sliding crate knocks along one that wouldn't have slipped" {
 test "two light crates side by side don't stop a heavy one that runs into them, or leans on them" {
   lead = Crate { ..loose(each(-4.0, 0.0)), tonnes: 20, slips_at: 2.0 }
   tea = Crate { ..loose(1.0), tonnes: 0.01, slips_at: 40.0 }
-  var cargo = Cargo([lead, tea, Crate { ..tea, x: 2.0 }], deck, 100.0)
+  var cargo = Cargo([lead, tea, Crate { ..tea, x: 2.0 }], barge_deck, 100.0)
   cargo.tilt(20.0)
   expect cargo.positions() == [250, 350, 450]
 }
 
 test "a blow goes through a row of crates to the rail" {
   lead = Crate { ..loose(-4.0), tonnes: 20, slips_at: 2.0 }
-  var cargo = Cargo([lead, loose(3.5), loose(4.5)], deck, 3.0)
+  var cargo = Cargo([lead, loose(3.5), loose(4.5)], barge_deck, 3.0)
   cargo.tilt(20.0)
   expect cargo.broken_rails == [:right]
 }
 
 test "a ship that's upside down keeps only what's lashed, and only that weighs on it" {
   fixed = [Part.block(98, point(0.0, 1.5), 1.0, 1.0)]
-  var cargo = Cargo([loose(-3.0), lashed(1.0), loose(4.0)], deck, 2.0)
+  var cargo = Cargo([loose(-3.0), lashed(1.0), loose(4.0)], barge_deck, 2.0)
   expect cargo.loading(fixed).kilograms == 104_000
 
   cargo.tilt(180.0, steps: 1)
   expect cargo.positions() == [none, 100, none]
-  expect cargo.loading(fixed) == Cargo([lashed(1.0)], deck, 2.0).loading(fixed)
+  expect cargo.loading(fixed) == Cargo([lashed(1.0)], barge_deck, 2.0).loading(fixed)
   expect (cargo.loading(fixed).center - point(0.02, 1.6)).length() < 1e-12
 }
 
 test "a crate stops against a secured one, though the crate between them was lost" {
-  var cargo = Cargo([lashed(-3.0), loose(0.0), loose(3.0)], deck, 2.0)
+  var cargo = Cargo([lashed(-3.0), loose(0.0), loose(3.0)], barge_deck, 2.0)
   cargo.secure("at 3")
   cargo.tilt(180.0, steps: 1)
   cargo.part_lashing("at -3")
@@ -182,7 +188,7 @@ test "crates never pass through each other, or through a whole rail" (
     crates.push(Crate { ..crate, lashed: stowed.is_lashed })
   }
 
-  var cargo = Cargo(crates, deck, F64(rail_holds % 10))
+  var cargo = Cargo(crates, barge_deck, F64(rail_holds % 10))
   for tilt in tilts {
     for _ in 0..30 {
       cargo.tilt(F64(tilt) / 2.0, steps: 5)
@@ -209,7 +215,7 @@ test "crates on deck never overlap or pass each other, whichever others have bee
     lashed: row[index].is_lashed,
   })
 
-  var cargo = Cargo(crates, deck, F64(rail_holds % 10))
+  var cargo = Cargo(crates, barge_deck, F64(rail_holds % 10))
   for turn in turns {
     match turn {
       :heel(tilt) => for _ in 0..150 {
@@ -240,7 +246,7 @@ test "crates slide and knock each other just as if the lost ones had never been 
   }
 
   decks = [kept + lost, kept][..].map(crates => {
-    var cargo = Cargo(crates, deck, 2.0)
+    var cargo = Cargo(crates, barge_deck, 2.0)
     cargo.tilt(180.0, steps: 1)
     for crate in kept[1..] { cargo.part_lashing(crate.name) }
     cargo.tilt(30.0 * side.sign)
@@ -260,7 +266,7 @@ test "away from rails and lashings, only friction holds the cargo back" (
     crates.push(stowed.loose_at(x, slips_below: 60))
   }
 
-  var cargo = Cargo(crates, Deck { ..deck, left: -50.0, right: 50.0 }, 2.0)
+  var cargo = Cargo(crates, Deck { ..barge_deck, left: -50.0, right: 50.0 }, 2.0)
   cargo.tilt(30.0 * side.sign, steps: 240)
 
   // By Newton's law, their common center goes at least this far, however they bump each other.
@@ -286,8 +292,8 @@ test "a row goes through a broken rail just as if there had never been one" (
   crates = row_from_the_rail(row, side, gap: 0.5, slips_below: 20)
 
   // If this rail were whole, it would stop any blow.
-  var cargo = Cargo { ..Cargo(crates, deck, 100.0), broken_rails: [side] }
-  var unfenced = Cargo(crates, Deck { ..deck, left: -50.0, right: 50.0 }, 100.0)
+  var cargo = Cargo { ..Cargo(crates, barge_deck, 100.0), broken_rails: [side] }
+  var unfenced = Cargo(crates, Deck { ..barge_deck, left: -50.0, right: 50.0 }, 100.0)
   while cargo.overboard_count() == 0 {
     expect cargo.items == unfenced.items
     cargo.tilt(25.0 * side.sign, steps: 1)
@@ -305,7 +311,7 @@ test "a row that has hardly any room to slide never gathers the speed to break a
   crates = row_from_the_rail(row, side, gap: 0.02, slips_below: 81)
 
   // With no friction at all, 8 cm at this tilt gives 1 m/s.
-  var cargo = Cargo(crates, deck, 1.2)
+  var cargo = Cargo(crates, barge_deck, 1.2)
   cargo.tilt(40.0 * side.sign)
   expect cargo.broken_rails == []
 }
@@ -324,7 +330,7 @@ test "crates that are stowed hard against a rail or a lashing stay exactly where
     reached -= 2 * half
   }
 
-  stowed = Cargo(crates, deck, 2.0)
+  stowed = Cargo(crates, barge_deck, 2.0)
   var cargo = copy stowed
   cargo.tilt(20.0 * side.sign, steps: 10)
   expect cargo == stowed
@@ -333,21 +339,21 @@ test "crates that are stowed hard against a rail or a lashing stay exactly where
 test "a light crate that leans on a heavy one doesn't start it before its angle" {
   sign = each(-1.0, 1.0)
   tea = Crate { ..loose(0.0), tonnes: 0.01, slips_at: 2.0 }
-  var cargo = Cargo([tea, Crate { ..loose(sign), tonnes: 20, slips_at: 20.0 }], deck, 2.0)
+  var cargo = Cargo([tea, Crate { ..loose(sign), tonnes: 20, slips_at: 20.0 }], barge_deck, 2.0)
   stowed = cargo.positions()
   cargo.tilt(19.9 * sign)
   expect cargo.positions() == stowed
 }
 
 test "after a whole turn, a level deck is level again" {
-  var cargo = Cargo([loose(1.0)], deck, 2.0)
+  var cargo = Cargo([loose(1.0)], barge_deck, 2.0)
   cargo.tilt(each(-360.0, 360.0))
   expect cargo.positions() == [100]
 }
 
 test "a crate leaves from the deck's edge, at the speed it had, and tips outward" {
   side = each(Side.all)
-  var cargo = Cargo([loose(4.0 * side.sign)], deck, 0.0), speed = 0.0
+  var cargo = Cargo([loose(4.0 * side.sign)], barge_deck, 0.0), speed = 0.0
   while cargo.items[0].place is :on_deck(_, now) {
     speed = now
     cargo.tilt(25.0 * side.sign, steps: 1)

@@ -1,8 +1,8 @@
 // Runs the ship and her cargo through the sea, and keeps what each frame of the film needs.
 import ./cargo { Cargo, a_loss_lowers_the_count, follows, is_held, is_secured_if, same_aboard }
 import ./cue { Cue, falls_before, parts_before }
+import ./deck { Deck }
 import ./geometry { Point, Pose, Side }
-import ./hull { Deck }
 import ./mass { Loading, Part }
 import ./motion { Damping, Dynamics, Movement, step_seconds, steps_per_second }
 import ./rest

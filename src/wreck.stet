@@ -1,8 +1,8 @@
 // A fallen mast, which topples from its foot and sinks. It hits nothing, so the voyage is worked
 // out first.
 import math { pi }
+import ./deck { Deck }
 import ./geometry { Point, Pose, Side, point, rotate, within_half_turn }
-import ./hull { Deck }
 import ./rest { is_capsized }
 import ./sea { Sea, eased }
 import ./ship { Mast }

@@ -1,5 +1,6 @@
 import sim
 import ./drawing
+import ./hull { Hull }
 
 fn hull_of(path: Str) -> Hull { Hull(drawing.read_outline(path), 10.0, 20.0) }
 
@@ -262,7 +263,7 @@ fn side_with(stairs: [Stair]) -> List<Point> {
   corners + [point(at.x, 6.0)]
 }
 
-// Counts the thin columns beyond the deck in which a ledge is seen, as the ticket words it.
+// Counts the thin columns beyond the deck in which a ledge is seen, as NOTES.md defines one.
 fn width_with_a_ledge(corners: [Point]) -> F64 {
   var columns = 0
   for column in 0..4000 {
