@@ -1,6 +1,6 @@
 // Moves a hull through one small step of time, under its weight and the buoyancy of its wet part.
 import math { pi, tau }
-import ./cable
+import ./cable { Cable }
 import ./geometry { Bounds, Point, Pose, point, rotate }
 import ./hull { Hull }
 import ./mass { Loading }
@@ -20,7 +20,7 @@ const eddy_drag = 0.3
 
 // The anchor's pull, in m/s² for each metre of drift. It's too soft to snub a wave, and leaves that
 // to the cable.
-const mooring = 0.02
+const anchor_pull = 0.02
 
 // A hull that displaces fewer kilograms than this is clear of the water, and falls.
 const least_displacement = 0.01
@@ -50,14 +50,18 @@ pub fn Movement.advanced(self, seconds: F64 = step_seconds) -> Movement {
   Movement { ..self, pose: Pose { origin, angle: @pose.angle + @spin * seconds } }
 }
 
-// What stays the same about a hull's response, for as long as she keeps the same crates.
+// What stays the same about a hull's response, for as long as she keeps the same crates and masts.
 pub type Dynamics {
   hull: Hull,
   hull_center: Point,
   capacity: F64,
   size: F64,        // the larger of the beam and the depth
   added_mass: F64,  // kilograms of water that have to move with the hull
-  anchor: F64,      // the x at which the center of gravity starts
+
+  // The anchor eases her center of gravity back to this x, where it is when she's at rest. After a
+  // loss, that's where it would have been on a ship that never had the load, so that she moves just
+  // like one. Only her cable goes by where she really started.
+  resting_x: F64,
   metacentric_height: F64,
   roll_damping: F64,
 }
@@ -77,7 +81,7 @@ pub fn Dynamics.new(
     capacity: hull.capacity(),
     size,
     added_mass: water.density * hull.length * size * size * pi / 8.0,
-    anchor: at_rest.place(loading.center).x,
+    resting_x: at_rest.place(loading.center).x,
     metacentric_height: stability.metacentric_height(hull, loading, at_rest),
     roll_damping,
   }
@@ -99,25 +103,39 @@ pub fn Dynamics.roll_period(self, loading: Loading) -> F64? {
   tau / @roll_frequency(loading, @metacentric_height)
 }
 
-// Returns the waves from one side of the bounds to the other.
-fn surface_across(bounds: Bounds, sea: Sea, time: F64) -> Surface {
+// How the hull lies in the sea at one moment.
+type Immersion {
+  bounds: Bounds,
+  surface: Surface,  // from one side of the bounds to the other
+  displaced: F64,    // in kilograms
+  center: Point?,    // of the submerged shape, unless she's clear of the water
+}
+
+fn Dynamics.immersion(self, pose: Pose, sea: Sea, time: F64) -> Immersion {
+  outline = pose.place_all(@hull.outline)
+  bounds = Bounds.of(outline)
   pieces = (bounds.width() / sea.sample_spacing()).ceil().to_int(1, 1 << 20)
     else panic("a hull keeps its size")
-  sea.surface(bounds.left, bounds.right, max(pieces, 8), time)
+  surface = sea.surface(bounds.left, bounds.right, max(pieces, 8), time)
+  wet = surface.submerged(outline)
+  displaced = @hull.displacement(wet)
+  center = if displaced > least_displacement { geometry.centroid(wet) } else { none }
+  Immersion { bounds, surface, displaced, center }
 }
 
 // Returns the center of the hull's submerged shape, unless it's clear of the water.
 pub fn Dynamics.center_of_buoyancy(self, pose: Pose, sea: Sea, time: F64) -> Point? {
-  outline = pose.place_all(@hull.outline)
-  @lifting_center(surface_across(Bounds.of(outline), sea, time).submerged(outline))
+  @immersion(pose, sea, time).center
 }
 
-fn Dynamics.lifting_center(self, wet: [Point]) -> Point? {
-  if @hull.displacement(wet) > least_displacement { geometry.centroid(wet) } else { none }
+// The surface carries a hull of up to a sixth of the swell's length. From a third, she's too large
+// to bob with it, and only the flow and her buoyancy move her.
+fn Dynamics.share_carried(self, sea: Sea) -> F64 {
+  (sea.swell.wavelength() / @size / 3.0 - 1.0).clamp(0.0, 1.0)
 }
 
-// Returns the ship's movement one step after `time`, on a voyage that began at `start`. She may lie
-// `slack` kilograms deeper than her weight calls for, before she's raised to her least freeboard.
+// Returns the ship's movement one step after `time`, on a voyage that began at `start`. Her least
+// freeboard is that of a ship that's heavier by `lost_kilograms`.
 pub fn Dynamics.step(
   self,
   ship: Movement,
@@ -125,52 +143,127 @@ pub fn Dynamics.step(
   loading: Loading,
   sea: Sea,
   time: F64,
-  slack: F64 = 0.0,
+  lost_kilograms: F64 = 0.0,
 ) -> Movement {
-  outline = ship.pose.place_all(@hull.outline)
-  bounds = Bounds.of(outline)
-  surface = surface_across(bounds, sea, time)
-  wet = surface.submerged(outline)
-  flow = sea.flow(bounds, time)
-
-  // She heaves on top of the surface's rise along her path, which takes the place of the flow's own
-  // upward motion, since that falls behind the surface of a steep wave. So the last step's rise is
-  // taken out of her speed here, and `carried` puts in this one's.
-  share = @share_carried(sea)
-  kept = point(1.0, 1.0 - share)
-  felt = Flow { velocity: flow.velocity.times(kept), acceleration: flow.acceleration.times(kept) }
-  var body = ship.about(loading.center)
-  level = @level(body, loading, sea, time)
-  before = @level(body.advanced(-step_seconds), loading, sea, time - step_seconds)
-  body.velocity.y -= (level - before) / step_seconds
-
-  displaced = @hull.displacement(wet)
-  var next = if @lifting_center(wet) is some(center) {
-    // The pressure that would have held up and moved the displaced water acts on the hull instead.
-    // So on the face of a wave, buoyancy is square to the surface and not straight up.
-    buoyancy = (point(0.0, gravity) + flow.acceleration).scale(displaced)
-
-    // Forces move the center of gravity, and turn the ship about it.
-    body.velocity = @next_velocity(body, loading, displaced, felt)
-    body.spin = @next_spin(body.spin, loading, (center - body.pose.origin).cross(buoyancy))
-    @carried(body, start, loading, level, sea, time)
+  cable = Cable.of(@size, start.place(@hull_center).x, sea.swell.wavelength())
+  step = Step { dynamics: self, loading, sea, time, cable, share: @share_carried(sea) }
+  immersion = @immersion(ship.pose, sea, time)
+  body = step.body(ship)
+  flow = sea.flow(immersion.bounds, time)
+  moved = if immersion.center is some(center) {
+    step.float(body, flow, immersion.displaced, center)
   } else {
-    @fall(body, start, loading, felt, level, sea, time)
+    step.fall(body, flow)
   }
 
-  // Heeled on a steep face, she could still be buried faster than buoyancy brings her up, so she's
-  // raised to her least freeboard. That gives her no speed, or it would throw her out of the wave.
-  freeboard = share * @mean_freeboard(F64(loading.kilograms) + slack, bounds)
-  next.pose.origin.y += max(least_freeboard * freeboard - @mean_freeboard(displaced, bounds), 0.0)
+  step.held_up(moved, immersion, lost_kilograms)
+}
 
-  // A larger hull can have a crest over every corner, and be dry in between.
-  if share == 1.0 {
-    corner = driest_corner(next.pose.place_all(@hull.outline), surface)
-    lowest = sea.height(corner.x, time + step_seconds) + least_corner * freeboard
-    next.pose.origin.y += max(lowest - corner.y, 0.0)
+// What all the parts of one step go by. It begins at `time`.
+type Step {
+  dynamics: read Dynamics,
+  loading: Loading,
+  sea: read Sea,
+  time: F64,
+  cable: Cable?,
+  share: F64,  // of the surface's rise, by which it carries her
+}
+
+// The ship as the forces see her. `movement` has its origin at her center of gravity, and its
+// upward speed leaves out the surface's carrying, which has so far raised her by `level`.
+type Body { movement: Movement, level: F64 }
+
+// She heaves on top of the surface's rise along her path. So the last step's rise is taken out of
+// her speed here, and `carried` puts in this one's.
+fn Step.body(self, ship: Movement) -> Body {
+  var movement = ship.about(@loading.center)
+  level = @level(movement, @time)
+  before = @level(movement.advanced(-step_seconds), @time - step_seconds)
+  movement.velocity.y -= (level - before) / step_seconds
+  Body { movement, level }
+}
+
+// Returns the ship's movement after a step at the body's speeds, as the surface carries her and her
+// cable holds her.
+fn Step.carried(self, body: Body) -> Movement {
+  var movement = body.movement
+  if @cable is some(cable)
+      and cable.tug(@middle(movement), @middle(movement.advanced()), step_seconds) is some(tug) {
+    movement.velocity.x += tug
+  }
+
+  after = @level(movement.advanced(), @time + step_seconds)
+  movement.velocity.y += (after - body.level) / step_seconds
+  movement.advanced().about(@loading.center.scale(-1.0))
+}
+
+// Returns the x of the hull's center, from the movement of her center of gravity.
+fn Step.middle(self, movement: Movement) -> F64 {
+  movement.pose.place(@dynamics.hull_center - @loading.center).x
+}
+
+// Returns how far the surface has carried her up, which is her share of its mean height about her.
+fn Step.level(self, movement: Movement, time: F64) -> F64 {
+  @share * @sea.mean_height(@middle(movement), @dynamics.size, time)
+}
+
+// The surface's carrying takes the place of the flow's own upward motion, since that falls behind
+// the surface of a steep wave. This returns what's left of the flow.
+fn Step.felt(self, flow: Flow) -> Flow {
+  kept = point(1.0, 1.0 - @share)
+  Flow { velocity: flow.velocity.times(kept), acceleration: flow.acceleration.times(kept) }
+}
+
+// The pressure that would have held up and moved the displaced water acts on the hull instead. So
+// on the face of a wave, buoyancy is square to the surface and not straight up.
+fn buoyancy(displaced: F64, flow: Flow) -> Point {
+  (point(0.0, gravity) + flow.acceleration).scale(displaced)
+}
+
+// Takes the step for a hull in the water. Forces move her center of gravity, and turn her about it.
+fn Step.float(self, body: Body, flow: Flow, displaced: F64, center: Point) -> Movement {
+  var movement = body.movement
+  torque = (center - movement.pose.origin).cross(buoyancy(displaced, flow))
+  movement.velocity = @dynamics.next_velocity(movement, @loading, displaced, @felt(flow))
+  movement.spin = @dynamics.next_spin(movement.spin, @loading, torque)
+  @carried(Body { ..body, movement })
+}
+
+// Takes the step for a hull that's clear of the water. It's still carried, or the rise of a steep
+// face would throw it far above the crest.
+fn Step.fall(self, body: Body, flow: Flow) -> Movement {
+  var falling = body
+  falling.movement.velocity.y -= gravity * step_seconds
+  var next = @carried(falling)
+
+  // As it lands, it shares its momentum with the added mass. Without that loss, a light hull would
+  // bounce higher on every wave.
+  if @dynamics.center_of_buoyancy(next.pose, @sea, @time + step_seconds) is not none {
+    water_share = @dynamics.added_mass / (F64(@loading.kilograms) + @dynamics.added_mass)
+    falling.movement.velocity = falling.movement.velocity.mix(@felt(flow).velocity, water_share)
+    next.velocity = @carried(falling).velocity
   }
 
   next
+}
+
+// Heeled on a steep face, she could still be buried faster than buoyancy brings her up, so she's
+// raised to her least freeboard. That gives her no speed, or it would throw her out of the wave.
+fn Step.held_up(self, ship: Movement, immersion: Immersion, lost_kilograms: F64) -> Movement {
+  kilograms = F64(@loading.kilograms) + lost_kilograms
+  freeboard = @share * @dynamics.mean_freeboard(kilograms, immersion.bounds)
+  actual = @dynamics.mean_freeboard(immersion.displaced, immersion.bounds)
+  var raised = ship
+  raised.pose.origin.y += max(least_freeboard * freeboard - actual, 0.0)
+
+  // A larger hull can have a crest over every corner, and be dry in between.
+  if @share == 1.0 {
+    corner = driest_corner(raised.pose.place_all(@dynamics.hull.outline), immersion.surface)
+    lowest = @sea.height(corner.x, @time + step_seconds) + least_corner * freeboard
+    raised.pose.origin.y += max(lowest - corner.y, 0.0)
+  }
+
+  raised
 }
 
 // Returns the mean height of what's dry, across the hull's bounds, when she displaces this much.
@@ -182,107 +275,25 @@ fn driest_corner(outline: [Point], surface: Surface) -> Point {
   outline.max_by(corner => corner.y - surface.height_at(corner.x)) else panic("a hull has corners")
 }
 
-// The surface carries a hull of up to a sixth of the swell's length. From a third, she's too large
-// to bob with it, and only the flow and her buoyancy move her.
-fn Dynamics.share_carried(self, sea: Sea) -> F64 {
-  (sea.swell.wavelength() / @size / 3.0 - 1.0).clamp(0.0, 1.0)
-}
-
-// Returns the x of the hull's center. Here and below, `body` has its origin at the center of
-// gravity.
-fn Dynamics.middle(self, body: Movement, loading: Loading) -> F64 {
-  body.pose.place(@hull_center - loading.center).x
-}
-
-// Returns how far the surface has carried her up, which is her share of its mean height about her.
-fn Dynamics.level(self, body: Movement, loading: Loading, sea: Sea, time: F64) -> F64 {
-  @share_carried(sea) * sea.mean_height(@middle(body, loading), @size, time)
-}
-
-// Returns the ship's movement after a step at the body's speeds, as the sea lifts her from `level`.
-fn Dynamics.carried(
-  self,
-  body: Movement,
-  start: Pose,
-  loading: Loading,
-  level: F64,
-  sea: Sea,
-  time: F64,
-) -> Movement {
-  var held = @held_by_cable(body, start, loading, sea)
-  after = @level(held.advanced(), loading, sea, time + step_seconds)
-  held.velocity.y += (after - level) / step_seconds
-  held.advanced().about(loading.center.scale(-1.0))
-}
-
-// Returns the body with the sideways speed that her cable allows it in this step. The cable holds
-// the hull, which may swing far from a center of gravity that's high up a mast.
-fn Dynamics.held_by_cable(
-  self,
-  body: Movement,
-  start: Pose,
-  loading: Loading,
-  sea: Sea,
-) -> Movement {
-  wavelength = sea.swell.wavelength()
-  if @size > wavelength / 10.0 { return body }
-
-  home = start.place(@hull_center).x
-  to = (@middle(body.advanced(), loading) - home) / wavelength
-  if to.abs() <= cable.slack_length { return body }
-
-  from = (@middle(body, loading) - home) / wavelength
-  pull = gravity * step_seconds * step_seconds / wavelength
-  var held = body
-  held.velocity.x += (cable.brought_up(from, to, pull) - to) * wavelength / step_seconds
-  held
-}
-
-// Takes one step for a hull that's clear of the water. It's still carried, or the rise of a steep
-// face would throw it far above the crest.
-fn Dynamics.fall(
-  self,
-  body: Movement,
-  start: Pose,
-  loading: Loading,
-  flow: Flow,
-  level: F64,
-  sea: Sea,
-  time: F64,
-) -> Movement {
-  var falling = body
-  falling.velocity.y -= gravity * step_seconds
-  var next = @carried(falling, start, loading, level, sea, time)
-
-  // As it lands, it shares its momentum with the added mass. Without that loss, a light hull would
-  // bounce higher on every wave.
-  if @center_of_buoyancy(next.pose, sea, time + step_seconds) is not none {
-    water_share = @added_mass / (F64(loading.kilograms) + @added_mass)
-    falling.velocity = falling.velocity.mix(flow.velocity, water_share)
-    next.velocity = @carried(falling, start, loading, level, sea, time).velocity
-  }
-
-  next
-}
-
-// Upward speeds here leave out what the surface carries her by.
+// Takes the movement of a `Body`, and the flow that she feels.
 fn Dynamics.next_velocity(
   self,
-  body: Movement,
+  movement: Movement,
   loading: Loading,
   displaced: F64,
   flow: Flow,
 ) -> Point {
   kilograms = F64(loading.kilograms)
   moving_mass = kilograms + @added_mass
-  buoyancy = (point(0.0, gravity) + flow.acceleration).scale(displaced)
-  force = buoyancy + point(0.0, -gravity * kilograms) + flow.acceleration.scale(@added_mass)
+  force = buoyancy(displaced, flow)
+    + point(0.0, -gravity * kilograms)
+    + flow.acceleration.scale(@added_mass)
   acceleration =
-    force.scale(1.0 / moving_mass) + point(mooring * (@anchor - body.pose.origin.x), 0.0)
+    force.scale(1.0 / moving_mass) + point(anchor_pull * (@resting_x - movement.pose.origin.x), 0.0)
 
   heave_frequency = (water.density * gravity * @hull.beam * @hull.length / moving_mass).sqrt()
   drag = 2.0 * heave_damping * heave_frequency * step_seconds
-  (body.velocity + acceleration.scale(step_seconds)).mix(flow.velocity, drag / (1.0 + drag))
+  (movement.velocity + acceleration.scale(step_seconds)).mix(flow.velocity, drag / (1.0 + drag))
 }
 
 fn Dynamics.next_spin(self, spin: F64, loading: Loading, torque: F64) -> F64 {

@@ -14,7 +14,7 @@ const steps_per_frame = steps_per_second / frames_per_second
 
 // After she loses a mast or a crate, her least freeboard takes this many seconds to become the
 // lighter ship's.
-const slack_seconds = 2.0
+const easing_seconds = 2.0
 
 pub type Seconds = Int where 1 <= it <= 3600
 
@@ -166,8 +166,8 @@ type Loss { time: F64, kilograms: Int }
 
 // Returns the lost kilograms that she may still lie deeper by. Without that, a nearly full ship
 // would be raised in one jump, before her buoyancy had time to lift her.
-fn slack(losses: [Loss], time: F64) -> F64 {
-  losses.sum(loss => F64(loss.kilograms) * max(1.0 - (time - loss.time) / slack_seconds, 0.0))
+fn recently_lost(losses: [Loss], time: F64) -> F64 {
+  losses.sum(loss => F64(loss.kilograms) * max(1.0 - (time - loss.time) / easing_seconds, 0.0))
 }
 
 // Whether this side's edge of the deck is under the sea, at the time of the frame with this index.
@@ -298,7 +298,7 @@ pub fn sail(setting: Setting, start: Pose, stowed: Cargo, seconds: Seconds) -> L
         kilograms = loading.kilograms
       }
 
-      ship = dynamics.step(ship, start, loading, setting.sea, time, slack(losses, time))
+      ship = dynamics.step(ship, start, loading, setting.sea, time, recently_lost(losses, time))
     }
 
     frames.push(setting.frame(index + 1, ship.pose, cargo, fallen, fixed, dynamics))
