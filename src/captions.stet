@@ -6,7 +6,7 @@ import ./logbook
 import ./rest { is_capsized }
 import ./study { Study }
 import ./svg { short }
-import ./voyage { frames_per_second }
+import ./timing { frames_per_second }
 
 const alarm = "#ff5140"
 const crate_color = "#f3dc9c"

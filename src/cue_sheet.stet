@@ -7,7 +7,7 @@ import ./geometry { Side }
 import ./scene { BadScene, Scene }
 import ./sea { Height, Swell }
 import ./ship { Mast, Name }
-import ./voyage { frames_per_second }
+import ./timing { frames_per_second }
 
 type Time = F64 where it >= 0.0, "can't be before 0 seconds"
 

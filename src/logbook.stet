@@ -1,8 +1,9 @@
 // Picks out the moments of a voyage that an animator would want to know of.
 import ./cue { Action, Cue }
+import ./frame { Frame }
 import ./geometry { Side }
 import ./rest { is_capsized }
-import ./voyage { Frame, frames_per_second }
+import ./timing { frames_per_second }
 
 pub type Event =
   | cue(Action)

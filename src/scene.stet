@@ -10,7 +10,7 @@ import ./mass { Tonnes }
 import ./motion { Damping }
 import ./sea { Swell }
 import ./ship { Mast, Name, Ship, Weight }
-import ./voyage { Seconds }
+import ./timing { Seconds }
 
 pub data Scene {
   ship: Ship,

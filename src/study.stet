@@ -1,6 +1,8 @@
 // All that's worked out about a scene. The report and the pictures only present it.
 import ./cargo { follows }
 import ./cue { falls_before }
+import ./cue_effects { is_secured_on_cue, lashings_hold, secured_crates_stay }
+import ./frame { Frame }
 import ./geometry { Bounds, Pose, Side }
 import ./hull { Hull }
 import ./mass { Loading }
@@ -8,7 +10,7 @@ import ./rest { is_capsized }
 import ./scene { Scene }
 import ./sea { Sea }
 import ./stability { Curve }
-import ./voyage { Frame, Setting, is_secured_on_cue, is_under, lashings_hold, secured_crates_stay }
+import ./voyage { Setting, is_under }
 import ./wreck { Wreck }
 
 pub data Study {
@@ -117,7 +119,7 @@ pub fn Study.new(scene: Scene) -> Study {
   dynamics = setting.dynamics(scene.cargo, fixed)
   frames = voyage.sail(setting, rest.starting_pose(hull, loading), scene.cargo, scene.seconds)
   prove every i, frame in frames { lashings_hold(scene.cargo, frame.cargo, scene.cues, i) } by {
-    voyage.only_a_cue_frees_a_crate(scene.cargo, frame.cargo, setting.cues, scene.cues, i)
+    cue_effects.only_a_cue_frees_a_crate(scene.cargo, frame.cargo, setting.cues, scene.cues, i)
   }
 
   prove every i in 1..frames.size {
@@ -125,7 +127,7 @@ pub fn Study.new(scene: Scene) -> Study {
   }
 
   prove every i in 0..frames.size { secured_crates_stay(frames, scene.cues, i) } by {
-    voyage.nothing_frees_a_secured_crate(frames, scene.cues, i)
+    cue_effects.nothing_frees_a_secured_crate(frames, scene.cues, i)
   }
 
   ending = frames[frames.size - 1].loading

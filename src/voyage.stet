@@ -1,32 +1,24 @@
 // Runs the ship and her cargo through the sea, and keeps what each frame of the film needs.
-import ./cargo { Cargo, a_loss_lowers_the_count, follows, is_held, is_secured_if, same_aboard }
-import ./cue { Cue, falls_before, parts_before }
+import ./cargo { Cargo, a_loss_lowers_the_count, follows, same_aboard }
+import ./cue { Cue, falls_before }
+import ./cue_effects {
+  fallen_by, has_parted_on_cue, is_secured_on_cue, part_lashings, secure_crates,
+}
 import ./deck { Deck }
+import ./frame { Frame }
 import ./geometry { Point, Pose, Side }
-import ./mass { Loading, Part }
+import ./mass { Part }
 import ./motion { Damping, Dynamics, Movement, step_seconds, steps_per_second }
 import ./rest
 import ./sea { Sea }
 import ./ship { Ship }
+import ./timing { Seconds, frames_per_second }
 
-pub const frames_per_second = 24
 const steps_per_frame = steps_per_second / frames_per_second
 
 // After she loses a mast or a crate, her least freeboard takes this many seconds to become the
 // lighter ship's.
 const easing_seconds = 2.0
-
-pub type Seconds = Int where 1 <= it <= 3600
-
-pub data Frame {
-  time: F64,
-  pose: Pose,
-  cargo: Cargo,
-  fallen: List<Size>,  // the indexes of the masts that have fallen
-  loading: Loading,
-  buoyancy: Point?,   // the center of the submerged shape
-  awash: List<Side>,  // the sides over which water is coming
-}
 
 // What doesn't change during a voyage.
 pub data Setting {
@@ -40,125 +32,6 @@ pub data Setting {
 pub fn Setting.dynamics(self, cargo: Cargo, fixed: [Part]) -> Dynamics {
   loading = cargo.loading_as_stowed(fixed)
   Dynamics(@ship.hull, loading, rest.starting_pose(@ship.hull, loading), @roll_damping)
-}
-
-// Parts the lashings that are cued for the frame with this index.
-fn Setting.part_lashings(self, edit cargo: Cargo, index: Int) {
-  claim same_aboard(old cargo.items, cargo.items)
-  claim every j, item in cargo.items {
-    item.has_parted == ((old cargo.items)[j].has_parted or parts_at(@cues, item.crate.name, index))
-  }
-
-  claim every j, item in cargo.items {
-    item.is_secured == (old cargo.items)[j].is_secured
-      and identical(item.place, (old cargo.items)[j].place)
-  }
-
-  for cue in @cues {
-    if cue.frame == index and cue.action is :lashing(name) { cargo.part_lashing(name) }
-  }
-}
-
-// Lashes down the crates that are cued for the frame with this index.
-fn Setting.secure_crates(self, edit cargo: Cargo, index: Int) {
-  claim same_aboard(old cargo.items, cargo.items)
-  claim every j, item in cargo.items { item.has_parted == (old cargo.items)[j].has_parted }
-  claim is_secured_on_cue(old cargo, cargo, @cues, index)
-
-  for cue in @cues {
-    invariant every j, item in cargo.items {
-      item.is_secured or identical(item, (old cargo.items)[j])
-    }
-
-    if cue.frame == index and cue.action is :secure(name) { cargo.secure(name) }
-  }
-}
-
-spec fn parts_at(cues: [Cue], name: Text, index: Int) -> Bool {
-  any cue in cues {
-    cue.frame == index and cue.action is :lashing(named) and named == name
-  }
-}
-
-// Whether the lashings that have parted since she set out are just those cued before this frame.
-spec fn has_parted_on_cue(stowed: Cargo, cargo: Cargo, cues: [Cue], index: Int) -> Bool {
-  cargo.items.size == stowed.items.size and every j, item in stowed.items {
-    cargo.items[j].has_parted == (item.has_parted or parts_before(cues, item.crate.name, index))
-  }
-}
-
-// Whether each crate that was lashed is still on deck where it was put, unless one of these cues
-// has named it before this frame.
-pub spec fn lashings_hold(stowed: Cargo, cargo: Cargo, cues: [Cue], index: Int) -> Bool {
-  cargo.items.size == stowed.items.size and every j, item in stowed.items {
-    not item.crate.lashed
-      or item.has_parted
-      or parts_before(cues, item.crate.name, index)
-      or (cargo.items[j].place is :on_deck(x, _) and identical(x, item.crate.x))
-  }
-}
-
-pub proof fn only_a_cue_frees_a_crate(
-  stowed: Cargo,
-  cargo: Cargo,
-  some_cues: [Cue],
-  cues: [Cue],
-  index: Int,
-) {
-  require follows(stowed.items, cargo.items), has_parted_on_cue(stowed, cargo, some_cues, index)
-  require identical(some_cues, cues.filter(cue => cue.acts_on_ship()))
-  claim lashings_hold(stowed, cargo, cues, index)
-}
-
-spec fn secures_at(cues: [Cue], name: Text, index: Int) -> Bool {
-  any cue in cues {
-    cue.frame == index and cue.action is :secure(named) and named == name
-  }
-}
-
-// Whether the crates that are secured after the frame with this index are just those that already
-// were, and those aboard that its cues name, each where that frame had it.
-pub spec fn is_secured_on_cue(earlier: Cargo, later: Cargo, cues: [Cue], index: Int) -> Bool {
-  later.items.size == earlier.items.size and every j, item in earlier.items {
-    is_secured_if(secures_at(cues, item.crate.name, index), item, later.items[j])
-  }
-}
-
-// Whether each crate that's aboard in the frame of a cue that secures it is still on that spot of
-// the deck, and secured, in the frame with this index, if that's a later one.
-pub spec fn secured_crates_stay(frames: [Frame], cues: [Cue], index: Int) -> Bool {
-  require 0 <= index < frames.size
-
-  every at in 0..index {
-    frames[at].cargo.items.size == frames[index].cargo.items.size
-      and every j, item in frames[at].cargo.items {
-        if secures_at(cues, item.crate.name, at) and item.place is :on_deck(_, _) {
-          is_held(item, frames[index].cargo.items[j])
-        }
-      }
-  }
-}
-
-pub proof fn nothing_frees_a_secured_crate(frames: [Frame], cues: [Cue], index: Int) {
-  require 0 <= index < frames.size
-  require every i in 1..frames.size {
-    is_secured_on_cue(frames[i - 1].cargo, frames[i].cargo, cues, i - 1)
-  }
-
-  claim secured_crates_stay(frames, cues, index)
-
-  if index > 0 { nothing_frees_a_secured_crate(frames, cues, index - 1) }
-}
-
-// Returns the masts that have fallen by the frame with this index.
-fn Setting.fallen_by(self, index: Int) -> List<Size> {
-  claim every mast: Size { result.has(mast) == falls_before(@cues, mast, index) }
-
-  @cues.filter_map(cue => if cue.frame < index and cue.action is :mast(mast, _) {
-    mast
-  } else {
-    none
-  })
 }
 
 // A drop in her weight, whatever its cause.
@@ -234,7 +107,7 @@ pub fn sail(setting: Setting, start: Pose, stowed: Cargo, seconds: Seconds) -> L
   // The loading and the response are both those of a ship that never had the masts that have fallen
   // by the step's own time.
   claim before Dynamics.step(_, _, _, _, _, time, _) {
-    last Setting.fallen_by(_, next) returned gone
+    last fallen_by(_, next) returned gone
       and (any step in (next - 1) * 5..next * 5 { identical(time, F64(step) * step_seconds) })
       and last Cargo.loading(_, parts) returned _
       and last Setting.dynamics(_, _, same_parts) returned _
@@ -243,7 +116,7 @@ pub fn sail(setting: Setting, start: Pose, stowed: Cargo, seconds: Seconds) -> L
   }
 
   var ship = Movement { pose: start }, cargo = copy stowed
-  var fallen = setting.fallen_by(0)
+  var fallen = fallen_by(setting.cues, 0)
   var fixed = setting.ship.without(fallen).fixed_parts()
   var dynamics = setting.dynamics(cargo, fixed)
   var frames: List<Frame> = [setting.frame(0, start, cargo, fallen, fixed, dynamics)]
@@ -268,9 +141,9 @@ pub fn sail(setting: Setting, start: Pose, stowed: Cargo, seconds: Seconds) -> L
       is_secured_on_cue(frames[i - 1].cargo, frames[i].cargo, setting.cues, i - 1)
     }
 
-    setting.part_lashings(edit cargo, index)
-    setting.secure_crates(edit cargo, index)
-    now_fallen = setting.fallen_by(index + 1)
+    part_lashings(edit cargo, setting.cues, index)
+    secure_crates(edit cargo, setting.cues, index)
+    now_fallen = fallen_by(setting.cues, index + 1)
     if now_fallen != fallen {
       fallen = now_fallen
       fixed = setting.ship.without(fallen).fixed_parts()

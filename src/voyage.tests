@@ -2,7 +2,7 @@ import math { tau }
 import ./drawing
 import ./geometry { Bounds, point }
 import ./hull { Hull }
-import ./mass { Tonnes }
+import ./mass { Loading, Tonnes }
 import ./samples { Shape, Tenths }
 import ./scene { Scene }
 import ./sea { Swell }

@@ -2,11 +2,12 @@
 // out first.
 import math { pi }
 import ./deck { Deck }
+import ./frame { Frame }
 import ./geometry { Point, Pose, Side, point, rotate, within_half_turn }
 import ./rest { is_capsized }
 import ./sea { Sea, eased }
 import ./ship { Mast }
-import ./voyage { Frame, frames_per_second }
+import ./timing { frames_per_second }
 import ./water { gravity }
 
 const frame_seconds = 1.0 / F64(frames_per_second)
