@@ -65,15 +65,8 @@ pub spec fn lashings_hold(stowed: Cargo, cargo: Cargo, cues: [Cue], index: Int) 
   }
 }
 
-pub proof fn only_a_cue_frees_a_crate(
-  stowed: Cargo,
-  cargo: Cargo,
-  some_cues: [Cue],
-  cues: [Cue],
-  index: Int,
-) {
-  require follows(stowed.items, cargo.items), has_parted_on_cue(stowed, cargo, some_cues, index)
-  require identical(some_cues, cues.filter(cue => cue.acts_on_ship()))
+pub proof fn only_a_cue_frees_a_crate(stowed: Cargo, cargo: Cargo, cues: [Cue], index: Int) {
+  require follows(stowed.items, cargo.items), has_parted_on_cue(stowed, cargo, cues, index)
   claim lashings_hold(stowed, cargo, cues, index)
 }
 

@@ -113,17 +113,11 @@ pub fn Study.new(scene: Scene) -> Study {
   fixed = scene.ship.fixed_parts()
   loading = scene.cargo.loading(fixed)
   at_rest = rest.settle(hull, loading)
-  sea = Sea(scene.swell, scene.cues)
-  cues = scene.cues.filter(cue => cue.acts_on_ship())
-  setting = Setting { ship: scene.ship, roll_damping: scene.roll_damping, sea, cues }
+  setting = Setting(scene)
   dynamics = setting.dynamics(scene.cargo, fixed)
   frames = voyage.sail(setting, rest.starting_pose(hull, loading), scene.cargo, scene.seconds)
   prove every i, frame in frames { lashings_hold(scene.cargo, frame.cargo, scene.cues, i) } by {
-    cue_effects.only_a_cue_frees_a_crate(scene.cargo, frame.cargo, setting.cues, scene.cues, i)
-  }
-
-  prove every i in 1..frames.size {
-    is_secured_on_cue(frames[i - 1].cargo, frames[i].cargo, scene.cues, i - 1)
+    cue_effects.only_a_cue_frees_a_crate(scene.cargo, frame.cargo, scene.cues, i)
   }
 
   prove every i in 0..frames.size { secured_crates_stay(frames, scene.cues, i) } by {
@@ -137,9 +131,9 @@ pub fn Study.new(scene: Scene) -> Study {
     at_rest,
     roll_period: if is_capsized(at_rest) { none } else { dynamics.roll_period(loading) },
     curves: both_curves(hull, loading),
-    sea,
+    sea: setting.sea,
     frames,
-    wrecks: wrecks(scene, frames, sea),
+    wrecks: wrecks(scene, frames, setting.sea),
     ending_curves: if ending == loading { [] } else { both_curves(hull, ending) },
   }
 }

@@ -10,6 +10,7 @@ import ./geometry { Point, Pose, Side }
 import ./mass { Part }
 import ./motion { Damping, Dynamics, Movement, step_seconds, steps_per_second }
 import ./rest
+import ./scene { Scene }
 import ./sea { Sea }
 import ./ship { Ship }
 import ./timing { Seconds, frames_per_second }
@@ -25,7 +26,12 @@ pub data Setting {
   ship: Ship,  // as she sets out
   roll_damping: Damping,
   sea: Sea,
-  cues: List<Cue> = [],  // those that act on the ship
+  cues: List<Cue>,
+}
+
+pub fn Setting.new(scene: Scene) -> Setting {
+  sea = Sea(scene.swell, scene.cues)
+  Setting { ship: scene.ship, roll_damping: scene.roll_damping, sea, cues: scene.cues }
 }
 
 // Returns the response of a ship that set out with just these parts, and the crates still aboard.
@@ -115,8 +121,12 @@ pub fn sail(setting: Setting, start: Pose, stowed: Cargo, seconds: Seconds) -> L
       and identical(parts, same_parts)
   }
 
+  // These are looked through in every frame, so the sea's are left out: a scene may have one of
+  // those for each frame of an hour.
+  cues = setting.cues.filter(cue => cue.acts_on_ship())
+
   var ship = Movement { pose: start }, cargo = copy stowed
-  var fallen = fallen_by(setting.cues, 0)
+  var fallen = fallen_by(cues, 0)
   var fixed = setting.ship.without(fallen).fixed_parts()
   var dynamics = setting.dynamics(cargo, fixed)
   var frames: List<Frame> = [setting.frame(0, start, cargo, fallen, fixed, dynamics)]
@@ -141,9 +151,9 @@ pub fn sail(setting: Setting, start: Pose, stowed: Cargo, seconds: Seconds) -> L
       is_secured_on_cue(frames[i - 1].cargo, frames[i].cargo, setting.cues, i - 1)
     }
 
-    part_lashings(edit cargo, setting.cues, index)
-    secure_crates(edit cargo, setting.cues, index)
-    now_fallen = fallen_by(setting.cues, index + 1)
+    part_lashings(edit cargo, cues, index)
+    secure_crates(edit cargo, cues, index)
+    now_fallen = fallen_by(cues, index + 1)
     if now_fallen != fallen {
       fallen = now_fallen
       fixed = setting.ship.without(fallen).fixed_parts()

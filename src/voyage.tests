@@ -18,15 +18,10 @@ const barge_in_a_short_sea = Sketch {
   swell: SwellSketch { height: 3.0, period: 6.0 },
 }
 
-fn setting_of(scene: Scene) -> Setting {
-  sea = Sea(scene.swell, scene.cues)
-  Setting { ship: scene.ship, roll_damping: scene.roll_damping, sea, cues: scene.cues }
-}
-
 // Lets her go on her beam ends, so that all her loose crates fall off in the first step.
 fn poses_after_a_knockdown(scene: Scene) -> List<Pose> {
   start = Pose { origin: point(0.0, 0.0), angle: 1.6 }
-  sail(setting_of(scene), start, scene.cargo, 10).map(frame => frame.pose)
+  sail(Setting(scene), start, scene.cargo, 10).map(frame => frame.pose)
 }
 
 test "from the step in which crates are lost, she moves exactly as if she'd never had them" {
@@ -58,13 +53,13 @@ test "her response doesn't depend on where the crates had slid to when it was wo
   var shifted = copy scene.cargo
   for _ in 0..120 { shifted.step(heeled, Sea(scene.swell), 0.0) }
   expect shifted != scene.cargo and shifted.aboard_count() == 1
-  (setting, fixed) = (setting_of(scene), scene.ship.fixed_parts())
+  (setting, fixed) = (Setting(scene), scene.ship.fixed_parts())
   expect setting.dynamics(shifted, fixed) == setting.dynamics(scene.cargo, fixed)
 }
 
 test "a frame has the ship as she is at its own time" {
   scene = barge_in_a_short_sea.scene()
-  setting = setting_of(scene)
+  setting = Setting(scene)
   loading = scene.cargo.loading(scene.ship.fixed_parts())
   dynamics = setting.dynamics(scene.cargo, scene.ship.fixed_parts())
   start = rest.settle(setting.ship.hull, loading)
@@ -93,7 +88,7 @@ const boat = Sketch {
 }
 
 fn frames_of(scene: Scene) -> List<Frame> {
-  setting = setting_of(scene)
+  setting = Setting(scene)
   start = rest.starting_pose(setting.ship.hull, scene.cargo.loading(setting.ship.fixed_parts()))
   sail(setting, start, scene.cargo, scene.seconds)
 }
@@ -212,7 +207,7 @@ test "nor is she under the highest cued waves, whenever the swell turns" (
 }
 
 fn expect_to_stay_on_top(scene: Scene) {
-  (hull, sea) = (scene.ship.hull, setting_of(scene).sea)
+  (hull, sea) = (scene.ship.hull, Setting(scene).sea)
   for frame in frames_of(scene) {
     expect has_a_dry_corner(hull, frame, sea)
 
@@ -309,7 +304,7 @@ test "her cable does nothing within a seventh of a wavelength, and then brings h
 ) {
   set_time_limit(120s)
   scene = storm.around(ordinary.ship())
-  setting = setting_of(scene)
+  setting = Setting(scene)
   (hull, sea, fixed) = (setting.ship.hull, setting.sea, setting.ship.fixed_parts())
   (loading, center) = (Loading.of(fixed), hull.center())
   dynamics = setting.dynamics(scene.cargo, fixed)
@@ -380,7 +375,7 @@ test "the sample ship is never snubbed much harder than the same waves push her"
 
 test "a ship that's over a tenth of the wavelength has no cable" {
   scene = barge_in_a_short_sea.scene()
-  (setting, fixed) = (setting_of(scene), scene.ship.fixed_parts())
+  (setting, fixed) = (Setting(scene), scene.ship.fixed_parts())
   (dynamics, loading) = (setting.dynamics(scene.cargo, fixed), Loading.of(fixed))
   start = rest.settle(scene.ship.hull, loading)
   far = Movement { pose: Pose { ..start, origin: start.origin + point(13.0, 0.0) } }
@@ -391,7 +386,7 @@ test "a ship that's over a tenth of the wavelength has no cable" {
 test "in a heavy sea, she's still there to be lifted by a cued crest" {
   scene = Scene { ..radio_ship_in_a_gale(37), cues: [Cue { frame: 30 * 24, action: :crest(8.0) }] }
   center = frames_of(scene)[30 * 24].pose.place(scene.ship.hull.center())
-  expect setting_of(scene).sea.height(center.x, 30.0) > 0.0
+  expect Setting(scene).sea.height(center.x, 30.0) > 0.0
 }
 
 // The ways in which a ship can lose a load that's on her deck.
@@ -430,7 +425,7 @@ fn rises_after(parting: Parting, tonnes: Int, reserve: Int, is_capsized: Bool) -
 
   scene = sketch.scene()
   loading = scene.cargo.loading(scene.ship.fixed_parts())
-  frames = sail(setting_of(scene), rest.settle(scene.ship.hull, loading), scene.cargo, 6)
+  frames = sail(Setting(scene), rest.settle(scene.ship.hull, loading), scene.cargo, 6)
   heights = frames.map(frame => frame.pose.place(scene.ship.hull.center()).y)
   expect frames[3 * 24].loading.kilograms == loading.kilograms - 1000 * tonnes
   List.filled_by(heights.size - 1, index => heights[index + 1] - heights[index])
