@@ -1,5 +1,5 @@
 // Runs the ship and her cargo through the sea, and keeps what each frame of the film needs.
-import ./cargo { Cargo, a_loss_lowers_the_count, follows, same_aboard }
+import ./cargo { Cargo, a_loss_lowers_the_count, follows, same_aboard, same_lashings }
 import ./cue { Cue, falls_before }
 import ./cue_effects {
   fallen_by, has_parted_on_cue, is_secured_on_cue, part_lashings, secure_crates,
@@ -7,6 +7,7 @@ import ./cue_effects {
 import ./deck { Deck }
 import ./frame { Frame }
 import ./geometry { Point, Pose, Side }
+import ./losses { Losses }
 import ./mass { Part }
 import ./motion { Damping, Dynamics, Movement, step_seconds, steps_per_second }
 import ./rest
@@ -16,10 +17,6 @@ import ./ship { Ship }
 import ./timing { Seconds, frames_per_second }
 
 const steps_per_frame = steps_per_second / frames_per_second
-
-// After she loses a mast or a crate, her least freeboard takes this many seconds to become the
-// lighter ship's.
-const easing_seconds = 2.0
 
 // What doesn't change during a voyage.
 pub data Setting {
@@ -38,15 +35,6 @@ pub fn Setting.new(scene: Scene) -> Setting {
 pub fn Setting.dynamics(self, cargo: Cargo, fixed: [Part]) -> Dynamics {
   loading = cargo.loading_as_stowed(fixed)
   Dynamics(@ship.hull, loading, rest.starting_pose(@ship.hull, loading), @roll_damping)
-}
-
-// A drop in her weight, whatever its cause.
-type Loss { time: F64, kilograms: Int }
-
-// Returns the lost kilograms that she may still lie deeper by. Without that, a nearly full ship
-// would be raised in one jump, before her buoyancy had time to lift her.
-fn recently_lost(losses: [Loss], time: F64) -> F64 {
-  losses.sum(loss => F64(loss.kilograms) * max(1.0 - (time - loss.time) / easing_seconds, 0.0))
 }
 
 // Whether this side's edge of the deck is under the sea, at the time of the frame with this index.
@@ -125,92 +113,118 @@ pub fn sail(setting: Setting, start: Pose, stowed: Cargo, seconds: Seconds) -> L
   // those for each frame of an hour.
   cues = setting.cues.filter(cue => cue.acts_on_ship())
 
-  var ship = Movement { pose: start }, cargo = copy stowed
-  var fallen = fallen_by(cues, 0)
-  var fixed = setting.ship.without(fallen).fixed_parts()
-  var dynamics = setting.dynamics(cargo, fixed)
-  var frames: List<Frame> = [setting.frame(0, start, cargo, fallen, fixed, dynamics)]
-  var kilograms = frames[0].loading.kilograms, losses = List<Loss>()
+  var voyage = Voyage(setting, start, stowed, fallen_by(cues, 0))
+  var frames: List<Frame> = [voyage.frame(setting, 0)]
   for index in 0..seconds * frames_per_second {
-    invariant follows(stowed.items, cargo.items)
-    invariant last Setting.dynamics(_, then, parts) returned latest
-      and identical(dynamics, latest)
-      and identical(parts, fixed)
-      and same_aboard(then.items, cargo.items)
+    invariant frames.size == index + 1 and identical(frames[index].cargo, voyage.cargo)
+    invariant is_latest(voyage.response)
+    invariant has_her_parts(voyage.response, setting)
+    invariant follows(stowed.items, voyage.cargo.items)
+    invariant has_parted_on_cue(stowed, voyage.cargo, setting.cues, index)
     invariant every frame in frames { follows(stowed.items, frame.cargo.items) }
-    invariant frames.size > 0 and identical(frames[frames.size - 1].cargo, cargo)
+    invariant every i, frame in frames { has_parted_on_cue(stowed, frame.cargo, setting.cues, i) }
     invariant every i in 1..frames.size {
       follows(frames[i - 1].cargo.items, frames[i].cargo.items)
     }
 
-    invariant identical(fixed, setting.ship.without(fallen).fixed_parts())
-    invariant has_parted_on_cue(stowed, cargo, setting.cues, index)
-    invariant frames.size == index + 1
-    invariant every i, frame in frames { has_parted_on_cue(stowed, frame.cargo, setting.cues, i) }
     invariant every i in 1..frames.size {
       is_secured_on_cue(frames[i - 1].cargo, frames[i].cargo, setting.cues, i - 1)
     }
 
-    part_lashings(edit cargo, cues, index)
-    secure_crates(edit cargo, cues, index)
-    now_fallen = fallen_by(cues, index + 1)
-    if now_fallen != fallen {
-      fallen = now_fallen
-      fixed = setting.ship.without(fallen).fixed_parts()
-      dynamics = setting.dynamics(cargo, fixed)
-    }
-
+    part_lashings(edit voyage.cargo, cues, index)
+    secure_crates(edit voyage.cargo, cues, index)
+    fallen = fallen_by(cues, index + 1)
     for step in index * steps_per_frame..(index + 1) * steps_per_frame {
-      invariant follows(frames[frames.size - 1].cargo.items, cargo.items)
-      invariant has_parted_on_cue(stowed, cargo, setting.cues, index + 1)
-      invariant is_secured_on_cue(frames[frames.size - 1].cargo, cargo, setting.cues, index)
-      invariant last Setting.dynamics(_, then, parts) returned latest
-        and identical(dynamics, latest)
-        and identical(parts, fixed)
-        and same_aboard(then.items, cargo.items)
+      invariant is_latest(voyage.response)
+      invariant has_her_parts(voyage.response, setting)
+      invariant step == index * steps_per_frame or identical(voyage.response.fallen, fallen)
+      invariant follows(frames[index].cargo.items, voyage.cargo.items)
+      invariant has_parted_on_cue(stowed, voyage.cargo, setting.cues, index + 1)
+      invariant is_secured_on_cue(frames[index].cargo, voyage.cargo, setting.cues, index)
 
-      time = F64(step) * step_seconds
-      spec before_step = cargo.items
-      aboard = cargo.aboard_count()
-      cargo.step(ship, setting.sea, time)
-      proof a_loss_lowers_the_count(before_step, cargo.items)
-      if cargo.aboard_count() != aboard { dynamics = setting.dynamics(cargo, fixed) }
-      loading = cargo.loading(fixed)
-      if loading.kilograms < kilograms {
-        losses.push(Loss { time, kilograms: kilograms - loading.kilograms })
-        kilograms = loading.kilograms
-      }
-
-      ship = dynamics.step(ship, start, loading, setting.sea, time, recently_lost(losses, time))
+      voyage.step(setting, fallen, F64(step) * step_seconds)
     }
 
-    frames.push(setting.frame(index + 1, ship.pose, cargo, fallen, fixed, dynamics))
+    frames.push(voyage.frame(setting, index + 1))
   }
 
   frames
 }
 
-fn Setting.frame(
-  self,
-  index: Int,
-  pose: Pose,
-  cargo: Cargo,
-  fallen: [Size],
-  fixed: [Part],
-  dynamics: Dynamics,
-) -> Frame {
-  claim identical(result.cargo, cargo) and identical(result.loading, cargo.loading(fixed))
-  claim result.fallen == fallen
+// Where a voyage has got to.
+type Voyage { start: Pose, ship: Movement, cargo: Cargo, response: Response, losses: Losses }
+  claim follows(@response.cargo.items, @cargo.items)
+
+fn Voyage.new(setting: Setting, start: Pose, cargo: Cargo, fallen: [Size]) -> Voyage {
+  claim identical(result.cargo, cargo)
+  claim result.response.fallen == fallen and has_her_parts(result.response, setting)
+
+  response = Response(setting, cargo, fallen)
+  losses = Losses(cargo.loading(response.fixed).kilograms)
+  Voyage { start, ship: Movement { pose: start }, cargo, response, losses }
+}
+
+// Moves the crates, and then the hull under what's left aboard.
+fn Voyage.step(edit self, setting: Setting, fallen: [Size], time: F64) {
+  claim follows(old @cargo.items, @cargo.items) and same_lashings(old @cargo.items, @cargo.items)
+  claim @response.fallen == fallen
+  claim if has_her_parts(old @response, setting) { has_her_parts(@response, setting) }
+
+  @cargo.step(@ship, setting.sea, time)
+  @response.refresh(setting, @cargo, fallen)
+  loading = @cargo.loading(@response.fixed)
+  @losses.weigh(loading.kilograms, time)
+  lost = @losses.recent_kilograms(time)
+  @ship = @response.dynamics.step(@ship, @start, loading, setting.sea, time, lost)
+}
+
+fn Voyage.frame(self, setting: Setting, index: Int) -> Frame {
+  claim identical(result.cargo, @cargo) and result.fallen == @response.fallen
+  claim identical(result.loading, @cargo.loading(@response.fixed))
   claim every side: Side {
-    result.awash.has(side) == is_under(@ship.hull.deck, side, result.pose, @sea, index)
+    result.awash.has(side)
+      == is_under(setting.ship.hull.deck, side, result.pose, setting.sea, index)
   }
 
-  time = F64(index) / F64(frames_per_second)
+  (pose, time) = (@ship.pose, F64(index) / F64(frames_per_second))
   awash = Side.all.filter(side => {
-    edge = pose.place(@ship.hull.deck.edge(side))
-    edge.y < @sea.height(edge.x, time)
+    edge = pose.place(setting.ship.hull.deck.edge(side))
+    edge.y < setting.sea.height(edge.x, time)
   })
 
-  buoyancy = dynamics.center_of_buoyancy(pose, @sea, time)
-  Frame { time, pose, cargo, fallen, loading: cargo.loading(fixed), buoyancy, awash }
+  buoyancy = @response.dynamics.center_of_buoyancy(pose, setting.sea, time)
+  loading = @cargo.loading(@response.fixed)
+  Frame { time, pose, cargo: @cargo, fallen: @response.fallen, loading, buoyancy, awash }
+}
+
+// Her fixed parts and her dynamics, as they were worked out for this cargo and these fallen masts.
+// That's slow, so they're kept until she loses a crate or a mast.
+type Response { cargo: Cargo, fallen: List<Size>, fixed: List<Part>, dynamics: Dynamics }
+
+fn Response.new(setting: Setting, cargo: Cargo, fallen: [Size]) -> Response {
+  fixed = setting.ship.without(fallen).fixed_parts()
+  dynamics = setting.dynamics(cargo, fixed)
+  Response { cargo, fallen, fixed, dynamics }
+}
+
+fn Response.refresh(edit self, setting: Setting, cargo: Cargo, fallen: [Size]) {
+  proved require follows(@cargo.items, cargo.items)
+
+  proof a_loss_lowers_the_count(@cargo.items, cargo.items)
+  if cargo.aboard_count() != @cargo.aboard_count() or fallen != @fallen {
+    self = Response(setting, cargo, fallen)
+  }
+}
+
+// Whether its fixed parts are those of the setting's ship, without its fallen masts.
+spec fn has_her_parts(response: Response, setting: Setting) -> Bool {
+  identical(response.fixed, setting.ship.without(response.fallen).fixed_parts())
+}
+
+// Whether its dynamics are the latest that were worked out, and from its own cargo and parts.
+spec fn is_latest(response: Response) -> Bool {
+  last Setting.dynamics(_, then, fixed) returned dynamics
+    and identical(response.dynamics, dynamics)
+    and identical(response.cargo, then)
+    and identical(response.fixed, fixed)
 }
