@@ -59,7 +59,7 @@ pub spec fn same_aboard(one: [Item], other: [Item]) -> Bool {
 // Whether the same lashings have parted in both, and the same crates are secured on the same spots.
 pub spec fn same_lashings(one: [Item], other: [Item]) -> Bool {
   one.size == other.size and every i in 0..one.size {
-    one[i].has_parted == other[i].has_parted and is_secured_if(false, one[i], other[i])
+    one[i].has_parted == other[i].has_parted and is_secured_as_before(one[i], other[i])
   }
 }
 
@@ -71,13 +71,17 @@ pub spec fn is_held(earlier: Item, later: Item) -> Bool {
     and identical(now, x)
 }
 
-// Whether a crate is held if it was secured already, or was called for while it was aboard, and
-// isn't secured otherwise.
+// Whether a crate is still held if it was secured, and still isn't secured if it wasn't.
+spec fn is_secured_as_before(earlier: Item, later: Item) -> Bool {
+  if earlier.is_secured { is_held(earlier, later) } else { not later.is_secured }
+}
+
+// Whether a crate is held if it was called for while it was aboard, and is otherwise as before.
 pub spec fn is_secured_if(is_called_for: Bool, earlier: Item, later: Item) -> Bool {
-  if earlier.is_secured or (is_called_for and earlier.place is :on_deck(_, _)) {
+  if is_called_for and earlier.place is :on_deck(_, _) {
     is_held(earlier, later)
   } else {
-    not later.is_secured
+    is_secured_as_before(earlier, later)
   }
 }
 
