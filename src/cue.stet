@@ -42,13 +42,3 @@ pub spec fn falls_before(cues: [Cue], mast: Int, index: Int) -> Bool {
     cue.frame < index and cue.action is :mast(named, _) and named == mast
   }
 }
-
-pub fn Action.words(self) -> Text {
-  match self {
-    :swell(height, _) => "The swell heads for {height.to_fixed(2)} m"
-    :crest(height) => "A big wave, with its crest at {height.to_fixed(2)} m"
-    :lashing(crate) => "The lashing parts: {crate}"
-    :secure(crate) => "Lashed down: {crate}"
-    :mast(index, side) => "Mast {index + 1} falls to the {side.name}"
-  }
-}

@@ -20,7 +20,11 @@ pub fn Entry.time(self) -> F64 { F64(@frame) / F64(frames_per_second) }
 
 pub fn Entry.words(self, frame_count: Size) -> Text {
   match @event {
-    :cue(action) => action.words()
+    :cue(:swell(height, _)) => "The swell heads for {height.to_fixed(2)} m"
+    :cue(:crest(height)) => "A big wave, with its crest at {height.to_fixed(2)} m"
+    :cue(:mast(index, side)) => "Mast {index + 1} falls to the {side.name}"
+    :cue(:lashing(name)) => "The lashing parts: {name}"
+    :cue(:secure(name)) => "Lashed down: {name}"
     :too_late(name) => "Too late to lash down: {name}"
     :water(side, frames) if @frame + frames == frame_count =>
       "Water comes over the {side.name} side, until the film ends"
