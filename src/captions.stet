@@ -77,25 +77,35 @@ fn timeline(study: Study, reel: Reel, top: F64) -> Html {
   baseline = top + 38.0
   drawing.add(svg.text(point(timeline_left, baseline), "0 s", 14, dim))
   drawing.add(svg.text(point(timeline_right, baseline), "{reel.seconds} s", 14, dim, "end"))
-  for index, (words, color) in [
-    ("water over the side", alarm),
-    ("crate lost", crate_color),
-    ("weight", svg.weight_color),
-    ("buoyancy", svg.buoyancy_color),
-  ] {
-    x = timeline_left + [170.0, 340.0, 455.0, 555.0][index]
-    drawing.add(svg.dot(point(x, baseline - 5.0), 4.5, color))
-    drawing.add(svg.text(point(x + 10.0, baseline), words, 14, dim))
-  }
-
-  if not study.scene.cues.is_empty() {
-    drawing.add(cue_mark(point(timeline_left + 95.0, baseline - 9.0)))
-    drawing.add(svg.text(point(timeline_left + 105.0, baseline), "cue", 14, dim))
+  for symbol in Symbol.all {
+    if symbol is :cue and study.scene.cues.is_empty() { continue }
+    drawing.add(key_entry(symbol, baseline))
   }
 
   playhead: Html = "<path d='M0 -4V20' stroke='#fff' stroke-width='2'/>"
   drawing.add(reel.moving([point(timeline_left, top), point(timeline_right, top)], playhead))
   drawing
+}
+
+// What the key under the timeline explains. `indent` is the pixels from the timeline's left end to
+// the symbol, which leaves room for the words before it. A film without cues has a gap for theirs.
+table Symbol | words: Str            | color: Str         | indent: F64 {
+  water      | "water over the side" | alarm              | 170.0
+  lost_crate | "crate lost"          | crate_color        | 340.0
+  weight     | "weight"              | svg.weight_color   | 455.0
+  buoyancy   | "buoyancy"            | svg.buoyancy_color | 555.0
+  cue        | "cue"                 | cue_color          | 95.0
+}
+
+fn key_entry(symbol: Symbol, baseline: F64) -> Html {
+  x = timeline_left + symbol.indent
+  mark = if symbol is :cue {
+    cue_mark(point(x, baseline - 9.0))
+  } else {
+    svg.dot(point(x, baseline - 5.0), 4.5, symbol.color)
+  }
+
+  "{mark}{svg.text(point(x + 10.0, baseline), symbol.words, 14, dim)}"
 }
 
 // A small arrowhead that points up. It stands under the timeline, where no water can cover it.

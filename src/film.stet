@@ -166,7 +166,7 @@ fn Stage.ship(self) -> Html {
 fn Stage.standing_mast(self, index: Size) -> Html {
   ship = @study.scene.ship
   stands = @study.frames.map(frame => not frame.fallen.has(index))
-  @until_gone(stands, artwork.mast(ship.masts[index], ship.hull.deck, @camera))
+  @while_there(stands, artwork.mast(ship.masts[index], ship.hull.deck, @camera))
 }
 
 // Until its mast falls, a wreck waits unseen where it will first appear.
@@ -202,12 +202,12 @@ fn Stage.crate_on_deck(self, index: Size) -> Html {
 
   is_aboard = @study.frames.map(frame => frame.cargo.items[index].is_aboard())
   is_lashed = @study.frames.map(frame => frame.cargo.items[index].is_lashed())
-  straps = @until_gone(is_lashed, artwork.straps(crate, @camera))
+  straps = @while_there(is_lashed, artwork.straps(crate, @camera))
   @reel.showing(is_aboard, @reel.moving(path, artwork.packing_case(crate, @camera, straps)))
 }
 
-// Shows something that a cue may take away. If none does, it needs no switch.
-fn Stage.until_gone(self, is_there: [Bool], drawing: Html) -> Html {
+// Shows something in just the frames that have it. If they all do, it needs no switch.
+fn Stage.while_there(self, is_there: [Bool], drawing: Html) -> Html {
   if is_there.has(false) { @reel.showing(is_there, drawing) } else { drawing }
 }
 
