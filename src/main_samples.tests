@@ -1,8 +1,17 @@
-// What the command reports of the sample ships, in other seas than their own.
+// What the command reports of the sample ships.
 import server/scenarios { CommandResult, run_command }
 import ./main { expect_report, with_scene }
 import ./samples { radio_ship, round_bilged_barge, top_heavy }
 import ./sketches { Sketch, SwellSketch }
+
+const readme: Str = embed "../README.md"
+
+test "README.md's first film runs as shown" with scenarios {
+  expect readme.contains("```json\n{round_bilged_barge}```")
+  with_scene(round_bilged_barge, () => {
+    expect readme.contains("```text\n{run_command("scene.json out").stdout}```")
+  })
+}
 
 test "the sample barge is reported with the seed that the command line gives" with scenarios {
   stdout = """
