@@ -116,6 +116,9 @@ pub fn Study.new(scene: Scene) -> Study {
   setting = Setting(scene)
   dynamics = setting.dynamics(scene.cargo, fixed)
   frames = voyage.sail(setting, rest.starting_pose(hull, loading), scene.cargo, scene.seconds)
+
+  // The voyage only says which lashings part and which crates are secured from frame to frame.
+  // These lemmas turn that into where each crate stays.
   prove every i, frame in frames { lashings_hold(scene.cargo, frame.cargo, scene.cues, i) } by {
     cue_effects.only_a_cue_frees_a_crate(scene.cargo, frame.cargo, scene.cues, i)
   }

@@ -134,17 +134,21 @@ pub fn sail(setting: Setting, start: Pose, stowed: Cargo, seconds: Seconds) -> L
     part_lashings(edit voyage.cargo, cues, index)
     secure_crates(edit voyage.cargo, cues, index)
     fallen = fallen_by(cues, index + 1)
+    spec cued = voyage.cargo
     for step in index * steps_per_frame..(index + 1) * steps_per_frame {
       invariant is_latest(voyage.response)
       invariant has_her_parts(voyage.response, setting)
       invariant step == index * steps_per_frame or identical(voyage.response.fallen, fallen)
-      invariant follows(frames[index].cargo.items, voyage.cargo.items)
-      invariant has_parted_on_cue(stowed, voyage.cargo, setting.cues, index + 1)
-      invariant is_secured_on_cue(frames[index].cargo, voyage.cargo, setting.cues, index)
+      invariant follows(cued.items, voyage.cargo.items)
+      invariant same_lashings(cued.items, voyage.cargo.items)
 
       voyage.step(setting, fallen, F64(step) * step_seconds)
     }
 
+    // Those steps have undone nothing that the cues did.
+    prove follows(frames[index].cargo.items, voyage.cargo.items)
+    prove has_parted_on_cue(stowed, voyage.cargo, setting.cues, index + 1)
+    prove is_secured_on_cue(frames[index].cargo, voyage.cargo, setting.cues, index)
     frames.push(voyage.frame(setting, index + 1))
   }
 
